@@ -1,0 +1,18 @@
+// The sizes and quotas that keep one client from using up the relay.
+
+pub const max_name_size = 64
+pub const max_methods_per_worker = 256
+pub const max_slots = 1024
+pub const max_hello_size = 64 << 10
+
+const name_bytes = ascii_set_where(c => c is 'a'..='z' | 'A'..='Z' | '0'..='9' | '_' | '-' | '.')
+
+// The name of a call or a method.
+pub type Name = Text where is_name(it), "must be 1 to 64 letters, digits, '_', '-' or '.'"
+
+fn is_name(text: Str) -> Bool {
+  1 <= text.size <= max_name_size and text.bytes.all(byte => name_bytes.has(byte))
+}
+
+// How many requests a worker is willing to have unanswered at once.
+pub type Slots = Int where 1 <= it <= max_slots
