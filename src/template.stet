@@ -1,0 +1,87 @@
+// A call's arguments, in which a placeholder such as {"$from":"town/code"} may stand for any value.
+import json
+import ./pointer { Pointer }
+
+const marker = "$from"
+
+// The arguments as JSON text, cut at each placeholder: `holes[i]` lies after `pieces[i]`.
+pub type Template { pub readonly pieces: List<Text>, pub readonly holes: List<Pointer> }
+  where pieces.size == holes.size + 1
+
+// A missing node is read as null.
+pub fn parse(node: json.Node, earlier: Map<Text, Size>) -> Template {
+  var pieces: List<Text> = [""], holes = List<Pointer>()
+  cut(node, earlier, edit pieces, edit holes)
+  Template { pieces, holes }
+}
+
+// The JSON parser has already limited how deep this can go.
+fn cut(
+  node: json.Node,
+  earlier: Map<Text, Size>,
+  edit pieces: List<Text>,
+  edit holes: List<Pointer>,
+) {
+  if node.get(marker) is some(path) {
+    node.deny_unknown_names([marker])
+    holes.push(pointer.parse(path, earlier))
+    pieces.push("")
+    return
+  }
+
+  var separator: Str = ""
+  match node.value() {
+    :list(_) => {
+      add_to_last(edit pieces, "[")
+      for item in node.items() {
+        add_to_last(edit pieces, separator)
+        cut(item, earlier, edit pieces, edit holes)
+        separator = ","
+      }
+
+      add_to_last(edit pieces, "]")
+    }
+    :object(_) => {
+      add_to_last(edit pieces, "\{")
+      for member in node.entries() {
+        add_to_last(edit pieces, "{separator}{json.quote(member.name)}:")
+        cut(member.value, earlier, edit pieces, edit holes)
+        separator = ","
+      }
+
+      add_to_last(edit pieces, "}")
+    }
+    :missing | :null | :bool(_) | :number(_) | :text(_) => add_to_last(edit pieces, node.json())
+    // It's unparsed, so it could hide a placeholder.
+    :raw => fail node.error("is nested too deeply")
+  }
+}
+
+fn add_to_last(edit pieces: List<Text>, text: Str) { pieces[pieces.size - 1].add(text) }
+
+// Returns the arguments, with `values[i]`, which is JSON text, in place of `holes[i]`.
+pub fn Template.fill(self, values: [Text]) -> Text {
+  require values.size == @holes.size
+
+  var args = @pieces[0]
+  for at, value in values {
+    args.add(value)
+    args.add(@pieces[at + 1])
+  }
+
+  args
+}
+
+pub fn Template.unfilled_size(self) -> Int {
+  @pieces.sum(piece => piece.size) + @holes.sum(hole => hole.text.size)
+}
+
+// Whether a worker that was sent this value could take a part of it for a placeholder.
+pub fn has_marker(value: json.Tree) -> Bool {
+  match value {
+    :list(items) => items.any(item => has_marker(item))
+    :object(members) =>
+      value.get(marker) is not none or members.values.any(member => has_marker(member))
+    :null | :bool(_) | :number(_) | :text(_) => false
+  }
+}

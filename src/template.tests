@@ -1,0 +1,30 @@
+fn parsed(text: Str) -> Template {
+  earlier: Map<Text, Size> = Map.of_pairs([("a", 0)])
+  parse(json.parse(text).root(), earlier)
+}
+
+test "placeholders are found at any depth, in written order, however the marker is spelled" {
+  args = parsed(`{"x": [1.50, {"$from": "a/1"}], "y": {"z": {"\u0024from": "a"}}, "s": "$from"}`)
+  expect args.holes.map(hole => hole.text) == ["a/1", "a"]
+  expect args.fill(["true", "[]"]) == `{"x":[1.50,true],"y":{"z":[]},"s":"$from"}`
+}
+
+expect parsed(`{"$from":"a"}`).fill(["7"]) == "7"
+
+test "a malformed placeholder is refused, and not passed on as data" {
+  text = each(`{"$from":1}`, `{"$from":null}`, `{"$from":"a","x":1}`, `[{"$from":{"$from":"a"}}]`)
+  expect parsed(text) fails json.Error { .. }
+}
+
+test "a placeholder can't hide below the parser's depth" {
+  expect parsed("[".repeat(150) + `{"$from":"a"}` + "]".repeat(150)) fails json.Error { .. }
+}
+
+test "filling changes only the placeholders" (beside: json.Sample, answer: json.Sample) {
+  if has_marker(beside.tree()) { return }
+  (other, value) = (beside.tree().json(), answer.tree().json())
+  expect parsed("[{other},\{\"$from\":\"a\"}]").fill([value]) == "[{other},{value}]"
+}
+
+expect has_marker(json.parse(`[{"a":{"b":1,"$from":null}}]`).tree())
+expect not has_marker(json.parse(`{"from":["$from"]}`).tree())
