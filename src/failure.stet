@@ -1,0 +1,20 @@
+// Why a request failed by itself, as opposed to being spoiled by another.
+import ./limits
+
+// README.md explains each of these to callers.
+pub type Kind =
+  | worker_error
+  | no_worker
+  | worker_lost
+  | timeout
+  | bad_answer
+  | missing
+  | not_a_list
+  | too_large
+  | overloaded
+
+pub type Failure { pub readonly kind: Kind, pub readonly message: Text }
+
+pub fn Failure.new(kind: Kind, message: Str) -> Failure {
+  Failure { kind, message: message.first_bytes(limits.max_message_size) }
+}

@@ -1,0 +1,126 @@
+// A batch's requests, and what a path finds in them.
+//
+// Requests are kept in one list, and an id is an index into it. Each call begins as one request,
+// whose id is the call's index. A call with `each` then fans out, to a request for each item.
+import json
+import ./failure { Failure }
+import ./pointer { Pointer, Step }
+
+pub type RequestId = Size
+
+// `position` has an index for each list that was fanned out over to reach this request.
+pub data Request { call: Size, position: List<Size> = [], state: State = :waiting }
+
+// An `origin` is always a request that failed by itself.
+pub type State =
+  | waiting
+  | sent
+  | answered(json.Tree)
+  | failed(Failure)
+  | spoiled(origin: RequestId)
+  | fanned(items: Items, whole: Status)
+
+// The requests that a fan-out made, whose ids are consecutive.
+pub data Items { first: RequestId, count: Size }
+
+// Whether all of a request's answer can be used.
+pub type Status = pending | good | bad(origin: RequestId)
+
+pub fn status(requests: [Request], id: RequestId) -> Status {
+  match requests[id].state {
+    :waiting | :sent => :pending
+    :answered(_) => :good
+    :failed(_) => :bad(id)
+    :spoiled(origin) => :bad(origin)
+    :fanned(_, whole) => whole
+  }
+}
+
+// The one request that a path depends on. The steps after `steps_taken` lead into its answer.
+pub data Source { id: RequestId, steps_taken: Size }
+
+// Follows a path through fan-outs for as long as it can, so that "totals/2/votes" depends on the
+// third total alone. Returns none if a fan-out has no such item.
+pub fn find_source(requests: [Request], call: Size, steps: [Step], position: [Size]) -> Source? {
+  var id: RequestId = call
+  for at, step in steps {
+    :fanned(items, _) = requests[id].state else return Source { id, steps_taken: at }
+    index = try step.index(position)
+    if not (0 <= index < items.count) { return none }
+    id = items.first + index
+  }
+
+  Source { id, steps_taken: steps.size }
+}
+
+fn descend(value: json.Tree, steps: [Step], position: [Size]) -> read json.Tree? {
+  step = steps.first() else return value
+  if value is :list(items) {
+    return descend(try items.get(try step.index(position)), steps[1..], position)
+  }
+
+  :key(name) = step else return none
+  descend(try value.get(name), steps[1..], position)
+}
+
+// How things stand with something that a request needs.
+pub type Input = ready | waiting(on: RequestId) | spoiled(origin: RequestId) | missing
+
+// Looks at a placeholder of the request at `position`.
+pub fn input(requests: [Request], hole: Pointer, position: [Size]) -> Input {
+  source = find_source(requests, hole.call, hole.steps, position) else return :missing
+  match status(requests, source.id) {
+    :pending => :waiting(source.id)
+    :bad(origin) => :spoiled(origin)
+    :good => {
+      :answered(answer) = requests[source.id].state else return :ready
+      rest = hole.steps[source.steps_taken..]
+      if descend(answer, rest, position) is none { :missing } else { :ready }
+    }
+  }
+}
+
+// Returns the JSON that a placeholder stands for. Its input has to be ready.
+pub fn value_at(requests: [Request], hole: Pointer, position: [Size]) -> Text {
+  source = find_source(requests, hole.call, hole.steps, position) else panic("there's no such item")
+  :answered(answer) = requests[source.id].state else return whole_answer(requests, source.id)
+  value =
+    descend(answer, hole.steps[source.steps_taken..], position) else panic("there's no such value")
+  value.json()
+}
+
+fn whole_answer(requests: [Request], id: RequestId) -> Text {
+  match requests[id].state {
+    :answered(answer) => answer.json()
+    :fanned(items, _) => {
+      answers = List.filled_by(items.count, index => whole_answer(requests, items.first + index))
+      "[{answers.join(",")}]"
+    }
+    :waiting | :sent | :failed(_) | :spoiled(_) => panic("the request has no answer")
+  }
+}
+
+// How things stand with a list that's to be fanned out over.
+pub type ListInput =
+  | ready(count: Size)
+  | waiting(on: RequestId)
+  | spoiled(origin: RequestId)
+  | missing
+  | not_a_list
+
+// Looks at the list that the next star of `each` ranges over, for the request at `position`. Only
+// its length is needed, so an earlier fan-out will do before any of its items has been answered.
+pub fn list_input(requests: [Request], each: Pointer, position: [Size]) -> ListInput {
+  star = each.steps.find(:star(position.size)) else panic("there's no list left to fan out over")
+  source = find_source(requests, each.call, each.steps[..star], position) else return :missing
+  match requests[source.id].state {
+    :waiting | :sent => :waiting(source.id)
+    :failed(_) => :spoiled(source.id)
+    :spoiled(origin) => :spoiled(origin)
+    :fanned(items, _) => :ready(items.count)
+    :answered(answer) => {
+      value = descend(answer, each.steps[source.steps_taken..star], position) else return :missing
+      if value is :list(items) { :ready(items.size) } else { :not_a_list }
+    }
+  }
+}
