@@ -1,0 +1,164 @@
+// The rules by which a batch's requests move on. batch.stet chooses which one to move next.
+import json
+import ./failure { Failure }
+import ./limits
+import ./plan { Call }
+import ./pointer { Pointer }
+import ./request { Input, Items, Request, RequestId, State }
+import ./template
+
+// Tests pass smaller ones.
+pub data Quota {
+  requests: Size = limits.max_requests,
+  value_size: Size = limits.max_value_size,
+  bytes: Size = limits.max_batch_bytes,
+}
+
+pub type Board {
+  pub readonly calls: List<Call>,
+  pub readonly requests: List<Request>,
+  quota: Quota,
+  bytes_used: Int = 0,
+}
+
+pub fn Board.new(take calls: List<Call>, quota: Quota) -> Board {
+  requests = List.filled_by(calls.size, call => Request { call })
+  Board { calls, requests, quota }
+}
+
+// Returns the arguments to send for a waiting request, if all of its placeholders can be filled.
+// Otherwise the first one that can't decides whether it goes on waiting, is spoiled or fails.
+pub fn Board.fill(edit self, id: RequestId) -> Text? {
+  require id < @requests.size and @requests[id].state is :waiting
+
+  args = @calls[@requests[id].call].args
+  position = @requests[id].position
+  if held_back(@requests, args.holes, position) is some(state) {
+    @requests[id].state = state
+    return none
+  }
+
+  // Arguments that turn out too large count against the quota too, since they took work to build.
+  var values = List<Text>(), size = args.pieces.sum(piece => piece.size)
+  for hole in args.holes {
+    if @size_failure(size) is not none { break }
+    value = request.value_at(@requests, hole, position)
+    size += value.size
+    @bytes_used += value.size
+    values.push(value)
+  }
+
+  if @size_failure(size) is some(failure) {
+    @requests[id].state = :failed(failure)
+    return none
+  }
+
+  @requests[id].state = :sent
+  args.fill(values)
+}
+
+// Returns the state of a request that can't be sent, or none if it can.
+fn held_back(requests: [Request], holes: [Pointer], position: [Size]) -> State? {
+  for hole in holes {
+    match request.input(requests, hole, position) {
+      :ready => {}
+      :waiting(_) => return :waiting
+      :spoiled(origin) => return :spoiled(origin)
+      :missing => return :failed(Failure(:missing, "there's nothing at {hole.text}"))
+    }
+  }
+
+  none
+}
+
+fn Board.size_failure(self, value_size: Int) -> Failure? {
+  if value_size > @quota.value_size {
+    Failure(:too_large, "the arguments or the answer are over {@quota.value_size} bytes")
+  } else if @bytes_used > @quota.bytes {
+    @quota.out_of_bytes()
+  } else {
+    none
+  }
+}
+
+fn Quota.out_of_bytes(self) -> Failure { Failure(:too_large, "the batch is over {@bytes} bytes") }
+
+// Makes a request for each item of the list that a waiting request ranges over, if that's known.
+pub fn Board.fan_out(edit self, id: RequestId) {
+  require id < @requests.size and @requests[id].state is :waiting
+
+  each = @calls[@requests[id].call].each else panic("the call doesn't fan out")
+  match request.list_input(@requests, each, @requests[id].position) {
+    :waiting(_) => {}
+    :spoiled(origin) => @requests[id].state = :spoiled(origin)
+    :missing => @give_up(id, Failure(:missing, "there's nothing at {each.text}"))
+    :not_a_list => @give_up(id, Failure(:not_a_list, "there's no list for {each.text}"))
+    :ready(count) => {
+      // Counting the unfilled arguments now also limits the work of following their paths.
+      call = @calls[@requests[id].call]
+      bytes = count * (call.args.unfilled_size() + each.text.size)
+      if @requests.size + count > @quota.requests {
+        @give_up(id, Failure(:too_large, "the batch is over {@quota.requests} requests"))
+      } else if @bytes_used + bytes > @quota.bytes {
+        @give_up(id, @quota.out_of_bytes())
+      } else {
+        @bytes_used += bytes
+        @add_items(id, count)
+      }
+    }
+  }
+}
+
+fn Board.add_items(edit self, id: RequestId, count: Size) {
+  require id < @requests.size and @requests[id].state is :waiting
+
+  call = @requests[id].call
+  position = @requests[id].position
+  items = List.filled_by(count, index => Request { call, position: position + [index] })
+  @requests[id].state = :fanned(Items { first: @requests.size, count }, :pending)
+  @requests.append(items)
+}
+
+// Works out the status of a fan-out as a whole, which is that of its first item that isn't good.
+pub fn Board.gather(edit self, id: RequestId) {
+  :fanned(items, :pending) = @requests[id].state else panic("the request isn't waiting for items")
+  whole = status_of_all(@requests, items)
+  @requests[id].state = :fanned(items, whole)
+}
+
+fn status_of_all(requests: [Request], items: Items) -> request.Status {
+  for item in items.first..items.first + items.count {
+    status = request.status(requests, item)
+    if status is not :good { return status }
+  }
+
+  :good
+}
+
+// Records a worker's answer, which is JSON text.
+pub fn Board.answer(edit self, id: RequestId, text: Str) {
+  require id < @requests.size and @requests[id].state is :sent
+
+  // An answer that's too large by itself is dropped unread, and so takes nothing from the others.
+  if text.size <= @quota.value_size { @bytes_used += text.size }
+  if @size_failure(text.size) is some(failure) { return @give_up(id, failure) }
+
+  value = parse_answer(text) catch failure { return @give_up(id, failure) }
+  @requests[id].state = :answered(value)
+}
+
+fn parse_answer(text: Str) -> json.Tree fails Failure {
+  value = json.parse(text).tree() catch e { fail Failure(:bad_answer, e.public_message()) }
+  if template.has_marker(value) {
+    fail Failure(:bad_answer, "the answer has a member named $from")
+  }
+
+  value
+}
+
+// Makes a request that's still open the origin of a failure.
+pub fn Board.give_up(edit self, id: RequestId, take failure: Failure) {
+  require id < @requests.size and @requests[id].state is :waiting | :sent
+
+  @requests[id].state = :failed(failure)
+}
