@@ -18,3 +18,6 @@ pub type Failure { pub readonly kind: Kind, pub readonly message: Text }
 pub fn Failure.new(kind: Kind, message: Str) -> Failure {
   Failure { kind, message: message.first_bytes(limits.max_message_size) }
 }
+
+// What came of a request that was passed along. An answer is JSON text.
+pub type Outcome = answer(Text) | failure(Failure)

@@ -1,0 +1,126 @@
+// Runs one batch, by moving each request on as soon as it can.
+//
+// A request waits for one other at a time, and remembers how many of its inputs it has already seen
+// to be ready. So an answer costs work only for the requests that were waiting for it.
+import ./board { Board, Quota }
+import ./failure { Failure, Outcome }
+import ./plan { Call }
+import ./request { RequestId }
+
+// A request that's ready for a worker. `args` is JSON text.
+pub data Ready { request: RequestId, method: Text, args: Text }
+
+pub type Batch {
+  pub readonly board: Board,
+  due: Deque<RequestId>,                             // requests that may be able to move on
+  waiters: Map<RequestId, List<RequestId>> = Map(),  // by the request that they wait for
+  inputs_seen: Map<RequestId, Size> = Map(),
+  unanswered: Size = 0,
+}
+
+pub fn Batch.new(take calls: List<Call>) -> Batch {
+  var due = Deque<RequestId>()
+  for id in 0..calls.size { due.push_back(id) }
+  Batch { board: Board(calls, Quota {}), due }
+}
+
+pub fn Batch.is_done(self) -> Bool { @due.is_empty() and @unanswered == 0 }
+
+// Does all that can be done without another answer, and returns the requests that became ready.
+pub fn Batch.advance(edit self) -> List<Ready> {
+  var ready = List<Ready>()
+  while @due.pop_front() is some(id) {
+    call = @board.requests[id].call
+    if @board.requests[id].state is :fanned(items, _) {
+      @gather(id, items)
+    } else if @board.requests[id].position.size < @board.calls[call].depth() {
+      @fan_out(id)
+    } else if @fill(id) is some(args) {
+      @unanswered += 1
+      ready.push(Ready { request: id, method: @board.calls[call].method, args })
+    }
+  }
+
+  ready
+}
+
+fn Batch.fill(edit self, id: RequestId) -> Text? {
+  waiting = @board.requests[id]
+  holes = @board.calls[waiting.call].args.holes
+  for at in (@inputs_seen.get(id) else 0)..holes.size {
+    match request.input(@board.requests, holes[at], waiting.position) {
+      :ready => {}
+      :spoiled(_) | :missing => break
+      :waiting(other) => {
+        @wait(id, other, at)
+        return none
+      }
+    }
+  }
+
+  @wake_waiters(id)
+  @board.fill(id)
+}
+
+fn Batch.fan_out(edit self, id: RequestId) {
+  waiting = @board.requests[id]
+  each = @board.calls[waiting.call].each else panic("the call doesn't fan out")
+  if request.list_input(@board.requests, each, waiting.position) is :waiting(other) {
+    return @wait(id, other, 0)
+  }
+
+  @board.fan_out(id)
+  if @board.requests[id].state is :fanned(items, _) {
+    for item in items.first..items.first + items.count { @due.push_back(item) }
+    @due.push_back(id)
+  }
+
+  @wake_waiters(id)
+}
+
+fn Batch.gather(edit self, id: RequestId, items: request.Items) {
+  for at in (@inputs_seen.get(id) else 0)..items.count {
+    match request.status(@board.requests, items.first + at) {
+      :good => {}
+      :bad(_) => break
+      :pending => return @wait(id, items.first + at, at)
+    }
+  }
+
+  @board.gather(id)
+  @wake_waiters(id)
+}
+
+fn Batch.wait(edit self, id: RequestId, other: RequestId, inputs_seen: Size) {
+  @waiters.get_or_insert(other, []).push(id)
+  @inputs_seen[id] = inputs_seen
+}
+
+fn Batch.wake_waiters(edit self, id: RequestId) {
+  waiters = @waiters.swap_remove(id) else return
+  for waiter in waiters { @due.push_back(waiter) }
+}
+
+// Records what came of a request that `advance` returned. Call `advance` again afterward.
+pub fn Batch.settle(edit self, id: RequestId, outcome: Outcome) {
+  match outcome {
+    :answer(text) => @board.answer(id, text)
+    :failure(why) => @board.give_up(id, why)
+  }
+
+  @unanswered -= 1
+  @wake_waiters(id)
+}
+
+// Ends the batch. Each unanswered request fails, and spoils those that depend on it.
+pub fn Batch.time_out(edit self) {
+  require @due.is_empty()
+
+  for id in 0..@board.requests.size {
+    if @board.requests[id].state is :sent {
+      @settle(id, :failure(Failure(:timeout, "no worker answered in time")))
+    }
+  }
+
+  if not @advance().is_empty() { panic("a failure made a request ready") }
+}

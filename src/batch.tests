@@ -1,0 +1,59 @@
+import ./reply
+
+fn batch_of(calls: [Str]) -> Batch { Batch(plan.parse("\{\"calls\":[{calls.join(",")}]}")) }
+
+// Returns the arguments of the requests that this outcome makes ready.
+fn Batch.after(edit self, id: RequestId, outcome: Outcome) -> List<Text> {
+  @settle(id, outcome)
+  @advance().map(ready => ready.args)
+}
+
+// Requests 4 and 5, the two districts' totals, have been sent. Their winners will be 6 and 7.
+fn election() -> Batch {
+  var batch = batch_of([
+    `{"name":"districts","method":"m"}`,
+    `{"name":"totals","method":"m","each":"districts/*","args":{"$from":"districts/*"}}`,
+    `{"name":"winners","method":"m","each":"totals/*","args":{"$from":"totals/*"},"keep":true}`,
+    `{"name":"sum","method":"m","args":{"$from":"totals"},"keep":true}`,
+  ])
+  expect batch.advance() == [Ready { request: 0, method: "m", args: "null" }]
+  expect batch.after(0, :answer(`["N","S"]`)) == [`"N"`, `"S"`]
+  batch
+}
+
+test "each item moves on without the others, and lists keep their order" {
+  var batch = election()
+  expect batch.after(5, :answer("20")) == ["20"]
+  expect batch.after(7, :answer(`"Bo"`)).is_empty()
+  expect batch.after(4, :answer("10")) == ["10", "[10,20]"]
+  expect batch.after(3, :answer("30")).is_empty() and not batch.is_done()
+  expect batch.after(6, :answer(`"Al"`)).is_empty() and batch.is_done()
+  expect reply.line(batch.board).trim()
+    == `{"answers":{"winners":{"items":[{"ok":"Al"},{"ok":"Bo"}]},"sum":{"ok":30}}}`
+}
+
+test "a timeout spoils only what depends on the late request" {
+  var batch = election()
+  expect batch.after(4, :answer("10")) == ["10"]
+  expect batch.after(6, :answer(`"Al"`)).is_empty()
+  batch.time_out()
+  expect batch.is_done()
+
+  late = `{"call":"totals","at":[1],"kind":"timeout","message":"no worker answered in time"}`
+  expected = `{"answers":{"winners":{"items":[{"ok":"Al"},{"spoiled":X}]},"sum":{"spoiled":X}}}`
+  expect reply.line(batch.board).trim() == expected.replace("X", late)
+}
+
+test "the end of the longest chain names the failure at its start" {
+  var calls: List<Text> = [`{"name":"c0","method":"m"}`]
+  for i in 1..10_000 {
+    args = "\{\"$from\":\"c{i - 1}\"}"
+    calls.push("\{\"name\":\"c{i}\",\"method\":\"m\",\"args\":{args},\"keep\":{i == 9999}}")
+  }
+
+  var batch = batch_of([calls.join(",")])
+  expect batch.advance().size == 1
+  expect batch.after(0, :failure(Failure(:worker_error, "no"))).is_empty() and batch.is_done()
+  cause = `{"call":"c0","at":[],"kind":"worker_error","message":"no"}`
+  expect reply.line(batch.board).trim() == `{"answers":{"c9999":{"spoiled":` + cause + "}}}"
+}
