@@ -22,7 +22,7 @@ data Hello is Json { token: Text, serve: Methods, slots: Slots = 16 }
 unique type Registration { id: WorkerId } cleanup unregister(id)
 
 fn unregister(id: WorkerId) {
-  shared_state.change(Shared, (hub, _) => hub.remove_worker(id))
+  shared_state.change(Shared, (hub, tx) => hub.remove_worker(edit tx, id))
 }
 
 pub fn handle_connection(edit connection: listener.Connection, tokens: config.Tokens) {

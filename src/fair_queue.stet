@@ -1,0 +1,50 @@
+// A queue in which owners take turns, so that one batch's large fan-out can't hold up the others.
+import shared_state { KeyQueue, Queue, Table, Visitor }
+
+// An owner is in `turns` and `lines` for just as long as it has items.
+pub type FairQueue<K: Key + Copy + Owned, T: Copy + Owned> {
+  turns: KeyQueue<K>,
+  lines: Table<K, Queue<T>>,
+}
+
+pub fn FairQueue.new<K: Key + Copy + Owned, T: Copy + Owned>() -> FairQueue<K, T> {
+  FairQueue { turns: KeyQueue(), lines: Table() }
+}
+
+pub fn FairQueue.visit(edit self, edit visitor: Visitor) {
+  @turns.visit(edit visitor)
+  @lines.visit_with_rows(edit visitor, (line, inner) => line.visit(edit inner))
+}
+
+pub fn FairQueue.is_empty(self) -> Bool { @turns.is_empty() }
+
+pub fn FairQueue.has(self, owner: K) -> Bool { @turns.has(owner) }
+
+pub fn FairQueue.push(edit self, owner: K, take item: T) {
+  @turns.push_back(owner)
+  @lines.get_or_insert(owner, Queue()).push_back(item)
+}
+
+pub fn FairQueue.pop(edit self) -> T? {
+  owner = try @turns.pop_front()
+  item = @lines.at_to_edit(owner).pop_front()
+  if @lines.at(owner).is_empty() { @lines.remove(owner) } else { @turns.push_back(owner) }
+  item
+}
+
+pub fn FairQueue.remove(edit self, owner: K) {
+  @turns.remove(owner)
+  @lines.remove(owner)
+}
+
+test "owners take turns, and each one's items stay in order" {
+  var queue: FairQueue<Int, Int> = FairQueue()
+  for item in [11, 12, 13, 21, 31, 32, 41] { queue.push(item / 10, item) }
+  queue.remove(2)
+  expect queue.has(1) and not queue.has(2)
+
+  var order = List<Int>()
+  while queue.pop() is some(item) { order.push(item) }
+  expect order == [11, 31, 41, 12, 32, 13]
+  expect queue.is_empty() and queue.lines.is_empty()
+}

@@ -1,0 +1,84 @@
+fn Hub.hire(edit self, methods: List<Text>, slots: Slots) -> WorkerId {
+  @add_worker(Set.of(methods), slots)
+}
+
+// Opens a batch whose request i calls `methods[i]`.
+fn Hub.ask(edit self, methods: [Str], args: Str = "null") -> BatchId {
+  var tx = Tx.for_test()
+  id = @open_batch()
+  @submit(edit tx, id, List.filled_by(methods.size, i => Ready {
+    request: i,
+    method: methods[i],
+    args,
+  }))
+
+  id
+}
+
+fn Hub.reply(edit self, id: WorkerId, number: Int, answer: Str) -> Bool {
+  var tx = Tx.for_test()
+  @answer(edit tx, id, number, :answer(answer))
+}
+
+fn Hub.news(edit self, id: BatchId) -> List<Text> {
+  @take_outcomes(id).map(settled => match settled.outcome {
+    :answer(text) => "{settled.request} {text}"
+    :failure(why) => "{settled.request} {why.kind.name}"
+  })
+}
+
+test "batches take turns, and each gets its own answers" {
+  var hub = Hub {}
+  worker = hub.hire(["m"], 2)
+  large = hub.ask(["m", "m", "m"], "1")
+  small = hub.ask(["m", "other"], "2")
+  expect hub.assign(worker, 100).map(each => each.args) == ["1", "2"]
+  expect not hub.has_work(worker)
+  expect hub.reply(worker, 2, "20") and hub.reply(worker, 1, "10") and hub.has_work(worker)
+  expect hub.news(large) == ["0 10"]
+  expect hub.news(small) == ["1 no_worker", "0 20"]
+}
+
+test "a worker's methods take turns" {
+  var hub = Hub {}
+  worker = hub.hire(["a", "b"], 9)
+  _ = hub.ask(["a", "a", "a", "b"])
+  expect hub.assign(worker, 1).map(each => each.method) == ["a"]
+  expect hub.assign(worker, 100).map(each => each.method) == ["b", "a", "a"]
+}
+
+test "a worker can't answer twice, or answer for another" {
+  var hub = Hub {}
+  first = hub.hire(["m"], 1)
+  second = hub.hire(["m"], 1)
+  id = hub.ask(["m"])
+  number = hub.assign(first, 100)[0].number
+  expect not hub.reply(second, number, "0")
+  expect hub.reply(first, number, "1")
+  expect not hub.reply(first, number, "2")
+  expect hub.news(id) == ["0 1"]
+}
+
+test "a worker that leaves fails what it held, and the last one fails the rest" {
+  var hub = Hub {}, tx = Tx.for_test()
+  first = hub.hire(["m"], 1)
+  second = hub.hire(["m"], 1)
+  id = hub.ask(["m", "m"])
+  expect hub.assign(first, 100).size == 1
+  for _ in 0..2 { hub.remove_worker(edit tx, first) }
+  expect hub.news(id) == ["0 worker_lost"]
+  hub.remove_worker(edit tx, second)
+  expect hub.news(id) == ["1 no_worker"]
+  expect hub.services.is_empty() and hub.workers.is_empty()
+}
+
+test "a closed batch leaves no work, and its late answer reaches nobody" {
+  var hub = Hub {}
+  worker = hub.hire(["m"], 1)
+  closed = hub.ask(["m", "m"])
+  expect hub.assign(worker, 100).size == 1
+  hub.close_batch(closed)
+  later = hub.ask([])
+  expect hub.reply(worker, 1, "1")
+  expect not hub.has_work(worker) and not hub.has_outcomes(later) and hub.inboxes.size() == 1
+}
