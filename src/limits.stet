@@ -1,14 +1,20 @@
-// The sizes and quotas that keep one client from using up the relay.
+// The sizes and quotas that keep one client from using up the relay. Sizes are in bytes.
 
 pub const max_name_size = 64
-pub const max_methods_per_worker = 256
-pub const max_slots = 1024
-pub const max_hello_size = 64 << 10
+pub const max_batch_line_size = 1 << 20
+pub const max_requests = 10_000       // in one batch, counting each call and each item of a fan-out
+pub const max_stars = 8               // in one path, which is how deeply a call can fan out
 pub const max_value_size = 1 << 20    // of an answer, or of a request's filled arguments
 pub const max_batch_bytes = 16 << 20  // of all the arguments and answers in one batch
 pub const max_message_size = 500      // in a failure, which every request that it spoils repeats
-pub const max_requests = 10_000       // in one batch, counting each call and each item of a fan-out
-pub const max_stars = 8               // in one path, which is how deeply a call can fan out
+
+pub const max_hello_size = 64 << 10
+pub const max_methods_per_worker = 256
+pub const max_slots = 1024
+
+// This is far above `max_value_size`, so that a large answer fails only its own request. A longer
+// line ends the worker's connection, and with it other callers' requests.
+pub const max_answer_line_size = 16 << 20
 
 const name_bytes = ascii_set_where(c => c is 'a'..='z' | 'A'..='Z' | '0'..='9' | '_' | '-' | '.')
 

@@ -1,10 +1,13 @@
 // Handles a worker's connection.
 import json { Json }
+import net
 import shared_state
+import tasks
 import server/auth_throttle
 import server/config
 import server/listener
-import ./hub { Shared, WorkerId }
+import ./failure { Failure, Outcome }
+import ./hub { Assignment, Shared, WorkerId }
 import ./limits { Name, Slots }
 import ./wire
 
@@ -13,10 +16,15 @@ pub const options: listener.Options = listener.Options {
   shutdown_timeout: 4s,
 }
 
+const bytes_per_write = 64 << 10
+
 type Methods = List<Name> where 1 <= it.size <= limits.max_methods_per_worker
 
 // A worker's first line.
 data Hello is Json { token: Text, serve: Methods, slots: Slots = 16 }
+
+// Each later line. Whatever is wrong with one that has a good id fails only that request.
+data Answer is Json { id: Int, ok: json.RawJson?, error: json.RawJson? }
 
 // However the connection ends, dropping this takes the worker out of the hub.
 unique type Registration { id: WorkerId } cleanup unregister(id)
@@ -42,12 +50,52 @@ pub fn handle_connection(edit connection: listener.Connection, tokens: config.To
 fn serve(edit connection: listener.Connection, hello: Hello) {
   var methods = Set<Text>()
   for method in hello.serve { methods.add(method) }
-  _registration = Registration {
-    id: shared_state.change(Shared, (hub, _) => hub.add_worker(methods, hello.slots)),
-  }
+  id = shared_state.change(Shared, (hub, _) => hub.add_worker(methods, hello.slots))
+  _registration = Registration { id }
 
   connection.send(wire.line(json.object().put("ready", true)))
+  connection.flush()
+  connection.read_timeout = options.idle_timeout
   connection.idle_timeout = forever  // It may have no work for days. Keepalive drops a dead one.
-  connection.mark_idle()
-  _ = connection.read_line(limits.max_hello_size)
+
+  // A worker may not read its next request until it has written an answer. If one task did both
+  // jobs here, each side could end up waiting for the other to read.
+  socket = connection.socket
+  mistake =
+    tasks.cancel_when(() => read_answers(edit connection, id), () => send_requests(socket, id))
+  connection.send(wire.refusal(mistake))
+}
+
+fn send_requests(socket: net.Conn, id: WorkerId) {
+  while id.notify().wait_until(forever, () => shared_state.read(Shared, hub => hub.has_work(id))) {
+    if tasks.is_canceled() { return }  // Leave the work for a worker that's staying.
+    assignments = shared_state.change(Shared, (hub, _) => hub.assign(id, bytes_per_write))
+    if Net.write(socket, assignments.map(request_line).join("")) is not :sent { return }
+  }
+}
+
+fn request_line(request: Assignment) -> Text {
+  "\{\"id\":{request.number},\"method\":{json.quote(request.method)},\"args\":{request.args}}\n"
+}
+
+// Runs until the worker breaks the protocol, and returns how it did.
+fn read_answers(edit connection: listener.Connection, id: WorkerId) -> Text {
+  loop {
+    connection.mark_idle()
+    line = connection.read_line(limits.max_answer_line_size)
+    answer = json.decode<Answer>(line) catch e { return e.public_message() }
+    outcome = if config.has_memory_for_growth() { answer.outcome() } else { failure.overloaded() }
+    if not shared_state.change(Shared, (hub, tx) => hub.answer(edit tx, id, answer.id, outcome)) {
+      return "request {answer.id} isn't waiting for an answer"
+    }
+  }
+}
+
+fn Answer.outcome(self) -> Outcome {
+  if @error is none and @ok is some(value) { return :answer(value.text()) }
+  if @ok is none and @error is some(error) and json.unquote(error.text()) is some(message) {
+    return :failure(Failure(:worker_error, message))
+  }
+
+  :failure(Failure(:bad_answer, "a worker has to send either ok or an error string"))
 }

@@ -1,0 +1,70 @@
+// Handles a caller's connection: one line in and one line out for each batch.
+import shared_state
+import server/config
+import server/listener
+import ./batch { Batch }
+import ./failure
+import ./hub { BatchId, Shared }
+import ./limits
+import ./plan
+import ./reply
+import ./wire
+
+pub const options: listener.Options = listener.Options {
+  files_per_connection: 0,
+  memory_per_connection: 1 << 20,
+  shutdown_timeout: 4s,
+}
+
+// However a batch ends, dropping this takes its requests out of the hub.
+unique type OpenBatch { id: BatchId } cleanup close(id)
+
+fn close(id: BatchId) { shared_state.change(Shared, (hub, _) => hub.close_batch(id)) }
+
+pub fn handle_connection(edit connection: listener.Connection, timeout: Duration) {
+  loop {
+    connection.mark_idle()
+    line = connection.read_line(limits.max_batch_line_size)
+
+    // A bad line closes the connection, since the client may be speaking some other protocol.
+    calls = plan.parse(line) catch e { return connection.send(wire.refusal(e.public_message())) }
+    var batch = Batch(calls)
+    run(edit connection, edit batch, Clock.monotonic() + timeout)
+    connection.send(reply.line(batch.board))
+    connection.flush()  // Otherwise this reply could be held back until the next batch ends.
+  }
+}
+
+fn run(edit connection: listener.Connection, edit batch: Batch, deadline: MonotonicTime) {
+  id = shared_state.change(Shared, (hub, _) => hub.open_batch())
+  _open_batch = OpenBatch { id }
+  loop {
+    pass_along(edit batch, id)
+    if batch.is_done() { return }
+    time_left = deadline - Clock.monotonic()
+    if time_left <= 0s { return batch.time_out() }
+
+    // A caller that has closed its sending side may still be reading, so that doesn't end the
+    // batch.
+    _ = connection.wait_for(
+      id.notify(),
+      time_left,
+      () => shared_state.read(Shared, hub => hub.has_outcomes(id)),
+    )
+    for settled in shared_state.change(Shared, (hub, _) => hub.take_outcomes(id)) {
+      batch.settle(settled.request, settled.outcome)
+    }
+  }
+}
+
+fn pass_along(edit batch: Batch, id: BatchId) {
+  loop {
+    requests = batch.advance()
+    if requests.is_empty() { return }
+    if config.has_memory_for_growth(requests.sum(ready => ready.args.size)) {
+      return shared_state.change(Shared, (hub, tx) => hub.submit(edit tx, id, requests))
+    }
+
+    for ready in requests { batch.settle(ready.request, failure.overloaded()) }
+  }
+}
