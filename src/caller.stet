@@ -16,6 +16,11 @@ pub const options: listener.Options = listener.Options {
   shutdown_timeout: 4s,
 }
 
+// SIGTERM doesn't end a wait for outcomes, so a batch has to notice it, and then time out soon
+// enough to reply within `shutdown_timeout`.
+const shutdown_check_interval = 1s
+const shutdown_grace = 1s
+
 // However a batch ends, dropping this takes its requests out of the hub.
 unique type OpenBatch { id: BatchId } cleanup close(id)
 
@@ -29,18 +34,20 @@ pub fn handle_connection(edit connection: listener.Connection, timeout: Duration
     // A bad line closes the connection, since the client may be speaking some other protocol.
     calls = plan.parse(line) catch e { return connection.send(wire.refusal(e.public_message())) }
     var batch = Batch(calls)
-    run(edit connection, edit batch, Clock.monotonic() + timeout)
+    run(edit connection, edit batch, timeout)
     connection.send(reply.line(batch.board))
     connection.flush()  // Otherwise this reply could be held back until the next batch ends.
   }
 }
 
-fn run(edit connection: listener.Connection, edit batch: Batch, deadline: MonotonicTime) {
+fn run(edit connection: listener.Connection, edit batch: Batch, timeout: Duration) {
+  var deadline = Clock.monotonic() + timeout
   id = shared_state.change(Shared, (hub, _) => hub.open_batch())
   _open_batch = OpenBatch { id }
   loop {
     pass_along(edit batch, id)
     if batch.is_done() { return }
+    if listener.is_draining() { deadline = min(deadline, Clock.monotonic() + shutdown_grace) }
     time_left = deadline - Clock.monotonic()
     if time_left <= 0s { return batch.time_out() }
 
@@ -48,7 +55,7 @@ fn run(edit connection: listener.Connection, edit batch: Batch, deadline: Monoto
     // batch.
     _ = connection.wait_for(
       id.notify(),
-      time_left,
+      min(time_left, shutdown_check_interval),
       () => shared_state.read(Shared, hub => hub.has_outcomes(id)),
     )
     for settled in shared_state.change(Shared, (hub, _) => hub.take_outcomes(id)) {

@@ -1,5 +1,7 @@
 // These tests run the real main on a simulated network and clock.
-import server/scenarios { checkpoint, connect_to, send_sigterm, write_bytes }
+import json
+import tasks
+import server/scenarios { checkpoint, close, connect_to, send_sigterm, wait, write_bytes }
 
 const token = "0123456789abcdef0123456789abcdef"
 const worker_port = 9000
@@ -96,5 +98,152 @@ test "a shutdown doesn't wait for an idle worker" with scenarios {
     send_sigterm()
     expect since.exit_codes() == [0]
     expect checkpoint().at - since.at < 1000
+  })
+}
+
+// "b" depends on "a", and only "b" is kept.
+const chain = batch_of([
+  `{"name":"a","method":"m"}`,
+  `{"name":"b","method":"m","args":{"$from":"a"},"keep":true}`,
+])
+
+fn is_spoiled_by(reply: Str, kind: Str) -> Bool {
+  reply.starts_with(`{"answers":{"b":{"spoiled":{"call":"a","at":[],"kind":` + json.quote(kind))
+}
+
+fn start_chain() {
+  sign_in("worker", `["m"]`)
+  expect send("phone", chain) == ""
+  expect receive("worker") == `{"id":1,"method":"m","args":null}`
+}
+
+test "a method that nobody serves fails at once" with scenarios {
+  with_relay(() => { expect is_spoiled_by(send("phone", chain), "no_worker") })
+}
+
+test "a refused batch sends nothing to a worker, and closes the connection" with scenarios {
+  with_relay(() => {
+    sign_in("worker", `["m"]`)
+    reply = write_bytes("phone", chain.replace(`"$from":"a"`, `"$from":"b"`) + "\n{chain}\n", 1s)
+    expect reply.bytes().starts_with(`{"refused":`) and reply.is_closed()
+    expect receive("worker") == ""
+  })
+}
+
+test "null is an answer like any other" with scenarios {
+  with_relay(() => {
+    start_chain()
+    expect send("worker", `{"id":1,"ok":null}`) == `{"id":2,"method":"m","args":null}`
+  })
+}
+
+test "a bad answer fails its own request, and the worker stays" with scenarios {
+  answer = each(
+    `{"id":1}`,
+    `{"id":1,"ok":1,"error":"x"}`,
+    `{"id":1,"error":7}`,
+    `{"id":1,"ok":{"$from":"a"}}`,
+  )
+  with_relay(() => {
+    start_chain()
+    reply = write_bytes("worker", "{answer}\n", 1s)
+    expect reply.bytes().is_empty() and not reply.is_closed()
+    expect is_spoiled_by(receive("phone"), "bad_answer")
+  })
+}
+
+test "a worker that leaves or breaks the protocol loses its request, which isn't sent again"
+    with scenarios {
+  last_line = each("", "nonsense", `{"id":2,"ok":1}`)
+  with_relay(() => {
+    start_chain()
+    sign_in("spare", `["m"]`)
+    if last_line == "" {
+      close("worker")
+    } else {
+      expect send("worker", last_line).starts_with(`{"refused":`)
+    }
+
+    expect is_spoiled_by(receive("phone"), "worker_lost")
+    expect receive("spare") == ""
+  })
+}
+
+test "a batch times out, and its late answer isn't taken for the next one's" with scenarios {
+  with_relay(() => {
+    start_chain()
+    wait(27s)
+    expect receive("phone") == ""
+    expect is_spoiled_by(receive("phone"), "timeout")
+
+    expect send("phone", chain) == ""
+    expect receive("worker") == `{"id":2,"method":"m","args":null}`
+    expect send("worker", `{"id":1,"ok":"late"}`) == ""
+    expect send("worker", `{"id":2,"ok":"new"}`) == `{"id":3,"method":"m","args":"new"}`
+  })
+}
+
+test "a reply isn't held back by the batch that was sent after it" with scenarios {
+  with_relay(() => {
+    sign_in("worker", `["m"]`)
+    expect send("phone", "{batch_of([])}\n{chain}") == `{"answers":{}}`
+  })
+}
+
+test "a worker that has been idle for long is sent no more than its slots" with scenarios {
+  with_relay(() => {
+    sign_in("worker", `["m"]`, slots: 1)
+    wait(5m)
+    for phone in ["first", "second"] { expect send(phone, chain) == "" }
+    expect receive("worker") == `{"id":1,"method":"m","args":null}`
+    expect send("worker", `{"id":1,"error":"no"}`) == `{"id":2,"method":"m","args":null}`
+  })
+}
+
+test "a batch that's running at a shutdown still gets its reply" with scenarios {
+  with_relay(() => {
+    start_chain()
+    send_sigterm()
+    expect is_spoiled_by(receive("phone"), "timeout")
+  })
+}
+
+// Answers each request with its own arguments, newest first, until no more come.
+fn echo_backward(worker: Str) {
+  var requests = receive(worker)
+  while requests != "" {
+    var answers = List<Text>()
+    for line in requests.lines().reversed() {
+      request = json.parse(line)
+      answers.push("\{\"id\":{request.at("id").int()},\"ok\":{request.at("args").json()}}")
+    }
+
+    requests = send(worker, answers.join("\n"))
+  }
+}
+
+fn expect_own_list(phone: Int) {
+  page = batch_of([
+    `{"name":"a","method":"m","args":[N1,N2,N3]}`.replace("N", "{phone}"),
+    `{"name":"b","method":"m","each":"a/*","args":{"$from":"a/*"},"keep":true}`,
+  ])
+  reply = scenarios.write_bytes_until(
+    "phone-{phone}",
+    "{page}\n",
+    10s,
+    so_far => so_far.bytes().has('\n'),
+  )
+  expected = `{"answers":{"b":{"items":[{"ok":N1},{"ok":N2},{"ok":N3}]}}}`
+  expect reply.bytes().utf8_lossy().trim() == expected.replace("N", "{phone}")
+}
+
+// With `only: []` there are no faults, and just the order of the tasks changes from run to run.
+test "callers that share workers at the same time each get their own answers, in order"
+    with scenarios {
+  with_relay(() => {
+    for index in 0..2 { sign_in("worker-{index}", `["m"]`, slots: 3) }
+    _ = simulate(only: [], () => tasks.map_index(5, index => {
+      if index < 2 { echo_backward("worker-{index}") } else { expect_own_list(index) }
+    }))
   })
 }
