@@ -18,7 +18,9 @@ pub type Board {
   pub readonly calls: List<Call>,
   pub readonly requests: List<Request>,
   quota: Quota,
-  bytes_used: Int = 0,
+  // These are counted apart, so that too many requests can't cost earlier ones their answers.
+  argument_bytes: Int = 0,
+  answer_bytes: Int = 0,
 }
 
 pub fn Board.new(take calls: List<Call>, quota: Quota) -> Board {
@@ -41,14 +43,14 @@ pub fn Board.fill(edit self, id: RequestId) -> Text? {
   // Arguments that turn out too large count against the quota too, since they took work to build.
   var values = List<Text>(), size = args.pieces.sum(piece => piece.size)
   for hole in args.holes {
-    if @size_failure(size) is not none { break }
+    if @quota.size_failure(size, @argument_bytes) is not none { break }
     value = request.value_at(@requests, hole, position)
     size += value.size
-    @bytes_used += value.size
+    @argument_bytes += value.size
     values.push(value)
   }
 
-  if @size_failure(size) is some(failure) {
+  if @quota.size_failure(size, @argument_bytes) is some(failure) {
     @requests[id].state = :failed(failure)
     return none
   }
@@ -71,11 +73,11 @@ fn held_back(requests: [Request], holes: [Pointer], position: [Size]) -> State? 
   none
 }
 
-fn Board.size_failure(self, value_size: Int) -> Failure? {
-  if value_size > @quota.value_size {
-    Failure(:too_large, "the arguments or the answer are over {@quota.value_size} bytes")
-  } else if @bytes_used > @quota.bytes {
-    @quota.out_of_bytes()
+fn Quota.size_failure(self, size: Int, batch_total: Int) -> Failure? {
+  if size > @value_size {
+    Failure(:too_large, "the arguments or the answer are over {@value_size} bytes")
+  } else if batch_total > @bytes {
+    @out_of_bytes()
   } else {
     none
   }
@@ -99,10 +101,10 @@ pub fn Board.fan_out(edit self, id: RequestId) {
       bytes = count * (call.args.unfilled_size() + each.text.size)
       if @requests.size + count > @quota.requests {
         @give_up(id, Failure(:too_large, "the batch is over {@quota.requests} requests"))
-      } else if @bytes_used + bytes > @quota.bytes {
+      } else if @argument_bytes + bytes > @quota.bytes {
         @give_up(id, @quota.out_of_bytes())
       } else {
-        @bytes_used += bytes
+        @argument_bytes += bytes
         @add_items(id, count)
       }
     }
@@ -139,10 +141,11 @@ fn status_of_all(requests: [Request], items: Items) -> request.Status {
 pub fn Board.answer(edit self, id: RequestId, text: Str) {
   require id < @requests.size and @requests[id].state is :sent
 
-  // An answer that's too large by itself is dropped unread, and so takes nothing from the others.
-  if text.size <= @quota.value_size { @bytes_used += text.size }
-  if @size_failure(text.size) is some(failure) { return @give_up(id, failure) }
+  if @quota.size_failure(text.size, @answer_bytes + text.size) is some(failure) {
+    return @give_up(id, failure)
+  }
 
+  @answer_bytes += text.size
   value = parse_answer(text) catch failure { return @give_up(id, failure) }
   @requests[id].state = :answered(value)
 }

@@ -68,17 +68,29 @@ test "an answer or arguments may be as large as the quota, and no larger" {
 }
 
 test "a fan-out that doesn't fit fails alone" {
-  var board = started(each(Quota { requests: 5 }, Quota { bytes: 24 }))
+  var board = started(each(Quota { requests: 5 }, Quota { bytes: 17 }))
   board.answer(0, "[1,2,3]")
   board.fan_out(2)
   expect board.failure_kind(2) == :too_large
   expect board.fill(1) == "[1,[1,2,3]]"
 }
 
-test "a batch stops sending once it has used up its bytes" {
-  var board = started(Quota { requests: 6, bytes: 26 })
+test "a batch stops sending once it has used up its bytes, but still takes answers" {
+  var board = started(Quota { requests: 6, bytes: 19 })
   board.answer(0, "[1,2,3]")
   board.fan_out(2)
   expect board.fill(3) == "1"
   expect board.fill(4) is none and board.failure_kind(4) == :too_large
+  board.answer(3, "10")
+  expect request.status(board.requests, 3) == :good
+}
+
+test "an answer that doesn't fit in the batch leaves room for one that does" {
+  var board = started(Quota { bytes: 14 })
+  board.answer(0, "[1,2]")
+  board.fan_out(2)
+  expect board.fill(3) == "1" and board.fill(4) == "2"
+  board.answer(3, "1234567890")
+  board.answer(4, "123456789")
+  expect board.failure_kind(3) == :too_large and request.status(board.requests, 4) == :good
 }

@@ -5,7 +5,7 @@ pub const max_batch_line_size = 1 << 20
 pub const max_requests = 10_000       // in one batch, counting each call and each item of a fan-out
 pub const max_stars = 8               // in one path, which is how deeply a call can fan out
 pub const max_value_size = 1 << 20    // of an answer, or of a request's filled arguments
-pub const max_batch_bytes = 16 << 20  // of all the arguments and answers in one batch
+pub const max_batch_bytes = 16 << 20  // of a batch's arguments, and again of its answers
 pub const max_message_size = 500      // in a failure, which every request that it spoils repeats
 
 pub const max_hello_size = 64 << 10
