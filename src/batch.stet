@@ -27,9 +27,11 @@ pub fn Batch.new(take calls: List<Call>) -> Batch {
 pub fn Batch.is_done(self) -> Bool { @due.is_empty() and @unanswered == 0 }
 
 // Does all that can be done without another answer, and returns the requests that became ready.
-pub fn Batch.advance(edit self) -> List<Ready> {
+// That can take a second, so it calls `between_steps`, where a server lets other tasks run.
+pub fn Batch.advance(edit self, between_steps: fn() = carry_on) -> List<Ready> {
   var ready = List<Ready>()
   while @due.pop_front() is some(id) {
+    between_steps()
     call = @board.requests[id].call
     if @board.requests[id].state is :fanned(items, _) {
       @gather(id, items)
@@ -43,6 +45,8 @@ pub fn Batch.advance(edit self) -> List<Ready> {
 
   ready
 }
+
+pub fn carry_on() {}
 
 fn Batch.fill(edit self, id: RequestId) -> Text? {
   waiting = @board.requests[id]

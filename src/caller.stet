@@ -1,5 +1,6 @@
 // Handles a caller's connection: one line in and one line out for each batch.
 import shared_state
+import tasks
 import server/config
 import server/listener
 import ./batch { Batch }
@@ -59,6 +60,7 @@ fn run(edit connection: listener.Connection, edit batch: Batch, timeout: Duratio
       () => shared_state.read(Shared, hub => hub.has_outcomes(id)),
     )
     for settled in shared_state.change(Shared, (hub, _) => hub.take_outcomes(id)) {
+      let_others_run()
       batch.settle(settled.request, settled.outcome)
     }
   }
@@ -66,7 +68,7 @@ fn run(edit connection: listener.Connection, edit batch: Batch, timeout: Duratio
 
 fn pass_along(edit batch: Batch, id: BatchId) {
   loop {
-    requests = batch.advance()
+    requests = batch.advance(let_others_run)
     if requests.is_empty() { return }
     if config.has_memory_for_growth(requests.sum(ready => ready.args.size)) {
       return shared_state.change(Shared, (hub, tx) => hub.submit(edit tx, id, requests))
@@ -75,3 +77,6 @@ fn pass_along(edit batch: Batch, id: BatchId) {
     for ready in requests { batch.settle(ready.request, failure.overloaded()) }
   }
 }
+
+// If the task has been canceled, its next wait on the connection ends it.
+fn let_others_run() { _ = tasks.yield_now() }
