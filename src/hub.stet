@@ -1,5 +1,7 @@
 // The state that all connections share. It carries ready requests to workers, and outcomes back to
 // their batches. A batch's own state stays with its caller's task, so no placeholder comes here.
+//
+// Whatever may be large is Frozen, so that a change doesn't copy it.
 import shared_state { Queue, SharedState, Table, Tx, Visitor }
 import tasks
 import ./batch { Ready }
@@ -19,7 +21,7 @@ const outcome_added = tasks.Notify.new()
 
 // Where a request's outcome has to go.
 data Ticket { batch: BatchId, request: RequestId }
-data Job { ticket: Ticket, args: Text }
+data Job { ticket: Ticket, args: Frozen<Text> }
 
 // A request as its worker is sent it. The worker's answer repeats the `number`.
 pub data Assignment { number: Int, method: Text, args: Text }
@@ -39,7 +41,7 @@ type Worker {
 pub type Hub {
   services: Table<Text, Service> = Table(),
   workers: Table<WorkerId, Worker> = Table(),
-  inboxes: Table<BatchId, Queue<Settled>> = Table(),
+  inboxes: Table<BatchId, Queue<Frozen<Settled>>> = Table(),
   last_id: Int = 0,
 }
 
@@ -76,7 +78,7 @@ pub fn Hub.submit(edit self, edit tx: Tx, id: BatchId, requests: [Ready]) {
   for ready in requests {
     ticket = Ticket { batch: id, request: ready.request }
     if edit @services.get_to_edit(ready.method) is some(service) {
-      service.jobs.push(id, Job { ticket, args: ready.args })
+      service.jobs.push(id, Job { ticket, args: Frozen.of(ready.args) })
       methods.add(ready.method)
     } else {
       @deliver(edit tx, ticket, no_worker(ready.method))
@@ -92,7 +94,7 @@ fn no_worker(method: Str) -> Outcome { :failure(Failure(:no_worker, "no worker s
 
 fn Hub.deliver(edit self, edit tx: Tx, ticket: Ticket, take outcome: Outcome) {
   edit inbox = @inboxes.get_to_edit(ticket.batch) else return  // The batch has ended.
-  inbox.push_back(Settled { request: ticket.request, outcome })
+  inbox.push_back(Frozen.of(Settled { request: ticket.request, outcome }))
   tx.wake_all(ticket.batch.notify())
 }
 
@@ -101,7 +103,7 @@ pub fn Hub.has_outcomes(self, id: BatchId) -> Bool { not @inboxes.at(id).is_empt
 pub fn Hub.take_outcomes(edit self, id: BatchId) -> List<Settled> {
   edit inbox = @inboxes.at_to_edit(id)
   var outcomes = List<Settled>()
-  while inbox.pop_front() is some(settled) { outcomes.push(settled) }
+  while inbox.pop_front() is some(settled) { outcomes.push(settled.value) }
   outcomes
 }
 
@@ -158,8 +160,8 @@ pub fn Hub.assign(edit self, id: WorkerId, enough_bytes: Int) -> List<Assignment
     worker.next_method = at + 1
     worker.last_number += 1
     worker.unanswered.put(worker.last_number, job.ticket)
-    bytes += job.args.size
-    assignments.push(Assignment { number: worker.last_number, method, args: job.args })
+    bytes += job.args.value.size
+    assignments.push(Assignment { number: worker.last_number, method, args: job.args.value })
   }
 
   assignments
