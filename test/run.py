@@ -1,0 +1,192 @@
+#!/usr/bin/env python3
+"""Runs the built relay over real sockets, at its largest sizes and with many clients at once."""
+import json
+import os
+import socket
+import struct
+import subprocess
+import threading
+import time
+from concurrent.futures import ThreadPoolExecutor
+
+CALLER_PORT = int(os.environ["PORT"])
+WORKER_PORT = CALLER_PORT + 1
+TOKEN = os.urandom(16).hex()
+MIB = 1 << 20
+
+
+class Peer:
+    def __init__(self, port=CALLER_PORT):
+        self.socket = socket.create_connection(("127.0.0.1", port), timeout=60)
+        self.socket.setsockopt(socket.IPPROTO_TCP, socket.TCP_NODELAY, 1)
+        self.lines = self.socket.makefile("rb")
+
+    def send(self, message):
+        self.socket.sendall(json.dumps(message, separators=(",", ":")).encode() + b"\n")
+
+    def receive(self):
+        return json.loads(self.lines.readline())
+
+
+def sign_in(methods, slots):
+    worker = Peer(WORKER_PORT)
+    worker.send({"token": TOKEN, "serve": methods, "slots": slots})
+    assert worker.receive() == {"ready": True}
+    return worker
+
+
+METHODS = {
+    "echo": lambda args: {"ok": args},
+    "range": lambda count: {"ok": list(range(count))},
+    "zeros": lambda count: {"ok": [0] * count},
+    "text": lambda size: {"ok": "x" * size},
+    "size": lambda value: {"ok": len(value)},
+    "fail": lambda size: {"error": "e" * size},
+}
+
+
+def work(worker):
+    """The simplest kind of worker, which doesn't read while it writes."""
+    for line in worker.lines:
+        request = json.loads(line)
+        worker.send({"id": request["id"], **METHODS[request["method"]](request["args"])})
+
+
+def call(name, method, args=None, **more):
+    return {"name": name, "method": method, "args": args, **more}
+
+
+def at(path):
+    return {"$from": path}
+
+
+def ask(*calls):
+    caller = Peer()
+    caller.send({"calls": calls})
+    return caller.receive()["answers"]
+
+
+def test_widest_fan_out():
+    fan = call("b", "echo", at("a/*"), each="a/*", keep=True)
+    assert ask(call("a", "range", 9998), fan) == {"b": {"items": [{"ok": i} for i in range(9998)]}}
+    assert ask(call("a", "range", 9999), fan)["b"]["failed"]["kind"] == "too_large"
+
+
+def test_longest_chain():
+    chain = [call(f"c{i}", "echo", at(f"c{i - 1}"), keep=i == 9999) for i in range(1, 10000)]
+    assert ask(call("c0", "echo", 7), *chain) == {"c9999": {"ok": 7}}
+
+
+def test_most_placeholders():
+    holes = [at("a")] * 70000
+    answers = ask(
+        call("a", "echo", 1),
+        call("list", "range", 70),
+        call("b", "size", holes, each="list/*", keep=True),
+    )
+    assert answers == {"b": {"items": [{"ok": 70000}] * 70}}
+
+
+def test_most_spoiled():
+    answers = ask(
+        call("a", "fail", MIB),
+        call("list", "range", 9997),
+        call("b", "echo", at("a"), each="list/*", keep=True),
+    )
+    cause = {"call": "a", "at": [], "kind": "worker_error", "message": "e" * 500}
+    assert answers == {"b": {"items": [{"spoiled": cause}] * 9997}}
+
+
+def test_largest_values():
+    answers = ask(
+        call("huge", "text", 16 * MIB - 100, keep=True),
+        call("over", "text", MIB - 1, keep=True),
+        call("full", "text", MIB - 2),
+        call("fits", "size", at("full"), keep=True),
+        call("wrapped", "size", [at("full")], keep=True),
+    )
+    assert answers.pop("fits") == {"ok": MIB - 2}
+    assert [answer["failed"]["kind"] for answer in answers.values()] == ["too_large"] * 3
+
+
+def test_most_bytes():
+    lists = [call(f"c{i}", "zeros", MIB // 2 - 10) for i in range(16)]
+    firsts = call("firsts", "echo", [at(f"c{i}/0") for i in range(16)], keep=True)
+    assert ask(*lists, firsts) == {"firsts": {"ok": [0] * 16}}
+
+    answers = ask(
+        call("big", "text", 1000000),
+        call("list", "range", 9000),
+        call("b", "size", at("big"), each="list/*", keep=True),
+    )
+    items = answers["b"]["items"]
+    assert items[:16] == [{"ok": 1000000}] * 16
+    assert {item["failed"]["kind"] for item in items[16:]} == {"too_large"}
+
+
+def test_longest_line():
+    for size, reply in [(MIB, {"answers": {}}), (MIB + 1, {"refused": "the line is too long"})]:
+        caller = Peer()
+        caller.socket.sendall(b'{"calls":[]}'.ljust(size) + b"\n")
+        assert caller.receive() == reply
+
+
+def test_many_callers():
+    def check(number):
+        mine = [f"{number}-{i}" for i in range(100)]
+        answers = ask(call("a", "echo", mine), call("b", "echo", at("a/*"), each="a/*", keep=True))
+        assert answers == {"b": {"items": [{"ok": item} for item in mine]}}
+
+    with ThreadPoolExecutor(100) as pool:
+        list(pool.map(check, range(300)))
+
+
+def test_caller_that_stops_sending_gets_its_reply():
+    caller = Peer()
+    caller.send({"calls": [call("a", "echo", 1), call("b", "echo", at("a"), keep=True)]})
+    caller.socket.shutdown(socket.SHUT_WR)
+    assert caller.receive() == {"answers": {"b": {"ok": 1}}}
+
+
+def test_reset_drops_waiting_requests():
+    worker, gone, later = sign_in(["slow"], 1), Peer(), Peer()
+    gone.send({"calls": [call("a", "slow", "first"), call("b", "slow", "dropped")]})
+    assert worker.receive()["args"] == "first"
+    gone.socket.setsockopt(socket.SOL_SOCKET, socket.SO_LINGER, struct.pack("ii", 1, 0))
+    gone.lines.close()
+    gone.socket.close()
+
+    ask(call("a", "echo"))  # By the end of this round trip, the relay has seen the reset.
+    later.send({"calls": [call("a", "slow", "next")]})
+    worker.send({"id": 1, "ok": None})
+    assert worker.receive()["args"] == "next"
+
+
+def main():
+    relay = subprocess.Popen(
+        [
+            os.environ["PROGRAM"],
+            f"--callers=127.0.0.1:{CALLER_PORT}",
+            f"--workers=127.0.0.1:{WORKER_PORT}",
+        ],
+        env={**os.environ, "WORKER_TOKENS": f"tests:{TOKEN}"},
+        stdout=subprocess.PIPE,
+    )
+    try:
+        for _ in range(2):
+            assert relay.stdout.readline().startswith(b"listening")
+        for _ in range(2):
+            threading.Thread(target=work, args=[sign_in(list(METHODS), 1024)], daemon=True).start()
+        for name, test in globals().items():
+            if name.startswith("test_"):
+                start = time.monotonic()
+                test()
+                print(f"{name}: {time.monotonic() - start:.2f} s", flush=True)
+        relay.terminate()
+        assert relay.wait(10) == 0
+    finally:
+        relay.kill()
+
+
+if __name__ == "__main__":
+    main()
