@@ -22,6 +22,48 @@ pub type Board {
   argument_bytes: Int = 0,
   answer_bytes: Int = 0,
 }
+  // The cause that a request names failed by itself, and wasn't just spoiled in turn.
+  claim every spoiled in @requests {
+    if spoiled.state is :spoiled(origin) | :fanned(_, :bad(origin)) {
+      origin < @requests.size and @requests[origin].state is :failed(_)
+    }
+  }
+
+  // A fan-out's items stay in their list's order.
+  claim every fan in @requests {
+    if fan.state is :fanned(items, _) {
+      items.first + items.count <= @requests.size
+        and every item in items.first..items.first + items.count {
+          @requests[item].call == fan.call
+            and @requests[item].position == fan.position + [item - items.first]
+        }
+    }
+  }
+
+  // No answer can bring something that looks like a placeholder into a request.
+  claim every answered in @requests {
+    if answered.state is :answered(answer) { not template.has_marker(answer) }
+  }
+
+  // No request is sent twice, and no outcome is replaced.
+  claim every method {
+    @requests.size >= (old @requests).size
+      and every id, before in old @requests { may_become(before.state, @requests[id].state) }
+  }
+
+spec fn may_become(before: State, after: State) -> Bool {
+  match before {
+    :waiting => true
+    :sent => after is :sent | :answered(_) | :failed(_)
+    :fanned(items, :pending) => after is :fanned(same, _) and same == items
+    else => identical(after, before)
+  }
+}
+
+spec fn changes_only(id: Int, before: [Request], after: [Request]) -> Bool {
+  after.size >= before.size
+    and every other in 0..before.size { other == id or identical(after[other], before[other]) }
+}
 
 pub fn Board.new(take calls: List<Call>, quota: Quota) -> Board {
   requests = List.filled_by(calls.size, call => Request { call })
@@ -32,6 +74,44 @@ pub fn Board.new(take calls: List<Call>, quota: Quota) -> Board {
 // Otherwise the first one that can't decides whether it goes on waiting, is spoiled or fails.
 pub fn Board.fill(edit self, id: RequestId) -> Text? {
   require id < @requests.size and @requests[id].state is :waiting
+  spec holes = (old @calls)[(old @requests)[id].call].args.holes
+  spec place = (old @requests)[id].position
+  claim changes_only(id, old @requests, @requests)
+  claim (result is not none) == (@requests[id].state is :sent)
+
+  // Nothing is sent while a placeholder has no value.
+  claim if result is not none {
+    every hole in holes { request.input(old @requests, hole, place) is :ready }
+  }
+
+  // What's sent has each placeholder's own value in its place.
+  claim if result is some(sent) {
+    sent == @calls[@requests[id].call].args.fill(
+      holes.map(hole => request.value_at(old @requests, hole, place))
+    )
+  }
+
+  // Only a quota stops a request whose placeholders all have values, whatever else has failed.
+  claim if holes.all(hole => request.input(old @requests, hole, place) is :ready) {
+    result is not none or @requests[id].state is :failed(why) and why.kind == :too_large
+  }
+
+  // A request is spoiled only by a failure that it points to, and it names that one.
+  claim if @requests[id].state is :spoiled(origin) {
+    any hole in holes {
+      request.input(old @requests, hole, place) == :spoiled(origin)
+    }
+  }
+
+  // It's always spoiled if its first placeholder without a value is.
+  claim every at, hole in holes {
+    if request.input(old @requests, hole, place) is :spoiled(origin)
+        and every earlier in holes[..at] {
+          request.input(old @requests, earlier, place) is :ready
+        } {
+      @requests[id].state == :spoiled(origin)
+    }
+  }
 
   args = @calls[@requests[id].call].args
   position = @requests[id].position
@@ -88,6 +168,16 @@ fn Quota.out_of_bytes(self) -> Failure { Failure(:too_large, "the batch is over 
 // Makes a request for each item of the list that a waiting request ranges over, if that's known.
 pub fn Board.fan_out(edit self, id: RequestId) {
   require id < @requests.size and @requests[id].state is :waiting
+  claim changes_only(id, old @requests, @requests)
+  claim if @calls[@requests[id].call].each is some(path) {
+    match request.list_input(old @requests, path, @requests[id].position) {
+      :waiting(_) => @requests[id].state is :waiting
+      :spoiled(origin) => @requests[id].state == :spoiled(origin)
+      :missing | :not_a_list => @requests[id].state is :failed(_)
+      :ready(length) => @requests[id].state is :fanned(items, _) and items.count == length
+        or @requests[id].state is :failed(why) and why.kind == :too_large
+    }
+  }
 
   each = @calls[@requests[id].call].each else panic("the call doesn't fan out")
   match request.list_input(@requests, each, @requests[id].position) {
@@ -123,6 +213,21 @@ fn Board.add_items(edit self, id: RequestId, count: Size) {
 
 // Works out the status of a fan-out as a whole, which is that of its first item that isn't good.
 pub fn Board.gather(edit self, id: RequestId) {
+  claim changes_only(id, old @requests, @requests)
+
+  // A list is never used with an item missing, and only one of its own items can spoil it.
+  claim if @requests[id].state is :fanned(list, :good) {
+    every item in list.first..list.first + list.count {
+      request.status(old @requests, item) is :good
+    }
+  }
+
+  claim if @requests[id].state is :fanned(list, :bad(origin)) {
+    any item in list.first..list.first + list.count {
+      request.status(old @requests, item) == :bad(origin)
+    }
+  }
+
   :fanned(items, :pending) = @requests[id].state else panic("the request isn't waiting for items")
   whole = status_of_all(@requests, items)
   @requests[id].state = :fanned(items, whole)
@@ -140,6 +245,7 @@ fn status_of_all(requests: [Request], items: Items) -> request.Status {
 // Records a worker's answer, which is JSON text.
 pub fn Board.answer(edit self, id: RequestId, text: Str) {
   require id < @requests.size and @requests[id].state is :sent
+  claim changes_only(id, old @requests, @requests)
 
   if @quota.size_failure(text.size, @answer_bytes + text.size) is some(failure) {
     return @give_up(id, failure)
@@ -162,6 +268,7 @@ fn parse_answer(text: Str) -> json.Tree fails Failure {
 // Makes a request that's still open the origin of a failure.
 pub fn Board.give_up(edit self, id: RequestId, take failure: Failure) {
   require id < @requests.size and @requests[id].state is :waiting | :sent
+  claim changes_only(id, old @requests, @requests)
 
   @requests[id].state = :failed(failure)
 }

@@ -11,6 +11,11 @@ pub fn line(board: Board) -> Text {
 }
 
 fn kept(calls: [Call]) -> List<Size> {
+  claim every index in result { index < calls.size and calls[index].is_kept }
+  claim every index, call in calls {
+    if call.is_kept { result.has(index) }
+  }
+
   var indexes = List<Size>()
   for index, call in calls {
     if call.is_kept { indexes.push(index) }
@@ -19,6 +24,7 @@ fn kept(calls: [Call]) -> List<Size> {
   indexes
 }
 
+// allow(may-not-terminate): Fan-outs nest no deeper than a path has stars.
 fn outcome(board: Board, id: RequestId) -> Text {
   match board.requests[id].state {
     :answered(answer) => "\{\"ok\":{answer.json()}}"

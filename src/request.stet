@@ -89,6 +89,7 @@ pub fn value_at(requests: [Request], hole: Pointer, position: [Size]) -> Text {
   value.json()
 }
 
+// allow(may-not-terminate): Fan-outs nest no deeper than a path has stars.
 fn whole_answer(requests: [Request], id: RequestId) -> Text {
   match requests[id].state {
     :answered(answer) => answer.json()

@@ -15,7 +15,7 @@ pub fn parse(node: json.Node, earlier: Map<Text, Size>) -> Template {
   Template { pieces, holes }
 }
 
-// The JSON parser has already limited how deep this can go.
+// allow(may-not-terminate): The JSON parser has already limited how deep this can go.
 fn cut(
   node: json.Node,
   earlier: Map<Text, Size>,
@@ -62,14 +62,23 @@ fn add_to_last(edit pieces: List<Text>, text: Str) { pieces[pieces.size - 1].add
 // Returns the arguments, with `values[i]`, which is JSON text, in place of `holes[i]`.
 pub fn Template.fill(self, values: [Text]) -> Text {
   require values.size == @holes.size
+  claim result.bytes == interleaved(@pieces, values)
 
   var args = @pieces[0]
   for at, value in values {
+    invariant args.bytes == interleaved(@pieces, values[..at])
+
     args.add(value)
     args.add(@pieces[at + 1])
   }
 
   args
+}
+
+spec fn interleaved(pieces: [Text], values: [Text]) -> [u8] {
+  piece = pieces.get(values.size) else return []
+  value = values.last() else return piece.bytes
+  interleaved(pieces, values[..values.size - 1]) + value.bytes + piece.bytes
 }
 
 pub fn Template.unfilled_size(self) -> Int {
