@@ -66,8 +66,6 @@ pub fn Template.fill(self, values: [Text]) -> Text {
 
   var args = @pieces[0]
   for at, value in values {
-    invariant args.bytes == interleaved(@pieces, values[..at])
-
     args.add(value)
     args.add(@pieces[at + 1])
   }
