@@ -247,3 +247,13 @@ test "callers that share workers at the same time each get their own answers, in
     }))
   })
 }
+
+// A caller could get a worker to echo either of these, so neither may cost it its connection.
+test "an answer that the relay can't look into doesn't end its worker" with scenarios {
+  value = if each(true, false) { "[".repeat(20_000) + "]".repeat(20_000) } else { `{"x":1,"x":2}` }
+  with_relay(() => {
+    start_chain()
+    expect not write_bytes("worker", "\{\"id\":1,\"ok\":{value}}\n", 1s).is_closed()
+    expect is_spoiled_by(receive("phone"), "bad_answer")
+  })
+}
