@@ -1,0 +1,7 @@
+{"calls": [
+  {"name": "town", "method": "town", "args": "Ashby"},
+  {"name": "districts", "method": "districts", "args": {"$from": "town/code"}},
+  {"name": "totals", "method": "totals", "each": "districts/*",
+   "args": {"$from": "districts/*/id"}, "keep": true},
+  {"name": "winner", "method": "winner", "args": {"$from": "totals"}, "keep": true}
+]}
