@@ -94,3 +94,6 @@ test "an answer that doesn't fit in the batch leaves room for one that does" {
   board.answer(4, "123456789")
   expect board.failure_kind(3) == :too_large and request.status(board.requests, 4) == :good
 }
+
+expect parse_answer("[".repeat(100) + "1" + "]".repeat(100)).json().size == 201
+expect parse_answer(`"\ud83d"`) == :text("\u{fffd}")

@@ -257,3 +257,13 @@ test "an answer that the relay can't look into doesn't end its worker" with scen
     expect is_spoiled_by(receive("phone"), "bad_answer")
   })
 }
+
+test "a worker that stops reading is dropped" with scenarios {
+  large = batch_of([`{"name":"a","method":"m","args":"X"}`.replace("X", "x".repeat(300_000))])
+  with_relay(() => {
+    sign_in("worker", `["m"]`)
+    expect send("first", large) == ""
+    wait(35s)
+    expect is_spoiled_by(send("second", chain), "no_worker")
+  })
+}
