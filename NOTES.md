@@ -20,3 +20,22 @@
 5. Only the answers that I asked to keep travel back, and only to me.
 6. Each request is passed along as soon as it's ready, and never twice.
 7. My batch gets its reply in one round trip, even if a worker hangs or disconnects.
+
+## Other rules
+- Every call runs, and the reply waits for it, even if nothing that's kept depends on it. The failure
+  of such a call isn't reported.
+- A fan-out over an empty list has no items and succeeds, whatever its other placeholders point to.
+- Batches take turns at each method, and so do a worker's methods.
+- A request that has timed out keeps its worker's slot until that worker answers or disconnects. The
+  late answer is dropped.
+- A worker that leaves the relay's writes blocked for 30 seconds is disconnected. An idle one stays.
+- A caller that's silent for a minute between batches is disconnected.
+- If a caller's connection is reset, its requests that no worker has taken are dropped. After a plain
+  close the batch runs on, since the caller may still be reading.
+- At a shutdown, a running batch gets one to two more seconds, and then replies with what it has.
+- Once a batch has used up its bytes for arguments, each later request fails as `too_large`. Near a
+  batch's limits, which requests fail can depend on the order of the answers.
+- A failure's message is cut to 500 bytes.
+- Numbers are passed on exactly as written. Half a surrogate pair in an answer becomes U+FFFD.
+- A batch of 16 MiB of one-digit numbers takes about 450 MB. If the process runs out of memory
+  (`STET_MEMORY` sets its limit), a connection that asks for more is reset with no reply.
