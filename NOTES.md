@@ -37,5 +37,7 @@
   batch's limits, which requests fail can depend on the order of the answers.
 - A failure's message is cut to 500 bytes.
 - Numbers are passed on exactly as written. Half a surrogate pair in an answer becomes U+FFFD.
-- A batch of 16 MiB of one-digit numbers takes about 450 MB. If the process runs out of memory
-  (`STET_MEMORY` sets its limit), a connection that asks for more is reset with no reply.
+- Batches may use 60% of the memory limit, which `STET_MEMORY` sets. Beyond that, a new batch is
+  refused, and a request or an answer fails as `overloaded`. An answer needs room for 64 times its
+  size. A batch of 16 MiB of one-digit numbers takes about 450 MB, so it needs a limit of 1G.
+- A large reply waits up to 30 seconds for memory. After that, each kept call fails as `overloaded`.

@@ -47,8 +47,8 @@ by commas. Callers don't sign in, and there's no TLS, so keep the workers' port 
 ## Callers
 
 Every message is one line of JSON, over TCP. A batch gets one line back once all of its calls have
-ended, and a connection's batches run one after another. A malformed batch gets
-`{"refused":"where and why"}`, none of it runs, and the connection is closed.
+ended, and a connection's batches run one after another. A malformed batch, or one that there's
+no memory for, gets `{"refused":"where and why"}`. None of it runs, and the connection is closed.
 
 | A call's field | |
 |-|-|
@@ -82,7 +82,7 @@ that failed first, the item's indexes in `at`, a `message`, and a `kind`:
 | `bad_answer` | The answer is malformed, is nested too deeply, repeats a member or has one named `$from` |
 | `missing`, `not_a_list` | One of this call's paths doesn't fit the answer that it points into |
 | `too_large` | The request, its answer or the batch is over a limit |
-| `overloaded` | The relay had no memory for the request or its answer |
+| `overloaded` | The relay had no memory for the request, its answer or the reply |
 
 A batch's line, a request's filled arguments and an answer may each be 1 MiB. A batch may have 10,000
 calls and items, 16 MiB of arguments and 16 MiB of answers. A path may have 8 stars, and a batch or an
@@ -125,7 +125,7 @@ answers to the right connections, timeouts, limits and sign-in.
 
 - src/model.tests compares 1,000 random batches with a separate model, after every answer.
 - src/main.tests runs the server on a simulated network, with lost workers and racing callers.
-- test/run.py runs the built server at its largest sizes.
+- test/run.py runs the built server at its largest sizes, and test/overload.py runs it out of memory.
 
 ## The code
 
@@ -136,3 +136,4 @@ answers to the right connections, timeouts, limits and sign-in.
 | batch, reply | Choose which request moves next, and write the reply |
 | hub, fair_queue | The shared state, which carries requests and outcomes between connections |
 | main, caller, worker, wire, limits | The listeners, their connections and the sizes that they allow |
+| memory | Whether the process has room for more |

@@ -4,8 +4,12 @@
 // to be ready. So an answer costs work only for the requests that were waiting for it.
 import ./board { Board, Quota }
 import ./failure { Failure, Outcome }
+import ./limits
 import ./plan { Call }
 import ./request { RequestId }
+
+// About what a request takes in memory, here and in the hub, apart from its arguments and answer.
+const bytes_per_request = 512
 
 // A request that's ready for a worker. `args` is JSON text.
 pub data Ready { request: RequestId, method: Text, args: Text }
@@ -28,7 +32,12 @@ pub fn Batch.is_done(self) -> Bool { @due.is_empty() and @unanswered == 0 }
 
 // Does all that can be done without another answer, and returns the requests that became ready.
 // That can take a second, so it calls `between_steps`, where a server lets other tasks run.
-pub fn Batch.advance(edit self, between_steps: fn() = carry_on) -> List<Ready> {
+// A request fails as `overloaded` if `has_room` says that there's no memory for its next step.
+pub fn Batch.advance(
+  edit self,
+  between_steps: fn() = carry_on,
+  has_room: fn(Int) -> Bool = always_has_room,
+) -> List<Ready> {
   var ready = List<Ready>()
   while @due.pop_front() is some(id) {
     between_steps()
@@ -36,8 +45,8 @@ pub fn Batch.advance(edit self, between_steps: fn() = carry_on) -> List<Ready> {
     if @board.requests[id].state is :fanned(items, _) {
       @gather(id, items)
     } else if @board.requests[id].position.size < @board.calls[call].depth() {
-      @fan_out(id)
-    } else if @fill(id) is some(args) {
+      @fan_out(id, has_room)
+    } else if @fill(id, has_room) is some(args) {
       @unanswered += 1
       ready.push(Ready { request: id, method: @board.calls[call].method, args })
     }
@@ -48,13 +57,18 @@ pub fn Batch.advance(edit self, between_steps: fn() = carry_on) -> List<Ready> {
 
 pub fn carry_on() {}
 
-fn Batch.fill(edit self, id: RequestId) -> Text? {
+pub fn always_has_room(_bytes: Int) -> Bool { true }
+
+fn Batch.fill(edit self, id: RequestId, has_room: fn(Int) -> Bool) -> Text? {
   waiting = @board.requests[id]
   holes = @board.calls[waiting.call].args.holes
   for at in (@inputs_seen.get(id) else 0)..holes.size {
     match request.input(@board.requests, holes[at], waiting.position) {
       :ready => {}
-      :spoiled(_) | :missing => break
+      :spoiled(_) | :missing => {
+        @wake_waiters(id)
+        return @board.fill(id)
+      }
       :waiting(other) => {
         @wait(id, other, at)
         return none
@@ -63,17 +77,21 @@ fn Batch.fill(edit self, id: RequestId) -> Text? {
   }
 
   @wake_waiters(id)
-  @board.fill(id)
+  if has_room(limits.max_value_size) { return @board.fill(id) }
+  @board.give_up(id, failure.overloaded())
+  none
 }
 
-fn Batch.fan_out(edit self, id: RequestId) {
+fn Batch.fan_out(edit self, id: RequestId, has_room: fn(Int) -> Bool) {
   waiting = @board.requests[id]
   each = @board.calls[waiting.call].each else panic("the call doesn't fan out")
-  if request.list_input(@board.requests, each, waiting.position) is :waiting(other) {
-    return @wait(id, other, 0)
+  match request.list_input(@board.requests, each, waiting.position) {
+    :waiting(other) => return @wait(id, other, 0)
+    :ready(count) if not has_room(min(count, limits.max_requests) * bytes_per_request) =>
+      @board.give_up(id, failure.overloaded())
+    :ready(_) | :spoiled(_) | :missing | :not_a_list => @board.fan_out(id)
   }
 
-  @board.fan_out(id)
   if @board.requests[id].state is :fanned(items, _) {
     for item in items.first..items.first + items.count { @due.push_back(item) }
     @due.push_back(id)

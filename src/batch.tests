@@ -57,3 +57,32 @@ test "the end of the longest chain names the failure at its start" {
   cause = `{"call":"c0","at":[],"kind":"worker_error","message":"no"}`
   expect reply.line(batch.board).trim() == `{"answers":{"c9999":{"spoiled":` + cause + "}}}"
 }
+
+test "a request that there's no memory for fails by itself, and spoils what depends on it" {
+  var batch = election()
+  batch.settle(4, :answer("10"))
+  batch.settle(5, :failure(Failure(:worker_error, "no")))
+  expect batch.advance(has_room: _ => false).is_empty() and batch.is_done()
+
+  short = `{"call":"winners","at":[0],"kind":"overloaded","message":"the relay is short of memory"}`
+  cause = `{"call":"totals","at":[1],"kind":"worker_error","message":"no"}`
+  expected = `{"answers":{"winners":{"items":[{"failed":X},{"spoiled":Y}]},"sum":{"spoiled":Y}}}`
+  expect reply.line(batch.board).trim() == expected.replace("X", short).replace("Y", cause)
+}
+
+test "a fan-out that there's no memory for makes no items" {
+  var batch = batch_of([`{"name":"a","method":"m"}`, `{"name":"b","method":"m","each":"a/*"}`])
+  expect batch.advance().size == 1
+  batch.settle(0, :answer("[1,2]"))
+  expect batch.advance(has_room: _ => false).is_empty() and batch.is_done()
+  expect batch.board.requests[1..].map(each => each.state) == [:failed(failure.overloaded())]
+}
+
+test "if there's no memory for the reply, each kept call fails" {
+  short =
+    `{"failed":{"call":"N","at":[],"kind":"overloaded","message":"the relay is short of memory"}}`
+  expect reply.overloaded_line(election().board.calls).trim()
+    == `{"answers":{"winners":X,"sum":Y}}`
+      .replace("X", short.replace("N", "winners"))
+      .replace("Y", short.replace("N", "sum"))
+}

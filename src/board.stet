@@ -20,7 +20,7 @@ pub type Board {
   quota: Quota,
   // These are counted apart, so that too many requests can't cost earlier ones their answers.
   argument_bytes: Int = 0,
-  answer_bytes: Int = 0,
+  pub readonly answer_bytes: Int = 0,
 }
   // The cause that a request names failed by itself, and wasn't just spoiled in turn.
   claim every spoiled in @requests {

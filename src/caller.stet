@@ -1,12 +1,12 @@
 // Handles a caller's connection: one line in and one line out for each batch.
 import shared_state
 import tasks
-import server/config
 import server/listener
 import ./batch { Batch }
-import ./failure
+import ./failure { Outcome }
 import ./hub { BatchId, Shared }
 import ./limits
+import ./memory
 import ./plan
 import ./reply
 import ./wire
@@ -31,14 +31,27 @@ pub fn handle_connection(edit connection: listener.Connection, timeout: Duration
   loop {
     connection.mark_idle()
     line = connection.read_line(limits.max_batch_line_size)
+    if not memory.has_room_to_parse(line) {
+      return connection.send(wire.refusal(failure.overloaded().message))
+    }
 
     // A bad line closes the connection, since the client may be speaking some other protocol.
     calls = plan.parse(line) catch e { return connection.send(wire.refusal(e.public_message())) }
     var batch = Batch(calls)
     run(edit connection, edit batch, timeout)
-    connection.send(reply.line(batch.board))
+    line_back = reply_to(edit connection, batch)
+    connection.send(line_back)
     connection.flush()  // Otherwise this reply could be held back until the next batch ends.
   }
+}
+
+// This takes the batch, so that a caller that reads slowly doesn't keep its answers in memory too.
+fn reply_to(edit connection: listener.Connection, take batch: Batch) -> Text {
+  connection.reserve_memory(reply.memory_needed(batch.board)) catch :full {
+    return reply.overloaded_line(batch.board.calls)
+  }
+
+  reply.line(batch.board)
 }
 
 fn run(edit connection: listener.Connection, edit batch: Batch, timeout: Duration) {
@@ -61,20 +74,30 @@ fn run(edit connection: listener.Connection, edit batch: Batch, timeout: Duratio
     )
     for settled in shared_state.change(Shared, (hub, _) => hub.take_outcomes(id)) {
       let_others_run()
-      batch.settle(settled.request, settled.outcome)
+      if has_room_for(settled.outcome) {
+        batch.settle(settled.request, settled.outcome)
+      } else {
+        batch.settle(settled.request, :failure(failure.overloaded()))
+      }
     }
   }
 }
 
+// An answer that's too large is never parsed.
+fn has_room_for(outcome: Outcome) -> Bool {
+  :answer(text) = outcome else return true
+  text.size > limits.max_value_size or memory.has_room_to_parse(text)
+}
+
 fn pass_along(edit batch: Batch, id: BatchId) {
   loop {
-    requests = batch.advance(let_others_run)
+    requests = batch.advance(let_others_run, memory.has_room)
     if requests.is_empty() { return }
-    if config.has_memory_for_growth(requests.sum(ready => ready.args.size)) {
+    if memory.has_room(requests.sum(ready => ready.args.size)) {
       return shared_state.change(Shared, (hub, tx) => hub.submit(edit tx, id, requests))
     }
 
-    for ready in requests { batch.settle(ready.request, failure.overloaded()) }
+    for ready in requests { batch.settle(ready.request, :failure(failure.overloaded())) }
   }
 }
 

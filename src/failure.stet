@@ -22,6 +22,4 @@ pub fn Failure.new(kind: Kind, message: Str) -> Failure {
 // What came of a request that was passed along. An answer is JSON text.
 pub type Outcome = answer(Text) | failure(Failure)
 
-pub fn overloaded() -> Outcome {
-  :failure(Failure(:overloaded, "the relay is short of memory"))
-}
+pub fn overloaded() -> Failure { Failure(:overloaded, "the relay is short of memory") }

@@ -100,10 +100,10 @@ fn Hub.deliver(edit self, edit tx: Tx, ticket: Ticket, take outcome: Outcome) {
 
 pub fn Hub.has_outcomes(self, id: BatchId) -> Bool { not @inboxes.at(id).is_empty() }
 
-pub fn Hub.take_outcomes(edit self, id: BatchId) -> List<Settled> {
+pub fn Hub.take_outcomes(edit self, id: BatchId) -> List<Frozen<Settled>> {
   edit inbox = @inboxes.at_to_edit(id)
-  var outcomes = List<Settled>()
-  while inbox.pop_front() is some(settled) { outcomes.push(settled.value) }
+  var outcomes = List<Frozen<Settled>>()
+  while inbox.pop_front() is some(settled) { outcomes.push(settled) }
   outcomes
 }
 

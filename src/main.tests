@@ -1,5 +1,6 @@
 // These tests run the real main on a simulated network and clock.
 import json
+import runtime
 import tasks
 import server/scenarios { checkpoint, close, connect_to, send_sigterm, wait, write_bytes }
 
@@ -265,5 +266,20 @@ test "a worker that stops reading is dropped" with scenarios {
     expect send("first", large) == ""
     wait(35s)
     expect is_spoiled_by(send("second", chain), "no_worker")
+  })
+}
+
+test "an answer that there's no memory for fails as overloaded, and the relay recovers"
+    with scenarios {
+  with_relay(() => {
+    start_chain()
+    runtime.simulate_memory_shortage(true)
+    expect send("worker", `{"id":1,"ok":1}`) == ""
+    expect is_spoiled_by(receive("phone"), "overloaded")
+    expect send("newcomer", chain) == `{"refused":"the relay is short of memory"}`
+
+    runtime.simulate_memory_shortage(false)
+    expect send("phone", chain) == ""
+    expect receive("worker") == `{"id":2,"method":"m","args":null}`
   })
 }

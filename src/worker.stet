@@ -9,6 +9,7 @@ import server/listener
 import ./failure { Failure, Outcome }
 import ./hub { Assignment, Shared, WorkerId }
 import ./limits { Name, Slots }
+import ./memory
 import ./wire
 
 pub const options: listener.Options = listener.Options {
@@ -84,7 +85,12 @@ fn read_answers(edit connection: listener.Connection, id: WorkerId) -> Text {
     connection.mark_idle()
     line = connection.read_line(limits.max_answer_line_size)
     answer = json.decode<Answer>(line) catch e { return e.public_message() }
-    outcome = if config.has_memory_for_growth() { answer.outcome() } else { failure.overloaded() }
+    outcome: Outcome = if memory.has_room(2 * line.size) {
+      answer.outcome()
+    } else {
+      :failure(failure.overloaded())
+    }
+
     if not shared_state.change(Shared, (hub, tx) => hub.answer(edit tx, id, answer.id, outcome)) {
       return "request {answer.id} isn't waiting for an answer"
     }

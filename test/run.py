@@ -162,14 +162,15 @@ def test_reset_drops_waiting_requests():
     assert worker.receive()["args"] == "next"
 
 
-def main():
+def run_tests(names, **settings):
+    """Starts a relay with two workers, and calls each of `names` that's a test."""
     relay = subprocess.Popen(
         [
             os.environ["PROGRAM"],
             f"--callers=127.0.0.1:{CALLER_PORT}",
             f"--workers=127.0.0.1:{WORKER_PORT}",
         ],
-        env={**os.environ, "WORKER_TOKENS": f"tests:{TOKEN}"},
+        env={**os.environ, "WORKER_TOKENS": f"tests:{TOKEN}", **settings},
         stdout=subprocess.PIPE,
     )
     try:
@@ -177,7 +178,7 @@ def main():
             assert relay.stdout.readline().startswith(b"listening")
         for _ in range(2):
             threading.Thread(target=work, args=[sign_in(list(METHODS), 1024)], daemon=True).start()
-        for name, test in globals().items():
+        for name, test in names.items():
             if name.startswith("test_"):
                 start = time.monotonic()
                 test()
@@ -189,4 +190,4 @@ def main():
 
 
 if __name__ == "__main__":
-    main()
+    run_tests(globals())
