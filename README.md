@@ -123,7 +123,8 @@ The rest is only tested. That includes finding placeholders, following a path to
 failure, releasing each request promptly, writing lists and replies as JSON, carrying requests and
 answers to the right connections, timeouts, limits and sign-in.
 
-- src/model.tests compares 1,000 random batches with a separate model, after every answer.
+- src/model.tests compares 2,000 random batches with a separate model as their answers arrive. They
+  have up to 8 stars, nested placeholders, every kind of failure, timeouts and small quotas.
 - src/main.tests runs the server on a simulated network, with lost workers and racing callers.
 - test/run.py runs the built server at its largest sizes, and test/overload.py runs it out of memory.
 

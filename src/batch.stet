@@ -22,10 +22,10 @@ pub type Batch {
   unanswered: Size = 0,
 }
 
-pub fn Batch.new(take calls: List<Call>) -> Batch {
+pub fn Batch.new(take calls: List<Call>, quota: Quota = Quota {}) -> Batch {
   var due = Deque<RequestId>()
   for id in 0..calls.size { due.push_back(id) }
-  Batch { board: Board(calls, Quota {}), due }
+  Batch { board: Board(calls, quota), due }
 }
 
 pub fn Batch.is_done(self) -> Bool { @due.is_empty() and @unanswered == 0 }

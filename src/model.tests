@@ -3,13 +3,11 @@
 import json { Tree }
 import random { Rng }
 import ./batch { Batch }
-import ./failure { Failure }
+import ./board { Quota }
+import ./failure { Failure, Kind, Outcome }
 import ./plan
 import ./reply
-
-// Call i is named "ci", and its arguments are a list of its placeholders.
-data Route { call: Int, parts: List<Text> }
-data Sketch { each: Route?, holes: List<Route>, keep: Bool }
+import ./sketch { Args, Part, Sketch }
 
 // A request's call and position, as the start of a cause.
 fn label(call: Int, at: [Int]) -> Text {
@@ -18,24 +16,42 @@ fn label(call: Int, at: [Int]) -> Text {
 
 type Known = unknown | ok(Tree) | failed(Text) | spoiled(Text) | items(List<Known>) | nothing
 
-data Model {
-  outcomes: Map<Text, Tree?>,  // by label, with none for a worker's error
-  calls: List<Known> = [],
-  sent: Map<Text, Text> = Map(),  // arguments, by label
+fn failed(who: Str, kind: Kind) -> Known { :failed("{who},\"kind\":\"{kind.name}\"") }
+
+// What the model is given. Requests go by their labels.
+data History {
+  quota: Quota,
+  outcomes: Map<Text, Known> = Map(),
+  answer_bytes: Int = 0,
+  // Near a batch's limits, the spec leaves open which requests fail. So the model is told which
+  // ones the relay turned down, and `expect_fair_quota` judges that.
+  turned_down: Set<Text> = Set(),
 }
 
-fn follow(known: Known, parts: [Text], at: [Int]) -> Known {
+data Model {
+  history: History,
+  calls: List<Known> = [],
+  sent: Map<Text, Text> = Map(),  // arguments, by label
+  item_count: Int = 0,
+  bytes_asked: Int = 0,               // at least what all arguments come to, filled and unfilled
+  items_turned_down: List<Int> = [],  // for each request that was, how many items it would have had
+}
+
+fn follow(known: Known, parts: [Part], at: [Int]) -> Known {
   if known is :failed(cause) { return :spoiled(cause) }
   part = parts.first() else return known
-  index = if part == "*" { at[0] } else { part.to_int() else -1 }
+  index = if part is :key(name) { name.to_int() else -1 } else { at[0] }
   next: Known = match known {
     :items(items) => items.get(index) else return :nothing
     :ok(:list(items)) => :ok(items.get(index) else return :nothing)
-    :ok(value) => :ok(value.get(part) else return :nothing)
+    :ok(value) => {
+      :key(name) = part else return :nothing
+      :ok(value.get(name) else return :nothing)
+    }
     else => return known
   }
 
-  follow(next, parts[1..], if part == "*" { at[1..] } else { at })
+  follow(next, parts[1..], if part is :star { at[1..] } else { at })
 }
 
 fn flatten(known: Known) -> Known {
@@ -51,49 +67,86 @@ fn flatten(known: Known) -> Known {
   :ok(:list(values))
 }
 
+fn Model.filled(self, args: Args, at: [Int]) -> Known {
+  match args {
+    :hole(route) => flatten(follow(@calls[route.call], route.parts, at))
+    :literal(text) => :ok(json.parse(text).tree() catch _ { panic("a literal is JSON") })
+    :list(items) => flatten(:items(items.map(item => @filled(item, at))))
+    :object(members) => {
+      all = flatten(:items(members.map(member => @filled(member.1, at))))
+      :ok(:list(values)) = all else return all
+      :ok(json.from_members(List.filled_by(values.size, i => (members[i].0[..], values[i]))))
+    }
+  }
+}
+
 fn Model.run(edit self, sketch: Sketch, at: [Int]) -> Known {
   me = label(@calls.size, at)
   if sketch.each is some(each) {
     var stars = List<Int>()
     for i, part in each.parts {
-      if part == "*" { stars.push(i) }
+      if part is :star { stars.push(i) }
     }
 
     if stars.get(at.size) is some(star) {
       count = match follow(@calls[each.call], each.parts[..star], at) {
         :items(items) => items.size
         :ok(:list(items)) => items.size
-        :ok(_) => return :failed("{me},\"kind\":\"not_a_list\"")
-        :nothing => return :failed("{me},\"kind\":\"missing\"")
+        :ok(_) => return failed(me, :not_a_list)
+        :nothing => return failed(me, :missing)
         :failed(cause) | :spoiled(cause) => return :spoiled(cause)
         :unknown => return :unknown
       }
 
+      @bytes_asked += count * sketch.written(@calls.size).size
+      if @history.turned_down.has(me) {
+        @items_turned_down.push(count)
+        return failed(me, :too_large)
+      }
+
+      @item_count += count
       var results = List<Known>()
       for index in 0..count { results.push(@run(sketch, at + [index])) }
       return :items(results)
     }
   }
 
-  match flatten(:items(sketch.holes.map(hole => follow(@calls[hole.call], hole.parts, at)))) {
-    :ok(args) => @sent[me] = args.json()
-    :nothing => return :failed("{me},\"kind\":\"missing\"")
+  args = match @filled(sketch.args, at) {
+    :ok(value) => value.json()
+    :nothing => return failed(me, :missing)
     :spoiled(cause) => return :spoiled(cause)
     else => return :unknown
   }
 
-  outcome = @outcomes.get(me) else return :unknown
-  if outcome is some(answer) { :ok(answer) } else { :failed("{me},\"kind\":\"worker_error\"") }
+  @bytes_asked += args.size
+  if args.size > @history.quota.value_size { return failed(me, :too_large) }
+  if @history.turned_down.has(me) {
+    @items_turned_down.push(0)
+    return failed(me, :too_large)
+  }
+
+  @sent[me] = args
+  @history.outcomes.get(me) else :unknown
 }
 
-fn model_of(sketches: [Sketch], outcomes: Map<Text, Tree?>) -> Model {
-  var model = Model { outcomes }
+fn model_of(sketches: [Sketch], history: History) -> Model {
+  var model = Model { history }
   for sketch in sketches {
     known = model.run(sketch, [])
     model.calls.push(known)
   }
 
   model
+}
+
+// The batch keeps to its quota, and nothing is turned down while all that was asked for fits.
+fn Model.expect_fair_quota(self, line: Str) {
+  (quota, requests) = (@history.quota, @calls.size + @item_count)
+  expect requests <= quota.requests
+  expect @sent.values().sum(args => args.size) <= quota.bytes + line.size
+  for count in @items_turned_down {
+    expect requests + count > quota.requests or @bytes_asked > quota.bytes
+  }
 }
 
 fn Known.written(self) -> Text {
@@ -109,89 +162,135 @@ fn Known.written(self) -> Text {
 // The model doesn't word messages.
 fn without_messages(line: Str) -> Text {
   parts = line.split_text(`,"message":"`).list()
-  parts[0] + parts[1..].map(part => part[part.find_or_end('"') + 1..]).join("")
+  parts[0] + parts[1..].map(after_message).join("")
 }
 
-// Most answers are lists of lists, so that most paths find something.
-fn random_answer(edit rng: Rng, depth: Int) -> Text {
-  if depth == 0 or rng.below(16) == 0 { return "{rng.below(1000)}" }
-  if rng.below(12) == 0 { return "\{\"x\":{random_answer(edit rng, depth - 1)}}" }
-  var items = List<Text>()
-  for _ in 0..[0, 1, 2, 2, 2, 2, 3, 3][rng.below(8)] {
-    items.push(random_answer(edit rng, depth - 1))
+fn after_message(text: Str) -> Text {
+  var at = 0
+  while text[at] != '"' {
+    at += if text[at] == '\\' { 2 } else { 1 }
   }
 
-  "[{items.join(",")}]"
+  text[at + 1..]
 }
 
-fn random_route(edit rng: Rng, calls: Int, max_parts: Int, max_stars: Int) -> Route {
-  var parts = List<Text>()
-  for _ in 0..rng.below(max_parts + 1) {
-    is_star = parts.count(part => part == "*") < max_stars and rng.below(4) > 0
-    parts.push(if is_star { "*" } else { ["0", "0", "0", "1", "1", "x"][rng.below(6)] })
+// Plays the worker of one request, and records what the relay should make of its answer.
+fn History.random_outcome(edit self, edit rng: Rng, who: Str, shape: [Part]) -> Outcome {
+  choice = rng.below(60)
+  if [Kind.worker_error, :no_worker, :worker_lost, :overloaded].get(choice) is some(kind) {
+    @outcomes[who] = failed(who, kind)
+    return :failure(Failure(kind, "a \"message\""))
   }
 
-  Route { call: rng.below(calls), parts }
-}
-
-fn random_sketch(edit rng: Rng, earlier: Int) -> Sketch {
-  var sketch = Sketch { each: none, holes: [], keep: rng.below(3) > 0 }, stars = 0
-  if earlier == 0 { return sketch }
-  if rng.below(3) > 0 {
-    var each = random_route(edit rng, earlier, 1, 1)
-    each.parts.push("*")
-    stars = each.parts.count(part => part == "*")
-    sketch.each = each
+  bad = [`[{"$from":"c0"}]`, `{"x":1,"x":2}`].get(choice - 4)
+  answer: Text = bad else sketch.random_answer(edit rng, shape)
+  if answer.size > @quota.value_size or @answer_bytes + answer.size > @quota.bytes {
+    @outcomes[who] = failed(who, :too_large)
+  } else {
+    @answer_bytes += answer.size
+    @outcomes[who] = if bad is none {
+      :ok(json.parse(answer).tree())
+    } else {
+      failed(who, :bad_answer)
+    }
   }
 
-  for _ in 0..rng.below(3) { sketch.holes.push(random_route(edit rng, earlier, 2, stars)) }
-  sketch
+  :answer(answer)
 }
 
-fn Route.written(self) -> Text { "\"c{@call}{@parts.map(part => "/{part}").join("")}\"" }
-
-fn Sketch.written(self, index: Int) -> Text {
-  each = @each?.written() else "null"
-  args = @holes.map(hole => "\{\"$from\":{hole.written()}}").join(",")
-  "\{\"name\":\"c{index}\",\"method\":\"m\",\"each\":{each},\"args\":[{args}],\"keep\":{@keep}}"
+fn random_quota(edit rng: Rng) -> Quota {
+  match rng.below(10) {
+    0 => Quota { requests: 6 + rng.below(12) }
+    1 => Quota { value_size: 4 + rng.below(60) }
+    2 => Quota { bytes: 10 * rng.below(40) }
+    else => Quota {}
+  }
 }
 
-test "whatever order workers answer in, a batch sends and replies as the model does" {
-  var rng = random.new(u64(each(0..1000))), sketches = List<Sketch>()
-  for earlier in 0..2 + rng.below(5) { sketches.push(random_sketch(edit rng, earlier)) }
+fn label_of(real: Batch, id: Size) -> Text {
+  label(real.board.requests[id].call, real.board.requests[id].position.map(index => Int(index)))
+}
+
+// Runs one random batch beside the model, and returns the reply.
+fn compare(seed: u64) -> Text {
+  var rng = random.new(seed), history = History { quota: random_quota(edit rng) }
+  sketches = sketch.random_batch(edit rng)
   calls = List.filled_by(sketches.size, index => sketches[index].written(index))
+  line = "\{\"calls\":[{calls.join(",")}]}"
+  may_time_out = rng.below(5) == 0
 
-  var real = Batch(plan.parse("\{\"calls\":[{calls.join(",")}]}"))
-  var outcomes = Map<Text, Tree?>(), sent = Map<Text, Text>(), unanswered = List<(Size, Text)>()
+  var real = Batch(plan.parse(line), history.quota)
+  var sent = Map<Text, Text>(), unanswered = List<Size>()
   loop {
     for ready in real.advance() {
-      request = real.board.requests[ready.request]
-      who = label(request.call, request.position.map(index => Int(index)))
+      who = label_of(real, ready.request)
       expect not sent.has(who)
+      expect ready.method == "m{real.board.requests[ready.request].call}"
       sent[who] = ready.args
-      unanswered.push((ready.request, who))
+      unanswered.push(ready.request)
+    }
+
+    for id, request in real.board.requests {
+      if request.state is :failed(why)
+          and why.message.starts_with("the batch is over")
+          and not sent.has(label_of(real, id)) {
+        history.turned_down.add(label_of(real, id))
+      }
     }
 
     // So no request is sent early, late or with the wrong arguments.
-    expect sent == model_of(sketches, outcomes).sent
+    model = model_of(sketches, history)
+    expect sent == model.sent
+    model.expect_fair_quota(line)
     expect real.is_done() == unanswered.is_empty()
     if real.is_done() { break }
 
-    (id, who) = unanswered.swap_remove(rng.below(unanswered.size))
-    if rng.below(10) == 0 {
-      outcomes[who] = none
-      real.settle(id, :failure(Failure(:worker_error, "no")))
-    } else {
-      answer = random_answer(edit rng, 3)
-      outcomes[who] = json.parse(answer).tree()
-      real.settle(id, :answer(answer))
+    if may_time_out and rng.below(6) == 0 {
+      for who in unanswered.map(id => label_of(real, id)) {
+        history.outcomes[who] = failed(who, :timeout)
+      }
+
+      unanswered.clear()
+      real.time_out()
+    }
+
+    // Outcomes may reach a batch several at a time.
+    for _ in 0..min(1 + rng.below(6) / 4 + unanswered.size / 8, unanswered.size) {
+      id = unanswered.swap_remove(rng.below(unanswered.size))
+      shape = sketches[real.board.requests[id].call].shape
+      real.settle(id, history.random_outcome(edit rng, label_of(real, id), shape))
     }
   }
 
   var kept = List<Text>()
-  for index, known in model_of(sketches, outcomes).calls {
+  for index, known in model_of(sketches, history).calls {
     if sketches[index].keep { kept.push("\"c{index}\":{known.written()}") }
   }
 
-  expect without_messages(reply.line(real.board)) == "\{\"answers\":\{{kept.join(",")}}}\n"
+  written = reply.line(real.board)
+  expect without_messages(written) == "\{\"answers\":\{{kept.join(",")}}}\n"
+  written
+}
+
+test "whatever order workers answer in, a batch sends and replies as the model does" {
+  _ = compare(u64(each(0..2000)))
+}
+
+test "so does a batch from any other seed" (seed: u64) { _ = compare(seed) }
+
+test "the random batches meet each kind of failure, each limit and the deepest fan-out" {
+  set_time_limit(120s)
+  var unseen: List<Text> = Kind.all.map(kind => "\"kind\":\"{kind.name}\"") + [
+    "the batch is over 8 requests",
+    "the batch is over 50 bytes",
+    "the arguments or the answer are over",
+    `{"items":[`.repeat(8) + `{"ok":`,
+  ]
+  for seed in 0..2000 {
+    written = compare(u64(seed))
+    unseen.retain(sign => not written.contains(sign))
+    if unseen.is_empty() { break }
+  }
+
+  expect unseen == []
 }
