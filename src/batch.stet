@@ -23,6 +23,8 @@ pub type Batch {
 }
 
 pub fn Batch.new(take calls: List<Call>, quota: Quota = Quota {}) -> Batch {
+  proved require plan.points_backward(calls)
+
   var due = Deque<RequestId>()
   for id in 0..calls.size { due.push_back(id) }
   Batch { board: Board(calls, quota), due }

@@ -2,6 +2,7 @@
 import json
 import ./failure { Failure }
 import ./limits
+import ./meaning
 import ./plan { Call }
 import ./pointer { Pointer }
 import ./request { Input, Items, Request, RequestId, State }
@@ -30,13 +31,15 @@ pub type Board {
   }
 
   // A fan-out's items stay in their list's order.
-  claim every fan in @requests {
-    if fan.state is :fanned(items, _) {
-      items.first + items.count <= @requests.size
-        and every item in items.first..items.first + items.count {
-          @requests[item].call == fan.call
-            and @requests[item].position == fan.position + [item - items.first]
-        }
+  claim meaning.has_items_in_order(@requests)
+
+  // Every path starts at its own call's request.
+  claim plan.points_backward(@calls) and @calls.size <= @requests.size
+  claim every id, each in @requests {
+    if id < @calls.size {
+      each.call == id and each.position.is_empty()
+    } else {
+      each.call < @calls.size
     }
   }
 
@@ -66,6 +69,8 @@ spec fn changes_only(id: Int, before: [Request], after: [Request]) -> Bool {
 }
 
 pub fn Board.new(take calls: List<Call>, quota: Quota) -> Board {
+  proved require plan.points_backward(calls)
+
   requests = List.filled_by(calls.size, call => Request { call })
   Board { calls, requests, quota }
 }
@@ -81,7 +86,7 @@ pub fn Board.fill(edit self, id: RequestId) -> Text? {
 
   // Nothing is sent while a placeholder has no value.
   claim if result is not none {
-    every hole in holes { request.input(old @requests, hole, place) is :ready }
+    every hole in holes { meaning.finding(old @requests, hole, place) is :ready }
   }
 
   // What's sent has each placeholder's own value in its place.
@@ -92,24 +97,24 @@ pub fn Board.fill(edit self, id: RequestId) -> Text? {
   }
 
   // Only a quota stops a request whose placeholders all have values, whatever else has failed.
-  claim if holes.all(hole => request.input(old @requests, hole, place) is :ready) {
+  claim if holes.all(hole => meaning.finding(old @requests, hole, place) is :ready) {
     result is not none or @requests[id].state is :failed(why) and why.kind == :too_large
   }
 
   // A request is spoiled only by a failure that it points to, and it names that one.
   claim if @requests[id].state is :spoiled(origin) {
     any hole in holes {
-      request.input(old @requests, hole, place) == :spoiled(origin)
+      meaning.finding(old @requests, hole, place) == :spoiled(origin)
     }
   }
 
   // It's always spoiled if its first placeholder without a value is.
   claim every at, hole in holes {
-    if request.input(old @requests, hole, place) is :spoiled(origin)
+    if meaning.finding(old @requests, hole, place) is :spoiled(origin)
         and every earlier in holes[..at] {
-          request.input(old @requests, earlier, place) is :ready
+          meaning.finding(old @requests, earlier, place) is :ready
         } {
-      @requests[id].state == :spoiled(origin)
+      @requests[id].state is :spoiled(named) and named == origin
     }
   }
 
@@ -170,11 +175,11 @@ pub fn Board.fan_out(edit self, id: RequestId) {
   require id < @requests.size and @requests[id].state is :waiting
   claim changes_only(id, old @requests, @requests)
   claim if @calls[@requests[id].call].each is some(path) {
-    match request.list_input(old @requests, path, @requests[id].position) {
+    match meaning.range_of(old @requests, path, @requests[id].position) {
       :waiting(_) => @requests[id].state is :waiting
-      :spoiled(origin) => @requests[id].state == :spoiled(origin)
+      :spoiled(origin) => @requests[id].state is :spoiled(named) and named == origin
       :missing | :not_a_list => @requests[id].state is :failed(_)
-      :ready(length) => @requests[id].state is :fanned(items, _) and items.count == length
+      :length(length) => @requests[id].state is :fanned(items, _) and items.count == length
         or @requests[id].state is :failed(why) and why.kind == :too_large
     }
   }
@@ -218,13 +223,13 @@ pub fn Board.gather(edit self, id: RequestId) {
   // A list is never used with an item missing, and only one of its own items can spoil it.
   claim if @requests[id].state is :fanned(list, :good) {
     every item in list.first..list.first + list.count {
-      request.status(old @requests, item) is :good
+      meaning.standing(old @requests, item) is :ready
     }
   }
 
   claim if @requests[id].state is :fanned(list, :bad(origin)) {
     any item in list.first..list.first + list.count {
-      request.status(old @requests, item) == :bad(origin)
+      meaning.standing(old @requests, item) == :spoiled(origin)
     }
   }
 

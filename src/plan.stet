@@ -10,13 +10,28 @@ pub data Call { name: Text, method: Text, each: Pointer?, args: Template, is_kep
 // How many levels of lists the call fans out over.
 pub fn Call.depth(self) -> Size { @each?.star_count() else 0 }
 
-// A call can only point into those before it, so a batch can't have a cycle.
+// A call can only point into those before it, so every path has a call to start from, and a batch
+// can't have a cycle.
+pub spec fn points_backward(calls: [Call]) -> Bool {
+  every index, call in calls { points_before(call, index) }
+}
+
+pub spec fn points_before(call: Call, index: Int) -> Bool {
+  (call.each is none or call.each is some(each) and each.call < index)
+    and every hole in call.args.holes { hole.call < index }
+}
+
 pub fn parse(line: [u8]) -> List<Call> {
+  claim if succeeds { points_backward(result) }
+
   batch = json.parse(line)
   batch.deny_unknown_names(["calls"])
 
   var calls = List<Call>(), earlier = Map<Text, Size>()
   for node in batch.at("calls").items() {
+    invariant every _, index in earlier { index < calls.size }
+    invariant points_backward(calls)
+
     if calls.size == limits.max_requests {
       fail batch.at("calls").error("has over {limits.max_requests} calls")
     }

@@ -21,6 +21,17 @@ pub fn Step.index(self, position: [Size]) -> Int? {
 
 // `earlier` has the index of each call that may be pointed into, by its name.
 pub fn parse(node: json.Node, earlier: Map<Text, Size>) -> Pointer {
+  claim if succeeds {
+    any _, index in earlier { index == result.call }
+  }
+
+  // Each star's level is the number of stars before it.
+  claim if succeeds {
+    every at, step in result.steps {
+      if step is :star(level) { level == result.steps[..at].count(each => each is :star(_)) }
+    }
+  }
+
   text = node.text()
   parts = text.split('/').list()
   call = earlier.get(parts[0]) else fail node.error("must begin with an earlier call's name")

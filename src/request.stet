@@ -4,6 +4,7 @@
 // whose id is the call's index. A call with `each` then fans out, to a request for each item.
 import json
 import ./failure { Failure }
+import ./meaning
 import ./pointer { Pointer, Step }
 
 pub type RequestId = Size
@@ -42,8 +43,20 @@ pub data Source { id: RequestId, steps_taken: Size }
 // Follows a path through fan-outs for as long as it can, so that "totals/2/votes" depends on the
 // third total alone. Returns none if a fan-out has no such item.
 pub fn find_source(requests: [Request], call: Size, steps: [Step], position: [Size]) -> Source? {
+  spec end = meaning.end_of(requests, call, steps, position)
+  claim if result is some(source) {
+    source.steps_taken <= steps.size
+      and identical(end, meaning.end_of(requests, source.id, steps[source.steps_taken..], position))
+      and (source.steps_taken == steps.size
+        or source.id < requests.size and requests[source.id].state is not :fanned(_, _))
+  } else {
+    end is :nowhere
+  }
+
   var id: RequestId = call
   for at, step in steps {
+    invariant identical(end, meaning.end_of(requests, id, steps[at..], position))
+
     :fanned(items, _) = requests[id].state else return Source { id, steps_taken: at }
     index = try step.index(position)
     if not (0 <= index < items.count) { return none }
@@ -54,6 +67,9 @@ pub fn find_source(requests: [Request], call: Size, steps: [Step], position: [Si
 }
 
 fn descend(value: json.Tree, steps: [Step], position: [Size]) -> read json.Tree? {
+  spec end = meaning.end_in_answer(value, steps, position)
+  claim if result is some(found) { identical(end, :value(found)) } else { end is :nowhere }
+
   step = steps.first() else return value
   if value is :list(items) {
     return descend(try items.get(try step.index(position)), steps[1..], position)
@@ -68,6 +84,14 @@ pub type Input = ready | waiting(on: RequestId) | spoiled(origin: RequestId) | m
 
 // Looks at a placeholder of the request at `position`.
 pub fn input(requests: [Request], hole: Pointer, position: [Size]) -> Input {
+  spec finding = meaning.finding(requests, hole, position)
+  claim match result {
+    :ready => finding == :ready
+    :waiting(id) => finding == :waiting(id)
+    :spoiled(origin) => finding == :spoiled(origin)
+    :missing => finding == :missing
+  }
+
   source = find_source(requests, hole.call, hole.steps, position) else return :missing
   match status(requests, source.id) {
     :pending => :waiting(source.id)
@@ -112,6 +136,15 @@ pub type ListInput =
 // Looks at the list that the next star of `each` ranges over, for the request at `position`. Only
 // its length is needed, so an earlier fan-out will do before any of its items has been answered.
 pub fn list_input(requests: [Request], each: Pointer, position: [Size]) -> ListInput {
+  spec range = meaning.range_of(requests, each, position)
+  claim match result {
+    :ready(count) => range == :length(count)
+    :waiting(id) => range == :waiting(id)
+    :spoiled(origin) => range == :spoiled(origin)
+    :missing => range == :missing
+    :not_a_list => range == :not_a_list
+  }
+
   star = each.steps.find(:star(position.size)) else panic("there's no list left to fan out over")
   source = find_source(requests, each.call, each.steps[..star], position) else return :missing
   match requests[source.id].state {

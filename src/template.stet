@@ -10,9 +10,17 @@ pub type Template { pub readonly pieces: List<Text>, pub readonly holes: List<Po
 
 // A missing node is read as null.
 pub fn parse(node: json.Node, earlier: Map<Text, Size>) -> Template {
+  claim if succeeds { point_into(result.holes, earlier) }
+
   var pieces: List<Text> = [""], holes = List<Pointer>()
   cut(node, earlier, edit pieces, edit holes)
   Template { pieces, holes }
+}
+
+spec fn point_into(holes: [Pointer], earlier: Map<Text, Size>) -> Bool {
+  every hole in holes {
+    any _, index in earlier { index == hole.call }
+  }
 }
 
 // allow(may-not-terminate): The JSON parser has already limited how deep this can go.
@@ -22,6 +30,8 @@ fn cut(
   edit pieces: List<Text>,
   edit holes: List<Pointer>,
 ) {
+  claim if point_into(old holes, earlier) { point_into(holes, earlier) }
+
   if node.get(marker) is some(path) {
     node.deny_unknown_names([marker])
     holes.push(pointer.parse(path, earlier))

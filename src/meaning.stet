@@ -1,0 +1,122 @@
+// What a path means, as README.md tells it. Claims are worded in these terms, and no code calls
+// them, so a slip in request.stet can't change what it's judged by.
+import json { Tree }
+import ./pointer { Pointer, Step }
+import ./request { Request }
+
+// Where a path ends: at a value in an answer, at a request that has no answer of its own, or
+// nowhere.
+pub spec type End = value(Tree) | request(Int) | nowhere
+
+// The item that a step picks from a list, or -1.
+pub spec fn picked(step: Step, position: [Size]) -> Int {
+  match step {
+    :key(digits) => digits.parse_digits(10) else -1
+    :star(level) => position.get(level) else -1
+  }
+}
+
+pub spec fn end_in_answer(value: Tree, steps: [Step], position: [Size]) -> End {
+  decreases steps.size
+  claim result is not :request(_)
+
+  step = steps.first() else return :value(value)
+  next = match (value, step) {
+    (:list(items), _) => items.get(picked(step, position))
+    (_, :key(name)) => value.member_named(name)
+    else => none
+  }
+
+  if next is some(inner) { end_in_answer(inner, steps[1..], position) } else { :nowhere }
+}
+
+pub spec fn end_of(requests: [Request], id: Int, steps: [Step], position: [Size]) -> End {
+  decreases steps.size
+  claim if result is :request(last) { 0 <= last < requests.size }
+
+  from = requests.get(id) else return :nowhere
+  if from.state is :answered(answer) { return end_in_answer(answer, steps, position) }
+  :fanned(items, _) = from.state else return :request(id)
+  step = steps.first() else return :request(id)
+  index = picked(step, position)
+  if not (0 <= index < items.count) { return :nowhere }
+  end_of(requests, items.first + index, steps[1..], position)
+}
+
+// How things stand with a placeholder.
+pub spec type Finding = ready | waiting(on: Int) | spoiled(origin: Int) | missing
+
+pub spec fn finding(requests: [Request], hole: Pointer, position: [Size]) -> Finding {
+  match end_of(requests, hole.call, hole.steps, position) {
+    :value(_) => :ready
+    :request(id) => standing(requests, id)
+    :nowhere => :missing
+  }
+}
+
+// How things stand with the whole of a request's answer.
+pub spec fn standing(requests: [Request], id: Int) -> Finding {
+  one = requests.get(id) else return :missing
+  match one.state {
+    :answered(_) | :fanned(_, :good) => :ready
+    :waiting | :sent | :fanned(_, :pending) => :waiting(id)
+    :failed(_) => :spoiled(id)
+    :spoiled(origin) | :fanned(_, :bad(origin)) => :spoiled(origin)
+  }
+}
+
+// How things stand with the list that the next star of `each` ranges over.
+pub spec type Range = length(Int) | waiting(on: Int) | spoiled(origin: Int) | missing | not_a_list
+
+pub spec fn range_of(requests: [Request], each: Pointer, position: [Size]) -> Range {
+  star = each.steps.find(:star(position.size)) else return :missing
+  match end_of(requests, each.call, each.steps[..star], position) {
+    :value(:list(items)) => :length(items.size)
+    :value(_) => :not_a_list
+    :nowhere => :missing
+    :request(id) => match requests[id].state {
+      :fanned(items, _) => :length(items.count)
+      :failed(_) => :spoiled(id)
+      :spoiled(origin) => :spoiled(origin)
+      else => :waiting(id)
+    }
+  }
+}
+
+// Each item of a fan-out belongs to the same call, one level further in, and comes later in the
+// list.
+pub spec fn has_items_in_order(requests: [Request]) -> Bool {
+  every id, fan in requests {
+    if fan.state is :fanned(items, _) {
+      id < items.first
+        and items.first + items.count <= requests.size
+        and every item in items.first..items.first + items.count {
+          requests[item].call == fan.call
+            and requests[item].position == fan.position + [item - items.first]
+        }
+    }
+  }
+}
+
+// A path never strays to another call, or to an item other than the one that its steps name. So
+// "totals/2" can't wait for the first total, or be spoiled by it.
+pub proof fn ends_where_it_points(requests: [Request], id: Int, steps: [Step], position: [Size]) {
+  require has_items_in_order(requests), 0 <= id < requests.size
+  decreases steps.size
+
+  spec start = requests[id].position
+  claim if end_of(requests, id, steps, position) is :request(last) {
+    requests[last].call == requests[id].call
+      and start.is_prefix_of(requests[last].position)
+      and requests[last].position.size <= start.size + steps.size
+      and every level in start.size..requests[last].position.size {
+        requests[last].position[level] == picked(steps[level - start.size], position)
+      }
+  }
+
+  if requests[id].state is :fanned(items, _)
+      and steps.first() is some(step)
+      and 0 <= picked(step, position) < items.count {
+    ends_where_it_points(requests, items.first + picked(step, position), steps[1..], position)
+  }
+}
