@@ -79,8 +79,10 @@ pub fn Board.new(take calls: List<Call>, quota: Quota) -> Board {
 // Otherwise the first one that can't decides whether it goes on waiting, is spoiled or fails.
 pub fn Board.fill(edit self, id: RequestId) -> Text? {
   require id < @requests.size and @requests[id].state is :waiting
+  spec pieces = (old @calls)[(old @requests)[id].call].args.pieces
   spec holes = (old @calls)[(old @requests)[id].call].args.holes
   spec place = (old @requests)[id].position
+  spec values = holes.map(hole => meaning.value_of(old @requests, hole, place))
   claim changes_only(id, old @requests, @requests)
   claim (result is not none) == (@requests[id].state is :sent)
 
@@ -90,11 +92,7 @@ pub fn Board.fill(edit self, id: RequestId) -> Text? {
   }
 
   // What's sent has each placeholder's own value in its place.
-  claim if result is some(sent) {
-    sent == @calls[@requests[id].call].args.fill(
-      holes.map(hole => request.value_at(old @requests, hole, place))
-    )
-  }
+  claim if result is some(sent) { sent.bytes == template.interleaved(pieces, values) }
 
   // Only a quota stops a request whose placeholders all have values, whatever else has failed.
   claim if holes.all(hole => meaning.finding(old @requests, hole, place) is :ready) {
@@ -126,13 +124,13 @@ pub fn Board.fill(edit self, id: RequestId) -> Text? {
   }
 
   // Arguments that turn out too large count against the quota too, since they took work to build.
-  var values = List<Text>(), size = args.pieces.sum(piece => piece.size)
+  var texts = List<Text>(), size = args.pieces.sum(piece => piece.size)
   for hole in args.holes {
     if @quota.size_failure(size, @argument_bytes) is not none { break }
     value = request.value_at(@requests, hole, position)
     size += value.size
     @argument_bytes += value.size
-    values.push(value)
+    texts.push(value)
   }
 
   if @quota.size_failure(size, @argument_bytes) is some(failure) {
@@ -141,7 +139,7 @@ pub fn Board.fill(edit self, id: RequestId) -> Text? {
   }
 
   @requests[id].state = :sent
-  args.fill(values)
+  args.fill(texts)
 }
 
 // Returns the state of a request that can't be sent, or none if it can.

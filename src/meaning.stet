@@ -65,6 +65,37 @@ pub spec fn standing(requests: [Request], id: Int) -> Finding {
   }
 }
 
+// The JSON that a placeholder stands for, once it's ready.
+pub spec fn value_of(requests: [Request], hole: Pointer, position: [Size]) -> [u8] {
+  match end_of(requests, hole.call, hole.steps, position) {
+    :value(value) => value.json_text()
+    :request(id) => answer_of(requests, id)
+    :nowhere => []
+  }
+}
+
+// The answer of a fan-out is the list of its items' answers, in order.
+pub spec fn answer_of(requests: [Request], id: Int) -> [u8] {
+  decreases (requests.size - id, 0)
+
+  one = requests.get(id) else return []
+  match one.state {
+    :answered(answer) => answer.json_text()
+    :fanned(items, _) if id < items.first =>
+      "[" + answers_of(requests, items.first, items.count).join(",") + "]"
+    else => []
+  }
+}
+
+pub spec fn answers_of(requests: [Request], first: Int, count: Int) -> [[u8]] {
+  decreases (requests.size - first, count)
+  claim result.size == max(count, 0) or first + count > requests.size
+  claim every index, answer in result { answer == answer_of(requests, first + index) }
+
+  if count <= 0 or first + count > requests.size { return [] }
+  answers_of(requests, first, count - 1) + [answer_of(requests, first + count - 1)]
+}
+
 // How things stand with the list that the next star of `each` ranges over.
 pub spec type Range = length(Int) | waiting(on: Int) | spoiled(origin: Int) | missing | not_a_list
 

@@ -5,7 +5,56 @@ import ./failure { Failure }
 import ./plan { Call }
 import ./request { RequestId }
 
-pub fn line(board: Board) -> Text { line_of(board.calls, call => outcome(board, call)) }
+pub fn line(board: Board) -> Text {
+  claim result.bytes == reply_of(board)
+
+  line_of(board.calls, call => outcome(board, call))
+}
+
+// The reply as README.md describes it. It has the outcome of each kept call, and nothing else.
+spec fn reply_of(board: Board) -> [u8] {
+  members = range_list(0, board.calls.size)
+    .filter(call => board.calls[call].is_kept)
+    .map(call => json.quoted(board.calls[call].name) + ":" + outcome_of(board, call))
+  `{"answers":{` + members.join(",") + "}}\n"
+}
+
+spec fn outcome_of(board: Board, id: Int) -> [u8] {
+  decreases (board.requests.size - id, 0)
+
+  one = board.requests.get(id) else return []
+  match one.state {
+    :answered(answer) => `{"ok":` + answer.json_text() + "}"
+    :failed(_) => `{"failed":` + cause_of(board, id) + "}"
+    :spoiled(origin) => `{"spoiled":` + cause_of(board, origin) + "}"
+    :fanned(items, _) if id < items.first =>
+      `{"items":[` + outcomes_of(board, items.first, items.count).join(",") + "]}"
+    else => []
+  }
+}
+
+spec fn outcomes_of(board: Board, first: Int, count: Int) -> [[u8]] {
+  decreases (board.requests.size - first, count)
+  claim result.size == max(count, 0) or first + count > board.requests.size
+  claim every index, text in result { text == outcome_of(board, first + index) }
+
+  if count <= 0 or first + count > board.requests.size { return [] }
+  outcomes_of(board, first, count - 1) + [outcome_of(board, first + count - 1)]
+}
+
+spec fn cause_of(board: Board, id: Int) -> [u8] {
+  origin = board.requests.get(id) else return []
+  :failed(why) = origin.state else return []
+  `{"call":`
+    + json.quoted(board.calls[origin.call].name)
+    + `,"at":[`
+    + origin.position.map(index => signed_decimal(index)).join(",")
+    + `],"kind":`
+    + json.quoted(why.kind.name)
+    + `,"message":`
+    + json.quoted(why.message)
+    + "}"
+}
 
 // The reply to a batch whose own reply there's no memory for.
 pub fn overloaded_line(calls: [Call]) -> Text {
@@ -30,8 +79,8 @@ pub fn memory_needed(board: Board) -> Int {
   4 * size
 }
 
-fn line_of(calls: [Call], outcome_of: fn(Size) -> Text) -> Text {
-  members = kept(calls).map(call => "{json.quote(calls[call].name)}:{outcome_of(call)}")
+fn line_of(calls: [Call], write_outcome: fn(Size) -> Text) -> Text {
+  members = kept(calls).map(call => "{json.quote(calls[call].name)}:{write_outcome(call)}")
   "\{\"answers\":\{{members.join(",")}}}\n"
 }
 
@@ -40,6 +89,9 @@ fn kept(calls: [Call]) -> List<Size> {
   claim every index, call in calls {
     if call.is_kept { result.has(index) }
   }
+
+  claim result.map(index => Int(index))
+    == range_list(0, calls.size).filter(index => calls[index].is_kept)
 
   var indexes = List<Size>()
   for index, call in calls {
@@ -51,12 +103,15 @@ fn kept(calls: [Call]) -> List<Size> {
 
 // allow(may-not-terminate): Fan-outs nest no deeper than a path has stars.
 fn outcome(board: Board, id: RequestId) -> Text {
+  claim result.bytes == outcome_of(board, id)
+
   match board.requests[id].state {
     :answered(answer) => "\{\"ok\":{answer.json()}}"
     :failed(_) => "\{\"failed\":{cause(board, id)}}"
     :spoiled(origin) => "\{\"spoiled\":{cause(board, origin)}}"
     :fanned(items, _) => {
       outcomes = List.filled_by(items.count, index => outcome(board, items.first + index))
+      prove outcomes.map(text => text.bytes) == outcomes_of(board, items.first, items.count)
       "\{\"items\":[{outcomes.join(",")}]}"
     }
     :waiting | :sent => panic("the batch isn't done")
@@ -64,16 +119,15 @@ fn outcome(board: Board, id: RequestId) -> Text {
 }
 
 fn cause(board: Board, id: RequestId) -> Text {
+  claim result.bytes == cause_of(board, id)
+
   origin = board.requests[id]
   :failed(why) = origin.state else panic("the origin didn't fail")
   written_cause(board.calls[origin.call].name, origin.position, why)
 }
 
-fn written_cause(call: Str, position: List<Size>, why: Failure) -> Text {
-  json.object()
-    .text("call", call)
-    .put("at", position)
-    .text("kind", why.kind.name)
-    .text("message", why.message)
-    .finish()
+fn written_cause(call: Str, position: [Size], why: Failure) -> Text {
+  at = position.map(index => "{index}").join(",")
+  (kind, message) = (json.quote(why.kind.name), json.quote(why.message))
+  "\{\"call\":{json.quote(call)},\"at\":[{at}],\"kind\":{kind},\"message\":{message}}"
 }

@@ -106,6 +106,9 @@ pub fn input(requests: [Request], hole: Pointer, position: [Size]) -> Input {
 
 // Returns the JSON that a placeholder stands for. Its input has to be ready.
 pub fn value_at(requests: [Request], hole: Pointer, position: [Size]) -> Text {
+  proved require meaning.has_items_in_order(requests)
+  claim result.bytes == meaning.value_of(requests, hole, position)
+
   source = find_source(requests, hole.call, hole.steps, position) else panic("there's no such item")
   :answered(answer) = requests[source.id].state else return whole_answer(requests, source.id)
   value =
@@ -115,10 +118,15 @@ pub fn value_at(requests: [Request], hole: Pointer, position: [Size]) -> Text {
 
 // allow(may-not-terminate): Fan-outs nest no deeper than a path has stars.
 fn whole_answer(requests: [Request], id: RequestId) -> Text {
+  proved require meaning.has_items_in_order(requests)
+  claim result.bytes == meaning.answer_of(requests, id)
+
   match requests[id].state {
     :answered(answer) => answer.json()
     :fanned(items, _) => {
       answers = List.filled_by(items.count, index => whole_answer(requests, items.first + index))
+      prove answers.map(text => text.bytes)
+        == meaning.answers_of(requests, items.first, items.count)
       "[{answers.join(",")}]"
     }
     :waiting | :sent | :failed(_) | :spoiled(_) => panic("the request has no answer")

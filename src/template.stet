@@ -72,7 +72,7 @@ fn add_to_last(edit pieces: List<Text>, text: Str) { pieces[pieces.size - 1].add
 // Returns the arguments, with `values[i]`, which is JSON text, in place of `holes[i]`.
 pub fn Template.fill(self, values: [Text]) -> Text {
   require values.size == @holes.size
-  claim result.bytes == interleaved(@pieces, values)
+  claim result.bytes == interleaved(@pieces, values.map(value => value.bytes))
 
   var args = @pieces[0]
   for at, value in values {
@@ -83,10 +83,10 @@ pub fn Template.fill(self, values: [Text]) -> Text {
   args
 }
 
-spec fn interleaved(pieces: [Text], values: [Text]) -> [u8] {
+pub spec fn interleaved(pieces: [Text], values: [[u8]]) -> [u8] {
   piece = pieces.get(values.size) else return []
   value = values.last() else return piece.bytes
-  interleaved(pieces, values[..values.size - 1]) + value.bytes + piece.bytes
+  interleaved(pieces, values[..values.size - 1]) + value + piece.bytes
 }
 
 pub fn Template.unfilled_size(self) -> Int {
