@@ -1,6 +1,6 @@
 // The rules by which a batch's requests move on. batch.stet chooses which one to move next.
 import json
-import ./failure { Failure }
+import ./failure { Failure, Kind }
 import ./limits
 import ./meaning
 import ./plan { Call }
@@ -45,7 +45,7 @@ pub type Board {
 
   // No answer can bring something that looks like a placeholder into a request.
   claim every answered in @requests {
-    if answered.state is :answered(answer) { not template.has_marker(answer) }
+    if answered.state is :answered(answer) { not template.holds_marker(answer) }
   }
 
   // No request is sent twice, and no outcome is replaced.
@@ -53,6 +53,8 @@ pub type Board {
     @requests.size >= (old @requests).size
       and every id, before in old @requests { may_become(before.state, @requests[id].state) }
   }
+
+  claim every method { identical(@calls, old @calls) and @quota == old @quota }
 
 spec fn may_become(before: State, after: State) -> Bool {
   match before {
@@ -63,13 +65,25 @@ spec fn may_become(before: State, after: State) -> Bool {
   }
 }
 
+// Only a request that has fanned out can have added others.
 spec fn changes_only(id: Int, before: [Request], after: [Request]) -> Bool {
-  after.size >= before.size
+  (after.size == before.size
+      or after.size > before.size
+        and before.get(id)?.state is some(:waiting)
+        and after.get(id)?.state is some(:fanned(_, _)))
     and every other in 0..before.size { other == id or identical(after[other], before[other]) }
+}
+
+spec fn has_failed(one: Request, kind: Kind) -> Bool {
+  one.state is :failed(why) and why.kind == kind
 }
 
 pub fn Board.new(take calls: List<Call>, quota: Quota) -> Board {
   proved require plan.points_backward(calls)
+  claim identical(result.calls, old calls) and result.quota == quota
+  claim result.argument_bytes == 0 and result.answer_bytes == 0
+  claim result.requests.size == result.calls.size
+    and result.requests.all(each => each.state is :waiting)
 
   requests = List.filled_by(calls.size, call => Request { call })
   Board { calls, requests, quota }
@@ -94,10 +108,19 @@ pub fn Board.fill(edit self, id: RequestId) -> Text? {
   // What's sent has each placeholder's own value in its place.
   claim if result is some(sent) { sent.bytes == template.interleaved(pieces, values) }
 
-  // Only a quota stops a request whose placeholders all have values, whatever else has failed.
+  // A request whose placeholders all have values is sent if it fits, whatever else has failed.
+  spec added = values.sum(value => value.size)
+  spec fits = pieces.sum(piece => piece.size) + added <= (old @quota).value_size
+    and old @argument_bytes + added <= (old @quota).bytes
   claim if holes.all(hole => meaning.finding(old @requests, hole, place) is :ready) {
-    result is not none or @requests[id].state is :failed(why) and why.kind == :too_large
+    if fits { result is not none } else { has_failed(@requests[id], :too_large) }
+  } else {
+    @argument_bytes == old @argument_bytes
   }
+
+  // It's charged for its values, and for nothing else.
+  claim @argument_bytes <= old @argument_bytes + added and @answer_bytes == old @answer_bytes
+  claim if result is not none { @argument_bytes == old @argument_bytes + added }
 
   // A request is spoiled only by a failure that it points to, and it names that one.
   claim if @requests[id].state is :spoiled(origin) {
@@ -106,13 +129,15 @@ pub fn Board.fill(edit self, id: RequestId) -> Text? {
     }
   }
 
-  // It's always spoiled if its first placeholder without a value is.
+  // Otherwise its first placeholder without a value decides.
   claim every at, hole in holes {
-    if meaning.finding(old @requests, hole, place) is :spoiled(origin)
-        and every earlier in holes[..at] {
-          meaning.finding(old @requests, earlier, place) is :ready
-        } {
-      @requests[id].state is :spoiled(named) and named == origin
+    if every earlier in holes[..at] { meaning.finding(old @requests, earlier, place) is :ready } {
+      match meaning.finding(old @requests, hole, place) {
+        :ready => true
+        :waiting(_) => @requests[id].state is :waiting
+        :spoiled(origin) => @requests[id].state is :spoiled(named) and named == origin
+        :missing => has_failed(@requests[id], :missing)
+      }
     }
   }
 
@@ -172,14 +197,31 @@ fn Quota.out_of_bytes(self) -> Failure { Failure(:too_large, "the batch is over 
 pub fn Board.fan_out(edit self, id: RequestId) {
   require id < @requests.size and @requests[id].state is :waiting
   claim changes_only(id, old @requests, @requests)
-  claim if @calls[@requests[id].call].each is some(path) {
+  claim @answer_bytes == old @answer_bytes
+  spec made = (old @calls)[(old @requests)[id].call]
+  claim if made.each is some(path) {
     match meaning.range_of(old @requests, path, @requests[id].position) {
       :waiting(_) => @requests[id].state is :waiting
       :spoiled(origin) => @requests[id].state is :spoiled(named) and named == origin
-      :missing | :not_a_list => @requests[id].state is :failed(_)
-      :length(length) => @requests[id].state is :fanned(items, _) and items.count == length
-        or @requests[id].state is :failed(why) and why.kind == :too_large
+      :missing => has_failed(@requests[id], :missing)
+      :not_a_list => has_failed(@requests[id], :not_a_list)
+      :length(length) => if (old @requests).size + length <= @quota.requests
+          and old @argument_bytes + length * item_cost(made) <= @quota.bytes {
+        @requests[id].state is :fanned(items, :pending) and items.count == length
+      } else {
+        has_failed(@requests[id], :too_large)
+      }
     }
+  }
+
+  // It adds its items, which are all waiting, and is charged for just those.
+  claim every item in @requests[(old @requests).size..] { item.state is :waiting }
+  claim if @requests[id].state is :fanned(items, _) {
+    items.first == (old @requests).size
+      and @requests.size == items.first + items.count
+      and @argument_bytes == old @argument_bytes + items.count * item_cost(made)
+  } else {
+    @argument_bytes == old @argument_bytes
   }
 
   each = @calls[@requests[id].call].each else panic("the call doesn't fan out")
@@ -202,6 +244,13 @@ pub fn Board.fan_out(edit self, id: RequestId) {
       }
     }
   }
+}
+
+// Each item is charged for its call's unfilled arguments and paths.
+spec fn item_cost(call: Call) -> Int {
+  call.args.pieces.sum(piece => piece.size)
+    + call.args.holes.sum(hole => hole.text.size)
+    + (call.each?.text.size else 0)
 }
 
 fn Board.add_items(edit self, id: RequestId, count: Size) {
@@ -231,6 +280,23 @@ pub fn Board.gather(edit self, id: RequestId) {
     }
   }
 
+  // It never stays pending once its items allow better, and it names the first bad one.
+  claim if (old @requests)[id].state is :fanned(list, _) {
+    every item in list.first..=list.first + list.count {
+      if every earlier in list.first..item { meaning.standing(old @requests, earlier) is :ready } {
+        if item == list.first + list.count {
+          meaning.standing(@requests, id) is :ready
+        } else {
+          match meaning.standing(old @requests, item) {
+            :spoiled(origin) => meaning.standing(@requests, id) == :spoiled(origin)
+            :waiting(_) => meaning.standing(@requests, id) is :waiting(_)
+            else => true
+          }
+        }
+      }
+    }
+  }
+
   :fanned(items, :pending) = @requests[id].state else panic("the request isn't waiting for items")
   whole = status_of_all(@requests, items)
   @requests[id].state = :fanned(items, whole)
@@ -249,6 +315,21 @@ fn status_of_all(requests: [Request], items: Items) -> request.Status {
 pub fn Board.answer(edit self, id: RequestId, text: Str) {
   require id < @requests.size and @requests[id].state is :sent
   claim changes_only(id, old @requests, @requests)
+  claim @argument_bytes == old @argument_bytes
+
+  // An answer that fits and is well formed is stored as it was given.
+  claim if text.size > @quota.value_size or old @answer_bytes + text.size > @quota.bytes {
+    has_failed(@requests[id], :too_large) and @answer_bytes == old @answer_bytes
+  } else {
+    @answer_bytes == old @answer_bytes + text.size
+      and if json.parse(text) returns doc
+          and doc.tree() returns given
+          and not template.holds_marker(given) {
+            identical(@requests[id].state, :answered(given))
+          } else {
+            has_failed(@requests[id], :bad_answer)
+          }
+  }
 
   if @quota.size_failure(text.size, @answer_bytes + text.size) is some(failure) {
     return @give_up(id, failure)
@@ -272,6 +353,8 @@ fn parse_answer(text: Str) -> json.Tree fails Failure {
 pub fn Board.give_up(edit self, id: RequestId, take failure: Failure) {
   require id < @requests.size and @requests[id].state is :waiting | :sent
   claim changes_only(id, old @requests, @requests)
+  claim @requests[id].state == :failed(old failure)
+  claim @argument_bytes == old @argument_bytes and @answer_bytes == old @answer_bytes
 
   @requests[id].state = :failed(failure)
 }

@@ -95,10 +95,21 @@ pub fn Template.unfilled_size(self) -> Int {
 
 // Whether a worker that was sent this value could take a part of it for a placeholder.
 pub fn has_marker(value: json.Tree) -> Bool {
+  claim result == holds_marker(value)
+
   match value {
     :list(items) => items.any(item => has_marker(item))
     :object(members) =>
       value.get(marker) is not none or members.values.any(member => has_marker(member))
     :null | :bool(_) | :number(_) | :text(_) => false
+  }
+}
+
+pub spec fn holds_marker(value: json.Tree) -> Bool {
+  match value {
+    :list(items) => any item in items { holds_marker(item) }
+    :object(members) => (any name in members.names { name == "$from" })
+      or (any member in members.values { holds_marker(member) })
+    else => false
   }
 }
