@@ -6,7 +6,7 @@ import ./board { Board, Quota }
 import ./failure { Failure, Outcome }
 import ./limits
 import ./plan { Call }
-import ./request { RequestId }
+import ./request { Request, RequestId }
 
 // About what a request takes in memory, here and in the hub, apart from its arguments and answer.
 const bytes_per_request = 512
@@ -40,8 +40,12 @@ pub fn Batch.advance(
   between_steps: fn() = carry_on,
   has_room: fn(Int) -> Bool = always_has_room,
 ) -> List<Ready> {
+  claim are_released(result, old @board.requests, @board)
+
   var ready = List<Ready>()
   while @due.pop_front() is some(id) {
+    invariant are_released(ready, old @board.requests, @board)
+
     between_steps()
     call = @board.requests[id].call
     if @board.requests[id].state is :fanned(items, _) {
@@ -57,11 +61,35 @@ pub fn Batch.advance(
   ready
 }
 
+// `ready` lists each request that has been sent since `before`, once, under its own call's method.
+spec fn are_released(ready: [Ready], before: [Request], after: Board) -> Bool {
+  before.size <= after.requests.size
+    and (every at, one in ready {
+      one.request < after.requests.size
+        and after.requests[one.request].state is :sent
+        and is_unsent(before, one.request)
+        and one.method == after.calls[after.requests[one.request].call].method
+        and every earlier in ready[..at] { earlier.request != one.request }
+    })
+    and every id, each in after.requests {
+      (if each.state is :waiting { is_unsent(before, id) })
+        and (if each.state is :sent and is_unsent(before, id) {
+          any one in ready { one.request == id }
+        })
+    }
+}
+
+spec fn is_unsent(requests: [Request], id: Int) -> Bool {
+  requests.get(id)?.state is none | some(:waiting)
+}
+
 pub fn carry_on() {}
 
 pub fn always_has_room(_bytes: Int) -> Bool { true }
 
 fn Batch.fill(edit self, id: RequestId, has_room: fn(Int) -> Bool) -> Text? {
+  require id < @board.requests.size and @board.requests[id].state is :waiting
+
   waiting = @board.requests[id]
   holes = @board.calls[waiting.call].args.holes
   for at in (@inputs_seen.get(id) else 0)..holes.size {
@@ -85,6 +113,8 @@ fn Batch.fill(edit self, id: RequestId, has_room: fn(Int) -> Bool) -> Text? {
 }
 
 fn Batch.fan_out(edit self, id: RequestId, has_room: fn(Int) -> Bool) {
+  require id < @board.requests.size and @board.requests[id].state is :waiting
+
   waiting = @board.requests[id]
   each = @board.calls[waiting.call].each else panic("the call doesn't fan out")
   match request.list_input(@board.requests, each, waiting.position) {
