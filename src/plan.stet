@@ -1,6 +1,8 @@
 // Reads the line in which a caller sends a batch of calls.
 import json
+import json/grammar
 import ./limits { Name }
+import ./outline
 import ./pointer { Pointer }
 import ./template { Template }
 
@@ -24,6 +26,17 @@ pub spec fn points_before(call: Call, index: Int) -> Bool {
 pub fn parse(line: [u8]) -> List<Call> {
   claim if succeeds { points_backward(result) }
 
+  // Each call has the arguments and the `keep` that were written for it.
+  spec text = json.without_bom(line)
+  spec written =
+    json.item_offsets(text, json.first_member_offset(text, json.top_value_offset(text), "calls"))
+  spec is_covered = json.is_within_depth(text, 100) and not grammar.lone_surrogate_from(text, 0)
+  spec call_depth = 98  // Two levels are taken by the batch and its list.
+  claim if succeeds and is_covered {
+    result.size == written.size
+      and every index, call in result { is_written_at(call, text, written[index], call_depth) }
+  }
+
   batch = json.parse(line)
   batch.deny_unknown_names(["calls"])
 
@@ -31,6 +44,11 @@ pub fn parse(line: [u8]) -> List<Call> {
   for node in batch.at("calls").items() {
     invariant every _, index in earlier { index < calls.size }
     invariant points_backward(calls)
+    invariant if is_covered {
+      calls.size <= written.size
+        and outline.has_items_left(_rest, text, written[calls.size..], call_depth)
+        and every index, call in calls { is_written_at(call, text, written[index], call_depth) }
+    }
 
     if calls.size == limits.max_requests {
       fail batch.at("calls").error("has over {limits.max_requests} calls")
@@ -48,7 +66,18 @@ pub fn parse(line: [u8]) -> List<Call> {
   calls
 }
 
+spec fn is_written_at(call: Call, text: [u8], at: Int, depth: Int) -> Bool {
+  call.args.outline()
+      == outline.of_value(text, json.first_member_offset(text, at, "args"), depth - 1)
+    and call.is_kept
+      == (json.bool_at(text, json.first_member_offset(text, at, "keep")) == some(true))
+}
+
 fn parse_call(node: json.Node, earlier: Map<Text, Size>) -> Call {
+  claim if succeeds and outline.is_covered(node) {
+    is_written_at(result, node.document_text(), node.offset(), node.depth_left())
+  }
+
   node.deny_unknown_names(["name", "method", "each", "args", "keep"])
   call = Call {
     name: node.at("name").decode<Name>(),

@@ -1,5 +1,6 @@
 // A call's arguments, in which a placeholder such as {"$from":"town/code"} may stand for any value.
 import json
+import ./outline
 import ./pointer { Pointer }
 
 const marker = "$from"
@@ -12,9 +13,17 @@ pub type Template { pub readonly pieces: List<Text>, pub readonly holes: List<Po
 pub fn parse(node: json.Node, earlier: Map<Text, Size>) -> Template {
   claim if succeeds { point_into(result.holes, earlier) }
 
-  var pieces: List<Text> = [""], holes = List<Pointer>()
-  cut(node, earlier, edit pieces, edit holes)
-  Template { pieces, holes }
+  // The pieces and the holes are the arguments, cut at every placeholder and nowhere else.
+  claim if succeeds and outline.is_covered(node) { result.outline() == outline.of_node(node) }
+
+  var cutter = Cutter {}
+  cutter.cut(node, earlier)
+  Cutter { pieces, holes, piece } = take cutter
+  Template { pieces: pieces + [piece], holes }
+}
+
+pub spec fn Template.outline(self) -> [u8] {
+  outline.of_pieces(@pieces[..@holes.size], @holes) + @pieces[@holes.size].bytes
 }
 
 spec fn point_into(holes: [Pointer], earlier: Map<Text, Size>) -> Bool {
@@ -23,51 +32,116 @@ spec fn point_into(holes: [Pointer], earlier: Map<Text, Size>) -> Bool {
   }
 }
 
+// Text is added to `piece`, which moves to `pieces` at each placeholder.
+type Cutter { pieces: List<Text> = [], holes: List<Pointer> = [], piece: Text = "" }
+  claim @pieces.size == @holes.size
+
+spec fn Cutter.so_far(self) -> [u8] { outline.of_pieces(@pieces, @holes) + @piece.bytes }
+
 // allow(may-not-terminate): The JSON parser has already limited how deep this can go.
-fn cut(
-  node: json.Node,
-  earlier: Map<Text, Size>,
-  edit pieces: List<Text>,
-  edit holes: List<Pointer>,
-) {
-  claim if point_into(old holes, earlier) { point_into(holes, earlier) }
+fn Cutter.cut(edit self, node: json.Node, earlier: Map<Text, Size>) {
+  claim if point_into(old @holes, earlier) { point_into(@holes, earlier) }
+  claim if succeeds and outline.is_covered(node) {
+    @so_far() == (old self).so_far() + outline.of_node(node)
+  }
 
   if node.get(marker) is some(path) {
     node.deny_unknown_names([marker])
-    holes.push(pointer.parse(path, earlier))
-    pieces.push("")
+    @holes.push(pointer.parse(path, earlier))
+    @pieces.push(replace(edit @piece, ""))
     return
   }
 
-  var separator: Str = ""
+  spec text = node.document_text()
+  prove if outline.is_covered(node) { json.first_member_offset(text, node.offset(), "$from") < 0 }
   match node.value() {
-    :list(_) => {
-      add_to_last(edit pieces, "[")
-      for item in node.items() {
-        add_to_last(edit pieces, separator)
-        cut(item, earlier, edit pieces, edit holes)
-        separator = ","
+    :list(items) => {
+      prove if outline.is_covered(node) { node.depth_left() >= 0 }
+      prove if outline.is_covered(node) {
+        outline.of_node(node)
+          == "[" + outline.of_items(text, items.remaining_offsets(), items.depth_left()) + "]"
       }
 
-      add_to_last(edit pieces, "]")
+      @piece.add("[")
+      @cut_items(items, earlier)
+      @piece.add("]")
     }
-    :object(_) => {
-      add_to_last(edit pieces, "\{")
-      for member in node.entries() {
-        add_to_last(edit pieces, "{separator}{json.quote(member.name)}:")
-        cut(member.value, earlier, edit pieces, edit holes)
-        separator = ","
+    :object(members) => {
+      prove if outline.is_covered(node) { node.depth_left() >= 0 }
+      prove if outline.is_covered(node) {
+        outline.of_node(node)
+          == "\{"
+            + outline.of_members(text, members.remaining_offsets(), members.depth_left())
+            + "}"
       }
 
-      add_to_last(edit pieces, "}")
+      @piece.add("\{")
+      @cut_members(members, earlier)
+      @piece.add("}")
     }
-    :missing | :null | :bool(_) | :number(_) | :text(_) => add_to_last(edit pieces, node.json())
+    :missing | :null | :bool(_) | :number(_) | :text(_) => node.write_json(edit @piece)
     // It's unparsed, so it could hide a placeholder.
     :raw => fail node.error("is nested too deeply")
   }
 }
 
-fn add_to_last(edit pieces: List<Text>, text: Str) { pieces[pieces.size - 1].add(text) }
+fn Cutter.cut_items(edit self, items: json.Items, earlier: Map<Text, Size>) {
+  spec text = items.document_text()
+  spec offsets = items.remaining_offsets()
+  spec depth = items.depth_left()
+  spec is_covered = outline.has_items_left(items, text, offsets, depth)
+  claim if point_into(old @holes, earlier) { point_into(@holes, earlier) }
+  claim if succeeds and is_covered {
+    @so_far() == (old self).so_far() + outline.of_items(text, offsets, depth)
+  }
+
+  for at, item in items {
+    invariant if is_covered {
+      at <= offsets.size
+        and outline.has_items_left(_rest, text, offsets[at..], depth)
+        and @so_far() == (old self).so_far() + outline.of_items(text, offsets[..at], depth)
+    }
+
+    prove if is_covered { at < offsets.size and item.offset() == offsets[at] }
+    prove if is_covered { item.document_text() == text and item.depth_left() == depth }
+    prove if is_covered { outline.is_covered(item) }
+    if at > 0 { @piece.add(",") }
+    @cut(item, earlier)
+  }
+}
+
+fn Cutter.cut_members(edit self, members: json.Members, earlier: Map<Text, Size>) {
+  spec text = members.document_text()
+  spec offsets = members.remaining_offsets()
+  spec depth = members.depth_left()
+  spec is_covered = outline.has_members_left(members, text, offsets, depth)
+  claim if point_into(old @holes, earlier) { point_into(@holes, earlier) }
+  claim if succeeds and is_covered {
+    @so_far() == (old self).so_far() + outline.of_members(text, offsets, depth)
+  }
+
+  for at, member in members {
+    invariant if is_covered {
+      at <= offsets.size
+        and outline.has_members_left(_rest, text, offsets[at..], depth)
+        and @so_far() == (old self).so_far() + outline.of_members(text, offsets[..at], depth)
+    }
+
+    prove if is_covered {
+      at < offsets.size and member.value.offset() == json.value_offset_of(text, offsets[at])
+    }
+
+    prove if is_covered { json.text_at(text, offsets[at]) == some(member.name.bytes) }
+    prove if is_covered {
+      member.value.document_text() == text and member.value.depth_left() == depth
+    }
+
+    prove if is_covered { outline.is_covered(member.value) }
+    if at > 0 { @piece.add(",") }
+    @piece.add("{json.quote(member.name)}:")
+    @cut(member.value, earlier)
+  }
+}
 
 // Returns the arguments, with `values[i]`, which is JSON text, in place of `holes[i]`.
 pub fn Template.fill(self, values: [Text]) -> Text {

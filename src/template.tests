@@ -28,3 +28,9 @@ test "filling changes only the placeholders" (beside: json.Sample, answer: json.
 
 expect has_marker(json.parse(`[{"a":{"b":1,"$from":null}}]`).tree())
 expect not has_marker(json.parse(`{"from":["$from"]}`).tree())
+
+// The claim on `parse` leaves this out.
+test "half a surrogate pair is passed on, and hides no placeholder" {
+  args = parsed(`["\ud83d", {"\ud83d": {"$from": "a"}}]`)
+  expect args.fill(["1"]) == `["\ud83d",{"` + "\u{fffd}" + `":1}]`
+}
