@@ -16,16 +16,42 @@ pub fn FairQueue.visit(edit self, edit visitor: Visitor) {
   @lines.visit_with_rows(edit visitor, (line, inner) => line.visit(edit inner))
 }
 
+// How many items an owner has waiting.
+pub spec fn FairQueue.count(self, owner: K) -> Int { @lines.get(owner)?.size() else 0 }
+
+// The owner's item that has `index` others ahead of it.
+pub spec fn FairQueue.item(self, owner: K, index: Int) -> T? {
+  line = try @lines.get(owner)
+  if 0 <= index < line.size() { line.get(index) } else { none }
+}
+
 pub fn FairQueue.is_empty(self) -> Bool { @turns.is_empty() }
 
 pub fn FairQueue.has(self, owner: K) -> Bool { @turns.has(owner) }
 
 pub fn FairQueue.push(edit self, owner: K, take item: T) {
+  claim @lines.get(owner) is some(line)
+    and identical(line.get((old self).count(owner)), some(old item))
+  claim every other: K, index: Int {
+    identical(@item(other, index), (old self).item(other, index))
+      or other == owner
+        and index == (old self).count(owner)
+        and identical(@item(other, index), some(old item))
+  }
+
   @turns.push_back(owner)
   @lines.get_or_insert(owner, Queue()).push_back(item)
 }
 
 pub fn FairQueue.pop(edit self) -> T? {
+  claim if result is not none {
+    (old @turns).first() is some(first)
+      and identical(result, (old self).item(first, 0))
+      and every other: K, index: Size {
+        identical(@item(other, index), (old self).item(other, index + Int(other == first)))
+      }
+  }
+
   owner = try @turns.pop_front()
   item = @lines.at_to_edit(owner).pop_front()
   if @lines.at(owner).is_empty() { @lines.remove(owner) } else { @turns.push_back(owner) }
@@ -33,6 +59,13 @@ pub fn FairQueue.pop(edit self) -> T? {
 }
 
 pub fn FairQueue.remove(edit self, owner: K) {
+  claim every other: K, index: Int {
+    identical(
+      @item(other, index),
+      if other == owner { none } else { (old self).item(other, index) },
+    )
+  }
+
   @turns.remove(owner)
   @lines.remove(owner)
 }

@@ -2,6 +2,8 @@
 // their batches. A batch's own state stays with its caller's task, so no placeholder comes here.
 //
 // Whatever may be large is Frozen, so that a change doesn't copy it.
+part hub_terms
+
 import shared_state { Queue, SharedState, Table, Tx, Visitor }
 import tasks
 import ./batch { Ready }
@@ -38,12 +40,38 @@ type Worker {
   unanswered: Table<Int, Ticket> = Table(),
 }
 
+type Services = Table<Text, Service>
+type Workers = Table<WorkerId, Worker>
+type Inboxes = Table<BatchId, Queue<Frozen<Settled>>>
+
 pub type Hub {
-  services: Table<Text, Service> = Table(),
-  workers: Table<WorkerId, Worker> = Table(),
-  inboxes: Table<BatchId, Queue<Frozen<Settled>>> = Table(),
+  services: Services = Table(),
+  workers: Workers = Table(),
+  inboxes: Inboxes = Table(),
   last_id: Int = 0,
 }
+  // A commit calls `visit_tables`, which is trusted to leave every row as it is.
+  claim every method except [visit_tables] {
+    @last_id >= old @last_id and if (old self).is_sound() { @is_sound() }
+  }
+
+  // Only `submit` queues a request, so one that has left its queue never comes back.
+  claim every method except [visit_tables, submit, enqueue] {
+    if (old self).is_sound() { only_dequeues(old @services, @services) }
+  }
+
+  // A worker only comes to hold a request by being assigned it.
+  claim every method except [visit_tables, assign, assign_one] {
+    every id: WorkerId, number: Int {
+      held(@workers, id, number) is none
+        or held(@workers, id, number) == held(old @workers, id, number)
+    }
+  }
+
+  // Only `answer` puts an answer in an inbox.
+  claim every method except [visit_tables, answer, deliver] {
+    adds_no_answer(old @inboxes, @inboxes)
+  }
 
 fn Hub.visit_tables(edit self, edit visitor: Visitor) {
   @services.visit_with_rows(edit visitor, (service, inner) => service.jobs.visit(edit inner))
@@ -51,13 +79,29 @@ fn Hub.visit_tables(edit self, edit visitor: Visitor) {
   @inboxes.visit_with_rows(edit visitor, (inbox, inner) => inbox.visit(edit inner))
 }
 
-pub fn new() -> SharedState<Hub> { shared_state.new(Hub {}, Hub.visit_tables) }
+pub fn new() -> SharedState<Hub> { shared_state.new(empty(), Hub.visit_tables) }
+
+fn empty() -> Hub {
+  claim result.is_sound() and queues_each_once(result.services)
+
+  Hub {}
+}
 
 pub fn WorkerId.notify(self) -> tasks.Notify { work_added.derive(Int(self)) }
 
 pub fn BatchId.notify(self) -> tasks.Notify { outcome_added.derive(Int(self)) }
 
 pub fn Hub.open_batch(edit self) -> BatchId {
+  claim keeps_other_inboxes(old @inboxes, @inboxes, result)
+    and @inboxes.get(result)?.size() == some(0)
+
+  // Nothing that was meant for an earlier batch can reach the new one.
+  claim if (old self).is_sound() {
+    not (old @inboxes).has(result)
+      and (every id: WorkerId, number: Int { held(@workers, id, number)?.batch != some(result) })
+      and every method: Text, index: Size { queued(@services, method, result, index) is none }
+  }
+
   @last_id += 1
   id = BatchId(@last_id)
   @inboxes.put(id, Queue())
@@ -67,22 +111,44 @@ pub fn Hub.open_batch(edit self) -> BatchId {
 // Drops the batch's requests that no worker has taken. The others keep their workers' slots until
 // they're answered, so a worker that hangs isn't given more and more.
 pub fn Hub.close_batch(edit self, id: BatchId) {
+  claim keeps_other_inboxes(old @inboxes, @inboxes, id) and not @inboxes.has(id)
+  claim every method: Text, batch: BatchId, index: Size {
+    identical(queued(@services, method, batch, index), queued(old @services, method, batch, index))
+      or batch == id and queued(@services, method, batch, index) is none
+  }
+
   @inboxes.remove(id)
   for method in @services.keys_where((_, service) => service.jobs.has(id)) {
     @services.at_to_edit(method).jobs.remove(id)
   }
+
+  proof dropping_dequeues(old @services, @services)
 }
 
 pub fn Hub.submit(edit self, edit tx: Tx, id: BatchId, requests: [Ready]) {
+  require @inboxes.has(id)
+  claim keeps_other_inboxes(old @inboxes, @inboxes, id)
+  claim only_adds(old @services, @services, id, requests)
+
+  // No request is queued twice, if its batch submits it once.
+  spec are_new = queues_each_once(old @services) and every at, ready in requests {
+    not has_ticket(old @services, Ticket { batch: id, request: ready.request })
+      and every earlier in requests[..at] { earlier.request != ready.request }
+  }
+
+  claim if are_new { queues_each_once(@services) }
+
   var methods = Set<Text>()
-  for ready in requests {
-    ticket = Ticket { batch: id, request: ready.request }
-    if edit @services.get_to_edit(ready.method) is some(service) {
-      service.jobs.push(id, Job { ticket, args: Frozen.of(ready.args) })
-      methods.add(ready.method)
-    } else {
-      @deliver(edit tx, ticket, no_worker(ready.method))
+  for at, ready in requests {
+    invariant @inboxes.has(id) and keeps_other_inboxes(old @inboxes, @inboxes, id)
+    invariant only_adds(old @services, @services, id, requests[..at])
+    invariant if are_new { queues_each_once(@services) }
+
+    prove if are_new {
+      not has_ticket(@services, Ticket { batch: id, request: ready.request })
     }
+
+    if @enqueue(edit tx, id, ready) { methods.add(ready.method) }
   }
 
   for method in methods {
@@ -90,9 +156,40 @@ pub fn Hub.submit(edit self, edit tx: Tx, id: BatchId, requests: [Ready]) {
   }
 }
 
+// Returns false if no worker serves the request's method, which fails it.
+fn Hub.enqueue(edit self, edit tx: Tx, id: BatchId, ready: Ready) -> Bool {
+  require @inboxes.has(id)
+  spec asked = Ticket { batch: id, request: ready.request }
+  claim result == (old @services).has(ready.method)
+  claim if result {
+    identical(@inboxes, old @inboxes)
+  } else {
+    is_delivered(old @inboxes, @inboxes, asked, no_worker(ready.method))
+  }
+
+  claim @inboxes.has(id) and keeps_other_inboxes(old @inboxes, @inboxes, id)
+  claim only_adds(old @services, @services, id, [ready])
+  claim if queues_each_once(old @services) and not has_ticket(old @services, asked) {
+    queues_each_once(@services)
+  }
+
+  ticket = Ticket { batch: id, request: ready.request }
+  if edit @services.get_to_edit(ready.method) is some(service) {
+    service.jobs.push(id, Job { ticket, args: Frozen.of(ready.args) })
+    return true
+  }
+
+  @deliver(edit tx, ticket, no_worker(ready.method))
+  false
+}
+
 fn no_worker(method: Str) -> Outcome { :failure(Failure(:no_worker, "no worker serves {method}")) }
 
 fn Hub.deliver(edit self, edit tx: Tx, ticket: Ticket, take outcome: Outcome) {
+  claim is_delivered(old @inboxes, @inboxes, ticket, old outcome)
+  claim identical(self, Hub { ..old self, inboxes: @inboxes })
+  claim if old outcome is :failure(_) { only_fails(old self, self) }
+
   edit inbox = @inboxes.get_to_edit(ticket.batch) else return  // The batch has ended.
   inbox.push_back(Frozen.of(Settled { request: ticket.request, outcome }))
   tx.wake_all(ticket.batch.notify())
@@ -101,17 +198,32 @@ fn Hub.deliver(edit self, edit tx: Tx, ticket: Ticket, take outcome: Outcome) {
 pub fn Hub.has_outcomes(self, id: BatchId) -> Bool { not @inboxes.at(id).is_empty() }
 
 pub fn Hub.take_outcomes(edit self, id: BatchId) -> List<Frozen<Settled>> {
-  edit inbox = @inboxes.at_to_edit(id)
-  var outcomes = List<Frozen<Settled>>()
-  while inbox.pop_front() is some(settled) { outcomes.push(settled) }
+  claim every index: Size {
+    identical(result.get(index), arrived(old @inboxes, id, index))
+  }
+
+  claim keeps_other_inboxes(old @inboxes, @inboxes, id) and @inboxes.get(id)?.size() == some(0)
+
+  inbox = @inboxes.at(id)
+  outcomes: List<Frozen<Settled>> =
+    List.filled_by(inbox.size(), index => copy (inbox.get(index) else panic("a queue has no gaps")))
+  @inboxes.put(id, Queue())
   outcomes
 }
 
 pub fn Hub.add_worker(edit self, methods: Set<Text>, slots: Slots) -> WorkerId {
+  claim if (old self).is_sound() { not (old @workers).has(result) }
+
   @last_id += 1
   id = WorkerId(@last_id)
   @workers.put(id, Worker { methods: Frozen.of(methods.keys()), slots })
-  for method in methods { @services.get_or_insert(method, Service {}).workers.add(id) }
+  for method in methods {
+    invariant only_drops(old @services, @services)
+
+    @services.get_or_insert(method, Service {}).workers.add(id)
+  }
+
+  proof dropping_dequeues(old @services, @services)
   id
 }
 
@@ -120,21 +232,38 @@ pub fn Hub.remove_worker(edit self, edit tx: Tx, id: WorkerId) {
   worker = copy (@workers.get(id) else return)
   @workers.remove(id)
   lost = Failure(:worker_lost, "the worker disconnected before it answered")
-  worker.unanswered.each((_, ticket) => @deliver(edit tx, ticket, :failure(lost)))
+  spec left = self
+  worker.unanswered.each((_, ticket) => {
+    invariant only_fails(left, self)
+
+    @deliver(edit tx, ticket, :failure(lost))
+  })
 
   for method in worker.methods.value {
+    invariant only_drops(old @services, @services)
+    invariant only_fails(Hub { ..left, services: @services }, self)
+
     edit service = @services.at_to_edit(method)
     service.workers.swap_remove(id)
     if service.workers.is_empty() { @end_service(edit tx, method) }
   }
+
+  proof dropping_dequeues(old @services, @services)
 }
 
 fn Hub.end_service(edit self, edit tx: Tx, method: Str) {
-  while @services.at_to_edit(method).jobs.pop() is some(job) {
+  claim only_drops(old @services, @services)
+  claim only_fails(Hub { ..old self, services: @services }, self)
+
+  var jobs = copy @services.at(method).jobs
+  @services.remove(method)
+  proof dropping_dequeues(old @services, @services)
+  spec ended = self
+  while jobs.pop() is some(job) {
+    invariant only_fails(ended, self)
+
     @deliver(edit tx, job.ticket, no_worker(method))
   }
-
-  @services.remove(method)
 }
 
 // Returns which of its methods a worker should be given a request for now, if any.
@@ -152,23 +281,64 @@ pub fn Hub.has_work(self, id: WorkerId) -> Bool { @due_method(@workers.at(id)) i
 
 // Fills a worker's free slots, but stops once their arguments come to `enough_bytes`.
 pub fn Hub.assign(edit self, id: WorkerId, enough_bytes: Int) -> List<Assignment> {
+  claim identical(@inboxes, old @inboxes)
+  claim if (old self).is_sound() {
+    every given in result { is_assigned(old self, self, id, given) }
+  }
+
   var assignments = List<Assignment>(), bytes = 0
-  while bytes < enough_bytes and @due_method(@workers.at(id)) is some(at) {
-    edit worker = @workers.at_to_edit(id)
-    method = worker.methods.value[at]
-    job = @services.at_to_edit(method).jobs.pop() else panic("a due method has a job")
-    worker.next_method = at + 1
-    worker.last_number += 1
-    worker.unanswered.put(worker.last_number, job.ticket)
-    bytes += job.args.value.size
-    assignments.push(Assignment { number: worker.last_number, method, args: job.args.value })
+  while bytes < enough_bytes and @assign_one(id) is some(assignment) {
+    invariant if (old self).is_sound() { only_dequeues(old @services, @services) }
+    invariant last_number(@workers, id) >= last_number(old @workers, id)
+    invariant if (old self).is_sound() {
+      @is_sound() and every given in assignments { is_assigned(old self, self, id, given) }
+    }
+
+    bytes += assignment.args.size
+    assignments.push(assignment)
   }
 
   assignments
 }
 
+fn Hub.assign_one(edit self, id: WorkerId) -> Assignment? {
+  claim (result is not none) == (old self).has_work(id)
+  claim identical(@inboxes, old @inboxes)
+  claim if result is some(given) {
+    given.number == last_number(old @workers, id) + 1 == last_number(@workers, id)
+      and (if (old self).is_sound() { is_assigned(old self, self, id, given) })
+      and every other: WorkerId, number: Int {
+        other == id and number == given.number
+          or held(@workers, other, number) == held(old @workers, other, number)
+      }
+  } else {
+    identical(self, old self)
+  }
+
+  at = try @due_method(@workers.at(id))
+  edit worker = @workers.at_to_edit(id)
+  method = worker.methods.value[at]
+  job = @services.at_to_edit(method).jobs.pop() else panic("a due method has a job")
+  proof if (old self).is_sound() {
+    popping_dequeues(old @services, @services, method, job.ticket)
+  }
+
+  worker.next_method = at + 1
+  worker.last_number += 1
+  worker.unanswered.put(worker.last_number, job.ticket)
+  Assignment { number: worker.last_number, method, args: job.args.value }
+}
+
 // Returns false if this worker has no unanswered request with that number.
 pub fn Hub.answer(edit self, edit tx: Tx, id: WorkerId, number: Int, outcome: Outcome) -> Bool {
+  claim if held(old @workers, id, number) is some(asked) {
+    result
+      and is_delivered(old @inboxes, @inboxes, asked, outcome)
+      and held(@workers, id, number) is none
+  } else {
+    not result and identical(self, old self)
+  }
+
   ticket = @workers.at(id).unanswered.get(number) else return false
   @workers.at_to_edit(id).unanswered.remove(number)
   @deliver(edit tx, ticket, outcome)
