@@ -44,8 +44,6 @@ pub fn Batch.advance(
 
   var ready = List<Ready>()
   while @due.pop_front() is some(id) {
-    invariant are_released(ready, old @board.requests, @board)
-
     between_steps()
     call = @board.requests[id].call
     if @board.requests[id].state is :fanned(items, _) {

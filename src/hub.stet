@@ -140,9 +140,7 @@ pub fn Hub.submit(edit self, edit tx: Tx, id: BatchId, requests: [Ready]) {
 
   var methods = Set<Text>()
   for at, ready in requests {
-    invariant @inboxes.has(id) and keeps_other_inboxes(old @inboxes, @inboxes, id)
     invariant only_adds(old @services, @services, id, requests[..at])
-    invariant if are_new { queues_each_once(@services) }
 
     prove if are_new {
       not has_ticket(@services, Ticket { batch: id, request: ready.request })

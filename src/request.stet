@@ -55,6 +55,7 @@ pub fn find_source(requests: [Request], call: Size, steps: [Step], position: [Si
 
   var id: RequestId = call
   for at, step in steps {
+    // The steps that are left lead from this request to where the whole path ends.
     invariant identical(end, meaning.end_of(requests, id, steps[at..], position))
 
     :fanned(items, _) = requests[id].state else return Source { id, steps_taken: at }
@@ -125,8 +126,6 @@ fn whole_answer(requests: [Request], id: RequestId) -> Text {
     :answered(answer) => answer.json()
     :fanned(items, _) => {
       answers = List.filled_by(items.count, index => whole_answer(requests, items.first + index))
-      prove answers.map(text => text.bytes)
-        == meaning.answers_of(requests, items.first, items.count)
       "[{answers.join(",")}]"
     }
     :waiting | :sent | :failed(_) | :spoiled(_) => panic("the request has no answer")

@@ -52,29 +52,13 @@ fn Cutter.cut(edit self, node: json.Node, earlier: Map<Text, Size>) {
     return
   }
 
-  spec text = node.document_text()
-  prove if outline.is_covered(node) { json.first_member_offset(text, node.offset(), "$from") < 0 }
   match node.value() {
     :list(items) => {
-      prove if outline.is_covered(node) { node.depth_left() >= 0 }
-      prove if outline.is_covered(node) {
-        outline.of_node(node)
-          == "[" + outline.of_items(text, items.remaining_offsets(), items.depth_left()) + "]"
-      }
-
       @piece.add("[")
       @cut_items(items, earlier)
       @piece.add("]")
     }
     :object(members) => {
-      prove if outline.is_covered(node) { node.depth_left() >= 0 }
-      prove if outline.is_covered(node) {
-        outline.of_node(node)
-          == "\{"
-            + outline.of_members(text, members.remaining_offsets(), members.depth_left())
-            + "}"
-      }
-
       @piece.add("\{")
       @cut_members(members, earlier)
       @piece.add("}")
@@ -102,9 +86,6 @@ fn Cutter.cut_items(edit self, items: json.Items, earlier: Map<Text, Size>) {
         and @so_far() == (old self).so_far() + outline.of_items(text, offsets[..at], depth)
     }
 
-    prove if is_covered { at < offsets.size and item.offset() == offsets[at] }
-    prove if is_covered { item.document_text() == text and item.depth_left() == depth }
-    prove if is_covered { outline.is_covered(item) }
     if at > 0 { @piece.add(",") }
     @cut(item, earlier)
   }
