@@ -284,10 +284,13 @@ pub fn Hub.assign(edit self, id: WorkerId, enough_bytes: Int) -> List<Assignment
     every given in result { is_assigned(old self, self, id, given) }
   }
 
+  claim if (old self).is_sound() { holds_just(old self, self, id, result) }
+
   var assignments = List<Assignment>(), bytes = 0
   while bytes < enough_bytes and @assign_one(id) is some(assignment) {
     invariant if (old self).is_sound() { only_dequeues(old @services, @services) }
-    invariant last_number(@workers, id) >= last_number(old @workers, id)
+    invariant last_number(@workers, id) == last_number(old @workers, id) + assignments.size
+    invariant if (old self).is_sound() { holds_just(old self, self, id, assignments) }
     invariant if (old self).is_sound() {
       @is_sound() and every given in assignments { is_assigned(old self, self, id, given) }
     }

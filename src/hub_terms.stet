@@ -111,6 +111,14 @@ proof fn job_was_there(before: Services, after: Services, method: Str, ticket: T
   claim has_job(before, method, ticket, args)
 }
 
+proof fn job_has_its_ticket(services: Services, method: Str, ticket: Ticket, args: Str) {
+  about has_job(services, method, ticket, args)
+
+  require has_job(services, method, ticket, args)
+
+  claim has_ticket(services, ticket)
+}
+
 proof fn ticket_was_there(before: Services, after: Services, ticket: Ticket) {
   about adds_no_job(before, after), has_ticket(after, ticket)
 
@@ -173,6 +181,23 @@ spec fn is_assigned(before: Hub, after: Hub, id: WorkerId, given: Assignment) ->
     and held(after.workers, id, given.number) is some(ticket)
     and has_job(before.services, given.method, ticket, given.args)
     and if queues_each_once(before.services) { not has_ticket(after.services, ticket) }
+}
+
+// The assignments are all different requests, and nothing else that any worker holds has changed.
+spec fn holds_just(before: Hub, after: Hub, id: WorkerId, assignments: [Assignment]) -> Bool {
+  first = last_number(before.workers, id) + 1
+  (every at, given in assignments { given.number == first + at })
+    and (every other: WorkerId, number: Int {
+      other == id and first <= number < first + assignments.size
+        or held(after.workers, other, number) == held(before.workers, other, number)
+    })
+    and if queues_each_once(before.services) {
+      every at, given in assignments {
+        every earlier in assignments[..at] {
+          held(after.workers, id, earlier.number) != held(after.workers, id, given.number)
+        }
+      }
+    }
 }
 
 spec fn keeps_other_inboxes(before: Inboxes, after: Inboxes, batch: BatchId) -> Bool {
