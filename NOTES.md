@@ -36,7 +36,8 @@
 - Once a batch has used up its bytes for arguments, each later request fails as `too_large`. Near a
   batch's limits, which requests fail can depend on the order of the answers.
 - A failure's message is cut to 500 bytes.
-- Numbers are passed on exactly as written. Half a surrogate pair in an answer becomes U+FFFD.
+- Numbers are passed on exactly as written. Half a surrogate pair in an answer, or in a member's
+  name, becomes U+FFFD.
 - Batches may use 60% of the memory limit, which `STET_MEMORY` sets. Beyond that, a new batch is
   refused, and a request or an answer fails as `overloaded`. An answer needs room for 64 times its
   size. A batch of 16 MiB of one-digit numbers takes about 450 MB, so it needs a limit of 1G.

@@ -104,27 +104,55 @@ connection.
 
 ## What's proved, and what's tested
 
-These are proved of the code that decides what happens to a request, unless it panics, which would
-end only that caller's connection.
+The proofs cover calls that return. A panic would end only that connection. They stop at the
+network: the code that reads and writes connections, and joins a batch to the hub, is only tested.
 
-- A request is released only when every one of its placeholders has a value, and with each value in
-  its placeholder's place.
-- A request is spoiled only by a failure that it points to, and always is if that's behind its first
-  placeholder without a value. If all have values, only a size limit keeps it from being released.
-- The cause that a spoiled request names failed by itself, and wasn't spoiled in turn.
-- A fan-out has one item for each item of its list, held in that order, and an answer changes only
-  its own request. The fan-out counts as complete only once every item is.
-- No request is released twice, and no outcome is replaced.
-- The calls that are picked for the reply are exactly those with `keep`.
+**Reading a batch**
+- Every path points into an earlier call. How its text is split into a call's name and steps is only
+  tested.
+- A call's arguments are cut at every placeholder, at any depth, and are otherwise the JSON that the
+  caller wrote. Its `keep` is as written too. For a line that has half a surrogate pair or nests over
+  100 deep, which the JSON library's claims leave out, this is only tested.
 
-Every answer is checked for `$from` as it arrives, so none can bring a placeholder to a worker.
+**Following a path**
+- A path reaches just the item and the value that its steps name. It waits for, or is spoiled by,
+  only the request that it ends at.
+- No answer that's stored has a member named `$from`, so none can bring a placeholder to a worker.
 
-The rest is only tested. That includes finding placeholders, following a path to its value or its
-failure, releasing each request promptly, writing lists and replies as JSON, carrying requests and
-answers to the right connections, timeouts, limits and sign-in.
+**Moving a request on**
+- A request is released only when every placeholder has a value, and with each value in its place.
+  A fan-out's answers are written there in their list's order.
+- If it isn't, its first placeholder without a value decides whether it waits, is spoiled or fails.
+  The cause that a spoiled request names failed by itself, and wasn't spoiled in turn.
+- A request, a fan-out or an answer fails as `too_large` just when it's over the batch's quota. One
+  that fits goes ahead, and a well-formed answer is stored as it was given. That's unless the relay
+  first finds that it has no memory for it, which is only tested.
+- A fan-out has one item for each item of its list. As a whole it's complete once they all are, and
+  otherwise stands as the first one that isn't.
+- No request is released twice, and no outcome is replaced. The scheduler returns each released
+  request once, with its call's method. That it leaves the arguments alone, looks at each request as
+  soon as it can move, and comes to an end, is only tested.
+
+**The reply** has exactly the kept calls, with their items in order and each cause's call and position.
+The shorter one that's sent when there's no memory for it is only tested.
+
+**The hub**
+- A worker's answer goes to the batch and the request that it was assigned for, and to no other. It's
+  taken once, and only from that worker. Nothing else gives a batch an answer, and a late one can't
+  reach a later batch.
+- A worker is assigned only what a batch submitted, with its method and arguments. A request that was
+  submitted once is assigned once at most.
+- Both take on trust that `shared_state` commits a change without altering it. It's only tested that no
+  request is lost, that turns are fair, that waiting tasks are woken, and that a lost worker's
+  failures go to the right requests and say nothing of other callers.
+
+Timeouts, sign-in, the sizes of the limits and the checks on memory are only tested too. Those checks
+go by estimates, so if one were far too low, the runtime would reset that connection with no reply.
 
 - src/model.tests compares 2,000 random batches with a separate model as their answers arrive. They
   have up to 8 stars, nested placeholders, every kind of failure, timeouts and small quotas.
+- src/traffic.tests drives the hub with random callers and workers, through real commits. It also
+  checks that changing one caller's data changes nothing that the others are told.
 - src/main.tests runs the server on a simulated network, with lost workers and racing callers.
 - test/run.py runs the built server at its largest sizes, and test/overload.py runs it out of memory.
 
@@ -138,3 +166,4 @@ answers to the right connections, timeouts, limits and sign-in.
 | hub, fair_queue | The shared state, which carries requests and outcomes between connections |
 | main, caller, worker, wire, limits | The listeners, their connections and the sizes that they allow |
 | memory | Whether the process has room for more |
+| meaning, outline, hub_terms | The terms of the claims on paths, on arguments and on the hub |
