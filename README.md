@@ -142,9 +142,10 @@ The shorter one that's sent when there's no memory for it is only tested.
   reach a later batch.
 - A worker is assigned only what a batch submitted, with its method and arguments. A request that was
   submitted once is assigned once at most.
-- Both take on trust that `shared_state` commits a change without altering it. It's only tested that no
-  request is lost, that turns are fair, that waiting tasks are woken, and that a lost worker's
-  failures go to the right requests and say nothing of other callers.
+- Both take on trust that `shared_state` commits a change without altering it. They rule out wrong
+  deliveries, and a hub that passed nothing along would meet them. So it's only tested that no request
+  is lost or left waiting, that turns are fair, and that a lost worker's failures go to the right
+  requests and say nothing of other callers.
 
 Timeouts, sign-in, the sizes of the limits and the checks on memory are only tested too. Those checks
 go by estimates, so if one were far too low, the runtime would reset that connection with no reply.
