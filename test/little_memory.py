@@ -1,0 +1,16 @@
+#!/usr/bin/env python3
+"""Runs the built relay in so little memory that any large step that it hasn't allowed for shows."""
+import sys
+
+sys.dont_write_bytecode = True
+from run import ask, at, call, run_tests
+
+# 16 MB of answers, which is a third of the memory.
+TEXTS = [call("n", "range", 1600), call("texts", "text", 10000, each="n/*")]
+
+
+def test_small_reply_to_a_large_batch():
+    assert ask(*TEXTS, call("size", "size", at("texts/5"), keep=True)) == {"size": {"ok": 10000}}
+
+
+run_tests(globals(), STET_MEMORY="48M")
