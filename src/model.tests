@@ -269,7 +269,14 @@ fn compare(seed: u64) -> Text {
 
   written = reply.line(real.board)
   expect without_messages(written) == "\{\"answers\":\{{kept.join(",")}}}\n"
+  expect_fair_estimate(real, written)
   written
+}
+
+// The relay asks for room to build this reply, and for no more than a little extra per outcome.
+fn expect_fair_estimate(real: Batch, written: Str) {
+  outcomes = [`{"ok":`, `{"items":`, `{"failed":`, `{"spoiled":`].sum(start => written.count(start))
+  expect written.size <= reply.memory_needed(real.board) / 4 <= written.size + 20 * (outcomes + 1)
 }
 
 test "whatever order workers answer in, a batch sends and replies as the model does" {
