@@ -21,7 +21,7 @@ pub type Board {
   quota: Quota,
   // These are counted apart, so that too many requests can't cost earlier ones their answers.
   argument_bytes: Int = 0,
-  pub readonly answer_bytes: Int = 0,
+  answer_bytes: Int = 0,
 }
   // The cause that a request names failed by itself, and wasn't just spoiled in turn.
   claim every spoiled in @requests {
@@ -338,6 +338,7 @@ pub fn Board.answer(edit self, id: RequestId, text: Str) {
   @answer_bytes += text.size
   value = parse_answer(text) catch failure { return @give_up(id, failure) }
   @requests[id].state = :answered(value)
+  @requests[id].answer_size = text.size
 }
 
 fn parse_answer(text: Str) -> json.Tree fails Failure {

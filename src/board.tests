@@ -97,3 +97,10 @@ test "an answer that doesn't fit in the batch leaves room for one that does" {
 
 expect parse_answer("[".repeat(100) + "1" + "]".repeat(100)).json().size == 201
 expect parse_answer(`"\ud83d"`) == :text("\u{fffd}")
+
+test "an answer isn't written longer than it came" (sample: json.Sample, character: Char) {
+  for text in [sample.tree().json(), "\"{character}\"", `"\b\f\n\r\t\/"`] {
+    answer = parse_answer(text) catch _ { continue }
+    expect answer.json().size <= text.size
+  }
+}

@@ -5,6 +5,9 @@ import ./failure { Failure }
 import ./plan { Call }
 import ./request { RequestId }
 
+// The most that's written around one outcome, or around all of them.
+const wrapping_size = 16
+
 pub fn line(board: Board) -> Text {
   claim result.bytes == reply_of(board)
 
@@ -66,13 +69,15 @@ pub fn overloaded_line(calls: [Call]) -> Text {
 
 // The most that `line` needs, since it holds up to four copies of the text as it joins the parts.
 pub fn memory_needed(board: Board) -> Int {
-  var size = board.answer_bytes
+  var size = wrapping_size + kept(board.calls).sum(call => board.calls[call].name.size)
   for id, each in board.requests {
     if not board.calls[each.call].is_kept { continue }
-    size += 100
-    if request.status(board.requests, id) is :bad(origin)
-        and board.requests[origin].state is :failed(why) {
-      size += 200 + 6 * why.message.size  // A byte may have to be written as six, such as \u0001.
+    size += wrapping_size + match each.state {
+      :answered(_) => each.answer_size
+      :failed(_) => cause(board, id).size
+      :spoiled(origin) => cause(board, origin).size
+      :fanned(_, _) => 0
+      :waiting | :sent => panic("the batch isn't done")
     }
   }
 

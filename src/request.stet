@@ -10,7 +10,12 @@ import ./pointer { Pointer, Step }
 pub type RequestId = Size
 
 // `position` has an index for each list that was fanned out over to reach this request.
-pub data Request { call: Size, position: List<Size> = [], state: State = :waiting }
+pub data Request {
+  call: Size,
+  position: List<Size> = [],
+  state: State = :waiting,
+  answer_size: Size = 0,  // as the worker wrote it, and the relay never writes it longer
+}
 
 // An `origin` is always a request that failed by itself.
 pub type State =
