@@ -86,3 +86,21 @@ test "if there's no memory for the reply, each kept call fails" {
       .replace("X", short.replace("N", "winners"))
       .replace("Y", short.replace("N", "sum"))
 }
+
+test "requests that are too large to send don't fail one that doesn't depend on them" {
+  var batch = batch_of([
+    `{"name":"districts","method":"m"}`,
+    `{"name":"maps","method":"m","each":"districts/*"}`,
+    `{"name":"atlas","method":"m","args":{"$from":"maps"}}`,
+    `{"name":"index","method":"m","args":{"$from":"maps"}}`,
+    `{"name":"town","method":"m"}`,
+    `{"name":"mayor","method":"m","args":{"$from":"town"}}`,
+  ])
+  expect batch.advance().size == 2
+  expect batch.after(0, :answer("[1,2,3,4,5,6,7,8,9]")).size == 9
+  for id in 6..15 {
+    expect batch.after(id, :answer("\"{"x".repeat(1_000_000)}\"")).is_empty()
+  }
+
+  expect batch.after(4, :answer("17")) == ["17"]
+}

@@ -13,4 +13,9 @@ def test_small_reply_to_a_large_batch():
     assert ask(*TEXTS, call("size", "size", at("texts/5"), keep=True)) == {"size": {"ok": 10000}}
 
 
+def test_placeholder_for_a_list_that_is_too_large():
+    answers = ask(*TEXTS, call("size", "size", at("texts"), keep=True))
+    assert answers["size"]["failed"]["kind"] == "too_large"
+
+
 run_tests(globals(), STET_MEMORY="48M")
