@@ -122,6 +122,9 @@ pub fn Board.fill(edit self, id: RequestId) -> Text? {
   claim @argument_bytes <= old @argument_bytes + added and @answer_bytes == old @answer_bytes
   claim if result is not none { @argument_bytes == old @argument_bytes + added }
 
+  // One that's too large costs the rest of its batch no more than one that's sent could.
+  claim @argument_bytes <= old @argument_bytes + (old @quota).value_size
+
   // A request is spoiled only by a failure that it points to, and it names that one.
   claim if @requests[id].state is :spoiled(origin) {
     any hole in holes {
