@@ -11,6 +11,9 @@ import ./request { Request, RequestId }
 // About what a request takes in memory, here and in the hub, apart from its arguments and answer.
 const bytes_per_request = 512
 
+// Filling holds the values and then the arguments, each in a buffer of up to twice their size.
+const bytes_to_fill = 4 * limits.max_value_size
+
 // A request that's ready for a worker. `args` is JSON text.
 pub data Ready { request: RequestId, method: Text, args: Text }
 
@@ -105,7 +108,7 @@ fn Batch.fill(edit self, id: RequestId, has_room: fn(Int) -> Bool) -> Text? {
   }
 
   @wake_waiters(id)
-  if has_room(limits.max_value_size) { return @board.fill(id) }
+  if has_room(bytes_to_fill) { return @board.fill(id) }
   @board.give_up(id, failure.overloaded())
   none
 }

@@ -155,7 +155,13 @@ pub fn Board.fill(edit self, id: RequestId) -> Text? {
   var texts = List<Text>(), size = args.pieces.sum(piece => piece.size)
   for hole in args.holes {
     if @quota.size_failure(size, @argument_bytes) is not none { break }
-    value = request.value_at(@requests, hole, position)
+    room = @quota.value_size - size
+    value = request.value_at(@requests, hole, position, room) else {
+      @argument_bytes += room
+      @requests[id].state = :failed(@quota.value_too_large())
+      return none
+    }
+
     size += value.size
     @argument_bytes += value.size
     texts.push(value)
@@ -186,12 +192,16 @@ fn held_back(requests: [Request], holes: [Pointer], position: [Size]) -> State? 
 
 fn Quota.size_failure(self, size: Int, batch_total: Int) -> Failure? {
   if size > @value_size {
-    Failure(:too_large, "the arguments or the answer are over {@value_size} bytes")
+    @value_too_large()
   } else if batch_total > @bytes {
     @out_of_bytes()
   } else {
     none
   }
+}
+
+fn Quota.value_too_large(self) -> Failure {
+  Failure(:too_large, "the arguments or the answer are over {@value_size} bytes")
 }
 
 fn Quota.out_of_bytes(self) -> Failure { Failure(:too_large, "the batch is over {@bytes} bytes") }

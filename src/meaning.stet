@@ -96,6 +96,16 @@ pub spec fn answers_of(requests: [Request], first: Int, count: Int) -> [[u8]] {
   answers_of(requests, first, count - 1) + [answer_of(requests, first + count - 1)]
 }
 
+// A list is at least as long as its first `count` answers.
+pub proof fn answers_only_lengthen(requests: [Request], first: Int, count: Int, total: Int) {
+  require 0 <= count <= total, first + total <= requests.size
+  decreases total
+  claim answers_of(requests, first, count).join(",").size
+    <= answers_of(requests, first, total).join(",").size
+
+  if count < total { answers_only_lengthen(requests, first, count, total - 1) }
+}
+
 // How things stand with the list that the next star of `each` ranges over.
 pub spec type Range = length(Int) | waiting(on: Int) | spoiled(origin: Int) | missing | not_a_list
 

@@ -110,31 +110,51 @@ pub fn input(requests: [Request], hole: Pointer, position: [Size]) -> Input {
   }
 }
 
-// Returns the JSON that a placeholder stands for. Its input has to be ready.
-pub fn value_at(requests: [Request], hole: Pointer, position: [Size]) -> Text {
+// Returns the JSON that a placeholder stands for, unless it's over `max_size`. Its input has to be
+// ready. A fan-out's answers may be many times that size, so this stops as soon as it can tell.
+pub fn value_at(requests: [Request], hole: Pointer, position: [Size], max_size: Int) -> Text? {
   proved require meaning.has_items_in_order(requests)
-  claim result.bytes == meaning.value_of(requests, hole, position)
+  spec written = meaning.value_of(requests, hole, position)
+  claim if result is some(text) { text.bytes == written }
+  claim (result is none) == (written.size > max_size)
 
   source = find_source(requests, hole.call, hole.steps, position) else panic("there's no such item")
-  :answered(answer) = requests[source.id].state else return whole_answer(requests, source.id)
+  :answered(answer) =
+    requests[source.id].state else return whole_answer(requests, source.id, max_size)
+
   value =
     descend(answer, hole.steps[source.steps_taken..], position) else panic("there's no such value")
-  value.json()
+  unless_over(max_size, value.json())
 }
 
 // allow(may-not-terminate): Fan-outs nest no deeper than a path has stars.
-fn whole_answer(requests: [Request], id: RequestId) -> Text {
+fn whole_answer(requests: [Request], id: RequestId, max_size: Int) -> Text? {
   proved require meaning.has_items_in_order(requests)
-  claim result.bytes == meaning.answer_of(requests, id)
+  spec written = meaning.answer_of(requests, id)
+  claim if result is some(text) { text.bytes == written }
+  claim (result is none) == (written.size > max_size)
 
   match requests[id].state {
-    :answered(answer) => answer.json()
+    :answered(answer) => unless_over(max_size, answer.json())
     :fanned(items, _) => {
-      answers = List.filled_by(items.count, index => whole_answer(requests, items.first + index))
-      "[{answers.join(",")}]"
+      var list = "["
+      for index in 0..items.count {
+        invariant list.bytes == "[" + meaning.answers_of(requests, items.first, index).join(",")
+
+        proof meaning.answers_only_lengthen(requests, items.first, index + 1, items.count)
+        if index > 0 { list.add(",") }
+        list.add(try whole_answer(requests, items.first + index, max_size - list.size))
+      }
+
+      list.add("]")
+      unless_over(max_size, list)
     }
     :waiting | :sent | :failed(_) | :spoiled(_) => panic("the request has no answer")
   }
+}
+
+fn unless_over(max_size: Int, take text: Text) -> Text? {
+  if text.size > max_size { none } else { text }
 }
 
 // How things stand with a list that's to be fanned out over.

@@ -29,7 +29,8 @@ test "a placeholder stands for the value at its path" {
     ("names", `["North","South"]`),
   )
   expect input(sample(), path(text), [0]) == :ready
-  expect value_at(sample(), path(text), [0]) == value
+  expect value_at(sample(), path(text), [0], value.size) == value
+  expect value_at(sample(), path(text), [0], value.size - 1) is none
 }
 
 test "a path that leads nowhere is missing" {
