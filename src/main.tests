@@ -144,6 +144,8 @@ test "a bad answer fails its own request, and the worker stays" with scenarios {
     `{"id":1,"ok":1,"error":"x"}`,
     `{"id":1,"error":7}`,
     `{"id":1,"ok":{"$from":"a"}}`,
+    `{"id":1,"ok":1,"ok":2}`,
+    `{"id":1,"ok":Infinity}`,  // This is how Python echoes a caller's 1e999.
   )
   with_relay(() => {
     start_chain()
