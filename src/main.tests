@@ -261,6 +261,24 @@ test "an answer that the relay can't look into doesn't end its worker" with scen
   })
 }
 
+// The worker holds two callers' requests, and answers the first with `line`.
+fn expect_only_first_request_ends(line: [u8]) {
+  single = batch_of([`{"name":"a","method":"m","keep":true}`])
+  with_relay(() => {
+    sign_in("worker", `["m"]`)
+    for phone in ["first", "second"] { expect send(phone, single) == "" }
+    expect not write_bytes("worker", line + "\n", 1s).is_closed()
+    expect receive("first").starts_with(`{"answers":{"a":`)
+    expect send("worker", `{"id":2,"ok":7}`) == ""
+    expect receive("second") == `{"answers":{"a":{"ok":7}}}`
+  })
+}
+
+test "whatever follows an answer's id, it ends that request and no other" (rest: List<u8>)
+    with scenarios {
+  expect_only_first_request_ends(concat([`{"id":1,`, rest.filter(byte => byte != '\n')]))
+}
+
 test "a worker that stops reading is dropped" with scenarios {
   large = batch_of([`{"name":"a","method":"m","args":"X"}`.replace("X", "x".repeat(300_000))])
   with_relay(() => {
