@@ -12,9 +12,8 @@ pub const max_hello_size = 64 << 10
 pub const max_methods_per_worker = 256
 pub const max_slots = 1024
 
-// This is far above `max_value_size`, so that a large answer fails only its own request. A longer
-// line ends the worker's connection, and with it other callers' requests.
-pub const max_answer_line_size = 16 << 20
+// This leaves room for what's around the value. A longer line is skipped, and fails its request.
+pub const max_answer_line_size = max_value_size + (64 << 10)
 
 const name_bytes = ascii_set_where(c => c is 'a'..='z' | 'A'..='Z' | '0'..='9' | '_' | '-' | '.')
 

@@ -6,7 +6,7 @@ import tasks
 import server/auth_throttle
 import server/config
 import server/listener
-import ./failure { Failure, Outcome }
+import ./answer { Answer, Line }
 import ./hub { Assignment, Shared, WorkerId }
 import ./limits { Name, Slots }
 import ./memory
@@ -23,9 +23,6 @@ type Methods = List<Name> where 1 <= it.size <= limits.max_methods_per_worker
 
 // A worker's first line.
 data Hello is Json { token: Text, serve: Methods, slots: Slots = 16 }
-
-// Each later line. Whatever is wrong with one that has a good id fails only that request.
-data Answer is Json { id: Int, ok: json.RawJson?, error: json.RawJson? }
 
 // However the connection ends, dropping this takes the worker out of the hub.
 unique type Registration { id: WorkerId } cleanup unregister(id)
@@ -83,25 +80,22 @@ fn request_line(request: Assignment) -> Text {
 fn read_answers(edit connection: listener.Connection, id: WorkerId) -> Text {
   loop {
     connection.mark_idle()
-    line = connection.read_line(limits.max_answer_line_size)
-    answer = json.decode<Answer>(line) catch e { return e.public_message() }
-    outcome: Outcome = if memory.has_room(2 * line.size) {
-      answer.outcome()
-    } else {
-      :failure(failure.overloaded())
-    }
-
-    if not shared_state.change(Shared, (hub, tx) => hub.answer(edit tx, id, answer.id, outcome)) {
-      return "request {answer.id} isn't waiting for an answer"
+    Answer { id: number, outcome } =
+      read_line(edit connection).answer() else return "an answer has to be a JSON object with an id"
+    if not shared_state.change(Shared, (hub, tx) => hub.answer(edit tx, id, number, outcome)) {
+      return "request {number} isn't waiting for an answer"
     }
   }
 }
 
-fn Answer.outcome(self) -> Outcome {
-  if @error is none and @ok is some(value) { return :answer(value.text()) }
-  if @ok is none and @error is some(error) and json.unquote(error.text()) is some(message) {
-    return :failure(Failure(:worker_error, message))
+fn read_line(edit connection: listener.Connection) -> Line {
+  var line = Line.held([])
+  loop {
+    (piece, rest) = connection.buffered().cut('\n')
+    is_whole = rest is not none
+    line.add(piece, memory.has_room)
+    connection.skip(piece.size + Int(is_whole))
+    if is_whole { return line }
+    connection.fill_buffer()
   }
-
-  :failure(Failure(:bad_answer, "a worker has to send either ok or an error string"))
 }
