@@ -1,9 +1,11 @@
 #!/usr/bin/env python3
 """Runs the built relay in so little memory that any large step that it hasn't allowed for shows."""
+import socket
 import sys
+import time
 
 sys.dont_write_bytecode = True
-from run import MIB, ask, at, call, run_tests
+from run import MIB, Peer, ask, at, call, run_tests, sign_in
 
 # 16 MB of answers, which is a third of the memory.
 TEXTS = [call("n", "range", 1600), call("texts", "text", 10000, each="n/*")]
@@ -23,6 +25,28 @@ def test_huge_answer_leaves_its_worker_connected():
         last = call("last", "echo", [size, at("texts/1599")])
         answers = ask(*TEXTS, last, call("huge", "text", at("last/0"), keep=True))
         assert answers["huge"]["failed"]["kind"] == "too_large"
+
+
+def test_long_lines_when_memory_is_short():
+    # Two batches take all of the memory that they may, and keep it until their worker leaves.
+    worker, holders = sign_in(["hold"], 4), [Peer(), Peer()]
+    for holder in holders:
+        holder.send({"calls": [call("n", "hold", "count"), call("stay", "hold"), TEXTS[1]]})
+    for request in [worker.receive() for _ in range(4)]:
+        if request["args"] == "count":
+            worker.send({"id": request["id"], "ok": list(range(1600))})
+            time.sleep(0.5)
+
+    callers = [Peer() for _ in range(10)]
+    for caller in callers:
+        caller.socket.sendall(b'{"calls":[]}'.ljust(MIB))
+    time.sleep(0.3)  # The relay reads all ten lines before any of them ends.
+    for caller in callers:
+        caller.socket.sendall(b"\n")
+        assert caller.receive() == {"refused": "the relay is short of memory"}
+
+    worker.socket.shutdown(socket.SHUT_WR)
+    assert [holder.receive() for holder in holders] == [{"answers": {}}] * 2
 
 
 run_tests(globals(), STET_MEMORY="48M")
