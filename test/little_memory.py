@@ -1,8 +1,10 @@
 #!/usr/bin/env python3
 """Runs the built relay in so little memory that any large step that it hasn't allowed for shows."""
+import random
 import socket
 import sys
 import time
+from concurrent.futures import ThreadPoolExecutor
 
 sys.dont_write_bytecode = True
 from run import MIB, Peer, ask, at, call, run_tests, sign_in
@@ -47,6 +49,34 @@ def test_long_lines_when_memory_is_short():
 
     worker.socket.shutdown(socket.SHUT_WR)
     assert [holder.receive() for holder in holders] == [{"answers": {}}] * 2
+
+
+def random_batch(rng):
+    size = rng.choice([1000, 10000, 100000, 1000000])
+    count = min(rng.choice([1, 4, 16]) * MIB // size, 3000)
+    return [
+        call("line", "size", "x" * rng.choice([0, size])),
+        call("n", "range", count),
+        call("texts", "text", size, each="n/*"),
+        call("one", "text", rng.choice([size, 4 * size]), keep=True),
+        call("whole", "size", at("texts"), keep=True),
+        call("sizes", "size", at("texts/*"), each="n/*"),
+    ]
+
+
+def test_any_mix_of_large_batches_gets_replies():
+    def play(seed):
+        rng = random.Random(seed)
+        for _ in range(25):
+            caller = Peer()
+            caller.send({"calls": random_batch(rng)})
+            reply = caller.receive()
+            if reply != {"refused": "the relay is short of memory"}:
+                assert list(reply.get("answers", [])) == ["one", "whole"], reply
+
+    with ThreadPoolExecutor(5) as pool:  # This much memory has room for 12 connections.
+        list(pool.map(play, range(5)))
+    assert ask(call("a", "echo", 1, keep=True)) == {"a": {"ok": 1}}
 
 
 run_tests(globals(), STET_MEMORY="48M")

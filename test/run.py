@@ -5,6 +5,8 @@ import os
 import socket
 import struct
 import subprocess
+import sys
+import tempfile
 import threading
 import time
 from concurrent.futures import ThreadPoolExecutor
@@ -164,6 +166,7 @@ def test_reset_drops_waiting_requests():
 
 def run_tests(names, **settings):
     """Starts a relay with two workers, and calls each of `names` that's a test."""
+    log = tempfile.TemporaryFile("w+")
     relay = subprocess.Popen(
         [
             os.environ["PROGRAM"],
@@ -172,6 +175,7 @@ def run_tests(names, **settings):
         ],
         env={**os.environ, "WORKER_TOKENS": f"tests:{TOKEN}", **settings},
         stdout=subprocess.PIPE,
+        stderr=log,
     )
     try:
         for _ in range(2):
@@ -187,6 +191,10 @@ def run_tests(names, **settings):
         assert relay.wait(10) == 0
     finally:
         relay.kill()
+        log.seek(0)
+        logged = log.read()
+        sys.stderr.write(logged)
+        assert "task stopped" not in logged, "the runtime ended a connection"
 
 
 if __name__ == "__main__":
