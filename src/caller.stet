@@ -30,10 +30,8 @@ fn close(id: BatchId) { shared_state.change(Shared, (hub, _) => hub.close_batch(
 pub fn handle_connection(edit connection: listener.Connection, timeout: Duration) {
   loop {
     connection.mark_idle()
-    line = connection.read_line(limits.max_batch_line_size)
-    if not memory.has_room_to_parse(line) {
-      return connection.send(wire.refusal(failure.overloaded().message))
-    }
+    line = read_line(edit connection)
+      else return connection.send(wire.refusal(failure.overloaded().message))
 
     // A bad line closes the connection, since the client may be speaking some other protocol.
     calls = plan.parse(line) catch e { return connection.send(wire.refusal(e.public_message())) }
@@ -43,6 +41,25 @@ pub fn handle_connection(edit connection: listener.Connection, timeout: Duration
     connection.send(line_back)
     connection.flush()  // Otherwise this reply could be held back until the next batch ends.
   }
+}
+
+// Returns none if there's no room to parse the line. That's checked as each part arrives, since
+// many lines that are arriving together could use up the memory.
+fn read_line(edit connection: listener.Connection) -> List<u8>? {
+  var size: Size = 0
+  loop {
+    size += connection.buffered()[size..].find_or_end('\n')
+    if size > limits.max_batch_line_size + "\r".size { fail listener.EndReason.too_long }
+    if size > 0 and not memory.has_room_to_parse(connection.buffered()[..size]) {
+      connection.skip_line()
+      return none
+    }
+
+    if size < connection.buffered_size() { break }
+    connection.fill_buffer()
+  }
+
+  connection.read_line(limits.max_batch_line_size)
 }
 
 // This takes the batch, so that a caller that reads slowly doesn't keep its answers in memory too.

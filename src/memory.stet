@@ -7,7 +7,7 @@
 import runtime
 import server/config
 
-// The rest is left for reading lines and writing replies.
+// The rest is left for connections' buffers and for writing replies.
 const usable_percent = 60
 
 // Parsed JSON, or a parsed path, was measured at up to 50 times the size of its text.
