@@ -211,6 +211,38 @@ test "a batch that's running at a shutdown still gets its reply" with scenarios 
   })
 }
 
+// Sends SIGTERM, and plays `scenario` while the relay shuts down.
+fn during_shutdown(scenario: concurrent fn()) {
+  _ = tasks.all(
+    () => send_sigterm(),
+    () => {
+      _ = tasks.sleep(10ms)
+      scenario()
+    },
+  )
+}
+
+test "a chain can finish during a shutdown" with scenarios {
+  with_relay(() => {
+    start_chain()
+    during_shutdown(() => {
+      expect send("worker", `{"id":1,"ok":1}`) == `{"id":2,"method":"m","args":1}`
+      _ = send("worker", `{"id":2,"ok":2}`)
+    })
+
+    expect receive("phone") == `{"answers":{"b":{"ok":2}}}`
+  })
+}
+
+test "a shutdown doesn't start a batch that it won't reply to" with scenarios {
+  with_relay(() => {
+    sign_in("worker", `["m"]`)
+    expect send("phone", "{chain}\n".repeat(6).trim()) == ""
+    send_sigterm()
+    expect receive("phone").count(`{"answers":`) == receive("worker").count(`{"id":`)
+  })
+}
+
 // Answers each request with its own arguments, newest first, until no more come.
 fn echo_backward(worker: Str) {
   var requests = receive(worker)
