@@ -243,6 +243,24 @@ test "a shutdown doesn't start a batch that it won't reply to" with scenarios {
   })
 }
 
+test "wherever a shutdown comes, the running batch ends as it would have, and the next is refused"
+    with scenarios {
+  pieces = [`{"id":1,`, "\"ok\":1}\n", `{"id":2,`, "\"ok\":2}\n"]
+  (sent_before, pause) = (each(0..4), each(0ms, 100ms))
+  with_relay(() => {
+    start_chain()
+    expect send("phone", chain) == ""
+    for piece in pieces[..sent_before] { _ = write_bytes("worker", piece, pause) }
+    during_shutdown(() => {
+      for piece in pieces[sent_before..] { _ = write_bytes("worker", piece, pause) }
+    })
+
+    expect receive("phone").lines()
+      == [`{"answers":{"b":{"ok":2}}}`, `{"refused":"the relay is shutting down"}`]
+    expect not receive("worker").contains(`{"id":3`)
+  })
+}
+
 // Answers each request with its own arguments, newest first, until no more come.
 fn echo_backward(worker: Str) {
   var requests = receive(worker)
