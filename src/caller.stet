@@ -4,7 +4,7 @@ import tasks
 import server/listener
 import ./batch { Batch }
 import ./failure { Outcome }
-import ./hub { BatchId, Shared }
+import ./hub { BatchId, Shared, batch_closed }
 import ./limits
 import ./memory
 import ./plan
@@ -25,13 +25,23 @@ const shutdown_grace = 1s
 // However a batch ends, dropping this takes its requests out of the hub.
 unique type OpenBatch { id: BatchId } cleanup close(id)
 
-fn close(id: BatchId) { shared_state.change(Shared, (hub, _) => hub.close_batch(id)) }
+fn close(id: BatchId) {
+  shared_state.change(Shared, (hub, tx) => {
+    hub.close_batch(id)
+    tx.wake_all(batch_closed)
+  })
+}
 
 pub fn handle_connection(edit connection: listener.Connection, timeout: Duration) {
   loop {
     connection.mark_idle()
     line = read_line(edit connection)
       else return connection.send(wire.refusal(failure.overloaded().message))
+
+    // There may not be time to reply to a batch that starts now.
+    if listener.is_draining() {
+      return connection.send(wire.refusal("the relay is shutting down"))
+    }
 
     // A bad line closes the connection, since the client may be speaking some other protocol.
     calls = plan.parse(line) catch e { return connection.send(wire.refusal(e.public_message())) }

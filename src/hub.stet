@@ -20,6 +20,7 @@ pub type BatchId = distinct Int
 
 const work_added = tasks.Notify.new()
 const outcome_added = tasks.Notify.new()
+pub const batch_closed: tasks.Notify = tasks.Notify.new()
 
 // Where a request's outcome has to go.
 data Ticket { batch: BatchId, request: RequestId }
@@ -124,6 +125,8 @@ pub fn Hub.close_batch(edit self, id: BatchId) {
 
   proof dropping_dequeues(old @services, @services)
 }
+
+pub fn Hub.has_batches(self) -> Bool { not @inboxes.is_empty() }
 
 pub fn Hub.submit(edit self, edit tx: Tx, id: BatchId, requests: [Ready]) {
   require @inboxes.has(id)

@@ -79,13 +79,24 @@ fn request_line(request: Assignment) -> Text {
 // Runs until the worker breaks the protocol, and returns how it did.
 fn read_answers(edit connection: listener.Connection, id: WorkerId) -> Text {
   loop {
-    connection.mark_idle()
+    if not stays_for_shutdown(edit connection) { connection.mark_idle() }
     Answer { id: number, outcome } =
       read_line(edit connection).answer() else return "an answer has to be a JSON object with an id"
     if not shared_state.change(Shared, (hub, tx) => hub.answer(edit tx, id, number, outcome)) {
       return "request {number} isn't waiting for an answer"
     }
   }
+}
+
+// In a shutdown, the listener ends a connection that becomes idle, but running batches may still
+// need this worker. So this waits for its next answer, or returns false once they have all ended.
+fn stays_for_shutdown(edit connection: listener.Connection) -> Bool {
+  if not listener.is_draining() { return false }
+  connection.wait_for_input_or(
+    hub.batch_closed,
+    forever,
+    () => not shared_state.read(Shared, hub => hub.has_batches()),
+  ) is :input
 }
 
 fn read_line(edit connection: listener.Connection) -> Line {
