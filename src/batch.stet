@@ -2,6 +2,7 @@
 //
 // A request waits for one other at a time, and remembers how many of its inputs it has already seen
 // to be ready. So an answer costs work only for the requests that were waiting for it.
+import json
 import ./board { Board, Quota }
 import ./failure { Failure, Outcome }
 import ./limits
@@ -158,6 +159,19 @@ fn Batch.wake_waiters(edit self, id: RequestId) {
 
 // Records what came of a request that `advance` returned. Call `advance` again afterward.
 pub fn Batch.settle(edit self, id: RequestId, outcome: Outcome) {
+  // The outcome goes to this request, and to no other.
+  claim every other, before in old @board.requests {
+    other == id or identical(@board.requests.get(other), some(before))
+  }
+
+  claim match (outcome, @board.requests.get(id)?.state) {
+    (:failure(why), some(:failed(stored))) => stored == why
+    (:answer(text), some(:answered(stored))) =>
+      json.parse(text) returns doc and doc.tree() returns given and identical(stored, given)
+    (:answer(_), some(:failed(why))) => why.kind is :too_large | :bad_answer
+    else => false
+  }
+
   match outcome {
     :answer(text) => @board.answer(id, text)
     :failure(why) => @board.give_up(id, why)
