@@ -92,6 +92,24 @@ test "a worker with a wrong token or a bad hello is turned away" with scenarios 
   })
 }
 
+// Only a public address has a limit on its wrong tokens.
+fn sign_in_from_afar(guess: Str) -> Text {
+  // The relay asks for a connection's address three times.
+  far = net.PeerKey { network: 1, subnet: 1, is_public: true }
+  for _ in 0..3 { Net.peer_key.answer_next(far) }
+  connect_to("worker", worker_port)
+  send("worker", "\{\"token\":\"{guess}\",\"serve\":[\"m\"]}")
+}
+
+test "no number of wrong tokens lets a worker in, or keeps the right one out" with scenarios {
+  with_relay(() => {
+    var replies = Set<Text>()
+    for _ in 0..50 { replies.add(sign_in_from_afar("guess")) }
+    expect replies.keys() == [`{"refused":"wrong token"}`, `{"refused":"too many wrong tokens"}`]
+    expect sign_in_from_afar(token) == `{"ready":true}`
+  })
+}
+
 test "a shutdown doesn't wait for an idle worker" with scenarios {
   with_relay(() => {
     sign_in("worker", `["a"]`)
@@ -203,6 +221,17 @@ test "a worker that has been idle for long is sent no more than its slots" with 
   })
 }
 
+test "a request goes at once to whichever worker has a free slot" with scenarios {
+  with_relay(() => {
+    workers = ["one", "two", "three"]
+    for worker in workers { sign_in(worker, `["m"]`, slots: 1) }
+    for phone in ["first", "second", "third"] { expect send(phone, chain) == "" }
+    for worker in workers {
+      expect receive(worker) == `{"id":1,"method":"m","args":null}`
+    }
+  })
+}
+
 test "a batch that's running at a shutdown still gets its reply" with scenarios {
   with_relay(() => {
     start_chain()
@@ -225,11 +254,13 @@ fn during_shutdown(scenario: concurrent fn()) {
 test "a chain can finish during a shutdown" with scenarios {
   with_relay(() => {
     start_chain()
+    since = checkpoint()
     during_shutdown(() => {
       expect send("worker", `{"id":1,"ok":1}`) == `{"id":2,"method":"m","args":1}`
       _ = send("worker", `{"id":2,"ok":2}`)
     })
 
+    expect since.exit_codes() == [0] and checkpoint().at - since.at < 1000
     expect receive("phone") == `{"answers":{"b":{"ok":2}}}`
   })
 }
