@@ -1,6 +1,23 @@
 # Notes
 
 ## Open questions
+- **Does `each` make an item depend on the item that it ranges over?** It doesn't, since only the
+  list's length is used. With `"each":"verified/*"`, item 1 is sent even if `verified/1` has failed or
+  isn't answered yet, unless a placeholder points to it. The alternative is to wait and be spoiled.
+- **May requests that are too large fail others in their batch?** Each is charged up to 1 MiB, to
+  limit the work that a batch can cause. So after 16 of them, requests that don't depend on them fail
+  as `too_large` too. The alternative is to charge nothing, and let a batch cause 10 GB of copying.
+- **Should each caller have a share of the relay?** None has. There's one connection for each 4 MiB
+  of the memory limit, and idle ones count, so 32 fill a relay of 128M. A few large batches can hold
+  all the memory, and others then get `overloaded`. A share needs sign-in, or a limit by address.
+- **Should work be spread over a method's workers?** The first to ask fills all of its slots, so one
+  may get all 12 items of a fan-out while three others are idle. A worker that does one thing at a
+  time has to say `"slots":1`. Otherwise it can also be disconnected for not reading, as below.
+- **Should a request that's never answered give its slot back?** It doesn't, so a worker that drops
+  as many requests as it has slots gets no more until it reconnects. The alternative is to disconnect
+  that worker. A worker also has no way to say that it's leaving and wants no more.
+- **Is `{"ok":1,"error":null}` an answer?** It fails as `bad_answer`, though some JSON libraries
+  write it that way.
 - **What if an answer looks like a placeholder?** Passed on, it would show a worker something that
   it can't tell from an unfilled one. So the member name `$from` is reserved, and an answer that has
   it fails as `bad_answer`.
@@ -33,6 +50,7 @@
 - If a caller's connection is reset, its requests that no worker has taken are dropped. After a plain
   close the batch runs on, since the caller may still be reading.
 - At a shutdown, a running batch gets one to two more seconds, and then replies with what it has.
+  Its workers stay until then. A batch that hasn't started is refused.
 - Once a batch has used up its bytes for arguments, each later request fails as `too_large`. Near a
   batch's limits, which requests fail can depend on the order of the answers.
 - A failure's message is cut to 500 bytes.

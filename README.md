@@ -47,8 +47,9 @@ by commas. Callers don't sign in, and there's no TLS, so keep the workers' port 
 ## Callers
 
 Every message is one line of JSON, over TCP. A batch gets one line back once all of its calls have
-ended, and a connection's batches run one after another. A malformed batch, or one that there's
-no memory for, gets `{"refused":"where and why"}`. None of it runs, and the connection is closed.
+ended, and a connection's batches run one after another. A malformed batch, one that there's no
+memory for, or one that comes during a shutdown gets `{"refused":"where and why"}`. None of it runs,
+and the connection is closed.
 
 | A call's field | |
 |-|-|
@@ -67,7 +68,7 @@ outer index, and its second the inner one.
 
 The answer of a call with `each` is the list of its items' answers. `totals` depends on all of them,
 but `totals/2` and `totals/*` on just one. So in a chain of fan-outs, each item goes ahead or fails
-by itself.
+by itself. `each` needs only a list's length, so an item depends on just what its placeholders name.
 
 An **outcome** is `{"ok":VALUE}`, `{"items":[OUTCOME,…]}`, `{"failed":CAUSE}`, or `{"spoiled":CAUSE}`
 if the request was never sent because something that it depends on failed. A cause has the `call`
@@ -98,9 +99,9 @@ answer may nest 100 deep.
     worker: {"id":1,"ok":{"code":17}}
 
 A worker serves up to 256 methods, and several may serve the same one. `slots` is how many requests it
-may have unanswered: 1 to 1,024, or 16 if left out. It answers each once, in any order. A line that
-isn't JSON, is over 16 MiB or has no unanswered request's id gets `{"refused":"…"}` and ends the
-connection.
+may have unanswered: 1 to 1,024, or 16 if left out. It answers each once, in any order. A line that has
+no unanswered request's id gets `{"refused":"…"}` and ends the connection. Any other fault fails only
+that request: as `too_large` if the line is over 1 MiB and 64 KiB, or as `bad_answer` if it isn't JSON.
 
 ## What's proved, and what's tested
 
@@ -111,8 +112,9 @@ network: the code that reads and writes connections, and joins a batch to the hu
 - Every path points into an earlier call. How its text is split into a call's name and steps is only
   tested.
 - A call's arguments are cut at every placeholder, at any depth, and are otherwise the JSON that the
-  caller wrote. Its `keep` is as written too. For a line that has half a surrogate pair or nests over
-  100 deep, which the JSON library's claims leave out, this is only tested.
+  caller wrote. Its `keep` and `each` are as written too. For a line that has half a surrogate pair or
+  nests over 100 deep, which the JSON library's claims leave out, this is only tested. So is reading a
+  call's name and method.
 
 **Following a path**
 - A path reaches just the item and the value that its steps name. It waits for, or is spoiled by,
@@ -126,7 +128,9 @@ network: the code that reads and writes connections, and joins a batch to the hu
   The cause that a spoiled request names failed by itself, and wasn't spoiled in turn.
 - A request, a fan-out or an answer fails as `too_large` just when it's over the batch's quota. One
   that fits goes ahead, and a well-formed answer is stored as it was given. That's unless the relay
-  first finds that it has no memory for it, which is only tested.
+  first finds that it has no memory for it, or that the worker's line is too long, which is only tested.
+- Filling a request never takes more of the batch's quota than the largest allowed request would.
+- An outcome is recorded for the request that it's given for, and changes no other.
 - A fan-out has one item for each item of its list. As a whole it's complete once they all are, and
   otherwise stands as the first one that isn't.
 - No request is released twice, and no outcome is replaced. The scheduler returns each released
@@ -147,15 +151,17 @@ The shorter one that's sent when there's no memory for it is only tested.
   is lost or left waiting, that turns are fair, and that a lost worker's failures go to the right
   requests and say nothing of other callers.
 
-Timeouts, sign-in, the sizes of the limits and the checks on memory are only tested too. Those checks
-go by estimates, so if one were far too low, the runtime would reset that connection with no reply.
+Timeouts, shutdowns, sign-in, decoding a worker's line, the sizes of the limits and the checks on memory
+are only tested too. Those checks go by estimates, so if one were far too low, the runtime would reset
+that connection with no reply.
 
 - src/model.tests compares 2,000 random batches with a separate model as their answers arrive. They
   have up to 8 stars, nested placeholders, every kind of failure, timeouts and small quotas.
 - src/traffic.tests drives the hub with random callers and workers, through real commits. It also
   checks that changing one caller's data changes nothing that the others are told.
 - src/main.tests runs the server on a simulated network, with lost workers and racing callers.
-- test/run.py runs the built server at its largest sizes, and test/overload.py runs it out of memory.
+- test/run.py runs the built server at its largest sizes. test/overload.py and test/little_memory.py
+  run it out of memory, at 512M and 48M. Each fails if the runtime ends any connection.
 
 ## The code
 
@@ -166,5 +172,6 @@ go by estimates, so if one were far too low, the runtime would reset that connec
 | batch, reply | Choose which request moves next, and write the reply |
 | hub, fair_queue | The shared state, which carries requests and outcomes between connections |
 | main, caller, worker, wire, limits | The listeners, their connections and the sizes that they allow |
+| answer, id_finder | Read a worker's line, and find its id even if the rest is unusable |
 | memory | Whether the process has room for more |
 | meaning, outline, hub_terms | The terms of the claims on paths, on arguments and on the hub |

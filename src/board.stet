@@ -151,7 +151,7 @@ pub fn Board.fill(edit self, id: RequestId) -> Text? {
     return none
   }
 
-  // Arguments that turn out too large count against the quota too, since they took work to build.
+  // Arguments that turn out too large count against the quota too, for the part that was built.
   var texts = List<Text>(), size = args.pieces.sum(piece => piece.size)
   for hole in args.holes {
     if @quota.size_failure(size, @argument_bytes) is not none { break }

@@ -54,7 +54,8 @@ pub fn handle_connection(edit connection: listener.Connection, timeout: Duration
 }
 
 // Returns none if there's no room to parse the line. That's checked as each part arrives, since
-// many lines that are arriving together could use up the memory.
+// many lines that are arriving together could use up the memory. A caller that has sent nothing
+// isn't refused, since there may be room by the time that it does.
 fn read_line(edit connection: listener.Connection) -> List<u8>? {
   var size: Size = 0
   loop {
