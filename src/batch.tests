@@ -104,3 +104,74 @@ test "requests that are too large to send don't fail one that doesn't depend on 
 
   expect batch.after(4, :answer("17")) == ["17"]
 }
+
+const districts = `{"name":"districts","method":"m"}`
+
+fn error(message: Str) -> Outcome { :failure(Failure(:worker_error, message)) }
+
+fn spoiled_by(call: Str, at: Str, message: Str) -> Text {
+  cause = "\"call\":\"{call}\",\"at\":{at},\"kind\":\"worker_error\",\"message\":\"{message}\""
+  "\{\"spoiled\":\{{cause}}}"
+}
+
+test "the item that's ranged over gives the cause before a placeholder, in any order of answers" {
+  var batch = batch_of([
+    districts,
+    `{"name":"totals","method":"m","each":"districts/*","args":{"$from":"districts/*"}}`,
+    `{"name":"verified","method":"m","each":"districts/*","args":{"$from":"districts/*"}}`,
+    `{"name":"published","method":"m","each":"verified/*","args":{"$from":"totals/*"},"keep":true}`,
+  ])
+  expect batch.advance().size == 1
+  expect batch.after(0, :answer("[231,232,233]")).size == 6
+
+  var sent = List<Text>()
+  var outcomes: List<(RequestId, Outcome)> = [
+    (4, :answer("5")),
+    (5, error("still counting")),
+    (6, error("still counting")),
+    (7, :answer("true")),
+    (8, error("recount")),
+    (9, :answer("true")),
+  ]
+  while not outcomes.is_empty() {
+    (id, outcome) = outcomes.remove(each(0..outcomes.size))
+    sent.append(batch.after(id, outcome))
+  }
+
+  expect sent == ["5"]
+  expect batch.after(10, :answer("5")).is_empty() and batch.is_done()
+  expect reply.line(batch.board).trim()
+    == `{"answers":{"published":{"items":[{"ok":5},X,Y]}}}`
+      .replace("X", spoiled_by("verified", "[1]", "recount"))
+      .replace("Y", spoiled_by("totals", "[2]", "still counting"))
+}
+
+test "an item that ranges over an inner fan-out depends on all of it" {
+  (path, outcome) = each(
+    ("checked/*/*", `[{"items":[{"ok":"x"},S]},{"items":[{"ok":"x"}]},{"items":[]}]`),
+    ("checked/*", `[S,{"ok":"x"},{"ok":"x"}]`),
+  )
+  var batch = batch_of([
+    districts,
+    `{"name":"stations","method":"stations","each":"districts/*","args":{"$from":"districts/*"}}`,
+    `{"name":"checked","method":"check","each":"stations/*/*","args":{"$from":"stations/*/*"}}`,
+    `{"name":"last","method":"echo","each":"P","args":"x","keep":true}`.replace("P", path),
+  ])
+  while not batch.is_done() {
+    for ready in batch.advance() {
+      batch.settle(ready.request, match (ready.method[..], ready.args[..]) {
+        ("m", _) => :answer("[231,232,233]")
+        ("stations", "231") => :answer("[1,2]")
+        ("stations", "232") => :answer("[3]")
+        ("stations", _) => :answer("[]")
+        ("check", "2") => error("torn seal")
+        else => :answer(ready.args)
+      })
+    }
+  }
+
+  expect reply.line(batch.board).trim() == `{"answers":{"last":{"items":X}}}`.replace(
+    "X",
+    outcome.replace("S", spoiled_by("checked", "[0,1]", "torn seal")),
+  )
+}

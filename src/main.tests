@@ -384,3 +384,48 @@ test "an answer that there's no memory for fails as overloaded, and the relay re
     expect receive("worker") == `{"id":2,"method":"m","args":null}`
   })
 }
+
+const districts = `{"name":"districts","method":"echo","args":[231,232,233]}`
+
+const verified =
+  `{"name":"verified","method":"verify","each":"districts/*","args":{"$from":"districts/*"}}`
+
+const published = `{"name":"published","method":"publish","each":"verified/*","args":{"$from":"districts/*"},"keep":true}`
+
+// Plays up to where "verify" has been asked about districts 231, 232 and 233, as requests 1 to 3.
+fn start_verifying() {
+  for worker in ["echo", "verify", "publish"] { sign_in(worker, "[\"{worker}\"]") }
+  expect send("phone", batch_of([districts, verified, published])) == ""
+  echo_backward("echo")
+  expect args_in(receive("verify")) == ["231", "232", "233"]
+}
+
+fn args_in(requests: Str) -> List<Text> {
+  requests.lines().map(line => json.parse(line).at("args").json())
+}
+
+test "a district that failed verification isn't published" with scenarios {
+  with_relay(() => {
+    start_verifying()
+    answers = [`{"id":1,"ok":true}`, `{"id":2,"error":"recount"}`, `{"id":3,"ok":true}`]
+    expect send("verify", answers.join("\n")) == ""
+    expect args_in(receive("publish")) == ["231", "233"]
+    expect send("publish", [`{"id":1,"ok":231}`, `{"id":2,"ok":233}`].join("\n")) == ""
+    expect receive("phone")
+      == `{"answers":{"published":{"items":[{"ok":231},{"spoiled":{"call":"verified","at":[1],"kind":"worker_error","message":"recount"}},{"ok":233}]}}}`
+  })
+}
+
+test "a district is published once it's verified, without waiting for the others" with scenarios {
+  with_relay(() => {
+    start_verifying()
+    expect send("verify", [`{"id":2,"ok":true}`, `{"id":3,"ok":false}`].join("\n")) == ""
+    expect args_in(receive("publish")) == ["232", "233"]
+    expect send("publish", [`{"id":1,"ok":232}`, `{"id":2,"ok":233}`].join("\n")) == ""
+    expect send("verify", `{"id":1,"ok":true}`) == ""
+    expect args_in(receive("publish")) == ["231"]
+    expect send("publish", `{"id":3,"ok":231}`) == ""
+    expect receive("phone")
+      == `{"answers":{"published":{"items":[{"ok":231},{"ok":232},{"ok":233}]}}}`
+  })
+}
