@@ -95,6 +95,8 @@ pub fn Board.fill(edit self, id: RequestId) -> Text? {
   require id < @requests.size and @requests[id].state is :waiting
   spec pieces = (old @calls)[(old @requests)[id].call].args.pieces
   spec holes = (old @calls)[(old @requests)[id].call].args.holes
+  spec each = (old @calls)[(old @requests)[id].call].each
+  spec paths = meaning.dependencies((old @calls)[(old @requests)[id].call])
   spec place = (old @requests)[id].position
   spec values = holes.map(hole => meaning.value_of(old @requests, hole, place))
   claim changes_only(id, old @requests, @requests)
@@ -105,14 +107,19 @@ pub fn Board.fill(edit self, id: RequestId) -> Text? {
     every hole in holes { meaning.finding(old @requests, hole, place) is :ready }
   }
 
+  // No item is sent before the item that it ranges over has succeeded.
+  claim if result is not none and each is some(item) {
+    meaning.finding(old @requests, item, place) is :ready
+  }
+
   // What's sent has each placeholder's own value in its place.
   claim if result is some(sent) { sent.bytes == template.interleaved(pieces, values) }
 
-  // A request whose placeholders all have values is sent if it fits, whatever else has failed.
+  // A request that has all that it depends on is sent if it fits, whatever else has failed.
   spec added = values.sum(value => value.size)
   spec fits = pieces.sum(piece => piece.size) + added <= (old @quota).value_size
     and old @argument_bytes + added <= (old @quota).bytes
-  claim if holes.all(hole => meaning.finding(old @requests, hole, place) is :ready) {
+  claim if paths.all(path => meaning.finding(old @requests, path, place) is :ready) {
     if fits { result is not none } else { has_failed(@requests[id], :too_large) }
   } else {
     @argument_bytes == old @argument_bytes
@@ -127,15 +134,15 @@ pub fn Board.fill(edit self, id: RequestId) -> Text? {
 
   // A request is spoiled only by a failure that it points to, and it names that one.
   claim if @requests[id].state is :spoiled(origin) {
-    any hole in holes {
-      meaning.finding(old @requests, hole, place) == :spoiled(origin)
+    any path in paths {
+      meaning.finding(old @requests, path, place) == :spoiled(origin)
     }
   }
 
-  // Otherwise its first placeholder without a value decides.
-  claim every at, hole in holes {
-    if every earlier in holes[..at] { meaning.finding(old @requests, earlier, place) is :ready } {
-      match meaning.finding(old @requests, hole, place) {
+  // Otherwise the first of its paths that has no value decides.
+  claim every at, path in paths {
+    if every earlier in paths[..at] { meaning.finding(old @requests, earlier, place) is :ready } {
+      match meaning.finding(old @requests, path, place) {
         :ready => true
         :waiting(_) => @requests[id].state is :waiting
         :spoiled(origin) => @requests[id].state is :spoiled(named) and named == origin

@@ -1,6 +1,7 @@
 // What a path means, as README.md tells it. Claims are worded in these terms, and no code calls
 // them, so a slip in request.stet can't change what it's judged by.
 import json { Tree }
+import ./plan { Call }
 import ./pointer { Pointer, Step }
 import ./request { Request }
 
@@ -43,7 +44,12 @@ pub spec fn end_of(requests: [Request], id: Int, steps: [Step], position: [Size]
   end_of(requests, items.first + index, steps[1..], position)
 }
 
-// How things stand with a placeholder.
+// The paths that a call's requests depend on, in the order in which they give a cause.
+pub spec fn dependencies(call: Call) -> [Pointer] {
+  if call.each is some(item) { [item] + call.args.holes } else { call.args.holes }
+}
+
+// How things stand with one of those.
 pub spec type Finding = ready | waiting(on: Int) | spoiled(origin: Int) | missing
 
 pub spec fn finding(requests: [Request], hole: Pointer, position: [Size]) -> Finding {

@@ -109,6 +109,14 @@ fn Model.run(edit self, sketch: Sketch, at: [Int]) -> Known {
       for index in 0..count { results.push(@run(sketch, at + [index])) }
       return :items(results)
     }
+
+    // An item depends on the item that it ranges over, as if that were its first placeholder.
+    match @filled(:hole(each), at) {
+      :ok(_) => {}
+      :spoiled(cause) => return :spoiled(cause)
+      :unknown => return :unknown
+      :failed(_) | :items(_) | :nothing => panic("the list has this item")
+    }
   }
 
   args = match @filled(sketch.args, at) {
