@@ -1,9 +1,6 @@
 # Notes
 
 ## Open questions
-- **Does `each` make an item depend on the item that it ranges over?** It doesn't, since only the
-  list's length is used. With `"each":"verified/*"`, item 1 is sent even if `verified/1` has failed or
-  isn't answered yet, unless a placeholder points to it. The alternative is to wait and be spoiled.
 - **May requests that are too large fail others in their batch?** Each is charged up to 1 MiB, to
   limit the work that a batch can cause. So after 16 of them, requests that don't depend on them fail
   as `too_large` too. The alternative is to charge nothing, and let a batch cause 10 GB of copying.
@@ -37,6 +34,7 @@
 5. Only the answers that I asked to keep travel back, and only to me.
 6. Each request is passed along as soon as it's ready, and never twice.
 7. My batch gets its reply in one round trip, even if a worker hangs or disconnects.
+8. No item is sent before the item that it ranges over has succeeded.
 
 ## Other rules
 - Every call runs, and the reply waits for it, even if nothing that's kept depends on it. The failure

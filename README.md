@@ -68,7 +68,9 @@ outer index, and its second the inner one.
 
 The answer of a call with `each` is the list of its items' answers. `totals` depends on all of them,
 but `totals/2` and `totals/*` on just one. So in a chain of fan-outs, each item goes ahead or fails
-by itself. `each` needs only a list's length, so an item depends on just what its placeholders name.
+by itself. An item depends on the item that it ranges over, as if the path in `each` were its first
+placeholder, though that value isn't sent and counts toward no limit. So with `"each":"verified/*"`,
+item 1 waits for `verified/1` and is spoiled if that fails, whatever becomes of the other items.
 
 An **outcome** is `{"ok":VALUE}`, `{"items":[OUTCOME,…]}`, `{"failed":CAUSE}`, or `{"spoiled":CAUSE}`
 if the request was never sent because something that it depends on failed. A cause has the `call`
@@ -124,7 +126,9 @@ network: the code that reads and writes connections, and joins a batch to the hu
 **Moving a request on**
 - A request is released only when every placeholder has a value, and with each value in its place.
   A fan-out's answers are written there in their list's order.
-- If it isn't, its first placeholder without a value decides whether it waits, is spoiled or fails.
+- An item is released only once the item that it ranges over has succeeded.
+- If a request is held back, the first of its paths that has no value, starting with `each`, decides
+  whether it waits, is spoiled or fails.
   The cause that a spoiled request names failed by itself, and wasn't spoiled in turn.
 - A request, a fan-out or an answer fails as `too_large` just when it's over the batch's quota. One
   that fits goes ahead, and a well-formed answer is stored as it was given. That's unless the relay

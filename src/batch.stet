@@ -93,9 +93,9 @@ fn Batch.fill(edit self, id: RequestId, has_room: fn(Int) -> Bool) -> Text? {
   require id < @board.requests.size and @board.requests[id].state is :waiting
 
   waiting = @board.requests[id]
-  holes = @board.calls[waiting.call].args.holes
-  for at in (@inputs_seen.get(id) else 0)..holes.size {
-    match request.input(@board.requests, holes[at], waiting.position) {
+  call = @board.calls[waiting.call]
+  for at in (@inputs_seen.get(id) else 0)..call.dependency_count() {
+    match request.input(@board.requests, call.dependency(at), waiting.position) {
       :ready => {}
       :spoiled(_) | :missing => {
         @wake_waiters(id)

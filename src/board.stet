@@ -4,7 +4,6 @@ import ./failure { Failure, Kind }
 import ./limits
 import ./meaning
 import ./plan { Call }
-import ./pointer { Pointer }
 import ./request { Input, Items, Request, RequestId, State }
 import ./template
 
@@ -89,8 +88,8 @@ pub fn Board.new(take calls: List<Call>, quota: Quota) -> Board {
   Board { calls, requests, quota }
 }
 
-// Returns the arguments to send for a waiting request, if all of its placeholders can be filled.
-// Otherwise the first one that can't decides whether it goes on waiting, is spoiled or fails.
+// Returns the arguments to send for a waiting request, if each path that it depends on has a value.
+// Otherwise the first one that hasn't decides whether it goes on waiting, is spoiled or fails.
 pub fn Board.fill(edit self, id: RequestId) -> Text? {
   require id < @requests.size and @requests[id].state is :waiting
   spec pieces = (old @calls)[(old @requests)[id].call].args.pieces
@@ -153,7 +152,7 @@ pub fn Board.fill(edit self, id: RequestId) -> Text? {
 
   args = @calls[@requests[id].call].args
   position = @requests[id].position
-  if held_back(@requests, args.holes, position) is some(state) {
+  if held_back(@requests, @calls[@requests[id].call], position) is some(state) {
     @requests[id].state = state
     return none
   }
@@ -184,13 +183,14 @@ pub fn Board.fill(edit self, id: RequestId) -> Text? {
 }
 
 // Returns the state of a request that can't be sent, or none if it can.
-fn held_back(requests: [Request], holes: [Pointer], position: [Size]) -> State? {
-  for hole in holes {
-    match request.input(requests, hole, position) {
+fn held_back(requests: [Request], call: Call, position: [Size]) -> State? {
+  for at in 0..call.dependency_count() {
+    path = call.dependency(at)
+    match request.input(requests, path, position) {
       :ready => {}
       :waiting(_) => return :waiting
       :spoiled(origin) => return :spoiled(origin)
-      :missing => return :failed(Failure(:missing, "there's nothing at {hole.text}"))
+      :missing => return :failed(Failure(:missing, "there's nothing at {path.text}"))
     }
   }
 

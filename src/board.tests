@@ -67,6 +67,15 @@ test "an answer or arguments may be as large as the quota, and no larger" {
   expect (board.failure_kind(1) == :too_large) == (5 <= value_size < 9)
 }
 
+test "the value of the item that's ranged over isn't sent, and counts toward no limit" {
+  calls = `{"calls":[{"name":"a","method":"m"},{"name":"b","method":"m","each":"a/*","args":1}]}`
+  var board = Board(plan.parse(calls), Quota { value_size: 12, bytes: 12 })
+  expect board.fill(0) == "null"
+  board.answer(0, "[1234567890]")
+  board.fan_out(1)
+  expect board.fill(2) == "1" and board.argument_bytes == "1".size + "a/*".size
+}
+
 test "a fan-out that doesn't fit fails alone" {
   var board = started(each(Quota { requests: 5 }, Quota { bytes: 17 }))
   board.answer(0, "[1,2,3]")

@@ -12,6 +12,14 @@ pub data Call { name: Text, method: Text, each: Pointer?, args: Template, is_kep
 // How many levels of lists the call fans out over.
 pub fn Call.depth(self) -> Size { @each?.star_count() else 0 }
 
+// Its requests depend on the item that they range over, if any, and then on their placeholders.
+pub fn Call.dependency_count(self) -> Size { Int(@each is not none) + @args.holes.size }
+
+pub fn Call.dependency(self, at: Size) -> read Pointer {
+  item = @each else return @args.holes[at]
+  if at == 0 { item } else { @args.holes[at - 1] }
+}
+
 // A call can only point into those before it, so every path has a call to start from, and a batch
 // can't have a cycle.
 pub spec fn points_backward(calls: [Call]) -> Bool {

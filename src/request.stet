@@ -88,7 +88,7 @@ fn descend(value: json.Tree, steps: [Step], position: [Size]) -> read json.Tree?
 // How things stand with something that a request needs.
 pub type Input = ready | waiting(on: RequestId) | spoiled(origin: RequestId) | missing
 
-// Looks at a placeholder of the request at `position`.
+// Looks at a path that the request at `position` depends on.
 pub fn input(requests: [Request], hole: Pointer, position: [Size]) -> Input {
   spec finding = meaning.finding(requests, hole, position)
   claim match result {
