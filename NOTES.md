@@ -1,31 +1,5 @@
 # Notes
 
-## Open questions
-- **May requests that are too large fail others in their batch?** Each is charged up to 1 MiB, to
-  limit the work that a batch can cause. So after 16 of them, requests that don't depend on them fail
-  as `too_large` too. The alternative is to charge nothing, and let a batch cause 10 GB of copying.
-- **Should each caller have a share of the relay?** None has. There's one connection for each 4 MiB
-  of the memory limit, and idle ones count, so 32 fill a relay of 128M. A few large batches can hold
-  all the memory, and others then get `overloaded`. A share needs sign-in, or a limit by address.
-- **Should work be spread over a method's workers?** The first to ask fills all of its slots, so one
-  may get all 12 items of a fan-out while three others are idle. A worker that does one thing at a
-  time has to say `"slots":1`. Otherwise it can also be disconnected for not reading, as below.
-- **Should a request that's never answered give its slot back?** It doesn't, so a worker that drops
-  as many requests as it has slots gets no more until it reconnects. The alternative is to disconnect
-  that worker. A worker also has no way to say that it's leaving and wants no more.
-- **Is `{"ok":1,"error":null}` an answer?** It fails as `bad_answer`, though some JSON libraries
-  write it that way.
-- **What if an answer looks like a placeholder?** Passed on, it would show a worker something that
-  it can't tell from an unfilled one. So the member name `$from` is reserved, and an answer that has
-  it fails as `bad_answer`.
-- **Which cause is "the original" when a request depends on two failures?** The one behind its first
-  bad placeholder, in written order, and within a list the first bad item. So the reply doesn't
-  depend on which worker was quicker.
-- **Should a request be tried again if its worker disconnects?** It isn't, since the relay can't know
-  that it's safe to repeat. It fails as `worker_lost`.
-- **Who may connect?** Any caller may call any method. A worker needs a token, since it sees callers'
-  requests and decides their answers.
-
 ## Rules that must always hold
 1. No worker ever sees an unfilled placeholder.
 2. A failure spoils exactly the requests that depend on it.
@@ -35,14 +9,31 @@
 6. Each request is passed along as soon as it's ready, and never twice.
 7. My batch gets its reply in one round trip, even if a worker hangs or disconnects.
 8. No item is sent before the item that it ranges over has succeeded.
+9. A ready request never waits while a worker that's reading has a free slot for it.
+10. Disconnecting a stuck worker never fails a request as `worker_lost`.
 
 ## Other rules
+- The member name `$from` is reserved, since a worker couldn't tell it from an unfilled placeholder.
+  An answer that has it fails as `bad_answer`.
+- If a request depends on two failures, the item that it ranges over gives the cause, or else its
+  first bad placeholder in written order, and within a list the first bad item. So the reply doesn't
+  depend on which worker was quicker.
+- A request whose worker disconnects fails as `worker_lost`, and isn't tried again.
+- Callers don't sign in, and any caller may call any method. A worker needs a token.
+- A worker leaves by closing its connection. It has no other way to say that it wants no more.
+- A request that's too large is still charged to its batch, and callers have no share of the relay.
 - Every call runs, and the reply waits for it, even if nothing that's kept depends on it. The failure
   of such a call isn't reported.
 - A fan-out over an empty list has no items and succeeds, whatever its other placeholders point to.
+- Among a method's workers that have a free slot, a request goes to the one with the fewest unanswered
+  requests, counting all its methods and those that have timed out. A worker is passed over while the
+  relay's writes to it are blocked.
 - Batches take turns at each method, and so do a worker's methods.
 - A request that has timed out keeps its worker's slot until that worker answers or disconnects. The
   late answer is dropped.
+- A worker is stuck while each of its slots is held by a request whose batch has ended. After one whole
+  `--timeout` of that without a break, it's refused and disconnected, at most a second late.
+- `"error":null` beside any `ok` is that answer, and `"ok":null` beside an error string is that error.
 - A worker that leaves the relay's writes blocked for 30 seconds is disconnected. An idle one stays.
 - A caller that's silent for a minute between batches is disconnected.
 - If a caller's connection is reset, its requests that no worker has taken are dropped. After a plain

@@ -91,6 +91,14 @@ A batch's line, a request's filled arguments and an answer may each be 1 MiB. A 
 calls and items, 16 MiB of arguments and 16 MiB of answers. A path may have 8 stars, and a batch or an
 answer may nest 100 deep.
 
+A request that's too large to send is still charged to its batch, for up to 1 MiB. So after 16 of them,
+requests that don't depend on them can fail as `too_large` too.
+
+Callers have no share of the relay, so one can crowd out the rest. There's room for one caller's
+connection for each 4 MiB of the memory limit, which `STET_MEMORY` sets: 32 at 128M, and 256 at 1G.
+Idle ones count, and the next gets `{"refused":"the relay is full"}`. A few large batches can also hold
+all of the memory, and others then get `overloaded`.
+
 ## Workers
 
     worker: {"token":"…","serve":["town","totals"],"slots":16}
