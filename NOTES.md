@@ -33,7 +33,6 @@
   late answer is dropped.
 - A worker is stuck while each of its slots is held by a request whose batch has ended. After one whole
   `--timeout` of that without a break, it's refused and disconnected, at most a second late.
-- `"error":null` beside any `ok` is that answer, and `"ok":null` beside an error string is that error.
 - A worker that leaves the relay's writes blocked for 30 seconds is disconnected. An idle one stays.
 - A caller that's silent for a minute between batches is disconnected.
 - If a caller's connection is reset, its requests that no worker has taken are dropped. After a plain

@@ -112,6 +112,8 @@ A worker serves up to 256 methods, and several may serve the same one. `slots` i
 may have unanswered: 1 to 1,024, or 16 if left out. It answers each once, in any order. A line that has
 no unanswered request's id gets `{"refused":"…"}` and ends the connection. Any other fault fails only
 that request: as `too_large` if the line is over 1 MiB and 64 KiB, or as `bad_answer` if it isn't JSON.
+An answer may have both `ok` and `error`, if the one that it doesn't use is null. If both are, it's the
+answer null.
 
 ## What's proved, and what's tested
 

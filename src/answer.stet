@@ -62,9 +62,12 @@ fn failed(finder: IdFinder, take why: Failure) -> Answer? {
   Answer { id: try finder.id, outcome: :failure(why) }
 }
 
+// Many JSON libraries write both members, with the unused one as null.
+fn is_unused(member: json.RawJson?) -> Bool { member?.text() is none | some("null") }
+
 fn Written.outcome(self) -> Outcome {
-  if @error is none and @ok is some(value) { return :answer(value.text()) }
-  if @ok is none and @error is some(error) and json.unquote(error.text()) is some(message) {
+  if is_unused(@error) and @ok is some(value) { return :answer(value.text()) }
+  if is_unused(@ok) and @error is some(error) and json.unquote(error.text()) is some(message) {
     return :failure(Failure(:worker_error, message))
   }
 

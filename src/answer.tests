@@ -10,8 +10,22 @@ test "an answer is passed on as written, however its line is split" (
   piece_size: u8,
 ) {
   value = sample.tree().json()
-  expect read_in_pieces("\{\"ok\":{value},\"id\":{id}}\r", Int(piece_size) + 1)
-    == Answer { id, outcome: :answer(value) }
+  for unused in ["", `"error":null,`, `"error" : null ,`] {
+    expect read_in_pieces("\{{unused}\"ok\":{value},\"id\":{id}}\r", Int(piece_size) + 1)
+      == Answer { id, outcome: :answer(value) }
+  }
+}
+
+test "only null marks a member as unused" {
+  members = each(
+    `"ok":"null","error":"x"`,
+    `"ok":1,"error":"null"`,
+    `"ok":1,"error":""`,
+    `"ok":1,"error":false`,
+    `"ok":null,"error":7`,
+  )
+  expect read_in_pieces("\{\"id\":1,{members}}", 4096)?.outcome is some(:failure(why))
+    and why.kind is :bad_answer
 }
 
 test "a line that's too long fails its request, even if the id comes last" {

@@ -156,6 +156,34 @@ test "null is an answer like any other" with scenarios {
   })
 }
 
+// One call, whose outcome is kept.
+const single = batch_of([`{"name":"a","method":"m","keep":true}`])
+
+fn failure_of_single(kind: Str, message: Str) -> Text {
+  cause = "\"call\":\"a\",\"at\":[],\"kind\":\"{kind}\",\"message\":\"{message}\""
+  `{"answers":{"a":{"failed":{X}}}}`.replace("X", cause)
+}
+
+test "a worker may write the member that it doesn't use as null" with scenarios {
+  bad = failure_of_single("bad_answer", "a worker has to send either ok or an error string")
+  cases: List<(Text, Text)> = [
+    (`"ok":1,"error":null`, `{"answers":{"a":{"ok":1}}}`),
+    (`"ok":null,"error":null`, `{"answers":{"a":{"ok":null}}}`),
+    (`"ok":null,"error":"closed"`, failure_of_single("worker_error", "closed")),
+    (`"ok":false,"error":"closed"`, bad),
+    (`"error":null`, bad),
+  ]
+  with_relay(() => {
+    sign_in("worker", `["m"]`)
+    for at, (members, reply) in cases {
+      expect send("phone", single) == ""
+      expect args_in(receive("worker")) == ["null"]
+      expect not write_bytes("worker", "\{\"id\":{at + 1},{members}}\n", 1s).is_closed()
+      expect receive("phone") == reply
+    }
+  })
+}
+
 test "a bad answer fails its own request, and the worker stays" with scenarios {
   answer = each(
     `{"id":1}`,
@@ -344,7 +372,6 @@ test "an answer that the relay can't look into doesn't end its worker" with scen
 
 // The worker holds two callers' requests, and answers the first with `line`.
 fn expect_only_first_request_ends(line: [u8]) {
-  single = batch_of([`{"name":"a","method":"m","keep":true}`])
   with_relay(() => {
     sign_in("worker", `["m"]`)
     for phone in ["first", "second"] { expect send(phone, single) == "" }
