@@ -25,9 +25,8 @@
 - Every call runs, and the reply waits for it, even if nothing that's kept depends on it. The failure
   of such a call isn't reported.
 - A fan-out over an empty list has no items and succeeds, whatever its other placeholders point to.
-- Among a method's workers that have a free slot, a request goes to the one with the fewest unanswered
-  requests, counting all its methods and those that have timed out. A worker is passed over while the
-  relay's writes to it are blocked.
+- A request is a worker's once the write that holds it has begun, and stays so if that write blocks. A
+  write has up to 64 KiB of arguments, and one request more.
 - Batches take turns at each method, and so do a worker's methods.
 - A request that has timed out keeps its worker's slot until that worker answers or disconnects. The
   late answer is dropped.

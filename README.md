@@ -115,6 +115,10 @@ that request: as `too_large` if the line is over 1 MiB and 64 KiB, or as `bad_an
 An answer may have both `ok` and `error`, if the one that it doesn't use is null. If both are, it's the
 answer null.
 
+Among a method's workers that have a free slot, a request goes to the one with the fewest unanswered
+requests, counting those of all its methods and those that have timed out. A worker is passed over while
+the relay's writes to it are blocked.
+
 ## What's proved, and what's tested
 
 The proofs cover calls that return. A panic would end only that connection. They stop at the

@@ -39,7 +39,10 @@ type Worker {
   next_method: Size = 0,  // Its methods take turns.
   last_number: Int = 0,
   unanswered: Table<Int, Ticket> = Table(),
+  is_blocked: Bool = false,  // The relay is waiting for it to read.
 }
+
+fn Worker.is_free(self) -> Bool { @unanswered.size() < @slots and not @is_blocked }
 
 type Services = Table<Text, Service>
 type Workers = Table<WorkerId, Worker>
@@ -152,9 +155,30 @@ pub fn Hub.submit(edit self, edit tx: Tx, id: BatchId, requests: [Ready]) {
     if @enqueue(edit tx, id, ready) { methods.add(ready.method) }
   }
 
+  @wake_least_busy(edit tx, methods.keys())
+}
+
+// Wakes the worker that's next for each of these methods' requests. If that one stops being next,
+// by taking requests, being blocked or leaving, it calls this in turn.
+fn Hub.wake_least_busy(self, edit tx: Tx, methods: [Text]) {
   for method in methods {
-    for worker in @services.at(method).workers { tx.wake_all(worker.notify()) }
+    service = @services.get(method) else continue
+    if not service.jobs.is_empty() and @least_busy(service) is some(id) { tx.wake_all(id.notify()) }
   }
+}
+
+// Returns one of the method's free workers that has the fewest unanswered requests.
+fn Hub.least_busy(self, service: Service) -> WorkerId? {
+  var least: WorkerId? = none, fewest = 0
+  for id in service.workers {
+    worker = @workers.at(id)
+    if worker.is_free() and (least is none or worker.unanswered.size() < fewest) {
+      least = id
+      fewest = worker.unanswered.size()
+    }
+  }
+
+  least
 }
 
 // Returns false if no worker serves the request's method, which fails it.
@@ -250,6 +274,13 @@ pub fn Hub.remove_worker(edit self, edit tx: Tx, id: WorkerId) {
   }
 
   proof dropping_dequeues(old @services, @services)
+  @wake_least_busy(edit tx, worker.methods.value)
+}
+
+// A worker is passed over for as long as a write to it is blocked.
+pub fn Hub.set_blocked(edit self, edit tx: Tx, id: WorkerId, is_blocked: Bool) {
+  @workers.at_to_edit(id).is_blocked = is_blocked
+  @wake_least_busy(edit tx, @workers.at(id).methods.value)
 }
 
 fn Hub.end_service(edit self, edit tx: Tx, method: Str) {
@@ -269,19 +300,26 @@ fn Hub.end_service(edit self, edit tx: Tx, method: Str) {
 
 // Returns which of its methods a worker should be given a request for now, if any.
 fn Hub.due_method(self, worker: Worker) -> Size? {
-  if worker.unanswered.size() >= worker.slots { return none }
+  if not worker.is_free() { return none }
   for offset in 0..worker.methods.value.size {
     at = (worker.next_method + offset) % worker.methods.value.size
-    if not @services.at(worker.methods.value[at]).jobs.is_empty() { return at }
+    service = @services.at(worker.methods.value[at])
+    if not service.jobs.is_empty() and not @has_less_busy(service, worker) { return at }
   }
 
   none
 }
 
+fn Hub.has_less_busy(self, service: Service, worker: Worker) -> Bool {
+  least = @least_busy(service) else return false
+  @workers.at(least).unanswered.size() < worker.unanswered.size()
+}
+
 pub fn Hub.has_work(self, id: WorkerId) -> Bool { @due_method(@workers.at(id)) is not none }
 
-// Fills a worker's free slots, but stops once their arguments come to `enough_bytes`.
-pub fn Hub.assign(edit self, id: WorkerId, enough_bytes: Int) -> List<Assignment> {
+// Gives a worker requests for as long as no other that's free for them is less busy, but stops once
+// their arguments come to `enough_bytes`.
+pub fn Hub.assign(edit self, edit tx: Tx, id: WorkerId, enough_bytes: Int) -> List<Assignment> {
   claim identical(@inboxes, old @inboxes)
   claim if (old self).is_sound() {
     every given in result { is_assigned(old self, self, id, given) }
@@ -302,6 +340,7 @@ pub fn Hub.assign(edit self, id: WorkerId, enough_bytes: Int) -> List<Assignment
     assignments.push(assignment)
   }
 
+  @wake_least_busy(edit tx, @workers.at(id).methods.value)
   assignments
 }
 

@@ -15,6 +15,11 @@ fn Hub.ask(edit self, methods: [Str], args: Str = "null") -> BatchId {
   id
 }
 
+fn Hub.give(edit self, id: WorkerId, enough_bytes: Int = 100) -> List<Assignment> {
+  var tx = Tx.for_test()
+  @assign(edit tx, id, enough_bytes)
+}
+
 fn Hub.reply(edit self, id: WorkerId, number: Int, answer: Str) -> Bool {
   var tx = Tx.for_test()
   @answer(edit tx, id, number, :answer(answer))
@@ -32,7 +37,7 @@ test "batches take turns, and each gets its own answers" {
   worker = hub.hire(["m"], 2)
   large = hub.ask(["m", "m", "m"], "1")
   small = hub.ask(["m", "other"], "2")
-  expect hub.assign(worker, 100).map(each => each.args) == ["1", "2"]
+  expect hub.give(worker).map(each => each.args) == ["1", "2"]
   expect not hub.has_work(worker)
   expect hub.reply(worker, 2, "20") and hub.reply(worker, 1, "10") and hub.has_work(worker)
   expect hub.news(large) == ["0 10"]
@@ -43,8 +48,8 @@ test "a worker's methods take turns" {
   var hub = Hub {}
   worker = hub.hire(["a", "b"], 9)
   _ = hub.ask(["a", "a", "a", "b"])
-  expect hub.assign(worker, 1).map(each => each.method) == ["a"]
-  expect hub.assign(worker, 100).map(each => each.method) == ["b", "a", "a"]
+  expect hub.give(worker, 1).map(each => each.method) == ["a"]
+  expect hub.give(worker).map(each => each.method) == ["b", "a", "a"]
 }
 
 test "a worker can't answer twice, or answer for another" {
@@ -52,7 +57,7 @@ test "a worker can't answer twice, or answer for another" {
   first = hub.hire(["m"], 1)
   second = hub.hire(["m"], 1)
   id = hub.ask(["m"])
-  number = hub.assign(first, 100)[0].number
+  number = hub.give(first)[0].number
   expect not hub.reply(second, number, "0")
   expect hub.reply(first, number, "1")
   expect not hub.reply(first, number, "2")
@@ -64,7 +69,7 @@ test "a worker that leaves fails what it held, and the last one fails the rest" 
   first = hub.hire(["m"], 1)
   second = hub.hire(["m"], 1)
   id = hub.ask(["m", "m"])
-  expect hub.assign(first, 100).size == 1
+  expect hub.give(first).size == 1
   for _ in 0..2 { hub.remove_worker(edit tx, first) }
   expect hub.news(id) == ["0 worker_lost"]
   hub.remove_worker(edit tx, second)
@@ -76,9 +81,30 @@ test "a closed batch leaves no work, and its late answer reaches nobody" {
   var hub = Hub {}
   worker = hub.hire(["m"], 1)
   closed = hub.ask(["m", "m"])
-  expect hub.assign(worker, 100).size == 1
+  expect hub.give(worker).size == 1
   hub.close_batch(closed)
   later = hub.ask([])
   expect hub.reply(worker, 1, "1")
   expect not hub.has_work(worker) and not hub.has_outcomes(later) and hub.inboxes.size() == 1
+}
+
+test "a worker's load counts all of its methods, and requests whose batch has ended" {
+  var hub = Hub {}
+  both = hub.hire(["a", "b"], 9)
+  other = hub.hire(["b"], 9)
+  ended = hub.ask(["a", "a"])
+  expect hub.give(both).size == 2
+  hub.close_batch(ended)
+
+  _ = hub.ask(["b", "b"])
+  expect not hub.has_work(both) and hub.give(other).size == 2
+}
+
+test "a worker that leaves one method to another still takes the rest" {
+  var hub = Hub {}
+  both = hub.hire(["a", "b"], 9)
+  other = hub.hire(["a"], 9)
+  _ = hub.ask(["a", "a", "b", "b"])
+  expect hub.give(both).map(each => each.method) == ["a", "b", "b"]
+  expect hub.give(other).map(each => each.method) == ["a"]
 }

@@ -7,10 +7,12 @@ import server/scenarios { checkpoint, close, connect_to, send_sigterm, wait, wri
 const token = "0123456789abcdef0123456789abcdef"
 const worker_port = 9000
 
-fn with_relay(scenario: fn()) {
+fn with_relay(scenario: fn()) { with_flags([], scenario) }
+
+fn with_flags(flags: List<Text>, scenario: fn()) {
   scenarios.run(
     main,
-    settings: [
+    settings: flags + [
       "--callers=127.0.0.1:8090",
       "--workers=127.0.0.1:{worker_port}",
       "WORKER_TOKENS=tests:{token}",
@@ -323,15 +325,17 @@ test "wherever a shutdown comes, the running batch ends as it would have, and th
 // Answers each request with its own arguments, newest first, until no more come.
 fn echo_backward(worker: Str) {
   var requests = receive(worker)
-  while requests != "" {
-    var answers = List<Text>()
-    for line in requests.lines().reversed() {
-      request = json.parse(line)
-      answers.push("\{\"id\":{request.at("id").int()},\"ok\":{request.at("args").json()}}")
-    }
+  while requests != "" { requests = send(worker, echoes(requests)) }
+}
 
-    requests = send(worker, answers.join("\n"))
+fn echoes(requests: Str) -> Text {
+  var answers = List<Text>()
+  for line in requests.lines().reversed() {
+    request = json.parse(line)
+    answers.push("\{\"id\":{request.at("id").int()},\"ok\":{request.at("args").json()}}")
   }
+
+  answers.join("\n")
 }
 
 fn expect_own_list(phone: Int) {
@@ -387,8 +391,10 @@ test "whatever follows an answer's id, it ends that request and no other" (rest:
   expect_only_first_request_ends(concat([`{"id":1,`, rest.filter(byte => byte != '\n')]))
 }
 
+// Writing this request blocks until its worker reads.
+const large = batch_of([`{"name":"a","method":"m","args":"X"}`.replace("X", "x".repeat(300_000))])
+
 test "a worker that stops reading is dropped" with scenarios {
-  large = batch_of([`{"name":"a","method":"m","args":"X"}`.replace("X", "x".repeat(300_000))])
   with_relay(() => {
     sign_in("worker", `["m"]`)
     expect send("first", large) == ""
@@ -454,5 +460,72 @@ test "a district is published once it's verified, without waiting for the others
     expect send("publish", `{"id":3,"ok":231}`) == ""
     expect receive("phone")
       == `{"answers":{"published":{"items":[{"ok":231},{"ok":232},{"ok":233}]}}}`
+  })
+}
+
+// Sends a fan-out to "m" whose items' arguments are the numbers below `count`.
+fn fan_out(phone: Str, count: Int) {
+  list = List.filled_by(count, index => "{index}").join(",")
+  page = batch_of([
+    `{"name":"list","method":"echo","args":[X]}`.replace("X", list),
+    `{"name":"b","method":"m","each":"list/*","args":{"$from":"list/*"},"keep":true}`,
+  ])
+  expect send(phone, page) == ""
+  echo_backward("echo")
+}
+
+test "a fan-out is spread over its workers, and comes back in order" with scenarios {
+  cases: List<(List<Int>, List<Int>)> = [([16, 16, 16, 16], [3, 3, 3, 3]), ([1, 2, 16], [1, 2, 9])]
+  (slots, shares) = each(cases)
+  with_relay(() => {
+    sign_in("echo", `["echo"]`)
+    for index, count in slots { sign_in("worker-{index}", `["m"]`, count) }
+    simulate(only: [], () => fan_out("phone", 12))
+    held = List.filled_by(slots.size, index => receive("worker-{index}"))
+    expect held.map(requests => requests.lines().size) == shares
+
+    for index, requests in reverse held { expect send("worker-{index}", echoes(requests)) == "" }
+    items = List.filled_by(12, index => "\{\"ok\":{index}}").join(",")
+    expect receive("phone") == `{"answers":{"b":{"items":[X]}}}`.replace("X", items)
+  })
+}
+
+test "a hung worker costs at most one of ten batches, and stays connected" with scenarios {
+  with_flags(["--timeout=1s"], () => {
+    for worker in ["hung", "good"] { sign_in(worker, `["m"]`) }
+    var replies = List<Text>()
+    for _ in 0..10 {
+      _ = write_bytes("phone", "{single}\n", 0s)
+      request = receive("good")
+      if request != "" { _ = write_bytes("good", "{echoes(request)}\n", 0s) }
+      replies.push(receive("phone"))
+    }
+
+    expect replies.count(reply => reply == `{"answers":{"a":{"ok":null}}}`) >= 9
+    wait(3s)
+    expect not write_bytes("hung", "", 1s).is_closed()
+  })
+}
+
+test "a worker is passed over while writes to it are blocked, and no longer" with scenarios {
+  with_relay(() => {
+    sign_in("echo", `["echo"]`)
+    sign_in("deaf", `["m"]`)
+    expect send("first", large) == ""
+    sign_in("good", `["m"]`, slots: 5)
+    fan_out("second", 7)
+    expect args_in(receive("good")) == ["0", "1", "2", "3", "4"]
+    expect args_in(receive("deaf"))[1..] == ["5", "6"]
+  })
+}
+
+test "what's left when a write blocks goes to a busier worker at once" with scenarios {
+  with_relay(() => {
+    sign_in("busy", `["m"]`)
+    for phone in ["first", "second", "third"] { expect send(phone, single) == "" }
+    expect receive("busy").lines().size == 3
+    sign_in("deaf", `["m"]`)
+    expect send("fourth", large.replace("]}", `,{"name":"b","method":"m","args":7}]}`)) == ""
+    expect args_in(receive("busy")) == ["7"]
   })
 }

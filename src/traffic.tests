@@ -10,7 +10,14 @@ const methods: List<Text> = ["a", "b", "c"]
 type Stage = queued | held(worker: Int, number: Int) | ended
 data Asked { caller: Int, method: Text, args: Text, stage: Stage }
 data Caller { id: BatchId, is_open: Bool = true, due: List<Text> = [], seen: List<Outcome> = [] }
-data Helper { id: WorkerId, serves: Set<Text>, slots: Int, is_here: Bool = true }
+
+data Helper {
+  id: WorkerId,
+  serves: Set<Text>,
+  slots: Int,
+  is_here: Bool = true,
+  is_blocked: Bool = false,
+}
 
 // A request's id is its index in `asked`. Only the first caller's traffic has the `secret` in it.
 data World {
@@ -50,19 +57,40 @@ fn World.submit(edit self, edit rng: Rng, caller: Int) {
   shared_state.change(Shared, (state, tx) => state.submit(edit tx, id, requests))
 }
 
-// The worker gets as many of the waiting requests as it has slots for, and none that was given out.
+fn World.load(self, worker: Int) -> Int {
+  @asked.count(one => one.stage is :held(holder, _) and holder == worker)
+}
+
+// The workers that a request for this method may go to now.
+fn World.takers(self, method: Str) -> List<Int> {
+  able = List.filled_by(@workers.size, index => index).filter(index => {
+    helper = @workers[index]
+    helper.is_here
+      and helper.serves.has(method)
+      and not helper.is_blocked
+      and @load(index) < helper.slots
+  })
+
+  able.filter(index => able.all(other => @load(index) <= @load(other)))
+}
+
+// The worker gets waiting requests for as long as they may go to it, and none that was given out.
 fn World.assign(edit self, worker: Int) {
-  helper = @workers[worker]
-  free = helper.slots - @asked.count(one => one.stage is :held(holder, _) and holder == worker)
-  waiting = @asked.count(one => one.stage is :queued and helper.serves.has(one.method))
-  given = shared_state.change(Shared, (state, _) => state.assign(helper.id, 1000))
-  expect given.size == min(free, waiting)
-  for assignment in given {
+  id = @workers[worker].id
+  for assignment in shared_state.change(Shared, (state, tx) => state.assign(edit tx, id, 1000)) {
     request = @asked.find_where(one => one.args == assignment.args) else panic("nobody asked")
     expect @asked[request].stage is :queued and @asked[request].method == assignment.method
-    expect helper.serves.has(assignment.method)
+    expect @takers(assignment.method).has(worker)
     @asked[request].stage = :held(worker, assignment.number)
   }
+
+  expect not @asked.any(one => one.stage is :queued and @takers(one.method).has(worker))
+}
+
+fn World.set_blocked(edit self, worker: Int, is_blocked: Bool) {
+  id = @workers[worker].id
+  shared_state.change(Shared, (state, tx) => state.set_blocked(edit tx, id, is_blocked))
+  @workers[worker].is_blocked = is_blocked
 }
 
 fn World.answer(edit self, worker: Int, number: Int, is_error: Bool) {
@@ -132,9 +160,10 @@ fn World.step(edit self, edit rng: Rng) {
   worker = rng.choice(here) else return
   numbers =
     @asked.filter_map(one => if one.stage is :held(_, number) { some(number) } else { none })
-  match rng.below(20) {
+  match rng.below(23) {
     0 => @dismiss(worker)
     1..=7 => @assign(worker)
+    8..=10 => @set_blocked(worker, rng.below(3) == 0)
     else => @answer(worker, rng.choice(numbers) else 1, rng.below(5) == 0)
   }
 }

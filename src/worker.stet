@@ -61,15 +61,27 @@ fn serve(edit connection: listener.Connection, hello: Hello) {
   socket = connection.socket
   mistake =
     tasks.cancel_when(() => read_answers(edit connection, id), () => send_requests(socket, id))
+  unregister(id)  // The refusal may have to wait, and no request should wait with it.
   connection.send(wire.refusal(mistake))
 }
 
 fn send_requests(socket: net.Conn, id: WorkerId) {
   while id.notify().wait_until(forever, () => shared_state.read(Shared, hub => hub.has_work(id))) {
-    if tasks.is_canceled() { return }  // Leave the work for a worker that's staying.
-    assignments = shared_state.change(Shared, (hub, _) => hub.assign(id, bytes_per_write))
-    if Net.write(socket, assignments.map(request_line).join("")) is not :sent { return }
+    if not tasks.yield_now() { return }  // Leave the work for a worker that's staying.
+    assignments = shared_state.change(Shared, (hub, tx) => hub.assign(edit tx, id, bytes_per_write))
+    if not write(socket, id, assignments.map(request_line).join("")) { return }
   }
+}
+
+// Returns false if the connection has ended.
+fn write(socket: net.Conn, id: WorkerId, lines: [u8]) -> Bool {
+  :sent(size) = Net.write_some(socket, lines) else return false
+  if size == lines.size { return true }
+
+  shared_state.change(Shared, (hub, tx) => hub.set_blocked(edit tx, id, true))
+  if Net.write(socket, lines[size..]) is not :sent { return false }
+  shared_state.change(Shared, (hub, tx) => hub.set_blocked(edit tx, id, false))
+  true
 }
 
 fn request_line(request: Assignment) -> Text {
