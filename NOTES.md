@@ -28,10 +28,8 @@
 - A request is a worker's once the write that holds it has begun, and stays so if that write blocks. A
   write has up to 64 KiB of arguments, and one request more.
 - Batches take turns at each method, and so do a worker's methods.
-- A request that has timed out keeps its worker's slot until that worker answers or disconnects. The
-  late answer is dropped.
-- A worker is stuck while each of its slots is held by a request whose batch has ended. After one whole
-  `--timeout` of that without a break, it's refused and disconnected, at most a second late.
+- A stuck worker that has stopped reading, so that there's no room to write its refusal, has its
+  connection reset without one.
 - A worker that leaves the relay's writes blocked for 30 seconds is disconnected. An idle one stays.
 - A caller that's silent for a minute between batches is disconnected.
 - If a caller's connection is reset, its requests that no worker has taken are dropped. After a plain

@@ -41,8 +41,9 @@ The worker prints each request that it's sent. The replies, with line breaks add
         {"failed":{"call":"totals","at":[1],"kind":"worker_error","message":"still counting"}}]},
       "winner":{"spoiled":{"call":"totals","at":[1],"kind":"worker_error","message":"still counting"}}}}
 
-`--timeout 30s` sets how long a batch may take. `WORKER_TOKENS` holds `name:token` pairs, separated
-by commas. Callers don't sign in, and there's no TLS, so keep the workers' port on a private network.
+`--timeout 30s` sets how long a batch may take, and how long a worker may be stuck. `WORKER_TOKENS` holds
+`name:token` pairs, separated by commas. Callers don't sign in, and there's no TLS, so keep the workers'
+port on a private network.
 
 ## Callers
 
@@ -118,6 +119,11 @@ answer null.
 Among a method's workers that have a free slot, a request goes to the one with the fewest unanswered
 requests, counting those of all its methods and those that have timed out. A worker is passed over while
 the relay's writes to it are blocked.
+
+A request that has timed out keeps its slot until it's answered, and that late answer is dropped. A
+worker is **stuck** while each of its slots is held by a request whose batch has ended. After one whole
+`--timeout` of that without a break, it gets `{"refused":"…"}` and is disconnected, at most a second
+late. Waiting requests then go to the method's other workers, or fail as `no_worker` if it has none.
 
 ## What's proved, and what's tested
 

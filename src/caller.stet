@@ -27,7 +27,7 @@ unique type OpenBatch { id: BatchId } cleanup close(id)
 
 fn close(id: BatchId) {
   shared_state.change(Shared, (hub, tx) => {
-    hub.close_batch(id)
+    hub.close_batch(edit tx, id)
     tx.wake_all(batch_closed)
   })
 }

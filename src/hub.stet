@@ -19,6 +19,7 @@ pub type WorkerId = distinct Int
 pub type BatchId = distinct Int
 
 const work_added = tasks.Notify.new()
+const got_stuck = tasks.Notify.new()
 const outcome_added = tasks.Notify.new()
 pub const batch_closed: tasks.Notify = tasks.Notify.new()
 
@@ -93,6 +94,8 @@ fn empty() -> Hub {
 
 pub fn WorkerId.notify(self) -> tasks.Notify { work_added.derive(Int(self)) }
 
+pub fn WorkerId.stuck_notify(self) -> tasks.Notify { got_stuck.derive(Int(self)) }
+
 pub fn BatchId.notify(self) -> tasks.Notify { outcome_added.derive(Int(self)) }
 
 pub fn Hub.open_batch(edit self) -> BatchId {
@@ -114,7 +117,7 @@ pub fn Hub.open_batch(edit self) -> BatchId {
 
 // Drops the batch's requests that no worker has taken. The others keep their workers' slots until
 // they're answered, so a worker that hangs isn't given more and more.
-pub fn Hub.close_batch(edit self, id: BatchId) {
+pub fn Hub.close_batch(edit self, edit tx: Tx, id: BatchId) {
   claim keeps_other_inboxes(old @inboxes, @inboxes, id) and not @inboxes.has(id)
   claim every method: Text, batch: BatchId, index: Size {
     identical(queued(@services, method, batch, index), queued(old @services, method, batch, index))
@@ -127,6 +130,9 @@ pub fn Hub.close_batch(edit self, id: BatchId) {
   }
 
   proof dropping_dequeues(old @services, @services)
+  for worker in @workers.keys_where((_, each) => @is_stuck(each)) {
+    tx.wake_all(worker.stuck_notify())
+  }
 }
 
 pub fn Hub.has_batches(self) -> Bool { not @inboxes.is_empty() }
@@ -252,6 +258,9 @@ pub fn Hub.add_worker(edit self, methods: Set<Text>, slots: Slots) -> WorkerId {
   id
 }
 
+// A stuck worker is removed a moment before its connection's tasks end, so they may still name it.
+pub fn Hub.has_worker(self, id: WorkerId) -> Bool { @workers.has(id) }
+
 // This is safe to repeat, as a cleanup has to be.
 pub fn Hub.remove_worker(edit self, edit tx: Tx, id: WorkerId) {
   worker = copy (@workers.get(id) else return)
@@ -277,8 +286,29 @@ pub fn Hub.remove_worker(edit self, edit tx: Tx, id: WorkerId) {
   @wake_least_busy(edit tx, worker.methods.value)
 }
 
+// Every one of its slots is held by a request whose batch has ended.
+fn Hub.is_stuck(self, worker: Worker) -> Bool {
+  worker.unanswered.size() >= worker.slots
+    and not worker.unanswered.any((_, ticket) => @inboxes.has(ticket.batch))
+}
+
+// If a worker is stuck, returns the number of the last request that it was given. It can't get
+// stuck again without being given another, so the same number means that there has been no break.
+pub fn Hub.stuck_at(self, id: WorkerId) -> Int? {
+  worker = try @workers.get(id)
+  if @is_stuck(worker) { worker.last_number } else { none }
+}
+
+// Removes a worker if `stuck_at` is still this number, and returns whether it did.
+pub fn Hub.remove_if_stuck(edit self, edit tx: Tx, id: WorkerId, number: Int) -> Bool {
+  if @stuck_at(id) != some(number) { return false }
+  @remove_worker(edit tx, id)
+  true
+}
+
 // A worker is passed over for as long as a write to it is blocked.
 pub fn Hub.set_blocked(edit self, edit tx: Tx, id: WorkerId, is_blocked: Bool) {
+  if not @has_worker(id) { return }
   @workers.at_to_edit(id).is_blocked = is_blocked
   @wake_least_busy(edit tx, @workers.at(id).methods.value)
 }
@@ -315,7 +345,9 @@ fn Hub.has_less_busy(self, service: Service, worker: Worker) -> Bool {
   @workers.at(least).unanswered.size() < worker.unanswered.size()
 }
 
-pub fn Hub.has_work(self, id: WorkerId) -> Bool { @due_method(@workers.at(id)) is not none }
+pub fn Hub.has_work(self, id: WorkerId) -> Bool {
+  @workers.get(id) is some(worker) and @due_method(worker) is not none
+}
 
 // Gives a worker requests for as long as no other that's free for them is less busy, but stops once
 // their arguments come to `enough_bytes`.
@@ -340,7 +372,7 @@ pub fn Hub.assign(edit self, edit tx: Tx, id: WorkerId, enough_bytes: Int) -> Li
     assignments.push(assignment)
   }
 
-  @wake_least_busy(edit tx, @workers.at(id).methods.value)
+  if @workers.get(id) is some(worker) { @wake_least_busy(edit tx, worker.methods.value) }
   assignments
 }
 
@@ -358,7 +390,7 @@ fn Hub.assign_one(edit self, id: WorkerId) -> Assignment? {
     identical(self, old self)
   }
 
-  at = try @due_method(@workers.at(id))
+  at = try @due_method(try @workers.get(id))
   edit worker = @workers.at_to_edit(id)
   method = worker.methods.value[at]
   job = @services.at_to_edit(method).jobs.pop() else panic("a due method has a job")
@@ -382,6 +414,7 @@ pub fn Hub.answer(edit self, edit tx: Tx, id: WorkerId, number: Int, outcome: Ou
     not result and identical(self, old self)
   }
 
+  if not @has_worker(id) { return false }
   ticket = @workers.at(id).unanswered.get(number) else return false
   @workers.at_to_edit(id).unanswered.remove(number)
   @deliver(edit tx, ticket, outcome)

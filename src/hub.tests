@@ -20,6 +20,11 @@ fn Hub.give(edit self, id: WorkerId, enough_bytes: Int = 100) -> List<Assignment
   @assign(edit tx, id, enough_bytes)
 }
 
+fn Hub.end(edit self, id: BatchId) {
+  var tx = Tx.for_test()
+  @close_batch(edit tx, id)
+}
+
 fn Hub.reply(edit self, id: WorkerId, number: Int, answer: Str) -> Bool {
   var tx = Tx.for_test()
   @answer(edit tx, id, number, :answer(answer))
@@ -82,7 +87,7 @@ test "a closed batch leaves no work, and its late answer reaches nobody" {
   worker = hub.hire(["m"], 1)
   closed = hub.ask(["m", "m"])
   expect hub.give(worker).size == 1
-  hub.close_batch(closed)
+  hub.end(closed)
   later = hub.ask([])
   expect hub.reply(worker, 1, "1")
   expect not hub.has_work(worker) and not hub.has_outcomes(later) and hub.inboxes.size() == 1
@@ -94,7 +99,7 @@ test "a worker's load counts all of its methods, and requests whose batch has en
   other = hub.hire(["b"], 9)
   ended = hub.ask(["a", "a"])
   expect hub.give(both).size == 2
-  hub.close_batch(ended)
+  hub.end(ended)
 
   _ = hub.ask(["b", "b"])
   expect not hub.has_work(both) and hub.give(other).size == 2
@@ -107,4 +112,19 @@ test "a worker that leaves one method to another still takes the rest" {
   _ = hub.ask(["a", "a", "b", "b"])
   expect hub.give(both).map(each => each.method) == ["a", "b", "b"]
   expect hub.give(other).map(each => each.method) == ["a"]
+}
+
+test "a stuck worker that has been removed can't answer or be given work" {
+  var hub = Hub {}, tx = Tx.for_test()
+  worker = hub.hire(["m"], 1)
+  ended = hub.ask(["m"])
+  expect hub.give(worker).size == 1 and hub.stuck_at(worker) is none
+  hub.end(ended)
+  waiting = hub.ask(["m"])
+  expect hub.stuck_at(worker) == 1
+  expect not hub.remove_if_stuck(edit tx, worker, 0) and hub.remove_if_stuck(edit tx, worker, 1)
+
+  hub.set_blocked(edit tx, worker, false)
+  expect not hub.reply(worker, 1, "1") and not hub.has_work(worker) and hub.give(worker).is_empty()
+  expect hub.news(waiting) == ["0 no_worker"]
 }

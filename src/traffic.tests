@@ -115,9 +115,23 @@ fn World.dismiss(edit self, worker: Int) {
   }
 }
 
+// A worker is removed just if it has no free slot and holds no request of a running batch.
+fn World.dismiss_if_stuck(edit self, worker: Int) {
+  id = @workers[worker].id
+  ended = @asked.count(
+    one => one.stage is :held(holder, _) and holder == worker and not @callers[one.caller].is_open
+  )
+  number = shared_state.read(Shared, state => state.stuck_at(id))
+  expect (number is not none) == (ended == @workers[worker].slots)
+  is_removed =
+    shared_state.change(Shared, (state, tx) => state.remove_if_stuck(edit tx, id, number else 0))
+  expect is_removed == (number is not none)
+  if is_removed { @dismiss(worker) }
+}
+
 fn World.close(edit self, caller: Int) {
   id = @callers[caller].id
-  shared_state.change(Shared, (state, _) => state.close_batch(id))
+  shared_state.change(Shared, (state, tx) => state.close_batch(edit tx, id))
   @callers[caller].is_open = false
   for edit one in @asked {
     if one.caller == caller and one.stage is :queued { one.stage = :ended }
@@ -160,10 +174,11 @@ fn World.step(edit self, edit rng: Rng) {
   worker = rng.choice(here) else return
   numbers =
     @asked.filter_map(one => if one.stage is :held(_, number) { some(number) } else { none })
-  match rng.below(23) {
+  match rng.below(26) {
     0 => @dismiss(worker)
     1..=7 => @assign(worker)
     8..=10 => @set_blocked(worker, rng.below(3) == 0)
+    11..=13 => @dismiss_if_stuck(worker)
     else => @answer(worker, rng.choice(numbers) else 1, rng.below(5) == 0)
   }
 }

@@ -19,6 +19,9 @@ pub const options: listener.Options = listener.Options {
 
 const bytes_per_write = 64 << 10
 
+// A stuck worker may not be reading, and has to be closed within a second even so.
+const stuck_write_timeout = 250ms
+
 type Methods = List<Name> where 1 <= it.size <= limits.max_methods_per_worker
 
 // A worker's first line.
@@ -31,7 +34,11 @@ fn unregister(id: WorkerId) {
   shared_state.change(Shared, (hub, tx) => hub.remove_worker(edit tx, id))
 }
 
-pub fn handle_connection(edit connection: listener.Connection, tokens: config.Tokens) {
+pub fn handle_connection(
+  edit connection: listener.Connection,
+  tokens: config.Tokens,
+  timeout: Duration,
+) {
   connection.mark_idle()
   line = connection.read_line(limits.max_hello_size)
   hello = json.decode_strict<Hello>(line) catch e {
@@ -39,13 +46,13 @@ pub fn handle_connection(edit connection: listener.Connection, tokens: config.To
   }
 
   match auth_throttle.verify_token_text(connection.socket, hello.token, tokens) {
-    :valid(_) => serve(edit connection, hello)
+    :valid(_) => serve(edit connection, hello, timeout)
     :invalid => connection.send(wire.refusal("wrong token"))
     :try_later => connection.send(wire.refusal("too many wrong tokens"))
   }
 }
 
-fn serve(edit connection: listener.Connection, hello: Hello) {
+fn serve(edit connection: listener.Connection, hello: Hello, timeout: Duration) {
   var methods = Set<Text>()
   for method in hello.serve { methods.add(method) }
   id = shared_state.change(Shared, (hub, _) => hub.add_worker(methods, hello.slots))
@@ -56,14 +63,48 @@ fn serve(edit connection: listener.Connection, hello: Hello) {
   connection.read_timeout = options.idle_timeout
   connection.idle_timeout = forever  // It may have no work for days. Keepalive drops a dead one.
 
+  if work(edit connection, id, timeout) is some(mistake) {
+    unregister(id)  // The refusal may have to wait, and no request should wait with it.
+    return connection.send(wire.refusal(mistake))
+  }
+
+  connection.write_timeout = stuck_write_timeout
+  connection.send(wire.refusal("for {timeout}, each slot has held a request whose batch has ended"))
+}
+
+// Returns how the worker broke the protocol, or none if it was removed for being stuck.
+fn work(edit connection: listener.Connection, id: WorkerId, timeout: Duration) -> Text? {
   // A worker may not read its next request until it has written an answer. If one task did both
   // jobs here, each side could end up waiting for the other to read.
   socket = connection.socket
-  mistake =
-    tasks.cancel_when(() => read_answers(edit connection, id), () => send_requests(socket, id))
-  unregister(id)  // The refusal may have to wait, and no request should wait with it.
-  connection.send(wire.refusal(mistake))
+  mistake = tasks.cancel_when(
+    () => tasks.cancel_when(
+      () => read_answers(edit connection, id),
+      () => send_requests(socket, id),
+    ),
+    () => remove_once_stuck(id, timeout),
+  ) catch reason {
+    if is_registered(id) { fail reason }
+    return none
+  }
+
+  if is_registered(id) { mistake } else { none }
 }
+
+fn is_registered(id: WorkerId) -> Bool { shared_state.read(Shared, hub => hub.has_worker(id)) }
+
+// Runs until the worker has been stuck for a whole `timeout` without a break, and removes it.
+fn remove_once_stuck(id: WorkerId, timeout: Duration) {
+  notify = id.stuck_notify()
+  while notify.wait_until(forever, () => stuck_at(id) is not none) {
+    number = stuck_at(id) else continue
+    _ = notify.wait_until(timeout, () => stuck_at(id) != some(number))
+    if tasks.is_canceled() { return }
+    if shared_state.change(Shared, (hub, tx) => hub.remove_if_stuck(edit tx, id, number)) { return }
+  }
+}
+
+fn stuck_at(id: WorkerId) -> Int? { shared_state.read(Shared, hub => hub.stuck_at(id)) }
 
 fn send_requests(socket: net.Conn, id: WorkerId) {
   while id.notify().wait_until(forever, () => shared_state.read(Shared, hub => hub.has_work(id))) {
