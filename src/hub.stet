@@ -135,6 +135,8 @@ pub fn Hub.close_batch(edit self, edit tx: Tx, id: BatchId) {
   }
 }
 
+fn Hub.is_running(self, id: BatchId) -> Bool { @inboxes.has(id) }
+
 pub fn Hub.has_batches(self) -> Bool { not @inboxes.is_empty() }
 
 pub fn Hub.submit(edit self, edit tx: Tx, id: BatchId, requests: [Ready]) {
@@ -175,8 +177,25 @@ fn Hub.wake_least_busy(self, edit tx: Tx, methods: [Text]) {
 
 // Returns one of the method's free workers that has the fewest unanswered requests.
 fn Hub.least_busy(self, service: Service) -> WorkerId? {
+  claim if result is some(least) { service.workers.has(least) and can_take(@workers, least) }
+  claim every other in service.workers {
+    if can_take(@workers, other) {
+      result is some(least) and load(@workers, least) <= load(@workers, other)
+    }
+  }
+
   var least: WorkerId? = none, fewest = 0
   for id in service.workers {
+    invariant if least is some(best) {
+      service.workers.has(best) and can_take(@workers, best) and fewest == load(@workers, best)
+    }
+
+    invariant every other in service.workers {
+      if not _rest.has(other) and can_take(@workers, other) {
+        least is not none and fewest <= load(@workers, other)
+      }
+    }
+
     worker = @workers.at(id)
     if worker.is_free() and (least is none or worker.unanswered.size() < fewest) {
       least = id
@@ -220,6 +239,7 @@ fn Hub.deliver(edit self, edit tx: Tx, ticket: Ticket, take outcome: Outcome) {
   claim is_delivered(old @inboxes, @inboxes, ticket, old outcome)
   claim identical(self, Hub { ..old self, inboxes: @inboxes })
   claim if old outcome is :failure(_) { only_fails(old self, self) }
+  claim (old @inboxes).has(ticket.batch) or identical(@inboxes, old @inboxes)
 
   edit inbox = @inboxes.get_to_edit(ticket.batch) else return  // The batch has ended.
   inbox.push_back(Frozen.of(Settled { request: ticket.request, outcome }))
@@ -263,19 +283,26 @@ pub fn Hub.has_worker(self, id: WorkerId) -> Bool { @workers.has(id) }
 
 // This is safe to repeat, as a cleanup has to be.
 pub fn Hub.remove_worker(edit self, edit tx: Tx, id: WorkerId) {
+  spec is_harmless = holds_only_ended(old self, id)
+  claim not @workers.has(id)
+  claim if is_harmless { loses_nothing(old @inboxes, @inboxes) }
+
   worker = copy (@workers.get(id) else return)
   @workers.remove(id)
   lost = Failure(:worker_lost, "the worker disconnected before it answered")
   spec left = self
-  worker.unanswered.each((_, ticket) => {
+  worker.unanswered.each((number, ticket) => {
     invariant only_fails(left, self)
+    invariant if is_harmless { identical(@inboxes, old @inboxes) }
 
+    prove held(old @workers, id, number) == some(ticket)
     @deliver(edit tx, ticket, :failure(lost))
   })
 
   for method in worker.methods.value {
     invariant only_drops(old @services, @services)
     invariant only_fails(Hub { ..left, services: @services }, self)
+    invariant if is_harmless { loses_nothing(old @inboxes, @inboxes) }
 
     edit service = @services.at_to_edit(method)
     service.workers.swap_remove(id)
@@ -288,8 +315,14 @@ pub fn Hub.remove_worker(edit self, edit tx: Tx, id: WorkerId) {
 
 // Every one of its slots is held by a request whose batch has ended.
 fn Hub.is_stuck(self, worker: Worker) -> Bool {
+  claim if result {
+    every number: Int {
+      if worker.unanswered.get(number) is some(ticket) { not @is_running(ticket.batch) }
+    }
+  }
+
   worker.unanswered.size() >= worker.slots
-    and not worker.unanswered.any((_, ticket) => @inboxes.has(ticket.batch))
+    and not worker.unanswered.any((_, ticket) => @is_running(ticket.batch))
 }
 
 // If a worker is stuck, returns the number of the last request that it was given. It can't get
@@ -301,6 +334,19 @@ pub fn Hub.stuck_at(self, id: WorkerId) -> Int? {
 
 // Removes a worker if `stuck_at` is still this number, and returns whether it did.
 pub fn Hub.remove_if_stuck(edit self, edit tx: Tx, id: WorkerId, number: Int) -> Bool {
+  // A worker that has a free slot, or holds a request of a running batch, is left alone.
+  claim if result {
+    (old @workers).get(id) is some(worker)
+      and worker.unanswered.size() >= worker.slots
+      and not @workers.has(id)
+      and holds_only_ended(old self, id)
+  } else {
+    identical(self, old self)
+  }
+
+  // So no batch is told that its worker was lost.
+  claim loses_nothing(old @inboxes, @inboxes)
+
   if @stuck_at(id) != some(number) { return false }
   @remove_worker(edit tx, id)
   true
@@ -316,6 +362,7 @@ pub fn Hub.set_blocked(edit self, edit tx: Tx, id: WorkerId, is_blocked: Bool) {
 fn Hub.end_service(edit self, edit tx: Tx, method: Str) {
   claim only_drops(old @services, @services)
   claim only_fails(Hub { ..old self, services: @services }, self)
+  claim loses_nothing(old @inboxes, @inboxes)
 
   var jobs = copy @services.at(method).jobs
   @services.remove(method)
@@ -323,6 +370,7 @@ fn Hub.end_service(edit self, edit tx: Tx, method: Str) {
   spec ended = self
   while jobs.pop() is some(job) {
     invariant only_fails(ended, self)
+    invariant loses_nothing(old @inboxes, @inboxes)
 
     @deliver(edit tx, job.ticket, no_worker(method))
   }
@@ -378,6 +426,7 @@ pub fn Hub.assign(edit self, edit tx: Tx, id: WorkerId, enough_bytes: Int) -> Li
 
 fn Hub.assign_one(edit self, id: WorkerId) -> Assignment? {
   claim (result is not none) == (old self).has_work(id)
+  claim if result is some(given) { is_least_busy(old self, given.method, id) }
   claim identical(@inboxes, old @inboxes)
   claim if result is some(given) {
     given.number == last_number(old @workers, id) + 1 == last_number(@workers, id)

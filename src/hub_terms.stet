@@ -19,6 +19,25 @@ spec fn arrived(inboxes: Inboxes, batch: BatchId, index: Int) -> Frozen<Settled>
   if 0 <= index < inbox.size() { inbox.get(index) } else { none }
 }
 
+// How many requests a worker has unanswered, whatever their methods and whether or not they're
+// wanted.
+spec fn load(workers: Workers, id: WorkerId) -> Int { workers.get(id)?.unanswered.size() else 0 }
+
+spec fn can_take(workers: Workers, id: WorkerId) -> Bool {
+  workers.get(id) is some(worker)
+    and worker.unanswered.size() < worker.slots
+    and not worker.is_blocked
+}
+
+// The worker has a free slot and is reading, and no such worker of this method is less busy.
+spec fn is_least_busy(hub: Hub, method: Str, id: WorkerId) -> Bool {
+  can_take(hub.workers, id)
+    and hub.services.get(method) is some(service)
+    and every other in service.workers {
+      if can_take(hub.workers, other) { load(hub.workers, id) <= load(hub.workers, other) }
+    }
+}
+
 // Every id and number in use has been given out, and each job is in its own batch's line.
 spec fn Hub.is_sound(self) -> Bool {
   has_sound_inboxes(@inboxes, @last_id)
@@ -238,4 +257,22 @@ spec fn only_fails(before: Hub, after: Hub) -> Bool {
     and every batch: BatchId {
       if after.inboxes.has(batch) { before.inboxes.has(batch) }
     }
+}
+
+// Each request that the worker holds belongs to a batch that has ended.
+spec fn holds_only_ended(hub: Hub, id: WorkerId) -> Bool {
+  every number: Int {
+    if held(hub.workers, id, number) is some(ticket) { not hub.inboxes.has(ticket.batch) }
+  }
+}
+
+// No request fails as `worker_lost`.
+spec fn loses_nothing(before: Inboxes, after: Inboxes) -> Bool {
+  every batch: BatchId, index: Size {
+    if arrived(after, batch, index) is some(settled)
+        and settled.outcome is :failure(why)
+        and why.kind is :worker_lost {
+      identical(arrived(before, batch, index), some(settled))
+    }
+  }
 }
