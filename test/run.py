@@ -164,7 +164,7 @@ def test_reset_drops_waiting_requests():
     assert worker.receive()["args"] == "next"
 
 
-def run_tests(names, **settings):
+def run_tests(names, *flags, **settings):
     """Starts a relay with two workers, and calls each of `names` that's a test."""
     log = tempfile.TemporaryFile("w+")
     relay = subprocess.Popen(
@@ -172,6 +172,7 @@ def run_tests(names, **settings):
             os.environ["PROGRAM"],
             f"--callers=127.0.0.1:{CALLER_PORT}",
             f"--workers=127.0.0.1:{WORKER_PORT}",
+            *flags,
         ],
         env={**os.environ, "WORKER_TOKENS": f"tests:{TOKEN}", **settings},
         stdout=subprocess.PIPE,
