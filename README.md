@@ -170,7 +170,12 @@ The shorter one that's sent when there's no memory for it is only tested.
   reach a later batch.
 - A worker is assigned only what a batch submitted, with its method and arguments. A request that was
   submitted once is assigned once at most.
-- Both take on trust that `shared_state` commits a change without altering it. They rule out wrong
+- A request goes only to a worker that has a free slot and isn't marked as blocked, and no other such
+  worker on its method's list has fewer unanswered requests. Keeping that list, and noticing that a
+  write is blocked, are only tested.
+- A worker is removed as stuck only if all its slots are held by requests whose batches have ended,
+  and that fails no request as `worker_lost`. That a stuck worker is removed, and when, is only tested.
+- These take on trust that `shared_state` commits a change without altering it. They rule out wrong
   deliveries, and a hub that passed nothing along would meet them. So it's only tested that no request
   is lost or left waiting, that turns are fair, and that a lost worker's failures go to the right
   requests and say nothing of other callers.
@@ -183,9 +188,11 @@ that connection with no reply.
   have up to 8 stars, nested placeholders, every kind of failure, timeouts and small quotas.
 - src/traffic.tests drives the hub with random callers and workers, through real commits. It also
   checks that changing one caller's data changes nothing that the others are told.
-- src/main.tests runs the server on a simulated network, with lost workers and racing callers.
+- src/main.tests runs the server on a simulated network, with lost, blocked and stuck workers, racing
+  callers and random pools of workers.
 - test/run.py runs the built server at its largest sizes. test/overload.py and test/little_memory.py
-  run it out of memory, at 512M and 48M. Each fails if the runtime ends any connection.
+  run it out of memory, at 512M and 48M, and test/stuck.py gives it workers that stop answering or
+  reading. Each fails if the runtime ends any connection.
 
 ## The code
 
