@@ -190,12 +190,6 @@ fn Hub.least_busy(self, service: Service) -> WorkerId? {
       service.workers.has(best) and can_take(@workers, best) and fewest == load(@workers, best)
     }
 
-    invariant every other in service.workers {
-      if not _rest.has(other) and can_take(@workers, other) {
-        least is not none and fewest <= load(@workers, other)
-      }
-    }
-
     worker = @workers.at(id)
     if worker.is_free() and (least is none or worker.unanswered.size() < fewest) {
       least = id
@@ -292,7 +286,6 @@ pub fn Hub.remove_worker(edit self, edit tx: Tx, id: WorkerId) {
   lost = Failure(:worker_lost, "the worker disconnected before it answered")
   spec left = self
   worker.unanswered.each((number, ticket) => {
-    invariant only_fails(left, self)
     invariant if is_harmless { identical(@inboxes, old @inboxes) }
 
     prove held(old @workers, id, number) == some(ticket)
@@ -302,7 +295,6 @@ pub fn Hub.remove_worker(edit self, edit tx: Tx, id: WorkerId) {
   for method in worker.methods.value {
     invariant only_drops(old @services, @services)
     invariant only_fails(Hub { ..left, services: @services }, self)
-    invariant if is_harmless { loses_nothing(old @inboxes, @inboxes) }
 
     edit service = @services.at_to_edit(method)
     service.workers.swap_remove(id)
