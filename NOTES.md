@@ -2,7 +2,9 @@
 
 ## Rules that must always hold
 1. No worker ever sees an unfilled placeholder.
-2. A failure spoils exactly the requests that depend on it.
+2. A failure spoils exactly the requests that depend on it with no `else` or `skip` to cover it. A
+   cover belongs to one placeholder, so another that has none still spoils its request. Nothing covers
+   the item that's ranged over, or a timeout that the batch's end causes.
 3. Each spoiled request names the original cause.
 4. Answers from a list come back in that list's order.
 5. Only the answers that I asked to keep travel back, and only to me.
@@ -11,13 +13,23 @@
 8. No item is sent before the item that it ranges over has succeeded.
 9. A ready request never waits while a worker that's reading has a free slot for it.
 10. Disconnecting a stuck worker never fails a request as `worker_lost`.
+11. An answer that rests on a stand-in or a skipped item, however indirectly, always says so, and no
+    other answer does.
+12. Once a request has timed out, nothing that its worker does changes its outcome.
+13. Nothing is sent after its batch has ended.
 
 ## Other rules
 - The member name `$from` is reserved, since a worker couldn't tell it from an unfilled placeholder.
   An answer that has it fails as `bad_answer`.
-- If a request depends on two failures, the item that it ranges over gives the cause, or else its
-  first bad placeholder in written order, and within a list the first bad item. So the reply doesn't
-  depend on which worker was quicker.
+- If a request depends on two failures that aren't covered, the item that it ranges over gives the
+  cause, or else the first such placeholder in written order, and within a list the first such item. So
+  the reply doesn't depend on which worker was quicker.
+- A stand-in adds one cause to `without`: the one that would have spoiled its request. For a whole
+  fan-out that's the first bad item's, and later items aren't waited for. What it replaces wasn't used,
+  so that passes on no `without`, and nor does a skipped item.
+- A stand-in counts toward the limits on arguments only where it's used.
+- `within` may be written as `300.0` or `3e2`. It counts from when the request is offered to workers.
+- If a request's `within` runs out just as its batch ends, it's the batch's end that times it out.
 - A request whose worker disconnects fails as `worker_lost`, and isn't tried again.
 - Callers don't sign in, and any caller may call any method. A worker needs a token.
 - A worker leaves by closing its connection. It has no other way to say that it wants no more.
