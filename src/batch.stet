@@ -4,7 +4,7 @@
 // to be ready. So an answer costs work only for the requests that were waiting for it.
 import json
 import ./board { Board, Quota }
-import ./failure { Failure, Outcome }
+import ./failure { Outcome }
 import ./limits
 import ./plan { Call }
 import ./request { Request, RequestId }
@@ -186,9 +186,7 @@ pub fn Batch.time_out(edit self) {
   require @due.is_empty()
 
   for id in 0..@board.requests.size {
-    if @board.requests[id].state is :sent {
-      @settle(id, :failure(Failure(:timeout, "no worker answered in time")))
-    }
+    if @board.requests[id].state is :sent { @settle(id, :failure(failure.batch_ended())) }
   }
 
   if not @advance().is_empty() { panic("a failure made a request ready") }

@@ -1,3 +1,4 @@
+import ./failure { Failure }
 import ./reply
 
 fn batch_of(calls: [Str]) -> Batch { Batch(plan.parse("\{\"calls\":[{calls.join(",")}]}")) }

@@ -113,3 +113,20 @@ test "an answer isn't written longer than it came" (sample: json.Sample, charact
     expect answer.json().size <= text.size
   }
 }
+
+test "a stand-in counts toward the size limits where it's used, and only there" {
+  (is_used, value_size) = (each(true, false), each(6, 7))
+  second = `{"name":"b","method":"m","args":[{"$from":"a","else":12345}]}`
+  calls = plan.parse(`{"calls":[{"name":"a","method":"m"},` + second + "]}")
+  var board = Board(calls, Quota { value_size })
+  expect board.fill(0) == "null"
+  if not is_used {
+    board.answer(0, "1")
+    expect board.fill(1) == "[1]" and board.argument_bytes == 1
+    return
+  }
+
+  board.give_up(0, Failure(:worker_error, "no"))
+  expect (board.fill(1) == "[12345]") == (value_size == 7)
+  expect (board.failure_kind(1) == :too_large) == (value_size == 6)
+}

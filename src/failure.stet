@@ -13,7 +13,11 @@ pub type Kind =
   | too_large
   | overloaded
 
-pub type Failure { pub readonly kind: Kind, pub readonly message: Text }
+pub type Failure {
+  pub readonly kind: Kind,
+  pub readonly message: Text,
+  pub readonly ends_batch: Bool = false,  // Nothing is sent after it, so no placeholder covers it.
+}
 
 pub fn Failure.new(kind: Kind, message: Str) -> Failure {
   Failure { kind, message: message.first_bytes(limits.max_message_size) }
@@ -23,3 +27,8 @@ pub fn Failure.new(kind: Kind, message: Str) -> Failure {
 pub type Outcome = answer(Text) | failure(Failure)
 
 pub fn overloaded() -> Failure { Failure(:overloaded, "the relay is short of memory") }
+
+// What an unanswered request fails with when `--timeout` or a shutdown ends its batch.
+pub fn batch_ended() -> Failure {
+  Failure { kind: :timeout, message: "no worker answered in time", ends_batch: true }
+}

@@ -55,9 +55,25 @@ pub spec type Finding = ready | waiting(on: Int) | spoiled(origin: Int) | missin
 pub spec fn finding(requests: [Request], hole: Pointer, position: [Size]) -> Finding {
   match end_of(requests, hole.call, hole.steps, position) {
     :value(_) => :ready
-    :request(id) => standing(requests, id)
+    :request(id) => if is_stood_in_for(requests, hole, id) {
+      :ready
+    } else {
+      standing(requests, id)
+    }
     :nowhere => :missing
   }
+}
+
+// A stand-in goes in where the request at the end of the path would spoil.
+pub spec fn is_stood_in_for(requests: [Request], hole: Pointer, id: Int) -> Bool {
+  hole.cover.stand_in is not none
+    and standing(requests, id) is :spoiled(origin)
+    and is_coverable(requests, origin)
+}
+
+// Any failure can be covered, but for a timeout that the batch's end causes.
+pub spec fn is_coverable(requests: [Request], origin: Int) -> Bool {
+  requests.get(origin)?.state is some(:failed(why)) and not why.ends_batch
 }
 
 // How things stand with the whole of a request's answer.
@@ -75,7 +91,10 @@ pub spec fn standing(requests: [Request], id: Int) -> Finding {
 pub spec fn value_of(requests: [Request], hole: Pointer, position: [Size]) -> [u8] {
   match end_of(requests, hole.call, hole.steps, position) {
     :value(value) => value.json_text()
-    :request(id) => answer_of(requests, id)
+    :request(id) => match (standing(requests, id), hole.cover.stand_in) {
+      (:spoiled(_), some(stand_in)) => stand_in.bytes
+      else => answer_of(requests, id)
+    }
     :nowhere => []
   }
 }

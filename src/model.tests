@@ -7,7 +7,7 @@ import ./board { Quota }
 import ./failure { Failure, Kind, Outcome }
 import ./plan
 import ./reply
-import ./sketch { Args, Part, Sketch }
+import ./sketch { Args, Part, Route, Sketch }
 
 // A request's call and position, as the start of a cause.
 fn label(call: Int, at: [Int]) -> Text {
@@ -16,16 +16,20 @@ fn label(call: Int, at: [Int]) -> Text {
 
 type Known = unknown | ok(Tree) | failed(Text) | spoiled(Text) | items(List<Known>) | nothing
 
-fn failed(who: Str, kind: Kind) -> Known { :failed("{who},\"kind\":\"{kind.name}\"") }
+fn cause_of(who: Str, kind: Kind) -> Text { "{who},\"kind\":\"{kind.name}\"" }
+
+fn failed(who: Str, kind: Kind) -> Known { :failed(cause_of(who, kind)) }
 
 // What the model is given. Requests go by their labels.
 data History {
   quota: Quota,
+  has_covers: Bool,  // Then more requests fail, since that needn't stop the batch.
   outcomes: Map<Text, Known> = Map(),
   answer_bytes: Int = 0,
   // Near a batch's limits, the spec leaves open which requests fail. So the model is told which
   // ones the relay turned down, and `expect_fair_quota` judges that.
   turned_down: Set<Text> = Set(),
+  ended: Set<Text> = Set(),  // the causes that come from the batch's end
 }
 
 data Model {
@@ -67,10 +71,23 @@ fn flatten(known: Known) -> Known {
   :ok(:list(values))
 }
 
+fn literal(text: Str) -> Known {
+  :ok(json.parse(text).tree() catch _ { panic("a literal is JSON") })
+}
+
+fn Model.covered(self, route: Route, at: [Int]) -> Known {
+  found = flatten(follow(@calls[route.call], route.parts, at))
+  if found is :spoiled(cause) and not @history.ended.has(cause) and route.stand_in is some(value) {
+    return literal(value)
+  }
+
+  found
+}
+
 fn Model.filled(self, args: Args, at: [Int]) -> Known {
   match args {
-    :hole(route) => flatten(follow(@calls[route.call], route.parts, at))
-    :literal(text) => :ok(json.parse(text).tree() catch _ { panic("a literal is JSON") })
+    :hole(route) => @covered(route, at)
+    :literal(text) => literal(text)
     :list(items) => flatten(:items(items.map(item => @filled(item, at))))
     :object(members) => {
       all = flatten(:items(members.map(member => @filled(member.1, at))))
@@ -184,7 +201,7 @@ fn after_message(text: Str) -> Text {
 
 // Plays the worker of one request, and records what the relay should make of its answer.
 fn History.random_outcome(edit self, edit rng: Rng, who: Str, shape: [Part]) -> Outcome {
-  choice = rng.below(60)
+  choice = rng.below(if @has_covers { 20 } else { 60 })
   if [Kind.worker_error, :no_worker, :worker_lost, :overloaded].get(choice) is some(kind) {
     @outcomes[who] = failed(who, kind)
     return :failure(Failure(kind, "a \"message\""))
@@ -220,9 +237,9 @@ fn label_of(real: Batch, id: Size) -> Text {
 }
 
 // Runs one random batch beside the model, and returns the reply.
-fn compare(seed: u64) -> Text {
-  var rng = random.new(seed), history = History { quota: random_quota(edit rng) }
-  sketches = sketch.random_batch(edit rng)
+fn compare(seed: u64, has_covers: Bool = false) -> Text {
+  var rng = random.new(seed), history = History { quota: random_quota(edit rng), has_covers }
+  sketches = sketch.random_batch(edit rng, has_covers)
   calls = List.filled_by(sketches.size, index => sketches[index].written(index))
   line = "\{\"calls\":[{calls.join(",")}]}"
   may_time_out = rng.below(5) == 0
@@ -256,6 +273,7 @@ fn compare(seed: u64) -> Text {
     if may_time_out and rng.below(6) == 0 {
       for who in unanswered.map(id => label_of(real, id)) {
         history.outcomes[who] = failed(who, :timeout)
+        history.ended.add(cause_of(who, :timeout))
       }
 
       unanswered.clear()
@@ -291,7 +309,13 @@ test "whatever order workers answer in, a batch sends and replies as the model d
   _ = compare(u64(each(0..2000)))
 }
 
-test "so does a batch from any other seed" (seed: u64) { _ = compare(seed) }
+test "so does a batch whose placeholders cover failures" {
+  _ = compare(u64(each(0..2000)), has_covers: true)
+}
+
+test "so does a batch from any other seed" (seed: u64, has_covers: Bool) {
+  _ = compare(seed, has_covers)
+}
 
 test "the random batches meet each kind of failure, each limit and the deepest fan-out" {
   set_time_limit(120s)

@@ -3,11 +3,13 @@ import json
 import json/grammar
 import ./limits { Name }
 import ./outline
-import ./pointer { Pointer }
+import ./pointer { Cover, Pointer }
 import ./template { Template }
 
 // A call with `each` is made once for every item that the path's stars range over.
+// Nothing covers the failure of that item.
 pub data Call { name: Text, method: Text, each: Pointer?, args: Template, is_kept: Bool }
+  where each is none or each is some(item) and item.cover == Cover {}
 
 // How many levels of lists the call fans out over.
 pub fn Call.depth(self) -> Size { @each?.star_count() else 0 }

@@ -7,7 +7,11 @@ import ./limits
 pub type Step = key(Text) | star(level: Size)
 
 // `call` is an index into the batch's calls, and `text` is the path as the caller wrote it.
-pub data Pointer { call: Size, steps: List<Step>, text: Text }
+pub data Pointer { call: Size, steps: List<Step>, text: Text, cover: Cover = Cover {} }
+
+// What a placeholder does about a failure at the end of its path. `stand_in` is its `else`, as
+// JSON.
+pub data Cover { stand_in: Text? = none }
 
 pub fn Pointer.star_count(self) -> Size { @steps.count(step => step is :star(_)) }
 

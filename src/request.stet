@@ -42,6 +42,11 @@ pub fn status(requests: [Request], id: RequestId) -> Status {
   }
 }
 
+// Whether a placeholder may go on without this failed request.
+fn can_cover(requests: [Request], origin: RequestId) -> Bool {
+  requests[origin].state is :failed(why) and not why.ends_batch
+}
+
 // The one request that a path depends on. The steps after `steps_taken` lead into its answer.
 pub data Source { id: RequestId, steps_taken: Size }
 
@@ -101,6 +106,7 @@ pub fn input(requests: [Request], hole: Pointer, position: [Size]) -> Input {
   source = find_source(requests, hole.call, hole.steps, position) else return :missing
   match status(requests, source.id) {
     :pending => :waiting(source.id)
+    :bad(origin) if hole.cover.stand_in is not none and can_cover(requests, origin) => :ready
     :bad(origin) => :spoiled(origin)
     :good => {
       :answered(answer) = requests[source.id].state else return :ready
@@ -119,6 +125,10 @@ pub fn value_at(requests: [Request], hole: Pointer, position: [Size], max_size: 
   claim (result is none) == (written.size > max_size)
 
   source = find_source(requests, hole.call, hole.steps, position) else panic("there's no such item")
+  if hole.cover.stand_in is some(stand_in) and status(requests, source.id) is :bad(_) {
+    return unless_over(max_size, stand_in)
+  }
+
   :answered(answer) =
     requests[source.id].state else return whole_answer(requests, source.id, max_size)
 

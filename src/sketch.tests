@@ -3,7 +3,7 @@ import json
 import random { Rng }
 
 pub type Part = star | key(Text)
-pub data Route { call: Int, parts: List<Part> }
+pub data Route { call: Int, parts: List<Part>, stand_in: Text? = none }
 pub type Args = hole(Route) | literal(Text) | list(List<Args>) | object(List<(Text, Args)>)
 
 // Call i is named "ci". Its answers mostly have the `shape`, in which a star is a list and a key is
@@ -67,29 +67,41 @@ fn random_each(edit rng: Rng, earlier: [Sketch]) -> Route {
   each
 }
 
-fn random_args(edit rng: Rng, earlier: [Sketch], each: Route?, depth: Int) -> Args {
+fn random_args(
+  edit rng: Rng,
+  earlier: [Sketch],
+  each: Route?,
+  depth: Int,
+  has_covers: Bool,
+) -> Args {
   choice = rng.below(if depth == 0 { 4 } else { 7 })
   if choice < 3 and not earlier.is_empty() {
-    if choice == 0 and each is some(item) { return :hole(item) }
-    return :hole(random_route(edit rng, earlier, each?.stars() else 0))
+    var route = if choice == 0 and each is some(item) {
+      item
+    } else {
+      random_route(edit rng, earlier, each?.stars() else 0)
+    }
+
+    if has_covers and rng.below(3) == 0 { route.stand_in = one_of(edit rng, literals) }
+    return :hole(route)
   }
 
   if choice < 4 { return :literal(one_of(edit rng, literals)) }
   var members = List<(Text, Args)>()
   first_name = rng.below(names.size)
   for at in 0..rng.below(4) {
-    value = random_args(edit rng, earlier, each, depth - 1)
+    value = random_args(edit rng, earlier, each, depth - 1, has_covers)
     members.push((names[(first_name + at) % names.size], value))
   }
 
   if choice < 6 { :list(members.map(member => member.1)) } else { :object(members) }
 }
 
-pub fn random_batch(edit rng: Rng) -> List<Sketch> {
+pub fn random_batch(edit rng: Rng, has_covers: Bool) -> List<Sketch> {
   var sketches = List<Sketch>()
   for index in 0..2 + rng.below(5) {
     each = if index > 0 and rng.below(3) > 0 { some(random_each(edit rng, sketches)) } else { none }
-    args = random_args(edit rng, sketches, each, 3)
+    args = random_args(edit rng, sketches, each, 3, has_covers)
     sketches.push(Sketch { each, args, keep: rng.below(3) > 0, shape: random_shape(edit rng) })
   }
 
@@ -107,7 +119,10 @@ fn Route.written(self) -> Text {
 
 fn Args.written(self) -> Text {
   match self {
-    :hole(route) => "\{\"$from\":{route.written()}}"
+    :hole(route) => {
+      stand_in = route.stand_in.map(value => "\"else\":{value},") else ""
+      "\{{stand_in}\"$from\":{route.written()}}"
+    }
     :literal(text) => text
     :list(items) => "[{items.map(item => item.written()).join(", ")}]"
     :object(members) =>

@@ -1,7 +1,7 @@
 // A call's arguments, in which a placeholder such as {"$from":"town/code"} may stand for any value.
 import json
 import ./outline
-import ./pointer { Pointer }
+import ./pointer { Cover, Pointer }
 
 const marker = "$from"
 
@@ -46,8 +46,8 @@ fn Cutter.cut(edit self, node: json.Node, earlier: Map<Text, Size>) {
   }
 
   if node.get(marker) is some(path) {
-    node.deny_unknown_names([marker])
-    @holes.push(pointer.parse(path, earlier))
+    node.deny_unknown_names([marker, "else"])
+    @holes.push(Pointer { ..pointer.parse(path, earlier), cover: parse_cover(node) })
     @pieces.push(replace(edit @piece, ""))
     return
   }
@@ -122,6 +122,17 @@ fn Cutter.cut_members(edit self, members: json.Members, earlier: Map<Text, Size>
     @piece.add("{json.quote(member.name)}:")
     @cut(member.value, earlier)
   }
+}
+
+fn parse_cover(placeholder: json.Node) -> Cover {
+  Cover { stand_in: placeholder.get("else").map(value => parse_stand_in(value)) }
+}
+
+fn parse_stand_in(node: json.Node) -> Text {
+  if has_marker(node.tree()) { fail node.error("has a member named $from") }
+  var text = ""
+  node.write_json(edit text)
+  text
 }
 
 // Returns the arguments, with `values[i]`, which is JSON text, in place of `holes[i]`.

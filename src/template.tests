@@ -16,6 +16,21 @@ test "a malformed placeholder is refused, and not passed on as data" {
   expect parsed(text) fails json.Error { .. }
 }
 
+test "a stand-in is any JSON, and is written as other arguments are" {
+  (written, stand_in) = each(
+    ("null", "null"),
+    (`{"else": [1.50, "$from"]}`, `{"else":[1.50,"$from"]}`),
+    (`"\ud83d"`, `"\ud83d"`),
+  )
+  expect parsed(`{"$from":"a","else":X}`.replace("X", written)).holes[0].cover.stand_in == stand_in
+}
+
+test "a stand-in can't hold a placeholder, however it's spelled or however deep it is" {
+  deep = "[".repeat(150) + `{"$from":"a"}` + "]".repeat(150)
+  written = each(`{"$from":"a"}`, `[{"a":{"$from":"a"}}]`, `{"x":1,"\u0024from":null}`, deep[..])
+  expect parsed(`{"$from":"a","else":X}`.replace("X", written)) fails json.Error { .. }
+}
+
 test "a placeholder can't hide below the parser's depth" {
   expect parsed("[".repeat(150) + `{"$from":"a"}` + "]".repeat(150)) fails json.Error { .. }
 }
