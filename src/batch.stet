@@ -50,7 +50,7 @@ pub fn Batch.advance(
   while @due.pop_front() is some(id) {
     between_steps()
     call = @board.requests[id].call
-    if @board.requests[id].state is :fanned(items, _) {
+    if @board.requests[id].state is :fanned(items, _, _) {
       @gather(id, items)
     } else if @board.requests[id].position.size < @board.calls[call].depth() {
       @fan_out(id, has_room)
@@ -121,12 +121,12 @@ fn Batch.fan_out(edit self, id: RequestId, has_room: fn(Int) -> Bool) {
   each = @board.calls[waiting.call].each else panic("the call doesn't fan out")
   match request.list_input(@board.requests, each, waiting.position) {
     :waiting(other) => return @wait(id, other, 0)
-    :ready(count) if not has_room(min(count, limits.max_requests) * bytes_per_request) =>
+    :ready(count, _) if not has_room(min(count, limits.max_requests) * bytes_per_request) =>
       @board.give_up(id, failure.overloaded())
-    :ready(_) | :spoiled(_) | :missing | :not_a_list => @board.fan_out(id)
+    :ready(_, _) | :spoiled(_) | :missing | :not_a_list => @board.fan_out(id)
   }
 
-  if @board.requests[id].state is :fanned(items, _) {
+  if @board.requests[id].state is :fanned(items, _, _) {
     for item in items.first..items.first + items.count { @due.push_back(item) }
     @due.push_back(id)
   }

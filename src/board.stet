@@ -4,7 +4,7 @@ import ./failure { Failure, Kind }
 import ./limits
 import ./meaning
 import ./plan { Call }
-import ./request { Input, Items, Request, RequestId, State }
+import ./request { Gathered, Input, Items, Request, RequestId, Rest, State }
 import ./template
 
 // Tests pass smaller ones.
@@ -24,7 +24,7 @@ pub type Board {
 }
   // The cause that a request names failed by itself, and wasn't just spoiled in turn.
   claim every spoiled in @requests {
-    if spoiled.state is :spoiled(origin) | :fanned(_, :bad(origin)) {
+    if spoiled.state is :spoiled(origin) | :fanned(_, :bad(origin), _) {
       origin < @requests.size and @requests[origin].state is :failed(_)
     }
   }
@@ -59,7 +59,7 @@ spec fn may_become(before: State, after: State) -> Bool {
   match before {
     :waiting => true
     :sent => after is :sent | :answered(_) | :failed(_)
-    :fanned(items, :pending) => after is :fanned(same, _) and same == items
+    :fanned(items, :pending, _) => after is :fanned(same, _, _) and same == items
     else => identical(after, before)
   }
 }
@@ -69,7 +69,7 @@ spec fn changes_only(id: Int, before: [Request], after: [Request]) -> Bool {
   (after.size == before.size
       or after.size > before.size
         and before.get(id)?.state is some(:waiting)
-        and after.get(id)?.state is some(:fanned(_, _)))
+        and after.get(id)?.state is some(:fanned(_, _, _)))
     and every other in 0..before.size { other == id or identical(after[other], before[other]) }
 }
 
@@ -178,6 +178,7 @@ pub fn Board.fill(edit self, id: RequestId) -> Text? {
     return none
   }
 
+  @requests[id].without = left_out(@requests, @calls[@requests[id].call], position)
   @requests[id].state = :sent
   args.fill(texts)
 }
@@ -195,6 +196,16 @@ fn held_back(requests: [Request], call: Call, position: [Size]) -> State? {
   }
 
   none
+}
+
+// The failures that a request which is being sent goes on without.
+fn left_out(requests: [Request], call: Call, position: [Size]) -> List<RequestId> {
+  var list = List<RequestId>()
+  for at in 0..call.dependency_count() {
+    request.add_left_out(edit list, requests, call.dependency(at), position)
+  }
+
+  list
 }
 
 fn Quota.size_failure(self, size: Int, batch_total: Int) -> Failure? {
@@ -227,7 +238,7 @@ pub fn Board.fan_out(edit self, id: RequestId) {
       :not_a_list => has_failed(@requests[id], :not_a_list)
       :length(length) => if (old @requests).size + length <= @quota.requests
           and old @argument_bytes + length * item_cost(made) <= @quota.bytes {
-        @requests[id].state is :fanned(items, :pending) and items.count == length
+        @requests[id].state is :fanned(items, :pending, _) and items.count == length
       } else {
         has_failed(@requests[id], :too_large)
       }
@@ -236,7 +247,7 @@ pub fn Board.fan_out(edit self, id: RequestId) {
 
   // It adds its items, which are all waiting, and is charged for just those.
   claim every item in @requests[(old @requests).size..] { item.state is :waiting }
-  claim if @requests[id].state is :fanned(items, _) {
+  claim if @requests[id].state is :fanned(items, _, _) {
     items.first == (old @requests).size
       and @requests.size == items.first + items.count
       and @argument_bytes == old @argument_bytes + items.count * item_cost(made)
@@ -250,7 +261,7 @@ pub fn Board.fan_out(edit self, id: RequestId) {
     :spoiled(origin) => @requests[id].state = :spoiled(origin)
     :missing => @give_up(id, Failure(:missing, "there's nothing at {each.text}"))
     :not_a_list => @give_up(id, Failure(:not_a_list, "there's no list for {each.text}"))
-    :ready(count) => {
+    :ready(count, giver) => {
       // Counting the unfilled arguments now also limits the work of following their paths.
       call = @calls[@requests[id].call]
       bytes = count * (call.args.unfilled_size() + each.text.size)
@@ -260,6 +271,7 @@ pub fn Board.fan_out(edit self, id: RequestId) {
         @give_up(id, @quota.out_of_bytes())
       } else {
         @argument_bytes += bytes
+        @requests[id].without = @requests[giver].without
         @add_items(id, count)
       }
     }
@@ -279,7 +291,7 @@ fn Board.add_items(edit self, id: RequestId, count: Size) {
   call = @requests[id].call
   position = @requests[id].position
   items = List.filled_by(count, index => Request { call, position: position + [index] })
-  @requests[id].state = :fanned(Items { first: @requests.size, count }, :pending)
+  @requests[id].state = :fanned(Items { first: @requests.size, count }, :pending, :pending)
   @requests.append(items)
 }
 
@@ -288,20 +300,20 @@ pub fn Board.gather(edit self, id: RequestId) {
   claim changes_only(id, old @requests, @requests)
 
   // A list is never used with an item missing, and only one of its own items can spoil it.
-  claim if @requests[id].state is :fanned(list, :good) {
+  claim if @requests[id].state is :fanned(list, :good, _) {
     every item in list.first..list.first + list.count {
       meaning.standing(old @requests, item) is :ready
     }
   }
 
-  claim if @requests[id].state is :fanned(list, :bad(origin)) {
+  claim if @requests[id].state is :fanned(list, :bad(origin), _) {
     any item in list.first..list.first + list.count {
       meaning.standing(old @requests, item) == :spoiled(origin)
     }
   }
 
   // It never stays pending once its items allow better, and it names the first bad one.
-  claim if (old @requests)[id].state is :fanned(list, _) {
+  claim if (old @requests)[id].state is :fanned(list, _, _) {
     every item in list.first..=list.first + list.count {
       if every earlier in list.first..item { meaning.standing(old @requests, earlier) is :ready } {
         if item == list.first + list.count {
@@ -317,9 +329,20 @@ pub fn Board.gather(edit self, id: RequestId) {
     }
   }
 
-  :fanned(items, :pending) = @requests[id].state else panic("the request isn't waiting for items")
+  :fanned(items, :pending, _) =
+    @requests[id].state else panic("the request isn't waiting for items")
   whole = status_of_all(@requests, items)
-  @requests[id].state = :fanned(items, whole)
+  rest: Rest = if whole is :good { :good(gathered(@requests, id, items)) } else { :pending }
+  @requests[id].state = :fanned(items, whole, rest)
+}
+
+fn gathered(requests: [Request], id: RequestId, items: Items) -> Gathered {
+  var without = copy requests[id].without
+  for item in items.first..items.first + items.count {
+    request.add_left_out_of(edit without, requests, item)
+  }
+
+  Gathered { without }
 }
 
 fn status_of_all(requests: [Request], items: Items) -> request.Status {

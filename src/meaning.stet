@@ -37,7 +37,7 @@ pub spec fn end_of(requests: [Request], id: Int, steps: [Step], position: [Size]
 
   from = requests.get(id) else return :nowhere
   if from.state is :answered(answer) { return end_in_answer(answer, steps, position) }
-  :fanned(items, _) = from.state else return :request(id)
+  :fanned(items, _, _) = from.state else return :request(id)
   step = steps.first() else return :request(id)
   index = picked(step, position)
   if not (0 <= index < items.count) { return :nowhere }
@@ -80,10 +80,10 @@ pub spec fn is_coverable(requests: [Request], origin: Int) -> Bool {
 pub spec fn standing(requests: [Request], id: Int) -> Finding {
   one = requests.get(id) else return :missing
   match one.state {
-    :answered(_) | :fanned(_, :good) => :ready
-    :waiting | :sent | :fanned(_, :pending) => :waiting(id)
+    :answered(_) | :fanned(_, :good, _) => :ready
+    :waiting | :sent | :fanned(_, :pending, _) => :waiting(id)
     :failed(_) => :spoiled(id)
-    :spoiled(origin) | :fanned(_, :bad(origin)) => :spoiled(origin)
+    :spoiled(origin) | :fanned(_, :bad(origin), _) => :spoiled(origin)
   }
 }
 
@@ -106,7 +106,7 @@ pub spec fn answer_of(requests: [Request], id: Int) -> [u8] {
   one = requests.get(id) else return []
   match one.state {
     :answered(answer) => answer.json_text()
-    :fanned(items, _) if id < items.first =>
+    :fanned(items, _, _) if id < items.first =>
       "[" + answers_of(requests, items.first, items.count).join(",") + "]"
     else => []
   }
@@ -141,7 +141,7 @@ pub spec fn range_of(requests: [Request], each: Pointer, position: [Size]) -> Ra
     :value(_) => :not_a_list
     :nowhere => :missing
     :request(id) => match requests[id].state {
-      :fanned(items, _) => :length(items.count)
+      :fanned(items, _, _) => :length(items.count)
       :failed(_) => :spoiled(id)
       :spoiled(origin) => :spoiled(origin)
       else => :waiting(id)
@@ -153,7 +153,7 @@ pub spec fn range_of(requests: [Request], each: Pointer, position: [Size]) -> Ra
 // list.
 pub spec fn has_items_in_order(requests: [Request]) -> Bool {
   every id, fan in requests {
-    if fan.state is :fanned(items, _) {
+    if fan.state is :fanned(items, _, _) {
       id < items.first
         and items.first + items.count <= requests.size
         and every item in items.first..items.first + items.count {
@@ -180,7 +180,7 @@ pub proof fn ends_where_it_points(requests: [Request], id: Int, steps: [Step], p
       }
   }
 
-  if requests[id].state is :fanned(items, _)
+  if requests[id].state is :fanned(items, _, _)
       and steps.first() is some(step)
       and 0 <= picked(step, position) < items.count {
     ends_where_it_points(requests, items.first + picked(step, position), steps[1..], position)

@@ -14,7 +14,14 @@ fn label(call: Int, at: [Int]) -> Text {
   "\"call\":\"c{call}\",\"at\":[{at.map(index => "{index}").join(",")}]"
 }
 
-type Known = unknown | ok(Tree) | failed(Text) | spoiled(Text) | items(List<Known>) | nothing
+// `without` has every cause that was passed over, in any order and as often as it was.
+type Known =
+  | unknown
+  | ok(value: Tree, without: List<Text>)
+  | failed(Text)
+  | spoiled(Text)
+  | items(items: List<Known>, without: List<Text>)
+  | nothing
 
 fn cause_of(who: Str, kind: Kind) -> Text { "{who},\"kind\":\"{kind.name}\"" }
 
@@ -46,11 +53,11 @@ fn follow(known: Known, parts: [Part], at: [Int]) -> Known {
   part = parts.first() else return known
   index = if part is :key(name) { name.to_int() else -1 } else { at[0] }
   next: Known = match known {
-    :items(items) => items.get(index) else return :nothing
-    :ok(:list(items)) => :ok(items.get(index) else return :nothing)
-    :ok(value) => {
+    :items(items, _) => items.get(index) else return :nothing
+    :ok(:list(items), without) => :ok(items.get(index) else return :nothing, without)
+    :ok(value, without) => {
       :key(name) = part else return :nothing
-      :ok(value.get(name) else return :nothing)
+      :ok(value.get(name) else return :nothing, without)
     }
     else => return known
   }
@@ -60,25 +67,26 @@ fn follow(known: Known, parts: [Part], at: [Int]) -> Known {
 
 fn flatten(known: Known) -> Known {
   if known is :failed(cause) { return :spoiled(cause) }
-  :items(items) = known else return known
-  var values = List<Tree>()
+  :items(items, own) = known else return known
+  var values = List<Tree>(), without = copy own
   for item in items {
     flat = flatten(item)
-    :ok(value) = flat else return flat
+    :ok(value, causes) = flat else return flat
     values.push(value)
+    without.extend(causes)
   }
 
-  :ok(:list(values))
+  :ok(:list(values), without)
 }
 
-fn literal(text: Str) -> Known {
-  :ok(json.parse(text).tree() catch _ { panic("a literal is JSON") })
+fn literal(text: Str, without: List<Text> = []) -> Known {
+  :ok(json.parse(text).tree() catch _ { panic("a literal is JSON") }, without)
 }
 
 fn Model.covered(self, route: Route, at: [Int]) -> Known {
   found = flatten(follow(@calls[route.call], route.parts, at))
   if found is :spoiled(cause) and not @history.ended.has(cause) and route.stand_in is some(value) {
-    return literal(value)
+    return literal(value, [cause])
   }
 
   found
@@ -88,17 +96,21 @@ fn Model.filled(self, args: Args, at: [Int]) -> Known {
   match args {
     :hole(route) => @covered(route, at)
     :literal(text) => literal(text)
-    :list(items) => flatten(:items(items.map(item => @filled(item, at))))
+    :list(items) => flatten(:items(items.map(item => @filled(item, at)), []))
     :object(members) => {
-      all = flatten(:items(members.map(member => @filled(member.1, at))))
-      :ok(:list(values)) = all else return all
-      :ok(json.from_members(List.filled_by(values.size, i => (members[i].0[..], values[i]))))
+      all = flatten(:items(members.map(member => @filled(member.1, at)), []))
+      :ok(:list(values), without) = all else return all
+      :ok(
+        json.from_members(List.filled_by(values.size, i => (members[i].0[..], values[i]))),
+        without,
+      )
     }
   }
 }
 
 fn Model.run(edit self, sketch: Sketch, at: [Int]) -> Known {
   me = label(@calls.size, at)
+  var without = List<Text>()
   if sketch.each is some(each) {
     var stars = List<Int>()
     for i, part in each.parts {
@@ -106,10 +118,10 @@ fn Model.run(edit self, sketch: Sketch, at: [Int]) -> Known {
     }
 
     if stars.get(at.size) is some(star) {
-      count = match follow(@calls[each.call], each.parts[..star], at) {
-        :items(items) => items.size
-        :ok(:list(items)) => items.size
-        :ok(_) => return failed(me, :not_a_list)
+      (count, inherited) = match follow(@calls[each.call], each.parts[..star], at) {
+        :items(items, causes) => (items.size, causes)
+        :ok(:list(items), causes) => (items.size, causes)
+        :ok(_, _) => return failed(me, :not_a_list)
         :nothing => return failed(me, :missing)
         :failed(cause) | :spoiled(cause) => return :spoiled(cause)
         :unknown => return :unknown
@@ -124,20 +136,23 @@ fn Model.run(edit self, sketch: Sketch, at: [Int]) -> Known {
       @item_count += count
       var results = List<Known>()
       for index in 0..count { results.push(@run(sketch, at + [index])) }
-      return :items(results)
+      return :items(results, inherited)
     }
 
     // An item depends on the item that it ranges over, as if that were its first placeholder.
     match @filled(:hole(each), at) {
-      :ok(_) => {}
+      :ok(_, causes) => without.extend(causes)
       :spoiled(cause) => return :spoiled(cause)
       :unknown => return :unknown
-      :failed(_) | :items(_) | :nothing => panic("the list has this item")
+      :failed(_) | :items(_, _) | :nothing => panic("the list has this item")
     }
   }
 
   args = match @filled(sketch.args, at) {
-    :ok(value) => value.json()
+    :ok(value, causes) => {
+      without.extend(causes)
+      value.json()
+    }
     :nothing => return failed(me, :missing)
     :spoiled(cause) => return :spoiled(cause)
     else => return :unknown
@@ -151,7 +166,8 @@ fn Model.run(edit self, sketch: Sketch, at: [Int]) -> Known {
   }
 
   @sent[me] = args
-  @history.outcomes.get(me) else :unknown
+  outcome = @history.outcomes.get(me) else return :unknown
+  if outcome is :ok(value, _) { :ok(value, without) } else { outcome }
 }
 
 fn model_of(sketches: [Sketch], history: History) -> Model {
@@ -176,12 +192,25 @@ fn Model.expect_fair_quota(self, line: Str) {
 
 fn Known.written(self) -> Text {
   match self {
-    :ok(value) => "\{\"ok\":{value.json()}}"
+    :ok(value, without) => "\{\"ok\":{value.json()}{listed(without)}}"
     :failed(cause) => "\{\"failed\":\{{cause}}}"
     :spoiled(cause) => "\{\"spoiled\":\{{cause}}}"
-    :items(items) => "\{\"items\":[{items.map(item => item.written()).join(",")}]}"
+    :items(items, without) =>
+      "\{\"items\":[{items.map(item => item.written()).join(",")}]{listed(without)}}"
     :unknown | :nothing => panic("the model isn't done")
   }
+}
+
+fn listed(without: [Text]) -> Text {
+  causes = Set.of(without).keys().sorted_by(place_of).map(cause => "\{{cause}}")
+  if causes.is_empty() { return "" }
+  more = if causes.size > 10 { `,"more":true` } else { "" }
+  ",\"without\":[{causes.first_items(10).join(",")}]{more}"
+}
+
+// The number of a cause's call, and then its indexes.
+fn place_of(cause: Str) -> List<Int> {
+  cause.split_in(ascii_set("c\",[]")).filter_map(part => part.to_int())
 }
 
 // The model doesn't word messages.
@@ -214,7 +243,7 @@ fn History.random_outcome(edit self, edit rng: Rng, who: Str, shape: [Part]) -> 
   } else {
     @answer_bytes += answer.size
     @outcomes[who] = if bad is none {
-      :ok(json.parse(answer).tree())
+      :ok(json.parse(answer).tree(), [])
     } else {
       failed(who, :bad_answer)
     }

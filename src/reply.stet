@@ -2,6 +2,7 @@
 import json
 import ./board { Board }
 import ./failure { Failure }
+import ./limits
 import ./plan { Call }
 import ./request { RequestId }
 
@@ -27,11 +28,14 @@ spec fn outcome_of(board: Board, id: Int) -> [u8] {
 
   one = board.requests.get(id) else return []
   match one.state {
-    :answered(answer) => `{"ok":` + answer.json_text() + "}"
+    :answered(answer) => `{"ok":` + answer.json_text() + without_of(board, one.without) + "}"
     :failed(_) => `{"failed":` + cause_of(board, id) + "}"
     :spoiled(origin) => `{"spoiled":` + cause_of(board, origin) + "}"
-    :fanned(items, _) if id < items.first =>
-      `{"items":[` + outcomes_of(board, items.first, items.count).join(",") + "]}"
+    :fanned(items, _, _) if id < items.first => `{"items":[`
+      + outcomes_of(board, items.first, items.count).join(",")
+      + "]"
+      + without_of(board, one.without)
+      + "}"
     else => []
   }
 }
@@ -43,6 +47,15 @@ spec fn outcomes_of(board: Board, first: Int, count: Int) -> [[u8]] {
 
   if count <= 0 or first + count > board.requests.size { return [] }
   outcomes_of(board, first, count - 1) + [outcome_of(board, first + count - 1)]
+}
+
+spec fn without_of(board: Board, origins: [RequestId]) -> [u8] {
+  if origins.is_empty() { return [] }
+  more = if origins.size > 10 { `,"more":true` } else { "" }
+  `,"without":[`
+    + origins[..min(origins.size, 10)].map(origin => cause_of(board, origin)).join(",")
+    + "]"
+    + more
 }
 
 spec fn cause_of(board: Board, id: Int) -> [u8] {
@@ -73,10 +86,10 @@ pub fn memory_needed(board: Board) -> Int {
   for id, each in board.requests {
     if not board.calls[each.call].is_kept { continue }
     size += wrapping_size + match each.state {
-      :answered(_) => each.answer_size
+      :answered(_) => each.answer_size + without(board, each.without).size
       :failed(_) => cause(board, id).size
       :spoiled(origin) => cause(board, origin).size
-      :fanned(_, _) => 0
+      :fanned(_, _, _) => without(board, each.without).size
       :waiting | :sent => panic("the batch isn't done")
     }
   }
@@ -111,16 +124,26 @@ fn outcome(board: Board, id: RequestId) -> Text {
   claim result.bytes == outcome_of(board, id)
 
   match board.requests[id].state {
-    :answered(answer) => "\{\"ok\":{answer.json()}}"
+    :answered(answer) => "\{\"ok\":{answer.json()}{without(board, board.requests[id].without)}}"
     :failed(_) => "\{\"failed\":{cause(board, id)}}"
     :spoiled(origin) => "\{\"spoiled\":{cause(board, origin)}}"
-    :fanned(items, _) => {
+    :fanned(items, _, _) => {
       outcomes = List.filled_by(items.count, index => outcome(board, items.first + index))
       prove outcomes.map(text => text.bytes) == outcomes_of(board, items.first, items.count)
-      "\{\"items\":[{outcomes.join(",")}]}"
+      "\{\"items\":[{outcomes.join(",")}]{without(board, board.requests[id].without)}}"
     }
     :waiting | :sent => panic("the batch isn't done")
   }
+}
+
+// The members that say what an outcome was made without, each after a comma.
+fn without(board: Board, origins: [RequestId]) -> Text {
+  claim result.bytes == without_of(board, origins)
+
+  if origins.is_empty() { return "" }
+  causes = origins.first_items(limits.max_causes).map(origin => cause(board, origin))
+  more = if origins.size > limits.max_causes { `,"more":true` } else { "" }
+  ",\"without\":[{causes.join(",")}]{more}"
 }
 
 fn cause(board: Board, id: RequestId) -> Text {

@@ -6,6 +6,7 @@ import json
 import ./failure { Failure }
 import ./meaning
 import ./pointer { Pointer, Step }
+import ./without
 
 pub type RequestId = Size
 
@@ -14,7 +15,8 @@ pub data Request {
   call: Size,
   position: List<Size> = [],
   state: State = :waiting,
-  answer_size: Size = 0,  // as the worker wrote it, and the relay never writes it longer
+  answer_size: Size = 0,          // as the worker wrote it, and the relay never writes it longer
+  without: List<RequestId> = [],  // the failures that its arguments or its list were made without
 }
 
 // An `origin` is always a request that failed by itself.
@@ -24,7 +26,7 @@ pub type State =
   | answered(json.Tree)
   | failed(Failure)
   | spoiled(origin: RequestId)
-  | fanned(items: Items, whole: Status)
+  | fanned(items: Items, whole: Status, rest: Rest)
 
 // The requests that a fan-out made, whose ids are consecutive.
 pub data Items { first: RequestId, count: Size }
@@ -32,13 +34,20 @@ pub data Items { first: RequestId, count: Size }
 // Whether all of a request's answer can be used.
 pub type Status = pending | good | bad(origin: RequestId)
 
+// What's left of a fan-out once all of its items have ended. This is worked out once, since any
+// number of placeholders may point to it.
+pub type Rest = pending | good(Gathered)
+
+// `without` has the fan-out's own, and its items'.
+pub data Gathered { without: List<RequestId> }
+
 pub fn status(requests: [Request], id: RequestId) -> Status {
   match requests[id].state {
     :waiting | :sent => :pending
     :answered(_) => :good
     :failed(_) => :bad(id)
     :spoiled(origin) => :bad(origin)
-    :fanned(_, whole) => whole
+    :fanned(_, whole, _) => whole
   }
 }
 
@@ -58,7 +67,7 @@ pub fn find_source(requests: [Request], call: Size, steps: [Step], position: [Si
     source.steps_taken <= steps.size
       and identical(end, meaning.end_of(requests, source.id, steps[source.steps_taken..], position))
       and (source.steps_taken == steps.size
-        or source.id < requests.size and requests[source.id].state is not :fanned(_, _))
+        or source.id < requests.size and requests[source.id].state is not :fanned(_, _, _))
   } else {
     end is :nowhere
   }
@@ -68,7 +77,7 @@ pub fn find_source(requests: [Request], call: Size, steps: [Step], position: [Si
     // The steps that are left lead from this request to where the whole path ends.
     invariant identical(end, meaning.end_of(requests, id, steps[at..], position))
 
-    :fanned(items, _) = requests[id].state else return Source { id, steps_taken: at }
+    :fanned(items, _, _) = requests[id].state else return Source { id, steps_taken: at }
     index = try step.index(position)
     if not (0 <= index < items.count) { return none }
     id = items.first + index
@@ -146,7 +155,7 @@ fn whole_answer(requests: [Request], id: RequestId, max_size: Int) -> Text? {
 
   match requests[id].state {
     :answered(answer) => unless_over(max_size, answer.json())
-    :fanned(items, _) => {
+    :fanned(items, _, _) => {
       var list = "["
       for index in 0..items.count {
         invariant list.bytes == "[" + meaning.answers_of(requests, items.first, index).join(",")
@@ -167,9 +176,31 @@ fn unless_over(max_size: Int, take text: Text) -> Text? {
   if text.size > max_size { none } else { text }
 }
 
-// How things stand with a list that's to be fanned out over.
+// Adds the failures that a path's value is made without to `list`. Its input has to be ready.
+pub fn add_left_out(
+  edit list: List<RequestId>,
+  requests: [Request],
+  hole: Pointer,
+  position: [Size],
+) {
+  source = find_source(requests, hole.call, hole.steps, position) else panic("there's no such item")
+  add_left_out_of(edit list, requests, source.id)
+}
+
+// The same for the whole of a request's answer, or for going on without it.
+pub fn add_left_out_of(edit list: List<RequestId>, requests: [Request], id: RequestId) {
+  if status(requests, id) is :bad(origin) {
+    without.merge(edit list, [origin], requests)
+  } else if requests[id].state is :fanned(_, _, :good(gathered)) {
+    without.merge(edit list, gathered.without, requests)
+  } else {
+    without.merge(edit list, requests[id].without, requests)
+  }
+}
+
+// How things stand with a list that's to be fanned out over. It's in the outcome of `giver`.
 pub type ListInput =
-  | ready(count: Size)
+  | ready(count: Size, giver: RequestId)
   | waiting(on: RequestId)
   | spoiled(origin: RequestId)
   | missing
@@ -180,7 +211,7 @@ pub type ListInput =
 pub fn list_input(requests: [Request], each: Pointer, position: [Size]) -> ListInput {
   spec range = meaning.range_of(requests, each, position)
   claim match result {
-    :ready(count) => range == :length(count)
+    :ready(count, _) => range == :length(count)
     :waiting(id) => range == :waiting(id)
     :spoiled(origin) => range == :spoiled(origin)
     :missing => range == :missing
@@ -193,10 +224,10 @@ pub fn list_input(requests: [Request], each: Pointer, position: [Size]) -> ListI
     :waiting | :sent => :waiting(source.id)
     :failed(_) => :spoiled(source.id)
     :spoiled(origin) => :spoiled(origin)
-    :fanned(items, _) => :ready(items.count)
+    :fanned(items, _, _) => :ready(items.count, source.id)
     :answered(answer) => {
       value = descend(answer, each.steps[source.steps_taken..star], position) else return :missing
-      if value is :list(items) { :ready(items.size) } else { :not_a_list }
+      if value is :list(items) { :ready(items.size, source.id) } else { :not_a_list }
     }
   }
 }

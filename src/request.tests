@@ -9,9 +9,12 @@ fn path(text: Str) -> Pointer {
 fn sample() -> List<Request> {
   [
     Request { call: 0, state: answered(`{"code":7,"0":null,"districts":[["a"],[],3]}`) },
-    Request { call: 1, state: :fanned(Items { first: 4, count: 3 }, :bad(5)) },
+    Request { call: 1, state: :fanned(Items { first: 4, count: 3 }, :bad(5), :pending) },
     Request { call: 2, state: :spoiled(5) },
-    Request { call: 3, state: :fanned(Items { first: 7, count: 2 }, :good) },
+    Request {
+      call: 3,
+      state: :fanned(Items { first: 7, count: 2 }, :good, :good(Gathered { without: [] })),
+    },
     Request { call: 1, position: [0], state: answered(`{"votes":12}`) },
     Request { call: 1, position: [1], state: :failed(Failure(:worker_error, "recount")) },
     Request { call: 1, position: [2], state: :sent },
@@ -45,9 +48,9 @@ test "a path into a fan-out depends on just the item that it names" {
 }
 
 test "fanning out needs only a list's length" {
-  expect list_input(sample(), path("totals/*"), []) == :ready(3)
-  expect list_input(sample(), path("town/districts/*/*"), []) == :ready(3)
-  expect list_input(sample(), path("town/districts/*/*"), [1]) == :ready(0)
+  expect list_input(sample(), path("totals/*"), []) == :ready(3, 1)
+  expect list_input(sample(), path("town/districts/*/*"), []) == :ready(3, 0)
+  expect list_input(sample(), path("town/districts/*/*"), [1]) == :ready(0, 0)
   expect list_input(sample(), path("town/districts/*/*"), [2]) == :not_a_list
   expect list_input(sample(), path("town/wards/*"), []) == :missing
   expect list_input(sample(), path("totals/*/*"), [1]) == :spoiled(5)

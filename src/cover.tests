@@ -1,0 +1,82 @@
+// Tests what a batch replies when its placeholders cover failures, in every order of answers.
+import ./batch { Batch, Ready }
+import ./failure { Failure, Outcome }
+import ./plan
+import ./reply
+
+fn error(message: Str) -> Outcome { :failure(Failure(:worker_error, message)) }
+
+fn work(ready: Ready) -> Outcome {
+  match (ready.method[..], ready.args[..]) {
+    ("totals", "231") => :answer("5")
+    ("totals", "232") => error("still counting")
+    ("totals", "233") => :answer("7")
+    else => :answer(ready.args)
+  }
+}
+
+// Returns the members of "answers", for a batch that has `calls` after the districts' totals.
+fn answers(calls: [Str], districts: Str = "[231,232,233]") -> Text {
+  start = [
+    `{"name":"districts","method":"echo","args":X}`.replace("X", districts),
+    `{"name":"totals","method":"totals","each":"districts/*","args":{"$from":"districts/*"}}`,
+  ]
+  var batch = Batch(plan.parse("\{\"calls\":[{start.join(",")},{calls.join(",")}]}"))
+  var unanswered = batch.advance()
+  while not batch.is_done() {
+    // A longer list has too many orders, so it's answered backward.
+    ready = unanswered.remove(
+      if unanswered.size > 3 { unanswered.size - 1 } else { each(0..unanswered.size) }
+    )
+    batch.settle(ready.request, work(ready))
+    unanswered.append(batch.advance())
+  }
+
+  reply.line(batch.board).trim_prefix(`{"answers":{`).trim_suffix("}}\n")
+}
+
+// The outcome of a call to echo that has these fields, and comes after `calls`.
+fn echo(fields: Str, calls: [Str] = []) -> Text {
+  last = `{"name":"last","method":"echo","keep":true,X}`.replace("X", fields)
+  answers((calls + [last[..]])).trim_prefix(`"last":`)
+}
+
+fn cause(call: Str, at: Str, message: Str) -> Text {
+  "\{\"call\":\"{call}\",\"at\":[{at}],\"kind\":\"worker_error\",\"message\":\"{message}\"}"
+}
+
+fn still_counting(at: Int) -> Text { cause("totals", "{at}", "still counting") }
+
+const missing =
+  `{"failed":{"call":"last","at":[],"kind":"missing","message":"there's nothing at totals/3"}}`
+
+test "a placeholder covers its own failure and no other, and the answer says so" {
+  cases: List<(Text, Text)> = [
+    (`{"$from":"totals","else":0}`, `{"ok":0,"without":[C]}`),
+    (`{"$from":"totals/1","else":null}`, `{"ok":null,"without":[C]}`),
+    (`{"$from":"totals/0","else":0}`, `{"ok":5}`),
+    (`[{"$from":"totals/1","else":0},{"$from":"totals/1"}]`, `{"spoiled":C}`),
+    (`{"$from":"totals/3","else":0}`, missing),
+    (`{"else":1,"skip":2}`, `{"ok":{"else":1,"skip":2}}`),
+  ]
+  (args, outcome) = each(cases)
+  expect echo("\"args\":{args}") == outcome.replace("C", still_counting(1))
+}
+
+test "a stand-in doesn't cover the item that's ranged over" {
+  (path, second) = each(("districts/*", `{"ok":0,"without":[C]}`), ("totals/*", `{"spoiled":C}`))
+  expect echo(`"each":"X","args":{"$from":"totals/*","else":0}`.replace("X", path))
+    == "\{\"items\":[\{\"ok\":5},{second},\{\"ok\":7}]}".replace("C", still_counting(1))
+}
+
+test "a stand-in for a whole fan-out names just the item that would have spoiled it" {
+  last = `{"name":"last","method":"echo","args":{"$from":"totals","else":0},"keep":true}`
+  expect answers([last], "[231,232,232]")
+    == `"last":{"ok":0,"without":[C]}`.replace("C", still_counting(1))
+}
+
+test "a request that used a stand-in and then failed passes on only its own failure" {
+  again = `{"name":"again","method":"totals","args":{"$from":"totals/1","else":232}}`
+  expect echo(`"args":{"$from":"again","else":0}`, [again])
+    == `{"ok":0,"without":[X]}`.replace("X", cause("again", "", "still counting"))
+}
