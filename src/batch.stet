@@ -50,8 +50,8 @@ pub fn Batch.advance(
   while @due.pop_front() is some(id) {
     between_steps()
     call = @board.requests[id].call
-    if @board.requests[id].state is :fanned(items, _, _) {
-      @gather(id, items)
+    if @board.requests[id].state is :fanned(items, whole, _) {
+      @gather(id, items, skips: whole is not :pending)
     } else if @board.requests[id].position.size < @board.calls[call].depth() {
       @fan_out(id, has_room)
     } else if @fill(id, has_room) is some(args) {
@@ -134,9 +134,11 @@ fn Batch.fan_out(edit self, id: RequestId, has_room: fn(Int) -> Bool) {
   @wake_waiters(id)
 }
 
-fn Batch.gather(edit self, id: RequestId, items: request.Items) {
+// The first bad item settles a fan-out as a whole. It's then due again, and waits for the other
+// items on behalf of placeholders that skip.
+fn Batch.gather(edit self, id: RequestId, items: request.Items, skips: Bool) {
   for at in (@inputs_seen.get(id) else 0)..items.count {
-    match request.status(@board.requests, items.first + at) {
+    match request.item_status(@board.requests, items.first + at, skips) {
       :good => {}
       :bad(_) => break
       :pending => return @wait(id, items.first + at, at)
@@ -144,6 +146,7 @@ fn Batch.gather(edit self, id: RequestId, items: request.Items) {
   }
 
   @board.gather(id)
+  if @board.requests[id].state is :fanned(_, _, :pending) { @due.push_back(id) }
   @wake_waiters(id)
 }
 

@@ -59,7 +59,8 @@ spec fn may_become(before: State, after: State) -> Bool {
   match before {
     :waiting => true
     :sent => after is :sent | :answered(_) | :failed(_)
-    :fanned(items, :pending, _) => after is :fanned(same, _, _) and same == items
+    :fanned(items, whole, :pending) =>
+      after is :fanned(same, later, _) and same == items and (whole is :pending or later == whole)
     else => identical(after, before)
   }
 }
@@ -295,7 +296,8 @@ fn Board.add_items(edit self, id: RequestId, count: Size) {
   @requests.append(items)
 }
 
-// Works out the status of a fan-out as a whole, which is that of its first item that isn't good.
+// Works out the status of a fan-out as a whole, which is that of its first item that isn't good,
+// and what's left of it for a placeholder that skips.
 pub fn Board.gather(edit self, id: RequestId) {
   claim changes_only(id, old @requests, @requests)
 
@@ -329,29 +331,35 @@ pub fn Board.gather(edit self, id: RequestId) {
     }
   }
 
-  :fanned(items, :pending, _) =
+  :fanned(items, known, :pending) =
     @requests[id].state else panic("the request isn't waiting for items")
-  whole = status_of_all(@requests, items)
-  rest: Rest = if whole is :good { :good(gathered(@requests, id, items)) } else { :pending }
+  whole = if known is :pending { status_of_all(@requests, items, skips: false) } else { known }
+  rest: Rest = match status_of_all(@requests, items, skips: true) {
+    :pending => :pending
+    :good => :good(gathered(@requests, id, items))
+    :bad(origin) => :bad(origin)
+  }
+
   @requests[id].state = :fanned(items, whole, rest)
 }
 
-fn gathered(requests: [Request], id: RequestId, items: Items) -> Gathered {
-  var without = copy requests[id].without
+fn status_of_all(requests: [Request], items: Items, skips: Bool) -> request.Status {
   for item in items.first..items.first + items.count {
-    request.add_left_out_of(edit without, requests, item)
-  }
-
-  Gathered { without }
-}
-
-fn status_of_all(requests: [Request], items: Items) -> request.Status {
-  for item in items.first..items.first + items.count {
-    status = request.status(requests, item)
+    status = request.item_status(requests, item, skips)
     if status is not :good { return status }
   }
 
   :good
+}
+
+fn gathered(requests: [Request], id: RequestId, items: Items) -> Gathered {
+  var indexes = List<Size>(), without = copy requests[id].without
+  for index in 0..items.count {
+    if request.status(requests, items.first + index, skips: true) is :good { indexes.push(index) }
+    request.add_left_out_of(edit without, requests, items.first + index, skips: true)
+  }
+
+  Gathered { indexes, without }
 }
 
 // Records a worker's answer, which is JSON text.

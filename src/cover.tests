@@ -1,4 +1,5 @@
 // Tests what a batch replies when its placeholders cover failures, in every order of answers.
+import json
 import ./batch { Batch, Ready }
 import ./failure { Failure, Outcome }
 import ./plan
@@ -11,6 +12,11 @@ fn work(ready: Ready) -> Outcome {
     ("totals", "231") => :answer("5")
     ("totals", "232") => error("still counting")
     ("totals", "233") => :answer("7")
+    ("stations", "231") => :answer("[1,2]")
+    ("stations", "232") => error("no list")
+    ("stations", "233") => :answer("[3]")
+    ("check", "1") => :answer("1")
+    ("check", _) => error("torn seal")
     else => :answer(ready.args)
   }
 }
@@ -52,6 +58,15 @@ const missing =
 
 test "a placeholder covers its own failure and no other, and the answer says so" {
   cases: List<(Text, Text)> = [
+    (`{"$from":"totals","skip":true}`, `{"ok":[5,7],"without":[C]}`),
+    (`{"$from":"totals","skip":true,"else":0}`, `{"ok":[5,7],"without":[C]}`),
+    (`{"$from":"totals/1","skip":true}`, `{"spoiled":C}`),
+    (`{"$from":"totals","skip":false}`, `{"spoiled":C}`),
+    (`{"$from":"totals","skip":null}`, `{"spoiled":C}`),
+    (
+      `[{"$from":"totals/1","else":0},{"$from":"totals","skip":true}]`,
+      `{"ok":[0,[5,7]],"without":[C]}`,
+    ),
     (`{"$from":"totals","else":0}`, `{"ok":0,"without":[C]}`),
     (`{"$from":"totals/1","else":null}`, `{"ok":null,"without":[C]}`),
     (`{"$from":"totals/0","else":0}`, `{"ok":5}`),
@@ -79,4 +94,47 @@ test "a request that used a stand-in and then failed passes on only its own fail
   again = `{"name":"again","method":"totals","args":{"$from":"totals/1","else":232}}`
   expect echo(`"args":{"$from":"again","else":0}`, [again])
     == `{"ok":0,"without":[X]}`.replace("X", cause("again", "", "still counting"))
+}
+
+const reported = `{"name":"reported","method":"echo","args":{"$from":"totals","skip":true}}`
+const shown = `{"name":"shown","method":"echo","each":"reported/*","args":"x","keep":true}`
+const page = `{"name":"page","method":"echo","args":{"$from":"shown"},"keep":true}`
+
+test "what's left out carries down a chain" {
+  items = `{"items":[{"ok":"x","without":[C]},{"ok":"x","without":[C]}],"without":[C]}`
+  expect answers([reported, shown, page])
+    == `"shown":X,"page":{"ok":["x","x"],"without":[C]}`
+      .replace("X", items)
+      .replace("C", still_counting(1))
+}
+
+test "it carries through an empty list too, with the first ten causes" {
+  (count, more) = each((1, ""), (10, ""), (11, `,"more":true`), (12, `,"more":true`))
+  causes = List.filled_by(min(count, 10), at => still_counting(at))
+  expect answers([reported, shown, page], json.encode(List.filled(count, 232)))
+    == `"shown":{"items":[],X},"page":{"ok":[],X}`.replace(
+      "X",
+      "\"without\":[{causes.join(",")}]{more}",
+    )
+}
+
+test "bad items are skipped at every level, and an inner list that was never made is one item" {
+  calls = [
+    `{"name":"stations","method":"stations","each":"districts/*","args":{"$from":"districts/*"}}`,
+    `{"name":"checked","method":"check","each":"stations/*/*","args":{"$from":"stations/*/*"}}`,
+  ]
+  causes = [
+    cause("stations", "1", "no list"),
+    cause("checked", "0,1", "torn seal"),
+    cause("checked", "2,0", "torn seal"),
+  ]
+  expect echo(`"args":{"$from":"checked","skip":true}`, calls)
+    == `{"ok":[[1],[]],"without":[X]}`.replace("X", causes.join(","))
+}
+
+test "skip changes nothing where the fan-out was never made" {
+  (cover, outcome) = each(("", `{"spoiled":C}`), (`,"else":0`, `{"ok":0,"without":[C]}`))
+  unmade = `{"name":"unmade","method":"echo","each":"totals/1/*"}`
+  expect echo(`"args":{"$from":"unmade","skip":trueX}`.replace("X", cover), [unmade])
+    == outcome.replace("C", still_counting(1))
 }

@@ -708,3 +708,50 @@ test "a request isn't left waiting for a worker that leaves just as it comes" wi
     })
   })
 }
+
+// Returns as soon as `count` lines have arrived.
+fn await_lines(connection: Str, count: Int = 1) -> Text {
+  reply = scenarios.write_bytes_until(
+    connection,
+    "",
+    1m,
+    so_far => so_far.bytes().utf8_lossy().count("\n") >= count,
+  )
+  reply.bytes().utf8_lossy().trim()
+}
+
+// Sends a page whose `sum` has this cover, and returns the moment at which it did.
+fn ask_for_sum(totals_fields: Str, cover: Str, slots: Int = 16) -> MonotonicTime {
+  for worker in ["echo", "sum"] { sign_in(worker, "[\"{worker}\"]") }
+  sign_in("totals", `["totals"]`, slots)
+  totals =
+    `{"name":"totals","method":"totals","each":"districts/*","args":{"$from":"districts/*"}X}`
+  sum = `{"name":"sum","method":"sum","args":{"$from":"totals",X},"keep":true}`
+  start = Clock.monotonic()
+  send_at(start, "phone", batch_of([
+    districts,
+    totals.replace("X", totals_fields),
+    sum.replace("X", cover),
+  ]))
+  start
+}
+
+const ended = `{"call":"totals","at":[2],"kind":"timeout","message":"no worker answered in time"}`
+
+test "neither else nor skip covers a timeout that the batch's end causes" with scenarios {
+  is_shutdown = each(false, true)
+  with_flags(if is_shutdown { [] } else { ["--timeout=1s"] }, () => {
+    start = ask_for_sum("", `"skip":true,"else":0`)
+    send_at(start, "echo", echoes(await_lines("echo")))
+    expect args_in(await_lines("totals", 3)) == ["231", "232", "233"]
+    send_at(
+      start + 100ms,
+      "totals",
+      [`{"id":1,"ok":5}`, `{"id":2,"error":"still counting"}`].join("\n"),
+    )
+    if is_shutdown { send_sigterm() }
+    expect await_lines("phone") == `{"answers":{"sum":{"spoiled":X}}}`.replace("X", ended)
+    expect is_shutdown or start + 1s <= Clock.monotonic() < start + 1200ms
+    expect receive("sum") == ""
+  })
+}

@@ -58,7 +58,7 @@ pub spec fn finding(requests: [Request], hole: Pointer, position: [Size]) -> Fin
     :request(id) => if is_stood_in_for(requests, hole, id) {
       :ready
     } else {
-      standing(requests, id)
+      standing_for(requests, id, hole.cover.skips)
     }
     :nowhere => :missing
   }
@@ -67,13 +67,23 @@ pub spec fn finding(requests: [Request], hole: Pointer, position: [Size]) -> Fin
 // A stand-in goes in where the request at the end of the path would spoil.
 pub spec fn is_stood_in_for(requests: [Request], hole: Pointer, id: Int) -> Bool {
   hole.cover.stand_in is not none
-    and standing(requests, id) is :spoiled(origin)
+    and standing_for(requests, id, hole.cover.skips) is :spoiled(origin)
     and is_coverable(requests, origin)
 }
 
 // Any failure can be covered, but for a timeout that the batch's end causes.
 pub spec fn is_coverable(requests: [Request], origin: Int) -> Bool {
   requests.get(origin)?.state is some(:failed(why)) and not why.ends_batch
+}
+
+// The same as `standing`, except that a placeholder that skips sees what's left of a fan-out.
+pub spec fn standing_for(requests: [Request], id: Int, skips: Bool) -> Finding {
+  match (requests.get(id)?.state, skips) {
+    (some(:fanned(_, _, :good(_))), true) => :ready
+    (some(:fanned(_, _, :pending)), true) => :waiting(id)
+    (some(:fanned(_, _, :bad(origin))), true) => :spoiled(origin)
+    else => standing(requests, id)
+  }
 }
 
 // How things stand with the whole of a request's answer.
@@ -91,7 +101,7 @@ pub spec fn standing(requests: [Request], id: Int) -> Finding {
 pub spec fn value_of(requests: [Request], hole: Pointer, position: [Size]) -> [u8] {
   match end_of(requests, hole.call, hole.steps, position) {
     :value(value) => value.json_text()
-    :request(id) => match (standing(requests, id), hole.cover.stand_in) {
+    :request(id) => match (standing_for(requests, id, hole.cover.skips), hole.cover.stand_in) {
       (:spoiled(_), some(stand_in)) => stand_in.bytes
       else => answer_of(requests, id)
     }
@@ -99,36 +109,44 @@ pub spec fn value_of(requests: [Request], hole: Pointer, position: [Size]) -> [u
   }
 }
 
-// The answer of a fan-out is the list of its items' answers, in order.
+// The answer of a fan-out is the list of the answers of the items that are left, in order.
 pub spec fn answer_of(requests: [Request], id: Int) -> [u8] {
   decreases (requests.size - id, 0)
 
   one = requests.get(id) else return []
   match one.state {
     :answered(answer) => answer.json_text()
-    :fanned(items, _, _) if id < items.first =>
-      "[" + answers_of(requests, items.first, items.count).join(",") + "]"
+    :fanned(items, _, :good(left)) if id < items.first <= requests.size =>
+      "[" + answers_of(requests, items.first, left.indexes, left.indexes.size).join(",") + "]"
     else => []
   }
 }
 
-pub spec fn answers_of(requests: [Request], first: Int, count: Int) -> [[u8]] {
+pub spec fn answers_of(requests: [Request], first: Int, indexes: [Size], count: Int) -> [[u8]] {
   decreases (requests.size - first, count)
-  claim result.size == max(count, 0) or first + count > requests.size
-  claim every index, answer in result { answer == answer_of(requests, first + index) }
+  claim result.size == max(count, 0) or count > indexes.size or first > requests.size
 
-  if count <= 0 or first + count > requests.size { return [] }
-  answers_of(requests, first, count - 1) + [answer_of(requests, first + count - 1)]
+  if count <= 0 or count > indexes.size or first > requests.size { return [] }
+  answers_of(requests, first, indexes, count - 1)
+    + [answer_of(requests, first + indexes[count - 1])]
 }
 
 // A list is at least as long as its first `count` answers.
-pub proof fn answers_only_lengthen(requests: [Request], first: Int, count: Int, total: Int) {
-  require 0 <= count <= total, first + total <= requests.size
+pub proof fn answers_only_lengthen(
+  requests: [Request],
+  first: Int,
+  indexes: [Size],
+  count: Int,
+  total: Int,
+) {
+  require 0 <= count <= total <= indexes.size
   decreases total
-  claim answers_of(requests, first, count).join(",").size
-    <= answers_of(requests, first, total).join(",").size
+  claim answers_of(requests, first, indexes, count).join(",").size
+    <= answers_of(requests, first, indexes, total).join(",").size
 
-  if count < total { answers_only_lengthen(requests, first, count, total - 1) }
+  if count < total {
+    answers_only_lengthen(requests, first, indexes, count, total - 1)
+  }
 }
 
 // How things stand with the list that the next star of `each` ranges over.

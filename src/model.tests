@@ -83,8 +83,24 @@ fn literal(text: Str, without: List<Text> = []) -> Known {
   :ok(json.parse(text).tree() catch _ { panic("a literal is JSON") }, without)
 }
 
+// Takes the bad items out of a fan-out at every level, but for those that the batch's end caused.
+fn Model.skipped(self, known: Known) -> Known {
+  :items(items, own) = known else return known
+  var left = List<Known>(), without = copy own
+  for item in items {
+    if item is :failed(cause) | :spoiled(cause) and not @history.ended.has(cause) {
+      without.push(cause)
+    } else {
+      left.push(@skipped(item))
+    }
+  }
+
+  :items(left, without)
+}
+
 fn Model.covered(self, route: Route, at: [Int]) -> Known {
-  found = flatten(follow(@calls[route.call], route.parts, at))
+  end = follow(@calls[route.call], route.parts, at)
+  found = flatten(if route.skips { @skipped(end) } else { end })
   if found is :spoiled(cause) and not @history.ended.has(cause) and route.stand_in is some(value) {
     return literal(value, [cause])
   }

@@ -11,7 +11,7 @@ pub data Pointer { call: Size, steps: List<Step>, text: Text, cover: Cover = Cov
 
 // What a placeholder does about a failure at the end of its path. `stand_in` is its `else`, as
 // JSON.
-pub data Cover { stand_in: Text? = none }
+pub data Cover { stand_in: Text? = none, skips: Bool = false }
 
 pub fn Pointer.star_count(self) -> Size { @steps.count(step => step is :star(_)) }
 

@@ -34,21 +34,31 @@ pub data Items { first: RequestId, count: Size }
 // Whether all of a request's answer can be used.
 pub type Status = pending | good | bad(origin: RequestId)
 
-// What's left of a fan-out once all of its items have ended. This is worked out once, since any
-// number of placeholders may point to it.
-pub type Rest = pending | good(Gathered)
+// What's left of a fan-out once all of its items have ended, and the bad ones are skipped. It's bad
+// only if one of those can't be. This is worked out once, since many placeholders may point to it.
+pub type Rest = pending | good(Gathered) | bad(origin: RequestId)
 
-// `without` has the fan-out's own, and its items'.
-pub data Gathered { without: List<RequestId> }
+// `indexes` are those of the items that are left. `without` has the fan-out's own, theirs, and the
+// causes of the others.
+pub data Gathered { indexes: List<Size>, without: List<RequestId> }
 
-pub fn status(requests: [Request], id: RequestId) -> Status {
+pub fn status(requests: [Request], id: RequestId, skips: Bool = false) -> Status {
   match requests[id].state {
     :waiting | :sent => :pending
     :answered(_) => :good
     :failed(_) => :bad(id)
     :spoiled(origin) => :bad(origin)
-    :fanned(_, whole, _) => whole
+    :fanned(_, whole, _) if not skips => whole
+    :fanned(_, _, :pending) => :pending
+    :fanned(_, _, :good(_)) => :good
+    :fanned(_, _, :bad(origin)) => :bad(origin)
   }
+}
+
+// The status that an item gives its fan-out, which one that's skipped doesn't hold back.
+pub fn item_status(requests: [Request], id: RequestId, skips: Bool) -> Status {
+  own = status(requests, id, skips)
+  if skips and own is :bad(origin) and can_cover(requests, origin) { :good } else { own }
 }
 
 // Whether a placeholder may go on without this failed request.
@@ -113,7 +123,7 @@ pub fn input(requests: [Request], hole: Pointer, position: [Size]) -> Input {
   }
 
   source = find_source(requests, hole.call, hole.steps, position) else return :missing
-  match status(requests, source.id) {
+  match status(requests, source.id, hole.cover.skips) {
     :pending => :waiting(source.id)
     :bad(origin) if hole.cover.stand_in is not none and can_cover(requests, origin) => :ready
     :bad(origin) => :spoiled(origin)
@@ -134,7 +144,8 @@ pub fn value_at(requests: [Request], hole: Pointer, position: [Size], max_size: 
   claim (result is none) == (written.size > max_size)
 
   source = find_source(requests, hole.call, hole.steps, position) else panic("there's no such item")
-  if hole.cover.stand_in is some(stand_in) and status(requests, source.id) is :bad(_) {
+  if hole.cover.stand_in is some(stand_in)
+      and status(requests, source.id, hole.cover.skips) is :bad(_) {
     return unless_over(max_size, stand_in)
   }
 
@@ -155,20 +166,28 @@ fn whole_answer(requests: [Request], id: RequestId, max_size: Int) -> Text? {
 
   match requests[id].state {
     :answered(answer) => unless_over(max_size, answer.json())
-    :fanned(items, _, _) => {
+    :fanned(items, _, :good(gathered)) => {
       var list = "["
-      for index in 0..items.count {
-        invariant list.bytes == "[" + meaning.answers_of(requests, items.first, index).join(",")
+      for at, index in gathered.indexes {
+        invariant list.bytes
+          == "[" + meaning.answers_of(requests, items.first, gathered.indexes, at).join(",")
 
-        proof meaning.answers_only_lengthen(requests, items.first, index + 1, items.count)
-        if index > 0 { list.add(",") }
+        proof meaning.answers_only_lengthen(
+          requests,
+          items.first,
+          gathered.indexes,
+          at + 1,
+          gathered.indexes.size,
+        )
+        if at > 0 { list.add(",") }
         list.add(try whole_answer(requests, items.first + index, max_size - list.size))
       }
 
       list.add("]")
       unless_over(max_size, list)
     }
-    :waiting | :sent | :failed(_) | :spoiled(_) => panic("the request has no answer")
+    :waiting | :sent | :failed(_) | :spoiled(_) | :fanned(_, _, _) =>
+      panic("the request has no answer")
   }
 }
 
@@ -184,12 +203,17 @@ pub fn add_left_out(
   position: [Size],
 ) {
   source = find_source(requests, hole.call, hole.steps, position) else panic("there's no such item")
-  add_left_out_of(edit list, requests, source.id)
+  add_left_out_of(edit list, requests, source.id, hole.cover.skips)
 }
 
 // The same for the whole of a request's answer, or for going on without it.
-pub fn add_left_out_of(edit list: List<RequestId>, requests: [Request], id: RequestId) {
-  if status(requests, id) is :bad(origin) {
+pub fn add_left_out_of(
+  edit list: List<RequestId>,
+  requests: [Request],
+  id: RequestId,
+  skips: Bool,
+) {
+  if status(requests, id, skips) is :bad(origin) {
     without.merge(edit list, [origin], requests)
   } else if requests[id].state is :fanned(_, _, :good(gathered)) {
     without.merge(edit list, gathered.without, requests)

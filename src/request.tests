@@ -13,7 +13,10 @@ fn sample() -> List<Request> {
     Request { call: 2, state: :spoiled(5) },
     Request {
       call: 3,
-      state: :fanned(Items { first: 7, count: 2 }, :good, :good(Gathered { without: [] })),
+      state: :fanned(Items { first: 7, count: 2 }, :good, :good(Gathered {
+        indexes: [0, 1],
+        without: [],
+      })),
     },
     Request { call: 1, position: [0], state: answered(`{"votes":12}`) },
     Request { call: 1, position: [1], state: :failed(Failure(:worker_error, "recount")) },

@@ -3,7 +3,7 @@ import json
 import random { Rng }
 
 pub type Part = star | key(Text)
-pub data Route { call: Int, parts: List<Part>, stand_in: Text? = none }
+pub data Route { call: Int, parts: List<Part>, stand_in: Text? = none, skips: Bool = false }
 pub type Args = hole(Route) | literal(Text) | list(List<Args>) | object(List<(Text, Args)>)
 
 // Call i is named "ci". Its answers mostly have the `shape`, in which a star is a list and a key is
@@ -82,7 +82,10 @@ fn random_args(
       random_route(edit rng, earlier, each?.stars() else 0)
     }
 
+    // Few paths would otherwise end at a fan-out.
+    if has_covers and rng.below(3) == 0 { route.parts.truncate(rng.below(2)) }
     if has_covers and rng.below(3) == 0 { route.stand_in = one_of(edit rng, literals) }
+    route.skips = has_covers and rng.below(2) == 0
     return :hole(route)
   }
 
@@ -121,7 +124,8 @@ fn Args.written(self) -> Text {
   match self {
     :hole(route) => {
       stand_in = route.stand_in.map(value => "\"else\":{value},") else ""
-      "\{{stand_in}\"$from\":{route.written()}}"
+      skip = if route.skips { `,"skip":true` } else { "" }
+      "\{{stand_in}\"$from\":{route.written()}{skip}}"
     }
     :literal(text) => text
     :list(items) => "[{items.map(item => item.written()).join(", ")}]"

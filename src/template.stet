@@ -46,7 +46,7 @@ fn Cutter.cut(edit self, node: json.Node, earlier: Map<Text, Size>) {
   }
 
   if node.get(marker) is some(path) {
-    node.deny_unknown_names([marker, "else"])
+    node.deny_unknown_names([marker, "else", "skip"])
     @holes.push(Pointer { ..pointer.parse(path, earlier), cover: parse_cover(node) })
     @pieces.push(replace(edit @piece, ""))
     return
@@ -125,7 +125,10 @@ fn Cutter.cut_members(edit self, members: json.Members, earlier: Map<Text, Size>
 }
 
 fn parse_cover(placeholder: json.Node) -> Cover {
-  Cover { stand_in: placeholder.get("else").map(value => parse_stand_in(value)) }
+  Cover {
+    stand_in: placeholder.get("else").map(value => parse_stand_in(value)),
+    skips: placeholder.at("skip").opt_bool() else false,
+  }
 }
 
 fn parse_stand_in(node: json.Node) -> Text {

@@ -12,7 +12,14 @@ test "placeholders are found at any depth, in written order, however the marker 
 expect parsed(`{"$from":"a"}`).fill(["7"]) == "7"
 
 test "a malformed placeholder is refused, and not passed on as data" {
-  text = each(`{"$from":1}`, `{"$from":null}`, `{"$from":"a","x":1}`, `[{"$from":{"$from":"a"}}]`)
+  text = each(
+    `{"$from":1}`,
+    `{"$from":null}`,
+    `{"$from":"a","x":1}`,
+    `[{"$from":{"$from":"a"}}]`,
+    `{"$from":"a","skip":"yes"}`,
+    `{"$from":"a","skip":1}`,
+  )
   expect parsed(text) fails json.Error { .. }
 }
 
