@@ -70,6 +70,12 @@ pub fn FairQueue.remove(edit self, owner: K) {
   @lines.remove(owner)
 }
 
+// Drops those of an owner's items that `keep` turns down.
+pub fn FairQueue.retain(edit self, owner: K, keep: fn(T) -> Bool) {
+  @lines.at_to_edit(owner).retain(keep)
+  if @lines.at(owner).is_empty() { @remove(owner) }
+}
+
 test "owners take turns, and each one's items stay in order" {
   var queue: FairQueue<Int, Int> = FairQueue()
   for item in [11, 12, 13, 21, 31, 32, 41] { queue.push(item / 10, item) }
@@ -80,4 +86,15 @@ test "owners take turns, and each one's items stay in order" {
   while queue.pop() is some(item) { order.push(item) }
   expect order == [11, 31, 41, 12, 32, 13]
   expect queue.is_empty() and queue.lines.is_empty()
+}
+
+test "an owner that has some of its items dropped keeps its turn" {
+  var queue: FairQueue<Int, Int> = FairQueue()
+  for item in [11, 12, 13, 21, 31, 32] { queue.push(item / 10, item) }
+  for owner in 1..=2 { queue.retain(owner, item => item % 10 > 1) }
+  expect not queue.has(2)
+
+  var order = List<Int>()
+  while queue.pop() is some(item) { order.push(item) }
+  expect order == [12, 31, 13, 32] and queue.lines.is_empty()
 }

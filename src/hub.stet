@@ -135,6 +135,20 @@ pub fn Hub.close_batch(edit self, edit tx: Tx, id: BatchId) {
   }
 }
 
+// Fails some requests of a running batch as `timeout`, and drops those that no worker has taken.
+// The others keep their slots. A worker may have given one an outcome already, or may give it one
+// later, so the batch goes by the first that it gets.
+pub fn Hub.time_out(edit self, edit tx: Tx, id: BatchId, requests: Set<RequestId>) {
+  for method in @services.keys_where((_, service) => service.jobs.has(id)) {
+    @services.at_to_edit(method).jobs.retain(id, job => not requests.has(job.ticket.request))
+  }
+
+  late = Failure(:timeout, "no worker answered within the call's time limit")
+  for request in requests {
+    @deliver(edit tx, Ticket { batch: id, request }, :failure(late))
+  }
+}
+
 fn Hub.is_running(self, id: BatchId) -> Bool { @inboxes.has(id) }
 
 pub fn Hub.has_batches(self) -> Bool { not @inboxes.is_empty() }

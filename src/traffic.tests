@@ -138,7 +138,21 @@ fn World.close(edit self, caller: Int) {
   }
 }
 
-// The caller gets one outcome for each of its requests that has ended, and no other.
+// Some of a caller's requests run out of time, whatever has become of them.
+fn World.time_out(edit self, edit rng: Rng, caller: Int) {
+  var late = Set<Size>()
+  for request, edit one in @asked {
+    if one.caller != caller or rng.below(3) > 0 { continue }
+    late.add(request)
+    @callers[caller].due.push("{request} timeout")
+    if one.stage is :queued { one.stage = :ended }
+  }
+
+  id = @callers[caller].id
+  shared_state.change(Shared, (state, tx) => state.time_out(edit tx, id, late))
+}
+
+// The caller gets one outcome for each of its requests that has ended or timed out, and no other.
 fn World.collect(edit self, index: Int) {
   edit caller = @callers[index]
   id = caller.id
@@ -165,6 +179,7 @@ fn World.step(edit self, edit rng: Rng) {
     match rng.below(20) {
       0 => @close(caller)
       1..=9 => @submit(edit rng, caller)
+      10..=11 => @time_out(edit rng, caller)
       else => @collect(caller)
     }
   }
