@@ -36,6 +36,11 @@ pub fn Batch.new(take calls: List<Call>, quota: Quota = Quota {}) -> Batch {
 
 pub fn Batch.is_done(self) -> Bool { @due.is_empty() and @unanswered == 0 }
 
+// How long a request may be unanswered, if its call says.
+pub fn Batch.time_limit(self, id: RequestId) -> Duration? {
+  @board.calls[@board.requests[id].call].within
+}
+
 // Does all that can be done without another answer, and returns the requests that became ready.
 // That can take a second, so it calls `between_steps`, where a server lets other tasks run.
 // A request fails as `overloaded` if `has_room` says that there's no memory for its next step.
@@ -161,13 +166,17 @@ fn Batch.wake_waiters(edit self, id: RequestId) {
 }
 
 // Records what came of a request that `advance` returned. Call `advance` again afterward.
+// The first outcome stands, so nothing that a worker does can undo a timeout, or the other way
+// round.
 pub fn Batch.settle(edit self, id: RequestId, outcome: Outcome) {
   // The outcome goes to this request, and to no other.
   claim every other, before in old @board.requests {
     other == id or identical(@board.requests.get(other), some(before))
   }
 
-  claim match (outcome, @board.requests.get(id)?.state) {
+  spec is_first = (old @board).requests.get(id)?.state is some(:sent)
+  claim is_first or identical(self, old self)
+  claim not is_first or match (outcome, @board.requests.get(id)?.state) {
     (:failure(why), some(:failed(stored))) => stored == why
     (:answer(text), some(:answered(stored))) =>
       json.parse(text) returns doc and doc.tree() returns given and identical(stored, given)
@@ -175,6 +184,7 @@ pub fn Batch.settle(edit self, id: RequestId, outcome: Outcome) {
     else => false
   }
 
+  if @board.requests[id].state is :answered(_) | :failed(_) { return }
   match outcome {
     :answer(text) => @board.answer(id, text)
     :failure(why) => @board.give_up(id, why)

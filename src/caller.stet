@@ -3,6 +3,7 @@ import shared_state
 import tasks
 import server/listener
 import ./batch { Batch }
+import ./deadlines { Deadlines }
 import ./failure { Outcome }
 import ./hub { BatchId, Shared, batch_closed }
 import ./limits
@@ -83,15 +84,19 @@ fn reply_to(edit connection: listener.Connection, take batch: Batch) -> Text {
 }
 
 fn run(edit connection: listener.Connection, edit batch: Batch, timeout: Duration) {
-  var deadline = Clock.monotonic() + timeout
+  var deadlines = Deadlines(Clock.monotonic() + timeout)
   id = shared_state.change(Shared, (hub, _) => hub.open_batch())
   _open_batch = OpenBatch { id }
   loop {
-    pass_along(edit batch, id)
+    pass_along(edit batch, edit deadlines, id)
     if batch.is_done() { return }
-    if listener.is_draining() { deadline = min(deadline, Clock.monotonic() + shutdown_grace) }
-    time_left = deadline - Clock.monotonic()
-    if time_left <= 0s { return batch.time_out() }
+    if listener.is_draining() {
+      deadlines.batch = min(deadlines.batch, Clock.monotonic() + shutdown_grace)
+    }
+
+    now = Clock.monotonic()
+    if now >= deadlines.batch { return batch.time_out() }
+    time_left = max(deadlines.soonest() - now, 0s)
 
     // A caller that has closed its sending side may still be reading, so that doesn't end the
     // batch.
@@ -100,8 +105,9 @@ fn run(edit connection: listener.Connection, edit batch: Batch, timeout: Duratio
       min(time_left, shutdown_check_interval),
       () => shared_state.read(Shared, hub => hub.has_outcomes(id)),
     )
+    time_out_late_requests(edit deadlines, id)
     for settled in shared_state.change(Shared, (hub, _) => hub.take_outcomes(id)) {
-      let_others_run()
+      between_steps(edit deadlines, id)
       if has_room_for(settled.outcome) {
         batch.settle(settled.request, settled.outcome)
       } else {
@@ -117,11 +123,16 @@ fn has_room_for(outcome: Outcome) -> Bool {
   text.size > limits.max_value_size or memory.has_room_to_parse(text)
 }
 
-fn pass_along(edit batch: Batch, id: BatchId) {
+fn pass_along(edit batch: Batch, edit deadlines: Deadlines, id: BatchId) {
   loop {
-    requests = batch.advance(let_others_run, memory.has_room)
+    requests = batch.advance(() => between_steps(edit deadlines, id), memory.has_room)
     if requests.is_empty() { return }
     if memory.has_room(requests.sum(ready => ready.args.size)) {
+      for ready in requests {
+        limit = batch.time_limit(ready.request) else continue
+        deadlines.add(ready.request, Clock.monotonic() + limit)
+      }
+
       return shared_state.change(Shared, (hub, tx) => hub.submit(edit tx, id, requests))
     }
 
@@ -129,5 +140,17 @@ fn pass_along(edit batch: Batch, id: BatchId) {
   }
 }
 
-// If the task has been canceled, its next wait on the connection ends it.
-fn let_others_run() { _ = tasks.yield_now() }
+// However busy a batch is, other tasks get their turns, and its own requests time out on time.
+fn between_steps(edit deadlines: Deadlines, id: BatchId) {
+  _ = tasks.yield_now()  // If the task has been canceled, its next wait on the connection ends it.
+  time_out_late_requests(edit deadlines, id)
+}
+
+// The timeouts go through the hub, to take their places among the workers' answers.
+fn time_out_late_requests(edit deadlines: Deadlines, id: BatchId) {
+  if not deadlines.has_requests() { return }
+  late = deadlines.take_late(Clock.monotonic())
+  if not late.is_empty() {
+    shared_state.change(Shared, (hub, tx) => hub.time_out(edit tx, id, late))
+  }
+}

@@ -8,6 +8,7 @@ pub const max_value_size = 1 << 20    // of an answer, or of a request's filled 
 pub const max_batch_bytes = 16 << 20  // of a batch's arguments, and again of its answers
 pub const max_message_size = 500      // in a failure, which every request that it spoils repeats
 pub const max_causes = 10             // in an outcome's `without`
+pub const max_within_ms = 3_600_000
 
 pub const max_hello_size = 64 << 10
 pub const max_methods_per_worker = 256

@@ -739,9 +739,10 @@ fn ask_for_sum(totals_fields: Str, cover: Str, slots: Int = 16) -> MonotonicTime
 const ended = `{"call":"totals","at":[2],"kind":"timeout","message":"no worker answered in time"}`
 
 test "neither else nor skip covers a timeout that the batch's end causes" with scenarios {
-  is_shutdown = each(false, true)
+  (is_shutdown, limit) =
+    each((false, "null"), (false, "5000"), (false, "1000"), (true, "null"), (true, "5000"))
   with_flags(if is_shutdown { [] } else { ["--timeout=1s"] }, () => {
-    start = ask_for_sum("", `"skip":true,"else":0`)
+    start = ask_for_sum(",\"within\":{limit}", `"skip":true,"else":0`)
     send_at(start, "echo", echoes(await_lines("echo")))
     expect args_in(await_lines("totals", 3)) == ["231", "232", "233"]
     send_at(
@@ -753,5 +754,120 @@ test "neither else nor skip covers a timeout that the batch's end causes" with s
     expect await_lines("phone") == `{"answers":{"sum":{"spoiled":X}}}`.replace("X", ended)
     expect is_shutdown or start + 1s <= Clock.monotonic() < start + 1200ms
     expect receive("sum") == ""
+  })
+}
+
+fn too_late(at: Int) -> Text {
+  `{"call":"totals","at":[X],"kind":"timeout","message":"no worker answered within the call's time limit"}`.replace(
+    "X",
+    "{at}",
+  )
+}
+
+// The totals are kept and have 300 ms. Answers the districts after a second, and returns that
+// moment.
+fn start_timed_totals(slots: Int = 16) -> MonotonicTime {
+  ready_at = ask_for_sum(`,"keep":true,"within":300`, `"skip":true`, slots) + 1s
+  send_at(ready_at, "echo", echoes(await_lines("echo")))
+  ready_at
+}
+
+test "a batch goes on without a request that's late, whatever its worker does then" with scenarios {
+  last_line = each(`{"id":2,"ok":6}`, `{"id":2,"error":"no"}`, "nonsense", "")
+  with_relay(() => {
+    ready_at = start_timed_totals()
+    expect args_in(await_lines("totals", 3)) == ["231", "232", "233"]
+    send_at(ready_at + 100ms, "totals", [`{"id":1,"ok":5}`, `{"id":3,"ok":7}`].join("\n"))
+    expect args_in(await_lines("sum")) == ["[5,7]"]
+    expect ready_at + 300ms <= Clock.monotonic() <= ready_at + 500ms
+
+    if last_line == "" { close("totals") } else { _ = send("totals", last_line) }
+    expect send("sum", `{"id":1,"ok":12}`) == ""
+    expect receive("phone")
+      == `{"answers":{"totals":{"items":[{"ok":5},{"failed":T},{"ok":7}]},"sum":{"ok":12,"without":[T]}}}`.replace(
+        "T",
+        too_late(1),
+      )
+  })
+}
+
+test "a late request that no worker has taken is never sent, and one that's held keeps its slot"
+    with scenarios {
+  with_relay(() => {
+    _ = start_timed_totals(slots: 1)
+    expect args_in(await_lines("totals")) == ["231"]
+    expect args_in(await_lines("sum")) == ["[]"]
+    expect receive("totals") == ""
+    expect send("totals", `{"id":1,"ok":5}`) == ""
+
+    expect send("sum", `{"id":1,"ok":0}`) == ""
+    causes = List.filled_by(3, at => too_late(at))
+    expect receive("phone")
+      == `{"answers":{"totals":{"items":[X]},"sum":{"ok":0,"without":[Y]}}}`
+        .replace("X", causes.map(cause => "\{\"failed\":{cause}}").join(","))
+        .replace("Y", causes.join(","))
+
+    expect send("phone", single.replace(`"m"`, `"totals"`)) == ""
+    expect receive("totals") == `{"id":2,"method":"totals","args":null}`
+    expect send("totals", `{"id":2,"ok":1}`) == ""
+    expect receive("phone") == `{"answers":{"a":{"ok":1}}}`
+  })
+}
+
+test "a worker that holds a late request is stuck only from the end of its batch" with scenarios {
+  pair = batch_of([`{"name":"a","method":"m","within":100}`, `{"name":"b","method":"slow"}`])
+  with_flags(["--timeout=2s"], () => {
+    sign_in("worker", `["m"]`, slots: 1)
+    sign_in("slow", `["slow"]`)
+    start = Clock.monotonic()
+    send_at(start, "phone", pair)
+    expect args_in(receive("worker")) == ["null"]
+    send_at(start + 1500ms, "slow", `{"id":1,"ok":1}`)
+    expect_refusal_at(start + 3500ms)
+  })
+}
+
+test "when an answer races its time limit, the request has one outcome, and the batch agrees"
+    with scenarios {
+  timed = batch_of([
+    `{"name":"totals","method":"m","within":300,"keep":true}`,
+    `{"name":"sum","method":"echo","args":{"$from":"totals","else":0},"keep":true}`,
+  ])
+  replies = [
+    `{"answers":{"totals":{"ok":5},"sum":{"ok":5}}}`,
+    `{"answers":{"totals":{"failed":T},"sum":{"ok":0,"without":[T]}}}`.replace(
+      "T",
+      too_late(0).replace("[0]", "[]"),
+    ),
+  ]
+  with_relay(() => {
+    for method in ["m", "echo"] { sign_in(method, "[\"{method}\"]") }
+    start = Clock.monotonic()
+    simulate(only: [], () => {
+      send_at(start, "phone", timed)
+      send_at(start + 300ms, "m", `{"id":1,"ok":5}`)
+      echo_backward("echo")
+    })
+
+    expect replies.has(receive("phone"))
+    expect not write_bytes("m", "", 1s).is_closed()
+  })
+}
+
+test "a batch with a bad else, skip or within is refused, and none of it runs" with scenarios {
+  field = each(
+    `"args":{"$from":"verified","else":[{"a":{"$from":"districts"}}]}`,
+    `"args":{"$from":"verified","skip":"yes"}`,
+    `"within":0`,
+    `"within":3600001`,
+    `"within":1.5`,
+    `"within":"300"`,
+  )
+  with_relay(() => {
+    sign_in("echo", `["echo"]`)
+    third = `{"name":"third","method":"echo",X}`.replace("X", field)
+    expect send("phone", batch_of([districts, verified, third]))
+      .starts_with(`{"refused":"\"calls[2].`)
+    expect receive("echo") == ""
   })
 }

@@ -252,6 +252,11 @@ fn History.random_outcome(edit self, edit rng: Rng, who: Str, shape: [Part]) -> 
     return :failure(Failure(kind, "a \"message\""))
   }
 
+  if @has_covers and choice == 6 {
+    @outcomes[who] = failed(who, :timeout)
+    return :failure(Failure(:timeout, "its own time ran out"))
+  }
+
   bad = [`[{"$from":"c0"}]`, `{"x":1,"x":2}`].get(choice - 4)
   answer: Text = bad else sketch.random_answer(edit rng, shape)
   if answer.size > @quota.value_size or @answer_bytes + answer.size > @quota.bytes {
@@ -290,7 +295,7 @@ fn compare(seed: u64, has_covers: Bool = false) -> Text {
   may_time_out = rng.below(5) == 0
 
   var real = Batch(plan.parse(line), history.quota)
-  var sent = Map<Text, Text>(), unanswered = List<Size>()
+  var sent = Map<Text, Text>(), unanswered = List<Size>(), settled = List<Size>()
   loop {
     for ready in real.advance() {
       who = label_of(real, ready.request)
@@ -330,6 +335,15 @@ fn compare(seed: u64, has_covers: Bool = false) -> Text {
       id = unanswered.swap_remove(rng.below(unanswered.size))
       shape = sketches[real.board.requests[id].call].shape
       real.settle(id, history.random_outcome(edit rng, label_of(real, id), shape))
+      settled.push(id)
+    }
+
+    // A second outcome changes nothing. One of the two would be the timeout of a `within`.
+    if has_covers and rng.choice(settled) is some(id) {
+      real.settle(
+        id,
+        if rng.below(2) == 0 { :answer("[1,2]") } else { :failure(Failure(:timeout, "late")) },
+      )
     }
   }
 

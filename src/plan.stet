@@ -8,8 +8,14 @@ import ./template { Template }
 
 // A call with `each` is made once for every item that the path's stars range over.
 // Nothing covers the failure of that item.
-pub data Call { name: Text, method: Text, each: Pointer?, args: Template, is_kept: Bool }
-  where each is none or each is some(item) and item.cover == Cover {}
+pub data Call {
+  name: Text,
+  method: Text,
+  each: Pointer?,
+  args: Template,
+  is_kept: Bool,
+  within: Duration?,
+} where each is none or each is some(item) and item.cover == Cover {}
 
 // How many levels of lists the call fans out over.
 pub fn Call.depth(self) -> Size { @each?.star_count() else 0 }
@@ -89,13 +95,14 @@ fn parse_call(node: json.Node, earlier: Map<Text, Size>) -> Call {
     is_written_at(result, node.document_text(), node.offset(), node.depth_left())
   }
 
-  node.deny_unknown_names(["name", "method", "each", "args", "keep"])
+  node.deny_unknown_names(["name", "method", "each", "args", "keep", "within"])
   call = Call {
     name: node.at("name").decode<Name>(),
     method: node.at("method").decode<Name>(),
     each: parse_each(node.at("each"), earlier),
     args: template.parse(node.at("args"), earlier),
     is_kept: node.at("keep").opt_bool() else false,
+    within: parse_within(node.at("within")),
   }
 
   depth = call.depth()
@@ -111,4 +118,9 @@ fn parse_each(node: json.Node, earlier: Map<Text, Size>) -> Pointer? {
   items = pointer.parse(node, earlier)
   if items.steps.last() is not some(:star(_)) { fail node.error("must end with /*") }
   items
+}
+
+fn parse_within(node: json.Node) -> Duration? {
+  if not node.has_value() { return none }
+  Duration.from_ms(node.decimal(1, limits.max_within_ms, places: 0))
 }

@@ -41,3 +41,16 @@ test "a batch may have 10,000 calls and no more" {
   expect refusal(calls[1..].join(",")) == "accepted"
   expect refusal(calls.join(",")) == `"calls": has over 10000 calls`
 }
+
+test "a time limit is a whole number of milliseconds, up to an hour" {
+  cases: List<(Text, Duration?)> = [
+    ("null", none),
+    ("1", 1ms),
+    ("3e2", 300ms),
+    ("300.0", 300ms),
+    ("3600000", 1h),
+  ]
+  (written, limit) = each(cases)
+  expect parse(`{"calls":[{"name":"a","method":"m","within":X}]}`.replace("X", written))[0].within
+    == limit
+}
