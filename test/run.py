@@ -58,8 +58,8 @@ def call(name, method, args=None, **more):
     return {"name": name, "method": method, "args": args, **more}
 
 
-def at(path):
-    return {"$from": path}
+def at(path, **cover):
+    return {"$from": path, **cover}
 
 
 def ask(*calls):
@@ -97,6 +97,68 @@ def test_most_spoiled():
     )
     cause = {"call": "a", "at": [], "kind": "worker_error", "message": "e" * 500}
     assert answers == {"b": {"items": [{"spoiled": cause}] * 9997}}
+
+
+def test_most_skipped():
+    answers = ask(
+        call("list", "range", 9000),
+        call("bad", "fail", 1, each="list/*"),
+        call("few", "range", 75),
+        call("b", "size", [at("bad", skip=True)] * 35000, each="few/*", keep=True),
+    )
+    causes = [{"call": "bad", "at": [i], "kind": "worker_error", "message": "e"} for i in range(10)]
+    assert answers == {"b": {"items": [{"ok": 35000, "without": causes, "more": True}] * 75}}
+
+
+# Each of 9,985 items repeats ten causes, which makes a reply of 56 MB.
+MOST_LEFT_OUT = [
+    call("ten", "echo", [500] * 10),
+    call("bad", "fail", at("ten/*"), each="ten/*"),
+    call("list", "range", 9985),
+    call("b", "size", at("bad", skip=True), each="list/*", keep=True),
+]
+
+
+def test_most_left_out():
+    cause = {"call": "bad", "kind": "worker_error", "message": "e" * 500}
+    item = {"ok": 0, "without": [{**cause, "at": [i]} for i in range(10)]}
+    assert ask(*MOST_LEFT_OUT) == {"b": {"items": [item] * 9985}}
+
+
+def test_largest_stand_in():
+    rest = [call("a", "fail", 1), call("list", "range", 20)]
+    large = at("a", **{"else": "x" * 1000000})
+    items = ask(*rest, call("b", "size", large, each="list/*", keep=True))["b"]["items"]
+    assert [item["ok"] for item in items[:16]] == [1000000] * 16
+    assert {item["failed"]["kind"] for item in items[16:]} == {"too_large"}
+
+
+def test_most_time_limits():
+    worker, start = sign_in(["hung"], 1), time.monotonic()
+    calls = [call(f"c{i}", "hung", i, within=1 + i // 10, keep=True) for i in range(10000)]
+    answers = ask(*calls)
+    assert time.monotonic() - start >= 1
+    assert [answer["failed"]["kind"] for answer in answers.values()] == ["timeout"] * 10000
+
+    # It was sent one of them, and is next sent a later batch's request.
+    worker.send({"id": worker.receive()["id"], "ok": None})
+    later = Peer()
+    later.send({"calls": [call("a", "hung", "next")]})
+    assert worker.receive()["args"] == "next"
+    worker.socket.shutdown(socket.SHUT_WR)
+    assert later.receive() == {"answers": {}}
+
+
+def test_time_limit_passes_while_its_batch_is_busy():
+    worker, caller = sign_in(["late", "list"], 2), Peer()
+    busy = call("busy", "size", [at("list/0")] * 45000, each="list/*")
+    timed = call("timed", "late", within=50, keep=True)
+    caller.send({"calls": [timed, call("list", "list"), busy]})
+    ids = {request["method"]: request["id"] for request in [worker.receive(), worker.receive()]}
+    worker.send({"id": ids["list"], "ok": [0] * 45})
+    time.sleep(0.25)
+    worker.send({"id": ids["late"], "ok": 1})
+    assert caller.receive()["answers"]["timed"]["failed"]["kind"] == "timeout"
 
 
 def test_largest_values():
