@@ -76,11 +76,12 @@ fn read_line(edit connection: listener.Connection) -> List<u8>? {
 
 // This takes the batch, so that a caller that reads slowly doesn't keep its answers in memory too.
 fn reply_to(edit connection: listener.Connection, take batch: Batch) -> Text {
-  connection.reserve_memory(reply.memory_needed(batch.board)) catch :full {
+  size = reply.max_size(batch.board, let_others_run)
+  connection.reserve_memory(size * reply.memory_per_byte) catch :full {
     return reply.overloaded_line(batch.board.calls)
   }
 
-  reply.line(batch.board)
+  reply.line(batch.board, size, let_others_run)
 }
 
 fn run(edit connection: listener.Connection, edit batch: Batch, timeout: Duration) {
@@ -142,7 +143,7 @@ fn pass_along(edit batch: Batch, edit deadlines: Deadlines, id: BatchId) {
 
 // However busy a batch is, other tasks get their turns, and its own requests time out on time.
 fn between_steps(edit deadlines: Deadlines, id: BatchId) {
-  _ = tasks.yield_now()  // If the task has been canceled, its next wait on the connection ends it.
+  let_others_run()
   time_out_late_requests(edit deadlines, id)
 }
 
@@ -154,3 +155,6 @@ fn time_out_late_requests(edit deadlines: Deadlines, id: BatchId) {
     shared_state.change(Shared, (hub, tx) => hub.time_out(edit tx, id, late))
   }
 }
+
+// If the task has been canceled, its next wait on the connection ends it.
+fn let_others_run() { _ = tasks.yield_now() }

@@ -361,7 +361,7 @@ fn compare(seed: u64, has_covers: Bool = false) -> Text {
 // The relay asks for room to build this reply, and for no more than a little extra per outcome.
 fn expect_fair_estimate(real: Batch, written: Str) {
   outcomes = [`{"ok":`, `{"items":`, `{"failed":`, `{"spoiled":`].sum(start => written.count(start))
-  expect written.size <= reply.memory_needed(real.board) / 4 <= written.size + 20 * (outcomes + 1)
+  expect written.size <= reply.max_size(real.board) <= written.size + 20 * (outcomes + 1)
 }
 
 test "whatever order workers answer in, a batch sends and replies as the model does" {

@@ -1,5 +1,6 @@
 // Writes the line that a caller gets when its batch is done.
 import json
+import ./batch
 import ./board { Board }
 import ./failure { Failure }
 import ./limits
@@ -9,10 +10,24 @@ import ./request { RequestId }
 // The most that's written around one outcome, or around all of them.
 const wrapping_size = 16
 
-pub fn line(board: Board) -> Text {
+// The reply is held once, and the answer that's being added to it up to three times more.
+pub const memory_per_byte = 4
+
+// Repeated causes can make this hundreds of megabytes, so it calls `between_steps`, where a server
+// lets other tasks run. It first takes `capacity` bytes, so that they can't use that room.
+pub fn line(board: Board, capacity: Size = 0, between_steps: fn() = batch.carry_on) -> Text {
   claim result.bytes == reply_of(board)
 
-  line_of(board.calls, call => outcome(board, call))
+  var out = `{"answers":{`
+  out.reserve(capacity)
+  for at, call in kept(board.calls) {
+    if at > 0 { out.add(",") }
+    out.add("{json.quote(board.calls[call].name)}:")
+    add_outcome(edit out, board, call, between_steps)
+  }
+
+  out.add("}}\n")
+  out
 }
 
 // The reply as README.md describes it. It has the outcome of each kept call, and nothing else.
@@ -74,17 +89,20 @@ spec fn cause_of(board: Board, id: Int) -> [u8] {
 
 // The reply to a batch whose own reply there's no memory for.
 pub fn overloaded_line(calls: [Call]) -> Text {
-  line_of(
-    calls,
-    call => "\{\"failed\":{written_cause(calls[call].name, [], failure.overloaded())}}",
-  )
+  members = kept(calls).map(call => {
+    name = calls[call].name
+    "{json.quote(name)}:\{\"failed\":{written_cause(name, [], failure.overloaded())}}"
+  })
+
+  "\{\"answers\":\{{members.join(",")}}}\n"
 }
 
-// The most that `line` needs, since it holds up to four copies of the text as it joins the parts.
-pub fn memory_needed(board: Board) -> Int {
+// The most that `line` writes.
+pub fn max_size(board: Board, between_steps: fn() = batch.carry_on) -> Size {
   var size = wrapping_size + kept(board.calls).sum(call => board.calls[call].name.size)
   for id, each in board.requests {
     if not board.calls[each.call].is_kept { continue }
+    between_steps()
     size += wrapping_size + match each.state {
       :answered(_) => each.answer_size + without(board, each.without).size
       :failed(_) => cause(board, id).size
@@ -94,12 +112,7 @@ pub fn memory_needed(board: Board) -> Int {
     }
   }
 
-  4 * size
-}
-
-fn line_of(calls: [Call], write_outcome: fn(Size) -> Text) -> Text {
-  members = kept(calls).map(call => "{json.quote(calls[call].name)}:{write_outcome(call)}")
-  "\{\"answers\":\{{members.join(",")}}}\n"
+  size
 }
 
 fn kept(calls: [Call]) -> List<Size> {
@@ -120,17 +133,26 @@ fn kept(calls: [Call]) -> List<Size> {
 }
 
 // allow(may-not-terminate): Fan-outs nest no deeper than a path has stars.
-fn outcome(board: Board, id: RequestId) -> Text {
-  claim result.bytes == outcome_of(board, id)
+fn add_outcome(edit out: Text, board: Board, id: RequestId, between_steps: fn()) {
+  claim out.bytes == old out.bytes + outcome_of(board, id)
 
-  match board.requests[id].state {
-    :answered(answer) => "\{\"ok\":{answer.json()}{without(board, board.requests[id].without)}}"
-    :failed(_) => "\{\"failed\":{cause(board, id)}}"
-    :spoiled(origin) => "\{\"spoiled\":{cause(board, origin)}}"
+  between_steps()
+  one = board.requests[id]
+  match one.state {
+    :answered(answer) => out.add("\{\"ok\":{answer.json()}{without(board, one.without)}}")
+    :failed(_) => out.add("\{\"failed\":{cause(board, id)}}")
+    :spoiled(origin) => out.add("\{\"spoiled\":{cause(board, origin)}}")
     :fanned(items, _, _) => {
-      outcomes = List.filled_by(items.count, index => outcome(board, items.first + index))
-      prove outcomes.map(text => text.bytes) == outcomes_of(board, items.first, items.count)
-      "\{\"items\":[{outcomes.join(",")}]{without(board, board.requests[id].without)}}"
+      out.add(`{"items":[`)
+      for index in 0..items.count {
+        invariant out.bytes
+          == old out.bytes + `{"items":[` + outcomes_of(board, items.first, index).join(",")
+
+        if index > 0 { out.add(",") }
+        add_outcome(edit out, board, items.first + index, between_steps)
+      }
+
+      out.add("]{without(board, one.without)}}")
     }
     :waiting | :sent => panic("the batch isn't done")
   }
