@@ -101,7 +101,7 @@ fn Batch.fill(edit self, id: RequestId, has_room: fn(Int) -> Bool) -> Text? {
   call = @board.calls[waiting.call]
   for at in (@inputs_seen.get(id) else 0)..call.dependency_count() {
     match request.input(@board.requests, call.dependency(at), waiting.position) {
-      :ready => {}
+      :ready(_) => {}
       :spoiled(_) | :missing => {
         @wake_waiters(id)
         return @board.fill(id)

@@ -153,7 +153,8 @@ pub fn Board.fill(edit self, id: RequestId) -> Text? {
 
   args = @calls[@requests[id].call].args
   position = @requests[id].position
-  if held_back(@requests, @calls[@requests[id].call], position) is some(state) {
+  var without = List<RequestId>()
+  if held_back(@requests, @calls[@requests[id].call], position, edit without) is some(state) {
     @requests[id].state = state
     return none
   }
@@ -179,17 +180,23 @@ pub fn Board.fill(edit self, id: RequestId) -> Text? {
     return none
   }
 
-  @requests[id].without = left_out(@requests, @calls[@requests[id].call], position)
+  @requests[id].without = without
   @requests[id].state = :sent
   args.fill(texts)
 }
 
-// Returns the state of a request that can't be sent, or none if it can.
-fn held_back(requests: [Request], call: Call, position: [Size]) -> State? {
+// Returns the state of a request that can't be sent, or none if it can. In that case, `without`
+// gets the failures that it goes on without.
+fn held_back(
+  requests: [Request],
+  call: Call,
+  position: [Size],
+  edit without: List<RequestId>,
+) -> State? {
   for at in 0..call.dependency_count() {
     path = call.dependency(at)
     match request.input(requests, path, position) {
-      :ready => {}
+      :ready(source) => request.add_left_out(edit without, requests, source, path.cover.skips)
       :waiting(_) => return :waiting
       :spoiled(origin) => return :spoiled(origin)
       :missing => return :failed(Failure(:missing, "there's nothing at {path.text}"))
@@ -197,16 +204,6 @@ fn held_back(requests: [Request], call: Call, position: [Size]) -> State? {
   }
 
   none
-}
-
-// The failures that a request which is being sent goes on without.
-fn left_out(requests: [Request], call: Call, position: [Size]) -> List<RequestId> {
-  var list = List<RequestId>()
-  for at in 0..call.dependency_count() {
-    request.add_left_out(edit list, requests, call.dependency(at), position)
-  }
-
-  list
 }
 
 fn Quota.size_failure(self, size: Int, batch_total: Int) -> Failure? {
@@ -356,7 +353,7 @@ fn gathered(requests: [Request], id: RequestId, items: Items) -> Gathered {
   var indexes = List<Size>(), without = copy requests[id].without
   for index in 0..items.count {
     if request.status(requests, items.first + index, skips: true) is :good { indexes.push(index) }
-    request.add_left_out_of(edit without, requests, items.first + index, skips: true)
+    request.add_left_out(edit without, requests, items.first + index, skips: true)
   }
 
   Gathered { indexes, without }

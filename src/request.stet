@@ -110,13 +110,17 @@ fn descend(value: json.Tree, steps: [Step], position: [Size]) -> read json.Tree?
 }
 
 // How things stand with something that a request needs.
-pub type Input = ready | waiting(on: RequestId) | spoiled(origin: RequestId) | missing
+pub type Input =
+  | ready(source: RequestId)
+  | waiting(on: RequestId)
+  | spoiled(origin: RequestId)
+  | missing
 
 // Looks at a path that the request at `position` depends on.
 pub fn input(requests: [Request], hole: Pointer, position: [Size]) -> Input {
   spec finding = meaning.finding(requests, hole, position)
   claim match result {
-    :ready => finding == :ready
+    :ready(_) => finding == :ready
     :waiting(id) => finding == :waiting(id)
     :spoiled(origin) => finding == :spoiled(origin)
     :missing => finding == :missing
@@ -125,12 +129,13 @@ pub fn input(requests: [Request], hole: Pointer, position: [Size]) -> Input {
   source = find_source(requests, hole.call, hole.steps, position) else return :missing
   match status(requests, source.id, hole.cover.skips) {
     :pending => :waiting(source.id)
-    :bad(origin) if hole.cover.stand_in is not none and can_cover(requests, origin) => :ready
+    :bad(origin) if hole.cover.stand_in is not none and can_cover(requests, origin) =>
+      :ready(source.id)
     :bad(origin) => :spoiled(origin)
     :good => {
-      :answered(answer) = requests[source.id].state else return :ready
+      :answered(answer) = requests[source.id].state else return :ready(source.id)
       rest = hole.steps[source.steps_taken..]
-      if descend(answer, rest, position) is none { :missing } else { :ready }
+      if descend(answer, rest, position) is none { :missing } else { :ready(source.id) }
     }
   }
 }
@@ -195,24 +200,8 @@ fn unless_over(max_size: Int, take text: Text) -> Text? {
   if text.size > max_size { none } else { text }
 }
 
-// Adds the failures that a path's value is made without to `list`. Its input has to be ready.
-pub fn add_left_out(
-  edit list: List<RequestId>,
-  requests: [Request],
-  hole: Pointer,
-  position: [Size],
-) {
-  source = find_source(requests, hole.call, hole.steps, position) else panic("there's no such item")
-  add_left_out_of(edit list, requests, source.id, hole.cover.skips)
-}
-
-// The same for the whole of a request's answer, or for going on without it.
-pub fn add_left_out_of(
-  edit list: List<RequestId>,
-  requests: [Request],
-  id: RequestId,
-  skips: Bool,
-) {
+// Adds to `list` the failures that a request's answer was made without, or its cause if it's bad.
+pub fn add_left_out(edit list: List<RequestId>, requests: [Request], id: RequestId, skips: Bool) {
   if status(requests, id, skips) is :bad(origin) {
     without.merge(edit list, [origin], requests)
   } else if requests[id].state is :fanned(_, _, :good(gathered)) {

@@ -34,7 +34,7 @@ test "a placeholder stands for the value at its path" {
     ("totals/*/votes", "12"),
     ("names", `["North","South"]`),
   )
-  expect input(sample(), path(text), [0]) == :ready
+  expect input(sample(), path(text), [0]) is :ready(_)
   expect value_at(sample(), path(text), [0], value.size) == value
   expect value_at(sample(), path(text), [0], value.size - 1) is none
 }
