@@ -174,9 +174,9 @@ pub fn Batch.settle(edit self, id: RequestId, outcome: Outcome) {
     other == id or identical(@board.requests.get(other), some(before))
   }
 
-  spec is_first = (old @board).requests.get(id)?.state is some(:sent)
-  claim is_first or identical(self, old self)
-  claim not is_first or match (outcome, @board.requests.get(id)?.state) {
+  spec has_outcome = (old @board).requests.get(id)?.state is some(:answered(_) | :failed(_))
+  claim if has_outcome { identical(self, old self) }
+  claim has_outcome or match (outcome, @board.requests.get(id)?.state) {
     (:failure(why), some(:failed(stored))) => stored == why
     (:answer(text), some(:answered(stored))) =>
       json.parse(text) returns doc and doc.tree() returns given and identical(stored, given)

@@ -4,6 +4,7 @@ import ./failure { Failure, Kind }
 import ./limits
 import ./meaning
 import ./plan { Call }
+import ./pointer { Cover }
 import ./request { Gathered, Input, Items, Request, RequestId, Rest, State }
 import ./template
 
@@ -29,6 +30,21 @@ pub type Board {
     }
   }
 
+  claim every fan in @requests {
+    if fan.state is :fanned(_, _, :bad(origin)) {
+      origin < @requests.size and @requests[origin].state is :failed(_)
+    }
+  }
+
+  // A fan-out that's used without `skip` has no item left out.
+  claim every fan in @requests {
+    if fan.state is :fanned(items, :good, rest) {
+      rest is :good(left)
+        and left.indexes.size == items.count
+        and every at, index in left.indexes { index == at }
+    }
+  }
+
   // A fan-out's items stay in their list's order.
   claim meaning.has_items_in_order(@requests)
 
@@ -51,6 +67,14 @@ pub type Board {
   claim every method {
     @requests.size >= (old @requests).size
       and every id, before in old @requests { may_become(before.state, @requests[id].state) }
+  }
+
+  // Nor is what it says that it was made without.
+  claim every method {
+    every id, before in old @requests {
+      before.state is :waiting
+        or @requests.get(id) is some(after) and after.without == before.without
+    }
   }
 
   claim every method { identical(@calls, old @calls) and @quota == old @quota }
@@ -109,7 +133,24 @@ pub fn Board.fill(edit self, id: RequestId) -> Text? {
 
   // No item is sent before the item that it ranges over has succeeded.
   claim if result is not none and each is some(item) {
-    meaning.finding(old @requests, item, place) is :ready
+    meaning.finding(old @requests, item, place) is :ready and item.cover == Cover {}
+  }
+
+  // It says that it was made without just the failures that its paths pass over or pass on.
+  claim if result is not none {
+    every origin in @requests[id].without {
+      any path in paths { meaning.is_left_out(old @requests, path, place, origin) }
+    }
+  }
+
+  claim if result is not none {
+    every path in paths {
+      every origin: Int {
+        if meaning.is_left_out(old @requests, path, place, origin) {
+          meaning.accounts_for(@requests[id].without, origin)
+        }
+      }
+    }
   }
 
   // What's sent has each placeholder's own value in its place.
@@ -243,6 +284,13 @@ pub fn Board.fan_out(edit self, id: RequestId) {
     }
   }
 
+  // It was made without whatever the outcome that gave it its list was.
+  claim if @requests[id].state is :fanned(_, _, _) and made.each is some(path) {
+    (old @requests).get(meaning.giver_of(old @requests, path, @requests[id].position))
+        is some(giver)
+      and @requests[id].without == giver.without
+  }
+
   // It adds its items, which are all waiting, and is charged for just those.
   claim every item in @requests[(old @requests).size..] { item.state is :waiting }
   claim if @requests[id].state is :fanned(items, _, _) {
@@ -298,21 +346,23 @@ fn Board.add_items(edit self, id: RequestId, count: Size) {
 pub fn Board.gather(edit self, id: RequestId) {
   claim changes_only(id, old @requests, @requests)
 
-  // A list is never used with an item missing, and only one of its own items can spoil it.
+  // Unless it's skipping, a list is never used with an item missing, and only one of its own items
+  // can spoil it.
+  spec was_pending = (old @requests)[id].state is :fanned(_, :pending, _)
   claim if @requests[id].state is :fanned(list, :good, _) {
     every item in list.first..list.first + list.count {
       meaning.standing(old @requests, item) is :ready
     }
   }
 
-  claim if @requests[id].state is :fanned(list, :bad(origin), _) {
+  claim if was_pending and @requests[id].state is :fanned(list, :bad(origin), _) {
     any item in list.first..list.first + list.count {
       meaning.standing(old @requests, item) == :spoiled(origin)
     }
   }
 
   // It never stays pending once its items allow better, and it names the first bad one.
-  claim if (old @requests)[id].state is :fanned(list, _, _) {
+  claim if (old @requests)[id].state is :fanned(list, :pending, _) {
     every item in list.first..=list.first + list.count {
       if every earlier in list.first..item { meaning.standing(old @requests, earlier) is :ready } {
         if item == list.first + list.count {
@@ -328,6 +378,26 @@ pub fn Board.gather(edit self, id: RequestId) {
     }
   }
 
+  // What's left is known once each item is good or skipped. Otherwise the first that's neither
+  // decides.
+  claim if @requests[id].state is :fanned(list, _, rest) {
+    (rest is :good(_))
+        == (every item in list.first..list.first + list.count { is_passed(old @requests, item) })
+      and every item in list.first..list.first + list.count {
+        if not is_passed(old @requests, item)
+            and every earlier in list.first..item { is_passed(old @requests, earlier) } {
+          match meaning.standing_for(old @requests, item, true) {
+            :spoiled(origin) => rest is :bad(named) and named == origin
+            else => rest is :pending
+          }
+        }
+      }
+  }
+
+  claim if @requests[id].state is :fanned(list, _, :good(left)) {
+    is_what_is_left(left, old @requests, id, list)
+  }
+
   :fanned(items, known, :pending) =
     @requests[id].state else panic("the request isn't waiting for items")
   whole = if known is :pending { status_of_all(@requests, items, skips: false) } else { known }
@@ -340,6 +410,36 @@ pub fn Board.gather(edit self, id: RequestId) {
   @requests[id].state = :fanned(items, whole, rest)
 }
 
+spec fn is_passed(requests: [Request], item: Int) -> Bool {
+  meaning.standing_for(requests, item, true) is :ready or meaning.is_skipped(requests, item)
+}
+
+// It has just the good items, in order, and says that it's without just what the fan-out and its
+// items pass on.
+spec fn is_what_is_left(left: Gathered, requests: [Request], id: Int, items: Items) -> Bool {
+  (every at, index in left.indexes {
+    index < items.count
+      and meaning.standing_for(requests, items.first + index, true) is :ready
+      and every earlier in left.indexes[..at] { earlier < index }
+  })
+    and (every index in 0..items.count {
+      if meaning.standing_for(requests, items.first + index, true) is :ready {
+        any each in left.indexes { each == index }
+      }
+    })
+    and (every origin in left.without { is_behind(requests, id, items, origin) })
+    and every origin: Int {
+      if is_behind(requests, id, items, origin) { meaning.accounts_for(left.without, origin) }
+    }
+}
+
+spec fn is_behind(requests: [Request], id: Int, items: Items, origin: Int) -> Bool {
+  requests.get(id) is some(fan) and (any each in fan.without { each == origin })
+    or any item in items.first..items.first + items.count {
+      meaning.passed_on(requests, item, true, origin)
+    }
+}
+
 fn status_of_all(requests: [Request], items: Items, skips: Bool) -> request.Status {
   for item in items.first..items.first + items.count {
     status = request.item_status(requests, item, skips)
@@ -350,6 +450,13 @@ fn status_of_all(requests: [Request], items: Items, skips: Bool) -> request.Stat
 }
 
 fn gathered(requests: [Request], id: RequestId, items: Items) -> Gathered {
+  claim is_what_is_left(result, requests, id, items)
+  claim if every item in items.first..items.first + items.count {
+    meaning.standing_for(requests, item, true) is :ready
+  } {
+    result.indexes.size == items.count and every at, index in result.indexes { index == at }
+  }
+
   var indexes = List<Size>(), without = copy requests[id].without
   for index in 0..items.count {
     if request.status(requests, items.first + index, skips: true) is :good { indexes.push(index) }

@@ -72,8 +72,56 @@ pub fn FairQueue.remove(edit self, owner: K) {
 
 // Drops those of an owner's items that `keep` turns down.
 pub fn FairQueue.retain(edit self, owner: K, keep: fn(T) -> Bool) {
-  @lines.at_to_edit(owner).retain(keep)
+  claim @has_only_thinned(old self, owner, (old self).count(owner))
+  claim every index: Size {
+    if @item(owner, index) is some(item) { keep(item) }
+  }
+
+  // The prover can't follow `Queue.retain`, which copies the line too.
+  line = copy @lines.at(owner)
+  @lines.put(owner, Queue())
+  for at in 0..line.size() {
+    invariant @has_only_thinned(old self, owner, at)
+    invariant every index: Size {
+      if @item(owner, index) is some(item) { keep(item) }
+    }
+
+    item = line.get(at) else panic("a queue has no gaps")
+    prove identical((old self).item(owner, at), some(item))
+    if keep(item) { @push(owner, item) }
+  }
+
   if @lines.at(owner).is_empty() { @remove(owner) }
+}
+
+// The owner's items were among its first `count`, in the same order, and no other's have changed.
+pub spec fn FairQueue.has_only_thinned(
+  self,
+  before: FairQueue<K, T>,
+  owner: K,
+  count: Int,
+) -> Bool {
+  (every other: K, index: Int {
+    other == owner or identical(@item(other, index), before.item(other, index))
+  })
+    and (every index: Size {
+      if @item(owner, index) is some(item) {
+        any was: Size {
+          was < count and identical(before.item(owner, was), some(item))
+        }
+      }
+    })
+    and every index: Size, later: Size {
+      if index < later
+          and @item(owner, index) is some(item)
+          and @item(owner, later) is some(later_item) {
+        any was: Size, was_later: Size {
+          was < was_later < count
+            and identical(before.item(owner, was), some(item))
+            and identical(before.item(owner, was_later), some(later_item))
+        }
+      }
+    }
 }
 
 test "owners take turns, and each one's items stay in order" {

@@ -139,8 +139,20 @@ pub fn Hub.close_batch(edit self, edit tx: Tx, id: BatchId) {
 // The others keep their slots. A worker may have given one an outcome already, or may give it one
 // later, so the batch goes by the first that it gets.
 pub fn Hub.time_out(edit self, edit tx: Tx, id: BatchId, requests: Set<RequestId>) {
+  claim keeps_other_inboxes(old @inboxes, @inboxes, id) and identical(@workers, old @workers)
+
+  claim keeps_other_lines(old @services, @services, id)
+
   for method in @services.keys_where((_, service) => service.jobs.has(id)) {
+    invariant if (old self).is_sound() {
+      has_sound_services(@services, @last_id) and only_dequeues(old @services, @services)
+    }
+
+    invariant keeps_other_lines(old @services, @services, id)
+
+    spec before = @services
     @services.at_to_edit(method).jobs.retain(id, job => not requests.has(job.ticket.request))
+    proof thinning_dequeues(before, @services, method, id)
   }
 
   late = Failure(:timeout, "no worker answered within the call's time limit")

@@ -159,6 +159,42 @@ proof fn dropping_dequeues(before: Services, after: Services) {
   claim only_dequeues(before, after)
 }
 
+spec fn keeps_other_lines(before: Services, after: Services, id: BatchId) -> Bool {
+  every method: Text, batch: BatchId, index: Size {
+    batch == id
+      or identical(queued(after, method, batch, index), queued(before, method, batch, index))
+  }
+}
+
+// Some jobs of one line have gone, and the rest have moved up.
+spec fn has_thinned(before: Services, after: Services, thinned: Str, id: BatchId) -> Bool {
+  (every method: Text, batch: BatchId, index: Size {
+    method == thinned and batch == id
+      or identical(queued(after, method, batch, index), queued(before, method, batch, index))
+  })
+    and (every index: Size {
+      if queued(after, thinned, id, index) is some(job) {
+        any was: Size { identical(queued(before, thinned, id, was), some(job)) }
+      }
+    })
+    and every index: Size, later: Size {
+      if index < later
+          and queued(after, thinned, id, index) is some(job)
+          and queued(after, thinned, id, later) is some(later_job) {
+        any was: Size, was_later: Size {
+          was < was_later
+            and identical(queued(before, thinned, id, was), some(job))
+            and identical(queued(before, thinned, id, was_later), some(later_job))
+        }
+      }
+    }
+}
+
+proof fn thinning_dequeues(before: Services, after: Services, method: Str, id: BatchId) {
+  require has_thinned(before, after, method, id)
+  claim only_dequeues(before, after)
+}
+
 // Just the first job of one line has gone.
 spec fn has_popped(before: Services, after: Services, popped: Str, ticket: Ticket) -> Bool {
   queued(before, popped, ticket.batch, 0)?.ticket == some(ticket)

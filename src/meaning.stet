@@ -44,6 +44,15 @@ pub spec fn end_of(requests: [Request], id: Int, steps: [Step], position: [Size]
   end_of(requests, items.first + index, steps[1..], position)
 }
 
+// The request whose outcome holds the end of a path.
+pub spec fn source_of(requests: [Request], id: Int, steps: [Step], position: [Size]) -> Int {
+  decreases steps.size
+
+  some(:fanned(items, _, _)) = requests.get(id)?.state else return id
+  step = steps.first() else return id
+  source_of(requests, items.first + picked(step, position), steps[1..], position)
+}
+
 // The paths that a call's requests depend on, in the order in which they give a cause.
 pub spec fn dependencies(call: Call) -> [Pointer] {
   if call.each is some(item) { [item] + call.args.holes } else { call.args.holes }
@@ -95,6 +104,37 @@ pub spec fn standing(requests: [Request], id: Int) -> Finding {
     :failed(_) => :spoiled(id)
     :spoiled(origin) | :fanned(_, :bad(origin), _) => :spoiled(origin)
   }
+}
+
+// Whether a placeholder that skips leaves this item out of its fan-out.
+pub spec fn is_skipped(requests: [Request], item: Int) -> Bool {
+  standing_for(requests, item, true) is :spoiled(origin) and is_coverable(requests, origin)
+}
+
+// What a request passes on to one that uses it, or that goes on without it.
+pub spec fn passed_on(requests: [Request], id: Int, skips: Bool, origin: Int) -> Bool {
+  one = requests.get(id) else return false
+  if standing_for(requests, id, skips) is :spoiled(cause) { return origin == cause }
+  if one.state is :fanned(_, _, :good(left)) {
+    return any each in left.without { each == origin }
+  }
+
+  any each in one.without { each == origin }
+}
+
+// Whether a path's value is made without this failure, once it's ready.
+pub spec fn is_left_out(requests: [Request], hole: Pointer, position: [Size], origin: Int) -> Bool {
+  passed_on(
+    requests,
+    source_of(requests, hole.call, hole.steps, position),
+    hole.cover.skips,
+    origin,
+  )
+}
+
+// A `without` has this failure, or has enough others that its reply says that there are more.
+pub spec fn accounts_for(without: [Size], origin: Int) -> Bool {
+  without.size > 10 or any each in without { each == origin }
 }
 
 // The JSON that a placeholder stands for, once it's ready.
@@ -165,6 +205,12 @@ pub spec fn range_of(requests: [Request], each: Pointer, position: [Size]) -> Ra
       else => :waiting(id)
     }
   }
+}
+
+// The request whose outcome gives that list.
+pub spec fn giver_of(requests: [Request], each: Pointer, position: [Size]) -> Int {
+  star = each.steps.find(:star(position.size)) else return -1
+  source_of(requests, each.call, each.steps[..star], position)
 }
 
 // Each item of a fan-out belongs to the same call, one level further in, and comes later in the

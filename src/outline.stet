@@ -38,7 +38,19 @@ pub spec fn has_members_left(
 }
 
 // No JSON has a zero byte of its own.
-spec fn gap(path: [u8]) -> [u8] { [0] + path + [0] }
+spec fn gap(path: [u8], stand_in: [u8], skips: Bool) -> [u8] {
+  [0] + path + [0] + stand_in + [0, if skips { 1 } else { 0 }]
+}
+
+// A placeholder's `else`, which is empty if it has none.
+pub spec fn stand_in_at(text: [u8], at: Int) -> [u8] {
+  value_at = json.first_member_offset(text, at, "else")
+  if value_at >= 0 { json.compact_text_at(text, value_at) } else { [] }
+}
+
+pub spec fn skips_at(text: [u8], at: Int) -> Bool {
+  json.bool_at(text, json.first_member_offset(text, at, "skip")) == some(true)
+}
 
 // Each piece, followed by its hole.
 pub spec fn of_pieces(pieces: [Text], holes: [Pointer]) -> [u8] {
@@ -46,7 +58,9 @@ pub spec fn of_pieces(pieces: [Text], holes: [Pointer]) -> [u8] {
 
   hole = holes.last() else return []
   piece = pieces.last() else return []
-  of_pieces(pieces[..pieces.size - 1], holes[..holes.size - 1]) + piece.bytes + gap(hole.text.bytes)
+  of_pieces(pieces[..pieces.size - 1], holes[..holes.size - 1])
+    + piece.bytes
+    + gap(hole.text.bytes, hole.cover.stand_in?.bytes else [], hole.cover.skips)
 }
 
 pub spec fn of_node(node: json.Node) -> [u8] {
@@ -58,7 +72,10 @@ pub spec fn of_value(text: [u8], at: Int, depth: Int) -> [u8] {
   decreases (depth + 1, 0)
 
   path_at = json.first_member_offset(text, at, "$from")
-  if path_at >= 0 { return gap(json.text_at(text, path_at) else []) }
+  if path_at >= 0 {
+    return gap(json.text_at(text, path_at) else [], stand_in_at(text, at), skips_at(text, at))
+  }
+
   if not (json.is_list_at(text, at) or json.is_object_at(text, at)) {
     return json.compact_text_at(text, at)
   }

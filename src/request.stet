@@ -75,6 +75,7 @@ pub fn find_source(requests: [Request], call: Size, steps: [Step], position: [Si
   spec end = meaning.end_of(requests, call, steps, position)
   claim if result is some(source) {
     source.steps_taken <= steps.size
+      and source.id == meaning.source_of(requests, call, steps, position)
       and identical(end, meaning.end_of(requests, source.id, steps[source.steps_taken..], position))
       and (source.steps_taken == steps.size
         or source.id < requests.size and requests[source.id].state is not :fanned(_, _, _))
@@ -86,6 +87,8 @@ pub fn find_source(requests: [Request], call: Size, steps: [Step], position: [Si
   for at, step in steps {
     // The steps that are left lead from this request to where the whole path ends.
     invariant identical(end, meaning.end_of(requests, id, steps[at..], position))
+    invariant meaning.source_of(requests, call, steps, position)
+      == meaning.source_of(requests, id, steps[at..], position)
 
     :fanned(items, _, _) = requests[id].state else return Source { id, steps_taken: at }
     index = try step.index(position)
@@ -120,7 +123,8 @@ pub type Input =
 pub fn input(requests: [Request], hole: Pointer, position: [Size]) -> Input {
   spec finding = meaning.finding(requests, hole, position)
   claim match result {
-    :ready(_) => finding == :ready
+    :ready(source) =>
+      finding == :ready and source == meaning.source_of(requests, hole.call, hole.steps, position)
     :waiting(id) => finding == :waiting(id)
     :spoiled(origin) => finding == :spoiled(origin)
     :missing => finding == :missing
@@ -202,6 +206,16 @@ fn unless_over(max_size: Int, take text: Text) -> Text? {
 
 // Adds to `list` the failures that a request's answer was made without, or its cause if it's bad.
 pub fn add_left_out(edit list: List<RequestId>, requests: [Request], id: RequestId, skips: Bool) {
+  claim every origin in list {
+    (old list).has(origin) or meaning.passed_on(requests, id, skips, origin)
+  }
+
+  claim every origin: Int {
+    if meaning.accounts_for(old list, origin) or meaning.passed_on(requests, id, skips, origin) {
+      meaning.accounts_for(list, origin)
+    }
+  }
+
   if status(requests, id, skips) is :bad(origin) {
     without.merge(edit list, [origin], requests)
   } else if requests[id].state is :fanned(_, _, :good(gathered)) {
@@ -224,7 +238,8 @@ pub type ListInput =
 pub fn list_input(requests: [Request], each: Pointer, position: [Size]) -> ListInput {
   spec range = meaning.range_of(requests, each, position)
   claim match result {
-    :ready(count, _) => range == :length(count)
+    :ready(count, giver) =>
+      range == :length(count) and giver == meaning.giver_of(requests, each, position)
     :waiting(id) => range == :waiting(id)
     :spoiled(origin) => range == :spoiled(origin)
     :missing => range == :missing

@@ -125,6 +125,12 @@ fn Cutter.cut_members(edit self, members: json.Members, earlier: Map<Text, Size>
 }
 
 fn parse_cover(placeholder: json.Node) -> Cover {
+  claim if succeeds and outline.is_covered(placeholder) and placeholder.is_parsed() {
+    (result.stand_in?.bytes else [])
+        == outline.stand_in_at(placeholder.document_text(), placeholder.offset())
+      and result.skips == outline.skips_at(placeholder.document_text(), placeholder.offset())
+  }
+
   Cover {
     stand_in: placeholder.get("else").map(value => parse_stand_in(value)),
     skips: placeholder.at("skip").opt_bool() else false,
@@ -132,6 +138,11 @@ fn parse_cover(placeholder: json.Node) -> Cover {
 }
 
 fn parse_stand_in(node: json.Node) -> Text {
+  // No stand-in can bring something that looks like a placeholder into a request.
+  claim if succeeds and outline.is_covered(node) {
+    node.tree() returns value and not holds_marker(value) and result.bytes == value.json_text()
+  }
+
   if has_marker(node.tree()) { fail node.error("has a member named $from") }
   var text = ""
   node.write_json(edit text)

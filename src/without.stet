@@ -8,6 +8,13 @@ const max_size = limits.max_causes + 1
 
 // Adds those of `origins` that `list` lacks, and keeps it in the order that a reply gives.
 pub fn merge(edit list: List<RequestId>, origins: [RequestId], requests: [Request]) {
+  // Nothing is made up, and nothing is dropped from a list that has room.
+  claim every origin in list { (old list).has(origin) or origins.has(origin) }
+  claim list.size > 10
+    or (every origin in old list { list.has(origin) })
+      and every origin in origins { list.has(origin) }
+  claim if (old list).size > 10 { list.size > 10 }
+
   for origin in origins {
     if list.has(origin) { continue }
     var at = list.size
