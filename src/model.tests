@@ -258,7 +258,8 @@ fn History.random_outcome(edit self, edit rng: Rng, who: Str, shape: [Part]) -> 
   }
 
   bad = [`[{"$from":"c0"}]`, `{"x":1,"x":2}`].get(choice - 4)
-  answer: Text = bad else sketch.random_answer(edit rng, shape)
+  is_long = @has_covers and who.ends_with("[]") and shape.size <= 3 and rng.below(2) == 0
+  answer: Text = bad else sketch.random_answer(edit rng, shape, is_long)
   if answer.size > @quota.value_size or @answer_bytes + answer.size > @quota.bytes {
     @outcomes[who] = failed(who, :too_large)
   } else {
@@ -386,6 +387,24 @@ test "the random batches meet each kind of failure, each limit and the deepest f
   ]
   for seed in 0..2000 {
     written = compare(u64(seed))
+    unseen.retain(sign => not written.contains(sign))
+    if unseen.is_empty() { break }
+  }
+
+  expect unseen == []
+}
+
+test "those that cover failures meet each way of saying what's left out" {
+  set_time_limit(120s)
+  var unseen: List<Text> = [
+    `{"items":[],"without":[`,
+    `}],"without":[`,
+    `,"more":true`,
+    `"its own time ran out"}]`,
+    `{"spoiled":{"call":"c1","at":[0],"kind":"timeout","message":"no worker answered in time"`,
+  ]
+  for seed in 0..2000 {
+    written = compare(u64(seed), has_covers: true)
     unseen.retain(sign => not written.contains(sign))
     if unseen.is_empty() { break }
   }

@@ -20,7 +20,8 @@ pub fn Route.stars(self) -> Int { @parts.count(part => part is :star) }
 // The shape of the whole answer, which has a list for each level of the fan-out.
 fn Sketch.whole_shape(self) -> List<Part> { List.filled(@each?.stars() else 0, Part.star) + @shape }
 
-pub fn random_answer(edit rng: Rng, shape: [Part]) -> Text {
+// A long list has enough items for over ten of them to fail.
+pub fn random_answer(edit rng: Rng, shape: [Part], is_long: Bool = false) -> Text {
   if shape.is_empty() or rng.below(40) == 0 { return "{rng.below(1000)}" }
   if shape[0] is :key(name) {
     other = one_of(edit rng, names)
@@ -30,7 +31,7 @@ pub fn random_answer(edit rng: Rng, shape: [Part]) -> Text {
 
   var items = List<Text>()
   size = if shape.size > 3 { 1 + rng.below(4) / 3 } else { one_of(edit rng, [0, 1, 2, 2, 2, 3]) }
-  for _ in 0..size { items.push(random_answer(edit rng, shape[1..])) }
+  for _ in 0..size + 30 * Int(is_long) { items.push(random_answer(edit rng, shape[1..])) }
   "[{items.join(",")}]"
 }
 
@@ -84,6 +85,12 @@ fn random_args(
 
     // Few paths would otherwise end at a fan-out.
     if has_covers and rng.below(3) == 0 { route.parts.truncate(rng.below(2)) }
+    if has_covers
+        and rng.below(3) == 0
+        and earlier.find_last_where(one => one.each is not none) is some(call) {
+      route = Route { call, parts: [] }
+    }
+
     if has_covers and rng.below(3) == 0 { route.stand_in = one_of(edit rng, literals) }
     route.skips = has_covers and rng.below(2) == 0
     return :hole(route)
