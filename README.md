@@ -14,14 +14,16 @@ In bash, build the relay and a demo worker, and start both:
     WORKER_TOKENS=demo:$WORKER_TOKEN tmp/relay --callers 127.0.0.1:7000 --workers 127.0.0.1:7001 &
     sleep 1; tmp/election --relay 127.0.0.1:7001 &
 
-[demo/page.json](demo/page.json) asks for a town's code, its districts, their totals and the winner:
+[demo/page.json](demo/page.json) asks for a town's code, its districts, their totals, the winner, and
+the leader among the districts that have reported:
 
     {"calls": [
       {"name": "town", "method": "town", "args": "Ashby"},
       {"name": "districts", "method": "districts", "args": {"$from": "town/code"}},
       {"name": "totals", "method": "totals", "each": "districts/*",
        "args": {"$from": "districts/*/id"}, "keep": true},
-      {"name": "winner", "method": "winner", "args": {"$from": "totals"}, "keep": true}
+      {"name": "winner", "method": "winner", "args": {"$from": "totals"}, "keep": true},
+      {"name": "leader", "method": "winner", "args": {"$from": "totals", "skip": true}, "keep": true}
     ]}
 
 Send it as one line, and then again for Brill, where one district is still counting:
@@ -34,12 +36,17 @@ The worker prints each request that it's sent. The replies, with line breaks add
 
     {"answers":{
       "totals":{"items":[{"ok":{"Lund":410,"Okafor":385}},{"ok":{"Lund":198,"Okafor":264}}]},
-      "winner":{"ok":"Okafor"}}}
+      "winner":{"ok":"Okafor"},
+      "leader":{"ok":"Okafor"}}}
 
     {"answers":{
       "totals":{"items":[{"ok":{"Lund":77,"Okafor":52}},
         {"failed":{"call":"totals","at":[1],"kind":"worker_error","message":"still counting"}}]},
-      "winner":{"spoiled":{"call":"totals","at":[1],"kind":"worker_error","message":"still counting"}}}}
+      "winner":{"spoiled":{"call":"totals","at":[1],"kind":"worker_error","message":"still counting"}},
+      "leader":{"ok":"Lund",
+        "without":[{"call":"totals","at":[1],"kind":"worker_error","message":"still counting"}]}}}
+
+So Brill has no winner yet, but Lund leads without its second district.
 
 `--timeout 30s` sets how long a batch may take, and how long a worker may be stuck. `WORKER_TOKENS` holds
 `name:token` pairs, separated by commas. Callers don't sign in, and there's no TLS, so keep the workers'
@@ -59,6 +66,7 @@ and the connection is closed.
 | `args` | Any JSON, or null if left out. `{"$from":"PATH"}` can stand for any value in it |
 | `each` | Optional: a path that ends in `/*`. The call is made once for each item |
 | `keep` | `true` to get the outcome back |
+| `within` | Optional: how long each of its requests may be unanswered, in whole milliseconds from 1 to 3,600,000 |
 
 A **path** is an earlier call's name, and then member names and list indexes, as in `totals/0/Lund`.
 In a member's name, write `~0` for `~`, `~1` for `/` and `~2` for `*`.
@@ -82,7 +90,7 @@ that failed first, the item's indexes in `at`, a `message`, and a `kind`:
 | `worker_error` | The worker answered with an error |
 | `no_worker` | No connected worker serves the method |
 | `worker_lost` | The worker disconnected, and may or may not have done the work |
-| `timeout` | The batch's time ran out. A worker may still do the work |
+| `timeout` | The call's `within` or the batch's time ran out. A worker may still do the work |
 | `bad_answer` | The answer is malformed, is nested too deeply, repeats a member or has one named `$from` |
 | `missing`, `not_a_list` | One of this call's paths doesn't fit the answer that it points into |
 | `too_large` | The request, its answer or the batch is over a limit |
@@ -99,6 +107,27 @@ Callers have no share of the relay, so one can crowd out the rest. There's room 
 connection for each 4 MiB of the memory limit, which `STET_MEMORY` sets: 32 at 128M, and 256 at 1G.
 Idle ones count, and the next gets `{"refused":"the relay is full"}`. A few large batches can also hold
 all of the memory, and others then get `overloaded`.
+
+### Carrying on after a failure
+
+A request is *bad* if it has failed or is spoiled. A placeholder can cover that, in either or both of
+two ways:
+
+| A placeholder's field | |
+|-|-|
+| `else` | Any JSON that has no member named `$from`, null included. The placeholder waits as usual, and where it would spoil its request, this stands in for it |
+| `skip` | If `true`, and the path ends at a fan-out, it waits for every item and leaves out the bad ones at every level, which may leave `[]`. An inner list that was never made is one item. If the path ends elsewhere, or the fan-out was never made, only `else` applies |
+
+Neither covers a path that doesn't fit, or the item that a request ranges over. Nor do they cover the
+timeouts of a batch that `--timeout` or a shutdown ends, since nothing is sent after that. So to go on
+without a worker that hangs, give its call a `within`. A request that's unanswered that long after it
+became ready fails as `timeout`, at most 200 ms late, and is never sent if no worker has taken it.
+
+An answer that rests on a stand-in or a skipped item, however indirectly, is
+`{"ok":VALUE,"without":[CAUSE,…]}`. That has the original cause of each failure that its request passed
+over, and the `without` of all that it used or ranged over. An `items` outcome has the `without` of the
+outcome that gave it its list. Each cause comes once, in the order of the calls and then by `at`. If
+there are over ten, the outcome has the first ten and `"more":true`. Workers never see any of this.
 
 ## Workers
 
@@ -134,18 +163,22 @@ network: the code that reads and writes connections, and joins a batch to the hu
 - Every path points into an earlier call. How its text is split into a call's name and steps is only
   tested.
 - A call's arguments are cut at every placeholder, at any depth, and are otherwise the JSON that the
-  caller wrote. Its `keep` and `each` are as written too. For a line that has half a surrogate pair or
-  nests over 100 deep, which the JSON library's claims leave out, this is only tested. So is reading a
-  call's name and method.
+  caller wrote. Its `keep` and `each`, and each placeholder's `else` and `skip`, are as written too, and
+  no stand-in has a member named `$from`. For a line that has half a surrogate pair or nests over 100
+  deep, which the JSON library's claims leave out, this is only tested. So is reading a call's name,
+  method and `within`.
 
 **Following a path**
 - A path reaches just the item and the value that its steps name. It waits for, or is spoiled by,
   only the request that it ends at.
+- A stand-in is used just where that request would have spoiled it, unless the failure is marked as the
+  batch's end. Marking it is only tested.
 - No answer that's stored has a member named `$from`, so none can bring a placeholder to a worker.
 
 **Moving a request on**
 - A request is released only when every placeholder has a value, and with each value in its place.
-  A fan-out's answers are written there in their list's order.
+  A fan-out's answers are written there in their list's order. Without `skip` it has them all, and
+  with `skip` just those that aren't bad.
 - An item is released only once the item that it ranges over has succeeded.
 - If a request is held back, the first of its paths that has no value, starting with `each`, decides
   whether it waits, is spoiled or fails.
@@ -156,13 +189,21 @@ network: the code that reads and writes connections, and joins a batch to the hu
 - Filling a request never takes more of the batch's quota than the largest allowed request would.
 - An outcome is recorded for the request that it's given for, and changes no other.
 - A fan-out has one item for each item of its list. As a whole it's complete once they all are, and
-  otherwise stands as the first one that isn't.
-- No request is released twice, and no outcome is replaced. The scheduler returns each released
-  request once, with its call's method. That it leaves the arguments alone, looks at each request as
-  soon as it can move, and comes to an end, is only tested.
+  otherwise stands as the first one that isn't. For `skip`, it's complete once they have all ended, and
+  only the batch's end can spoil it.
+- No request is released twice, and no outcome is replaced. So once a request has timed out, nothing
+  that its worker does changes that. The scheduler returns each released request once, with its call's
+  method. That it leaves the arguments alone, looks at each request as soon as it can move, and comes to
+  an end, is only tested.
 
-**The reply** has exactly the kept calls, with their items in order and each cause's call and position.
-The shorter one that's sent when there's no memory for it is only tested.
+**What's left out**
+- A request's `without` has only failures that it passed over, or that were passed on by what it used or
+  ranged over. It has all of those, or else enough for `more`. So it's empty just when there are none.
+- A fan-out has the `without` of the outcome that gave it its list, and passes that on with its items'.
+- That the causes come once each and in order, and that the ten are the first ten, is only tested.
+
+**The reply** has exactly the kept calls, with their items in order, their `without`, and each cause's
+call and position. The shorter one that's sent when there's no memory for it is only tested.
 
 **The hub**
 - A worker's answer goes to the batch and the request that it was assigned for, and to no other. It's
@@ -175,6 +216,8 @@ The shorter one that's sent when there's no memory for it is only tested.
   write is blocked, are only tested.
 - A worker is removed as stuck only if all its slots are held by requests whose batches have ended,
   and that fails no request as `worker_lost`. That a stuck worker is removed, and when, is only tested.
+- Timing out a batch's requests frees no worker's slot, and touches no other batch. That they're then
+  never sent, and that the batch's other requests stay, is only tested.
 - These take on trust that `shared_state` commits a change without altering it. They rule out wrong
   deliveries, and a hub that passed nothing along would meet them. So it's only tested that no request
   is lost or left waiting, that turns are fair, and that a lost worker's failures go to the right
@@ -185,10 +228,12 @@ are only tested too. Those checks go by estimates, so if one were far too low, t
 that connection with no reply.
 
 - src/model.tests compares 2,000 random batches with a separate model as their answers arrive. They
-  have up to 8 stars, nested placeholders, every kind of failure, timeouts and small quotas.
+  have up to 8 stars, nested placeholders, every kind of failure, timeouts and small quotas. Another
+  2,000 have stand-ins, skipping and late outcomes.
+- src/cover.tests tries examples of `else`, `skip` and `without`, with their answers in many orders.
 - src/traffic.tests drives the hub with random callers and workers, through real commits. It also
   checks that changing one caller's data changes nothing that the others are told.
-- src/main.tests runs the server on a simulated network, with lost, blocked and stuck workers, racing
+- src/main.tests runs the server on a simulated network, with lost, late, blocked and stuck workers, racing
   callers and random pools of workers.
 - test/run.py runs the built server at its largest sizes. test/overload.py and test/little_memory.py
   run it out of memory, at 512M and 48M, and test/stuck.py gives it workers that stop answering or
@@ -200,9 +245,11 @@ that connection with no reply.
 |-|-|
 | plan, template, pointer | Read a batch, its placeholders and their paths |
 | request, board, failure | What a path finds, and the rules for a request's next state |
+| without | The list of failures that an answer was made without |
 | batch, reply | Choose which request moves next, and write the reply |
 | hub, fair_queue | The shared state, which carries requests and outcomes between connections |
 | main, caller, worker, wire, limits | The listeners, their connections and the sizes that they allow |
+| deadlines | When a batch and its requests run out of time |
 | answer, id_finder | Read a worker's line, and find its id even if the rest is unusable |
 | memory | Whether the process has room for more |
 | meaning, outline, hub_terms | The terms of the claims on paths, on arguments and on the hub |

@@ -3,5 +3,6 @@
   {"name": "districts", "method": "districts", "args": {"$from": "town/code"}},
   {"name": "totals", "method": "totals", "each": "districts/*",
    "args": {"$from": "districts/*/id"}, "keep": true},
-  {"name": "winner", "method": "winner", "args": {"$from": "totals"}, "keep": true}
+  {"name": "winner", "method": "winner", "args": {"$from": "totals"}, "keep": true},
+  {"name": "leader", "method": "winner", "args": {"$from": "totals", "skip": true}, "keep": true}
 ]}
