@@ -1,4 +1,4 @@
-// Tests what a batch replies when its placeholders cover failures, in every order of answers.
+// Tests what a batch replies when its placeholders cover failures, whatever order answers come in.
 import json
 import ./batch { Batch, Ready }
 import ./failure { Failure, Outcome }

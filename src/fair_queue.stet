@@ -70,7 +70,7 @@ pub fn FairQueue.remove(edit self, owner: K) {
   @lines.remove(owner)
 }
 
-// Drops those of an owner's items that `keep` turns down.
+// Drops those of an owner's items that `keep` turns down. It has to have some.
 pub fn FairQueue.retain(edit self, owner: K, keep: fn(T) -> Bool) {
   claim @has_only_thinned(old self, owner, (old self).count(owner))
   claim every index: Size {

@@ -140,7 +140,6 @@ pub fn Hub.close_batch(edit self, edit tx: Tx, id: BatchId) {
 // later, so the batch goes by the first that it gets.
 pub fn Hub.time_out(edit self, edit tx: Tx, id: BatchId, requests: Set<RequestId>) {
   claim keeps_other_inboxes(old @inboxes, @inboxes, id) and identical(@workers, old @workers)
-
   claim keeps_other_lines(old @services, @services, id)
 
   for method in @services.keys_where((_, service) => service.jobs.has(id)) {
