@@ -122,5 +122,8 @@ fn parse_each(node: json.Node, earlier: Map<Text, Size>) -> Pointer? {
 
 fn parse_within(node: json.Node) -> Duration? {
   if not node.has_value() { return none }
+
+  // `decimal` would take a long number in quotes.
+  if node.value() is not :number(_) { fail node.error("must be a number") }
   Duration.from_ms(node.decimal(1, limits.max_within_ms, places: 0))
 }

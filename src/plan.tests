@@ -31,6 +31,7 @@ test "a refusal says where the mistake is" {
     (`"name":"b","each":"a/*/id"`, `"calls[1].each": must end with /*`),
     (`"name":"b","args":{"$from":"a/*"}`, `"calls[1].args": has a placeholder with more stars`),
     (`"name":"b","keep":"yes"`, `"calls[1].keep"`),
+    (`"name":"b","within":"300.0000000000000000"`, `"calls[1].within": must be a number`),
     (`"name":"b","kep":true`, `"calls[1].kep"`),
   )
   expect refusal("\{\"method\":\"m\",{fields}}").contains(reason)
