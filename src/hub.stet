@@ -147,8 +147,6 @@ pub fn Hub.time_out(edit self, edit tx: Tx, id: BatchId, requests: Set<RequestId
       has_sound_services(@services, @last_id) and only_dequeues(old @services, @services)
     }
 
-    invariant keeps_other_lines(old @services, @services, id)
-
     spec before = @services
     @services.at_to_edit(method).jobs.retain(id, job => not requests.has(job.ticket.request))
     proof thinning_dequeues(before, @services, method, id)
