@@ -165,6 +165,9 @@ pub spec fn answer_of(requests: [Request], id: Int) -> [u8] {
 pub spec fn answers_of(requests: [Request], first: Int, indexes: [Size], count: Int) -> [[u8]] {
   decreases (requests.size - first, count)
   claim result.size == max(count, 0) or count > indexes.size or first > requests.size
+  claim every at, answer in result {
+    at < indexes.size and answer == answer_of(requests, first + indexes[at])
+  }
 
   if count <= 0 or count > indexes.size or first > requests.size { return [] }
   answers_of(requests, first, indexes, count - 1)
