@@ -1,5 +1,11 @@
 # Notes
 
+## Open questions
+- Should equal requests with `reuse` time out together? The ticket on `reuse` doesn't mention `within`.
+  For now each has its own time limit, so one call's `within` never fails another call's request.
+- Should a late answer that's kept for `reuse` count toward the batch's 16 MiB? For now it counts only
+  when a request takes it, so until then nothing but the relay's memory limits such answers.
+
 ## Rules that must always hold
 1. No worker ever sees an unfilled placeholder.
 2. A failure spoils exactly the requests that depend on it with no `else` or `skip` to cover it. A
@@ -8,15 +14,21 @@
 3. Each spoiled request names the original cause.
 4. Answers from a list come back in that list's order.
 5. Only the answers that I asked to keep travel back, and only to me.
-6. Each request is passed along as soon as it's ready, and never twice.
+6. Each request is passed along as soon as it's ready, unless an equal one has been, and never twice.
+   Requests are *equal* if they're in one batch, both their calls have `reuse`, and they have the same
+   method and filled arguments, byte for byte.
 7. My batch gets its reply in one round trip, even if a worker hangs or disconnects.
 8. No item is sent before the item that it ranges over has succeeded.
-9. A ready request never waits while a worker that's reading has a free slot for it.
+9. A ready request never waits while a worker that's reading has a free slot for it, except for the
+   answer to an equal one.
 10. Disconnecting a stuck worker never fails a request as `worker_lost`.
 11. An answer that rests on a stand-in or a skipped item, however indirectly, always says so, and no
     other answer does.
 12. Once a request has timed out, nothing that its worker does changes its outcome.
 13. Nothing is sent after its batch has ended.
+14. Of the requests that are equal, workers are sent one at most.
+15. An answer is never reused by another batch, for other arguments, or by or from a call that doesn't
+    have `reuse`.
 
 ## Other rules
 - The member name `$from` is reserved, since a worker couldn't tell it from an unfilled placeholder.
@@ -28,9 +40,16 @@
   fan-out that's the first bad item's, and later items aren't waited for. What it replaces wasn't used,
   so that passes on no `without`, and nor does a skipped item.
 - A stand-in counts toward the limits on arguments only where it's used.
-- `within` may be written as `300.0` or `3e2`. It counts from when the request is offered to workers.
+- `within` may be written as `300.0` or `3e2`. It counts from when the request is offered to workers,
+  or begins to wait for an equal one.
 - If a request's `within` runs out just as its batch ends, it's the batch's end that times it out.
 - A request whose worker disconnects fails as `worker_lost`, and isn't tried again.
+- Equal requests that no worker has taken keep the first one's place in the queue, until they have all
+  timed out.
+- Equal requests take an answer in the order in which they became ready, so the last are the ones that
+  go over the batch's limit. Each is charged for a bad answer too, so those fail as `too_large`.
+- If there's no memory for an answer when it comes, its equal requests all fail as `overloaded`, even
+  later ones. Otherwise each needs room for a copy of its own.
 - Callers don't sign in, and any caller may call any method. A worker needs a token.
 - A worker leaves by closing its connection. It has no other way to say that it wants no more.
 - A request that's too large is still charged to its batch, and callers have no share of the relay.
