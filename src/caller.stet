@@ -151,9 +151,11 @@ fn between_steps(edit deadlines: Deadlines, id: BatchId) {
 fn time_out_late_requests(edit deadlines: Deadlines, id: BatchId) {
   if not deadlines.has_requests() { return }
   late = deadlines.take_late(Clock.monotonic())
-  if not late.is_empty() {
-    shared_state.change(Shared, (hub, tx) => hub.time_out(edit tx, id, late))
-  }
+  if late.is_empty() { return }
+  _ = shared_state.change(Shared, (hub, tx) => {
+    hub.time_out(edit tx, id, late)
+    hub.withdraw(id, late)
+  })
 }
 
 // If the task has been canceled, its next wait on the connection ends it.

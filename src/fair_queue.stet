@@ -70,8 +70,8 @@ pub fn FairQueue.remove(edit self, owner: K) {
   @lines.remove(owner)
 }
 
-// Drops those of an owner's items that `keep` turns down. It has to have some.
-pub fn FairQueue.retain(edit self, owner: K, keep: fn(T) -> Bool) {
+// Drops those of an owner's items that `keep` turns down, and returns them. It has to have some.
+pub fn FairQueue.retain(edit self, owner: K, keep: fn(T) -> Bool) -> List<T> {
   claim @has_only_thinned(old self, owner, (old self).count(owner))
   claim every index: Size {
     if @item(owner, index) is some(item) { keep(item) }
@@ -80,6 +80,7 @@ pub fn FairQueue.retain(edit self, owner: K, keep: fn(T) -> Bool) {
   // The prover can't follow `Queue.retain`, which copies the line too.
   line = copy @lines.at(owner)
   @lines.put(owner, Queue())
+  var dropped = List<T>()
   for at in 0..line.size() {
     invariant @has_only_thinned(old self, owner, at)
     invariant every index: Size {
@@ -88,10 +89,11 @@ pub fn FairQueue.retain(edit self, owner: K, keep: fn(T) -> Bool) {
 
     item = line.get(at) else panic("a queue has no gaps")
     prove identical((old self).item(owner, at), some(item))
-    if keep(item) { @push(owner, item) }
+    if keep(item) { @push(owner, item) } else { dropped.push(item) }
   }
 
   if @lines.at(owner).is_empty() { @remove(owner) }
+  dropped
 }
 
 // The owner's items were among its first `count`, in the same order, and no other's have changed.
@@ -139,7 +141,10 @@ test "owners take turns, and each one's items stay in order" {
 test "an owner that has some of its items dropped keeps its turn" {
   var queue: FairQueue<Int, Int> = FairQueue()
   for item in [11, 12, 13, 21, 31, 32] { queue.push(item / 10, item) }
-  for owner in 1..=2 { queue.retain(owner, item => item % 10 > 1) }
+  for owner in 1..=2 {
+    expect queue.retain(owner, item => item % 10 > 1) == [10 * owner + 1]
+  }
+
   expect not queue.has(2)
 
   var order = List<Int>()

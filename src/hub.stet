@@ -135,22 +135,33 @@ pub fn Hub.close_batch(edit self, edit tx: Tx, id: BatchId) {
   }
 }
 
-// Fails some requests of a running batch as `timeout`, and drops those that no worker has taken.
-// The others keep their slots. A worker may have given one an outcome already, or may give it one
-// later, so the batch goes by the first that it gets.
-pub fn Hub.time_out(edit self, edit tx: Tx, id: BatchId, requests: Set<RequestId>) {
-  claim keeps_other_inboxes(old @inboxes, @inboxes, id) and identical(@workers, old @workers)
+// Drops those of these requests that no worker has taken, and returns them. The others keep their
+// slots.
+pub fn Hub.withdraw(edit self, id: BatchId, requests: Set<RequestId>) -> List<RequestId> {
+  claim identical(@inboxes, old @inboxes) and identical(@workers, old @workers)
   claim keeps_other_lines(old @services, @services, id)
 
+  var withdrawn = List<RequestId>()
   for method in @services.keys_where((_, service) => service.jobs.has(id)) {
     invariant if (old self).is_sound() {
       has_sound_services(@services, @last_id) and only_dequeues(old @services, @services)
     }
 
     spec before = @services
-    @services.at_to_edit(method).jobs.retain(id, job => not requests.has(job.ticket.request))
+    dropped =
+      @services.at_to_edit(method).jobs.retain(id, job => not requests.has(job.ticket.request))
     proof thinning_dequeues(before, @services, method, id)
+    withdrawn.append(dropped.map(job => job.ticket.request))
   }
+
+  withdrawn
+}
+
+// Fails some requests of a running batch as `timeout`. A worker may have given one an outcome
+// already, or may give it one later, so the batch goes by the first that it gets.
+pub fn Hub.time_out(edit self, edit tx: Tx, id: BatchId, requests: Set<RequestId>) {
+  claim keeps_other_inboxes(old @inboxes, @inboxes, id) and identical(@workers, old @workers)
+  claim identical(@services, old @services)
 
   late = Failure(:timeout, "no worker answered within the call's time limit")
   for request in requests {

@@ -136,6 +136,7 @@ test "a request that times out is never given out, or else keeps its slot, and i
   expect hub.give(worker).size == 1
   other = hub.ask(["m"], "2")
   hub.time_out(edit tx, id, Set.of([0, 1]))
+  expect hub.withdraw(id, Set.of([0, 1])) == [1]
   expect hub.news(id) == ["0 timeout", "1 timeout"] and not hub.has_outcomes(other)
   expect not hub.has_work(worker) and hub.stuck_at(worker) is none
 

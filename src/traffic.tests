@@ -141,15 +141,30 @@ fn World.close(edit self, caller: Int) {
 // Some of a caller's requests run out of time, whatever has become of them.
 fn World.time_out(edit self, edit rng: Rng, caller: Int) {
   var late = Set<Size>()
-  for request, edit one in @asked {
+  for request, one in @asked {
     if one.caller != caller or rng.below(3) > 0 { continue }
     late.add(request)
     @callers[caller].due.push("{request} timeout")
-    if one.stage is :queued { one.stage = :ended }
   }
 
   id = @callers[caller].id
   shared_state.change(Shared, (state, tx) => state.time_out(edit tx, id, late))
+}
+
+// A caller takes back some requests, and is told just which of its own no worker had taken.
+fn World.withdraw(edit self, edit rng: Rng, caller: Int) {
+  var unwanted = Set<Size>(), untaken = List<Size>()
+  for request, edit one in @asked {
+    if rng.below(3) > 0 { continue }
+    unwanted.add(request)
+    if one.caller == caller and one.stage is :queued {
+      one.stage = :ended
+      untaken.push(request)
+    }
+  }
+
+  id = @callers[caller].id
+  expect shared_state.change(Shared, (state, _) => state.withdraw(id, unwanted)).sorted() == untaken
 }
 
 // The caller gets one outcome for each of its requests that has ended or timed out, and no other.
@@ -176,10 +191,11 @@ fn World.step(edit self, edit rng: Rng) {
       @callers.push(Caller { id: shared_state.change(Shared, (state, _) => state.open_batch()) })
     }
   } else if @callers[caller].is_open {
-    match rng.below(20) {
+    match rng.below(22) {
       0 => @close(caller)
       1..=9 => @submit(edit rng, caller)
       10..=11 => @time_out(edit rng, caller)
+      12..=13 => @withdraw(edit rng, caller)
       else => @collect(caller)
     }
   }
