@@ -10,6 +10,7 @@ import ./limits
 import ./memory
 import ./plan
 import ./reply
+import ./request { RequestId }
 import ./wire
 
 pub const options: listener.Options = listener.Options {
@@ -84,20 +85,25 @@ fn reply_to(edit connection: listener.Connection, take batch: Batch) -> Text {
   reply.line(batch.board, size, let_others_run)
 }
 
+// What a running batch keeps about the requests that it has passed along. It's apart from the
+// Batch, since requests time out while that's in the middle of a step.
+type Running { id: BatchId, deadlines: Deadlines }
+
 fn run(edit connection: listener.Connection, edit batch: Batch, timeout: Duration) {
-  var deadlines = Deadlines(Clock.monotonic() + timeout)
+  deadlines = Deadlines(Clock.monotonic() + timeout)
   id = shared_state.change(Shared, (hub, _) => hub.open_batch())
   _open_batch = OpenBatch { id }
+  var running = Running { id, deadlines }
   loop {
-    pass_along(edit batch, edit deadlines, id)
+    running.pass_along(edit batch)
     if batch.is_done() { return }
     if listener.is_draining() {
-      deadlines.batch = min(deadlines.batch, Clock.monotonic() + shutdown_grace)
+      running.deadlines.batch = min(running.deadlines.batch, Clock.monotonic() + shutdown_grace)
     }
 
     now = Clock.monotonic()
-    if now >= deadlines.batch { return batch.time_out() }
-    time_left = max(deadlines.soonest() - now, 0s)
+    if now >= running.deadlines.batch { return batch.time_out() }
+    time_left = max(running.deadlines.soonest() - now, 0s)
 
     // A caller that has closed its sending side may still be reading, so that doesn't end the
     // batch.
@@ -106,15 +112,19 @@ fn run(edit connection: listener.Connection, edit batch: Batch, timeout: Duratio
       min(time_left, shutdown_check_interval),
       () => shared_state.read(Shared, hub => hub.has_outcomes(id)),
     )
-    time_out_late_requests(edit deadlines, id)
+    running.time_out_late_requests()
     for settled in shared_state.change(Shared, (hub, _) => hub.take_outcomes(id)) {
-      between_steps(edit deadlines, id)
-      if has_room_for(settled.outcome) {
-        batch.settle(settled.request, settled.outcome)
-      } else {
-        batch.settle(settled.request, :failure(failure.overloaded()))
-      }
+      running.settle(edit batch, settled.request, settled.outcome)
     }
+  }
+}
+
+fn Running.settle(edit self, edit batch: Batch, request: RequestId, outcome: Outcome) {
+  @between_steps()
+  if has_room_for(outcome) {
+    batch.settle(request, outcome)
+  } else {
+    batch.settle(request, :failure(failure.overloaded()))
   }
 }
 
@@ -124,17 +134,17 @@ fn has_room_for(outcome: Outcome) -> Bool {
   text.size > limits.max_value_size or memory.has_room_to_parse(text)
 }
 
-fn pass_along(edit batch: Batch, edit deadlines: Deadlines, id: BatchId) {
+fn Running.pass_along(edit self, edit batch: Batch) {
   loop {
-    requests = batch.advance(() => between_steps(edit deadlines, id), memory.has_room)
+    requests = batch.advance(() => @between_steps(), memory.has_room)
     if requests.is_empty() { return }
     if memory.has_room(requests.sum(ready => ready.args.size)) {
       for ready in requests {
         limit = batch.time_limit(ready.request) else continue
-        deadlines.add(ready.request, Clock.monotonic() + limit)
+        @deadlines.add(ready.request, Clock.monotonic() + limit)
       }
 
-      return shared_state.change(Shared, (hub, tx) => hub.submit(edit tx, id, requests))
+      return shared_state.change(Shared, (hub, tx) => hub.submit(edit tx, @id, requests))
     }
 
     for ready in requests { batch.settle(ready.request, :failure(failure.overloaded())) }
@@ -142,19 +152,19 @@ fn pass_along(edit batch: Batch, edit deadlines: Deadlines, id: BatchId) {
 }
 
 // However busy a batch is, other tasks get their turns, and its own requests time out on time.
-fn between_steps(edit deadlines: Deadlines, id: BatchId) {
+fn Running.between_steps(edit self) {
   let_others_run()
-  time_out_late_requests(edit deadlines, id)
+  @time_out_late_requests()
 }
 
 // The timeouts go through the hub, to take their places among the workers' answers.
-fn time_out_late_requests(edit deadlines: Deadlines, id: BatchId) {
-  if not deadlines.has_requests() { return }
-  late = deadlines.take_late(Clock.monotonic())
+fn Running.time_out_late_requests(edit self) {
+  if not @deadlines.has_requests() { return }
+  late = @deadlines.take_late(Clock.monotonic())
   if late.is_empty() { return }
   _ = shared_state.change(Shared, (hub, tx) => {
-    hub.time_out(edit tx, id, late)
-    hub.withdraw(id, late)
+    hub.time_out(edit tx, @id, late)
+    hub.withdraw(@id, late)
   })
 }
 
