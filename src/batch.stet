@@ -16,7 +16,7 @@ const bytes_per_request = 512
 const bytes_to_fill = 4 * limits.max_value_size
 
 // A request that's ready for a worker. `args` is JSON text.
-pub data Ready { request: RequestId, method: Text, args: Text }
+pub data Ready { request: RequestId, method: Text, args: Text, reuses: Bool = false }
 
 pub type Batch {
   pub readonly board: Board,
@@ -61,7 +61,8 @@ pub fn Batch.advance(
       @fan_out(id, has_room)
     } else if @fill(id, has_room) is some(args) {
       @unanswered += 1
-      ready.push(Ready { request: id, method: @board.calls[call].method, args })
+      made = @board.calls[call]
+      ready.push(Ready { request: id, method: made.method, args, reuses: made.reuses })
     }
   }
 

@@ -486,14 +486,16 @@ pub fn Board.answer(edit self, id: RequestId, text: Str) {
           }
   }
 
-  if @quota.size_failure(text.size, @answer_bytes + text.size) is some(failure) {
-    return @give_up(id, failure)
-  }
-
+  if @answer_failure(text.size) is some(failure) { return @give_up(id, failure) }
   @answer_bytes += text.size
   value = parse_answer(text) catch failure { return @give_up(id, failure) }
   @requests[id].state = :answered(value)
   @requests[id].answer_size = text.size
+}
+
+// Returns why an answer of this size is too large, if it is. It then always will be.
+pub fn Board.answer_failure(self, size: Size) -> Failure? {
+  @quota.size_failure(size, @answer_bytes + size)
 }
 
 fn parse_answer(text: Str) -> json.Tree fails Failure {

@@ -2,15 +2,16 @@
 import shared_state
 import tasks
 import server/listener
-import ./batch { Batch }
+import ./batch { Batch, Ready }
 import ./deadlines { Deadlines }
 import ./failure { Outcome }
-import ./hub { BatchId, Shared, batch_closed }
+import ./hub { BatchId, Settled, Shared, batch_closed }
 import ./limits
 import ./memory
 import ./plan
 import ./reply
 import ./request { RequestId }
+import ./reuse { Reuse }
 import ./wire
 
 pub const options: listener.Options = listener.Options {
@@ -87,7 +88,7 @@ fn reply_to(edit connection: listener.Connection, take batch: Batch) -> Text {
 
 // What a running batch keeps about the requests that it has passed along. It's apart from the
 // Batch, since requests time out while that's in the middle of a step.
-type Running { id: BatchId, deadlines: Deadlines }
+type Running { id: BatchId, deadlines: Deadlines, reuse: Reuse = Reuse() }
 
 fn run(edit connection: listener.Connection, edit batch: Batch, timeout: Duration) {
   deadlines = Deadlines(Clock.monotonic() + timeout)
@@ -114,9 +115,31 @@ fn run(edit connection: listener.Connection, edit batch: Batch, timeout: Duratio
     )
     running.time_out_late_requests()
     for settled in shared_state.change(Shared, (hub, _) => hub.take_outcomes(id)) {
-      running.settle(edit batch, settled.request, settled.outcome)
+      running.receive(edit batch, settled.value)
     }
   }
+}
+
+fn Running.receive(edit self, edit batch: Batch, settled: Settled) {
+  if not @reuse.is_shared(settled.request, settled.outcome) {
+    return @settle(edit batch, settled.request, settled.outcome)
+  }
+
+  outcome = Frozen.of(to_keep(batch, settled.outcome))
+  for request in @reuse.end(settled.request, outcome) {
+    @settle(edit batch, request, outcome.value)
+  }
+}
+
+// A shared outcome is kept until its batch ends. So an answer that no request could take is kept as
+// its failure, or a batch could hold many times its quota.
+fn to_keep(batch: Batch, outcome: Outcome) -> Outcome {
+  if not has_room_for(outcome) { return :failure(failure.overloaded()) }
+  if outcome is :answer(text) and batch.board.answer_failure(text.size) is some(why) {
+    return :failure(why)
+  }
+
+  outcome
 }
 
 fn Running.settle(edit self, edit batch: Batch, request: RequestId, outcome: Outcome) {
@@ -138,17 +161,43 @@ fn Running.pass_along(edit self, edit batch: Batch) {
   loop {
     requests = batch.advance(() => @between_steps(), memory.has_room)
     if requests.is_empty() { return }
-    if memory.has_room(requests.sum(ready => ready.args.size)) {
-      for ready in requests {
-        limit = batch.time_limit(ready.request) else continue
-        @deadlines.add(ready.request, Clock.monotonic() + limit)
-      }
 
-      return shared_state.change(Shared, (hub, tx) => hub.submit(edit tx, @id, requests))
+    // The hub copies the arguments, and so does `reuse` if they may be asked again.
+    if memory.has_room(requests.sum(ready => ready.args.size * (1 + Int(ready.reuses)))) {
+      known = @submit(batch, requests)
+      if known.is_empty() { return }
+      for (request, outcome) in known { @settle(edit batch, request, outcome.value) }
+    } else {
+      for ready in requests { batch.settle(ready.request, :failure(failure.overloaded())) }
+    }
+  }
+}
+
+// Gives the hub the requests that workers have to be asked. Returns those that an equal one has an
+// outcome for already.
+fn Running.submit(
+  edit self,
+  batch: Batch,
+  take requests: List<Ready>,
+) -> List<(RequestId, Frozen<Outcome>)> {
+  var to_send = List<Ready>(), known = List<(RequestId, Frozen<Outcome>)>()
+  for ready in take requests {
+    request = ready.request
+    match @reuse.add(ready) {
+      :send => to_send.push(ready)
+      :wait => {}
+      :settle(outcome) => {
+        known.push((request, outcome))
+        continue
+      }
     }
 
-    for ready in requests { batch.settle(ready.request, :failure(failure.overloaded())) }
+    limit = batch.time_limit(request) else continue
+    @deadlines.add(request, Clock.monotonic() + limit)
   }
+
+  shared_state.change(Shared, (hub, tx) => hub.submit(edit tx, @id, to_send))
+  known
 }
 
 // However busy a batch is, other tasks get their turns, and its own requests time out on time.

@@ -15,6 +15,7 @@ pub data Call {
   args: Template,
   is_kept: Bool,
   within: Duration?,
+  reuses: Bool,
 } where each is none or each is some(item) and item.cover == Cover {}
 
 // How many levels of lists the call fans out over.
@@ -95,7 +96,7 @@ fn parse_call(node: json.Node, earlier: Map<Text, Size>) -> Call {
     is_written_at(result, node.document_text(), node.offset(), node.depth_left())
   }
 
-  node.deny_unknown_names(["name", "method", "each", "args", "keep", "within"])
+  node.deny_unknown_names(["name", "method", "each", "args", "keep", "within", "reuse"])
   call = Call {
     name: node.at("name").decode<Name>(),
     method: node.at("method").decode<Name>(),
@@ -103,6 +104,7 @@ fn parse_call(node: json.Node, earlier: Map<Text, Size>) -> Call {
     args: template.parse(node.at("args"), earlier),
     is_kept: node.at("keep").opt_bool() else false,
     within: parse_within(node.at("within")),
+    reuses: node.at("reuse").opt_bool() else false,
   }
 
   depth = call.depth()
