@@ -211,10 +211,13 @@ fn Running.time_out_late_requests(edit self) {
   if not @deadlines.has_requests() { return }
   late = @deadlines.take_late(Clock.monotonic())
   if late.is_empty() { return }
-  _ = shared_state.change(Shared, (hub, tx) => {
+  unwanted = @reuse.time_out(late)
+  withdrawn = shared_state.change(Shared, (hub, tx) => {
     hub.time_out(edit tx, @id, late)
-    hub.withdraw(@id, late)
+    hub.withdraw(@id, unwanted)
   })
+
+  for request in withdrawn { @reuse.withdraw(request) }
 }
 
 // If the task has been canceled, its next wait on the connection ends it.

@@ -26,6 +26,10 @@ pub fn Failure.new(kind: Kind, message: Str) -> Failure {
 // What came of a request that was passed along. An answer is JSON text.
 pub type Outcome = answer(Text) | failure(Failure)
 
+pub fn Outcome.has_failed_as(self, kind: Kind) -> Bool {
+  self is :failure(why) and why.kind == kind
+}
+
 pub fn overloaded() -> Failure { Failure(:overloaded, "the relay is short of memory") }
 
 // What an unanswered request fails with when `--timeout` or a shutdown ends its batch.

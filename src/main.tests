@@ -1096,3 +1096,90 @@ test "equal requests each say what they themselves were made without" with scena
       == `{"answers":{"a":{"ok":"red","without":[{"call":"bad","at":[],"kind":"worker_error","message":"unknown"}]},"b":{"ok":"red"}}}`
   })
 }
+
+// Signs in a worker for "party" whose one slot is held by another caller, as request 1.
+fn with_busy_party(scenario: fn()) {
+  with_relay(() => {
+    sign_in("echo", `["echo"]`)
+    sign_in("party", `["party"]`, slots: 1)
+    expect send("other", batch_of([`{"name":"a","method":"party"}`])) == ""
+    expect args_in(receive("party")) == ["null"]
+    scenario()
+  })
+}
+
+test "one of the equal requests times out alone, whether or not a worker has taken them"
+    with scenarios {
+  (early, late, outcomes) = each(
+    (`,"within":5000`, "", `timeout "red"`),
+    (`,"within":5000`, `,"within":20000`, `timeout "red"`),
+    ("", `,"within":300`, `"red" timeout`),
+  )
+  is_taken = each(true, false)
+  with_busy_party(() => {
+    start = Clock.monotonic()
+    send_at(start, "phone", early_and_late(early, late))
+    echo_backward("echo")
+    if not is_taken { wait_until(start + 10s) }
+    expect send("party", `{"id":1,"ok":0}`) == `{"id":2,"method":"party","args":1}`
+    wait(10s)
+    expect send("party", `{"id":2,"ok":"red"}`) == ""
+    expect gist(receive("phone")) == outcomes
+  })
+}
+
+test "once equal requests have all timed out, no worker is sent them" with scenarios {
+  page = parties_of("[1,1]", `,"reuse":true,"within":300`, [`{"name":"stay","method":"slow"}`])
+  with_busy_party(() => {
+    sign_in("slow", `["slow"]`)
+    expect send("phone", page) == ""
+    echo_backward("echo")
+    expect send("party", `{"id":1,"ok":0}`) == ""
+    echo_backward("slow")
+    expect receive("phone").count(`"kind":"timeout"`) == 2
+  })
+}
+
+test "a request that timed out unsent leaves a later equal one to be sent" with scenarios {
+  with_busy_party(() => {
+    expect send("phone", early_and_late(`,"within":300`)) == ""
+    expect send("party", `{"id":1,"ok":0}`) == ""
+    expect serve_parties() == ["1"] and gist(receive("phone")) == `timeout "red"`
+  })
+}
+
+test "a late answer goes to an equal request that's in time, which isn't sent" with scenarios {
+  is_ready_first = each(true, false)
+  with_parties(() => {
+    expect send("phone", early_and_late(`,"within":300`, `,"within":10000`)) == ""
+    expect args_in(receive("party")) == ["1"]
+    if is_ready_first { echo_backward("echo") }
+    expect send("party", `{"id":1,"ok":"red"}`) == ""
+    expect serve_parties().is_empty() and gist(receive("phone")) == `timeout "red"`
+  })
+}
+
+test "the batch's end times out all of the equal requests" with scenarios {
+  with_parties(() => {
+    expect send("phone", early_and_late()) == ""
+    echo_backward("echo")
+    expect gist(await_lines("phone")) == "timeout timeout" and args_in(receive("party")) == ["1"]
+  })
+}
+
+test "when a time limit races a free slot and an equal request, that one is answered"
+    with scenarios {
+  with_busy_party(() => {
+    start = Clock.monotonic()
+    send_at(start, "phone", early_and_late(`,"within":300`))
+    ready = echoes(await_lines("echo"))
+    wait_until(start + 300ms - each(0ms, 1ms))
+    simulate(only: [], () => {
+      (_, requests) = tasks.all(() => send("echo", ready), () => send("party", `{"id":1,"ok":0}`))
+      expect requests == `{"id":2,"method":"party","args":1}`
+    })
+
+    expect send("party", `{"id":2,"ok":"red"}`) == ""
+    expect gist(receive("phone")) == `timeout "red"`
+  })
+}
