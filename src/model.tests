@@ -230,7 +230,7 @@ fn place_of(cause: Str) -> List<Int> {
 }
 
 // The model doesn't word messages.
-fn without_messages(line: Str) -> Text {
+pub fn without_messages(line: Str) -> Text {
   parts = line.split_text(`,"message":"`).list()
   parts[0] + parts[1..].map(after_message).join("")
 }
@@ -287,12 +287,59 @@ fn label_of(real: Batch, id: Size) -> Text {
   label(real.board.requests[id].call, real.board.requests[id].position.map(index => Int(index)))
 }
 
+fn line_of(sketches: [Sketch]) -> Text {
+  calls = List.filled_by(sketches.size, index => sketches[index].written(index))
+  "\{\"calls\":[{calls.join(",")}]}"
+}
+
+fn reply_of(sketches: [Sketch], history: History) -> Text {
+  var kept = List<Text>()
+  for index, known in model_of(sketches, history).calls {
+    if sketches[index].keep { kept.push("\"c{index}\":{known.written()}") }
+  }
+
+  "\{\"answers\":\{{kept.join(",")}}}\n"
+}
+
+// A random batch with `reuse`, and what has to come of it. A question is a method, a space and the
+// arguments. `answers` has the worker's for each, or none for an error.
+pub data Script { line: Text, answers: Map<Text, Text?>, asked: List<Text>, reply: Text }
+
+pub fn script_with_reuse(edit rng: Rng) -> Script {
+  sketches = sketch.random_batch_with_reuse(edit rng)
+  var history = History { quota: Quota {}, has_covers: true }
+  var answers = Map<Text, Text?>(), asked = List<Text>(), reusable = Set<Text>()
+  loop {
+    sent = model_of(sketches, history).sent.filter((who, _) => not history.outcomes.has(who))
+    if sent.is_empty() { break }
+    for who, args in sent {
+      call = sketches[place_of(who)[0]]
+      question = "{call.method} {args}"
+      if not call.reuses or reusable.add(question) { asked.push(question) }
+      if not answers.has(question) {
+        answers[question] = if rng.below(8) > 0 {
+          some(sketch.random_answer(edit rng, call.shape))
+        } else {
+          none
+        }
+      }
+
+      history.outcomes[who] = if answers[question] is some(text) {
+        literal(text)
+      } else {
+        failed(who, :worker_error)
+      }
+    }
+  }
+
+  Script { line: line_of(sketches), answers, asked, reply: reply_of(sketches, history) }
+}
+
 // Runs one random batch beside the model, and returns the reply.
 fn compare(seed: u64, has_covers: Bool = false) -> Text {
   var rng = random.new(seed), history = History { quota: random_quota(edit rng), has_covers }
   sketches = sketch.random_batch(edit rng, has_covers)
-  calls = List.filled_by(sketches.size, index => sketches[index].written(index))
-  line = "\{\"calls\":[{calls.join(",")}]}"
+  line = line_of(sketches)
   may_time_out = rng.below(5) == 0
 
   var real = Batch(plan.parse(line), history.quota)
@@ -348,13 +395,8 @@ fn compare(seed: u64, has_covers: Bool = false) -> Text {
     }
   }
 
-  var kept = List<Text>()
-  for index, known in model_of(sketches, history).calls {
-    if sketches[index].keep { kept.push("\"c{index}\":{known.written()}") }
-  }
-
   written = reply.line(real.board)
-  expect without_messages(written) == "\{\"answers\":\{{kept.join(",")}}}\n"
+  expect without_messages(written) == reply_of(sketches, history)
   expect_fair_estimate(real, written)
   written
 }

@@ -8,7 +8,14 @@ pub type Args = hole(Route) | literal(Text) | list(List<Args>) | object(List<(Te
 
 // Call i is named "ci". Its answers mostly have the `shape`, in which a star is a list and a key is
 // an object with that member. Paths mostly follow it too, so that even long ones find something.
-pub data Sketch { each: Route?, args: Args, keep: Bool, shape: List<Part> }
+pub data Sketch {
+  method: Text,
+  each: Route?,
+  args: Args,
+  keep: Bool,
+  shape: List<Part>,
+  reuses: Bool = false,
+}
 
 const names: List<Text> = ["x", "id", "0", "1", "", "*", "a/b", "~1", "é\"\n", "x\"$from"]
 const literals: List<Text> = ["null", "true", "-1.50e3", `"$from"`, `"{\"$from\":\"c0\"}"`]
@@ -112,9 +119,23 @@ pub fn random_batch(edit rng: Rng, has_covers: Bool) -> List<Sketch> {
   for index in 0..2 + rng.below(5) {
     each = if index > 0 and rng.below(3) > 0 { some(random_each(edit rng, sketches)) } else { none }
     args = random_args(edit rng, sketches, each, 3, has_covers)
-    sketches.push(Sketch { each, args, keep: rng.below(3) > 0, shape: random_shape(edit rng) })
+    sketches.push(Sketch {
+      method: "m{index}",
+      each,
+      args,
+      keep: rng.below(3) > 0,
+      shape: random_shape(edit rng),
+    })
   }
 
+  sketches
+}
+
+// Most calls have `reuse`, and the last few repeat earlier ones, so that many requests are equal.
+pub fn random_batch_with_reuse(edit rng: Rng) -> List<Sketch> {
+  var sketches = random_batch(edit rng, has_covers: true)
+  for _ in 0..rng.below(4) { sketches.push(one_of(edit rng, sketches)) }
+  for edit one in sketches { one.reuses = rng.below(4) > 0 }
   sketches
 }
 
@@ -143,5 +164,6 @@ fn Args.written(self) -> Text {
 
 pub fn Sketch.written(self, index: Int) -> Text {
   (each, args) = (@each?.written() else "null", @args.written())
-  "\{\"name\":\"c{index}\",\"method\":\"m{index}\",\"each\":{each},\"args\":{args},\"keep\":{@keep}}"
+  reuse = if @reuses { `,"reuse":true` } else { "" }
+  "\{\"name\":\"c{index}\",\"method\":\"{@method}\",\"each\":{each},\"args\":{args},\"keep\":{@keep}{reuse}}"
 }
