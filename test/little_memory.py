@@ -51,25 +51,25 @@ def test_long_lines_when_memory_is_short():
     assert [holder.receive() for holder in holders] == [{"answers": {}}] * 2
 
 
-def random_batch(rng):
+def random_batch(rng, reuse):
     size = rng.choice([1000, 10000, 100000, 1000000])
     count = min(rng.choice([1, 4, 16]) * MIB // size, 3000)
     return [
         call("line", "size", "x" * rng.choice([0, size])),
         call("n", "range", count),
-        call("texts", "text", size, each="n/*"),
+        call("texts", "text", size, each="n/*", reuse=reuse),
         call("one", "text", rng.choice([size, 4 * size]), keep=True),
         call("whole", "size", at("texts"), keep=True),
-        call("sizes", "size", at("texts/*"), each="n/*"),
+        call("sizes", "size", at("texts/*"), each="n/*", reuse=reuse),
     ]
 
 
 def test_any_mix_of_large_batches_gets_replies():
     def play(seed):
         rng = random.Random(seed)
-        for _ in range(25):
+        for reuse in [False] * 25 + [True] * 25:
             caller = Peer()
-            caller.send({"calls": random_batch(rng)})
+            caller.send({"calls": random_batch(rng, reuse)})
             reply = caller.receive()
             if reply != {"refused": "the relay is short of memory"}:
                 assert list(reply.get("answers", [])) == ["one", "whole"], reply

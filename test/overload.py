@@ -4,7 +4,7 @@ import sys
 from concurrent.futures import ThreadPoolExecutor
 
 sys.dont_write_bytecode = True
-from run import MIB, Peer, ask, at, call, run_tests
+from run import MIB, Peer, ask, at, call, run_tests, sign_in
 
 
 def at_once(callers, *calls):
@@ -48,6 +48,26 @@ def test_large_replies():
     texts = call("texts", "text", 1000000, each="n/*", keep=True)
     items = items_of(at_once(30, call("n", "range", 16), texts), "texts")
     assert count_overloaded(items, {"ok": "x" * 1000000}) < len(items)
+
+
+def test_equal_requests_that_each_parse_their_answer():
+    lists = call("lists", "zeros", MIB // 2 - 10, each="n/*", reuse=True)
+    firsts = call("firsts", "echo", at("lists/*/0"), each="n/*", keep=True)
+    items = items_of(at_once(4, call("n", "range", 16), lists, firsts), "firsts")
+    assert 0 < count_overloaded(items, {"ok": 0}) < len(items) == 64
+
+
+def test_answers_over_the_quota_are_not_kept_for_reuse():
+    # The answers come to 400 MB, which is more than batches may use.
+    worker = sign_in(["large"], 4)
+    texts = call("texts", "large", at("n/*"), each="n/*", reuse=True, keep=True)
+    caller = Peer()
+    caller.send({"calls": [call("n", "range", 800), texts]})
+    for _ in range(800):
+        worker.send({"id": worker.receive()["id"], "ok": "x" * 499998})
+    items = caller.receive()["answers"]["texts"]["items"]
+    assert items[:33] == [{"ok": "x" * 499998}] * 33
+    assert {item["failed"]["kind"] for item in items[33:]} == {"too_large"}
 
 
 def test_batches_that_grow_when_parsed():

@@ -188,6 +188,67 @@ def test_most_bytes():
     assert {item["failed"]["kind"] for item in items[16:]} == {"too_large"}
 
 
+def ask_parties(leaders, answer, **more):
+    """Returns each leader's outcome, and what the one slot of the worker for parties was asked."""
+    worker, asked = sign_in(["party"], 1), []
+
+    def serve():
+        for line in worker.lines:
+            request = json.loads(line)
+            asked.append(request["args"])
+            worker.send({"id": request["id"], "ok": answer})
+
+    server = threading.Thread(target=serve)
+    server.start()
+    parties = call("parties", "party", at("leaders/*"), each="leaders/*", keep=True, **more)
+    items = ask(call("leaders", "echo", leaders), parties)["parties"]["items"]
+    worker.socket.shutdown(socket.SHUT_WR)
+    server.join()
+    return items, asked
+
+
+def test_most_equal_requests():
+    for count in [9000, 9998]:
+        assert ask_parties([1] * count, "red", reuse=True) == ([{"ok": "red"}] * count, [1])
+
+
+def test_each_equal_request_is_charged_for_its_answer():
+    answer = "x" * 999998
+    items, asked = ask_parties([1] * 20, answer, reuse=True)
+    assert asked == [1] and items[:16] == [{"ok": answer}] * 16
+    assert [item["failed"]["kind"] for item in items[16:]] == ["too_large"] * 4
+    assert ask_parties([1] * 20, answer) == (items, [1] * 20)
+
+    items, asked = ask_parties([1] * 9998, answer, reuse=True)
+    assert asked == [1] and sum("ok" in item for item in items) == 16
+
+
+def test_each_equal_request_is_charged_for_its_arguments():
+    sizes = call("b", "size", at("big"), each="list/*", keep=True)
+    rest = [call("big", "text", 1000000), call("list", "range", 9000)]
+    assert ask(*rest, {**sizes, "reuse": True}) == ask(*rest, sizes)
+
+
+def test_longest_chain_of_equal_requests():
+    chain = [call(f"c{i}", "echo", at(f"c{i - 1}"), reuse=True) for i in range(1, 9999)]
+    last = call("last", "echo", at("c9998"), reuse=True, keep=True)
+    assert ask(call("c0", "echo", 7), *chain, last) == {"last": {"ok": 7}}
+
+
+def test_most_time_limits_on_equal_requests():
+    worker, caller = sign_in(["shared"], 2), Peer()
+    calls = [call(f"c{i}", "shared", within=1 + i // 10, reuse=True) for i in range(9999)]
+    calls[-1]["keep"] = True
+    caller.send({"calls": [*calls, call("patient", "shared", reuse=True, keep=True)]})
+    request = worker.receive()
+    time.sleep(2)
+    worker.send({"id": request["id"], "ok": 1})
+    answers = caller.receive()["answers"]
+    assert answers["c9998"]["failed"]["kind"] == "timeout" and answers["patient"] == {"ok": 1}
+    worker.socket.shutdown(socket.SHUT_WR)
+    assert worker.lines.read() == b""
+
+
 def test_longest_line():
     for size, reply in [(MIB, {"answers": {}}), (MIB + 1, {"refused": "the line is too long"})]:
         caller = Peer()
