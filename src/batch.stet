@@ -69,7 +69,8 @@ pub fn Batch.advance(
   ready
 }
 
-// `ready` lists each request that has been sent since `before`, once, under its own call's method.
+// `ready` lists each request that has been sent since `before`, once, with its own call's method
+// and `reuse`.
 spec fn are_released(ready: [Ready], before: [Request], after: Board) -> Bool {
   before.size <= after.requests.size
     and (every at, one in ready {
@@ -77,6 +78,7 @@ spec fn are_released(ready: [Ready], before: [Request], after: Board) -> Bool {
         and after.requests[one.request].state is :sent
         and is_unsent(before, one.request)
         and one.method == after.calls[after.requests[one.request].call].method
+        and one.reuses == after.calls[after.requests[one.request].call].reuses
         and every earlier in ready[..at] { earlier.request != one.request }
     })
     and every id, each in after.requests {

@@ -77,6 +77,10 @@ pub fn FairQueue.retain(edit self, owner: K, keep: fn(T) -> Bool) -> List<T> {
     if @item(owner, index) is some(item) { keep(item) }
   }
 
+  claim every item in result {
+    not keep(item) and any was: Size { identical((old self).item(owner, was), some(item)) }
+  }
+
   // The prover can't follow `Queue.retain`, which copies the line too.
   line = copy @lines.at(owner)
   @lines.put(owner, Queue())

@@ -141,20 +141,57 @@ pub fn Hub.withdraw(edit self, id: BatchId, requests: Set<RequestId>) -> List<Re
   claim identical(@inboxes, old @inboxes) and identical(@workers, old @workers)
   claim keeps_other_lines(old @services, @services, id)
 
+  // Each one that it returns was still queued, and no longer is, so no worker ever gets it.
+  claim if (old self).is_sound() and queues_each_once(old @services) {
+    every request in result {
+      has_left(old @services, @services, Ticket { batch: id, request })
+    }
+  }
+
   var withdrawn = List<RequestId>()
   for method in @services.keys_where((_, service) => service.jobs.has(id)) {
     invariant if (old self).is_sound() {
       has_sound_services(@services, @last_id) and only_dequeues(old @services, @services)
     }
 
-    spec before = @services
-    dropped =
-      @services.at_to_edit(method).jobs.retain(id, job => not requests.has(job.ticket.request))
-    proof thinning_dequeues(before, @services, method, id)
-    withdrawn.append(dropped.map(job => job.ticket.request))
+    invariant if (old self).is_sound() and queues_each_once(old @services) {
+      every request in withdrawn {
+        has_left(old @services, @services, Ticket { batch: id, request })
+      }
+    }
+
+    withdrawn.append(@withdraw_from(method, id, requests))
   }
 
   withdrawn
+}
+
+fn Hub.withdraw_from(
+  edit self,
+  method: Str,
+  id: BatchId,
+  requests: Set<RequestId>,
+) -> List<RequestId> {
+  claim identical(self, Hub { ..old self, services: @services })
+  claim keeps_other_lines(old @services, @services, id)
+  claim if (old self).is_sound() and queues_each_once(old @services) {
+    every request in result {
+      has_left(old @services, @services, Ticket { batch: id, request })
+    }
+  }
+
+  dropped =
+    @services.at_to_edit(method).jobs.retain(id, job => not requests.has(job.ticket.request))
+  proof thinning_dequeues(old @services, @services, method, id)
+  prove every job in dropped {
+    if (old self).is_sound() and queues_each_once(old @services) {
+      job.ticket.batch == id and has_left(old @services, @services, job.ticket)
+    }
+  } by {
+    thinned_job_has_left(old @services, @services, method, job.ticket)
+  }
+
+  dropped.map(job => job.ticket.request)
 }
 
 // Fails some requests of a running batch as `timeout`. A worker may have given one an outcome

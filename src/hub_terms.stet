@@ -88,6 +88,10 @@ spec fn has_ticket(services: Services, ticket: Ticket) -> Bool {
   }
 }
 
+spec fn has_left(before: Services, after: Services, ticket: Ticket) -> Bool {
+  has_ticket(before, ticket) and not has_ticket(after, ticket)
+}
+
 spec fn queues_each_once(services: Services) -> Bool {
   opaque
   every batch: BatchId, method: Text, index: Size, other_method: Text, other_index: Size {
@@ -193,6 +197,19 @@ spec fn has_thinned(before: Services, after: Services, thinned: Str, id: BatchId
 proof fn thinning_dequeues(before: Services, after: Services, method: Str, id: BatchId) {
   require has_thinned(before, after, method, id)
   claim only_dequeues(before, after)
+}
+
+proof fn thinned_job_has_left(before: Services, after: Services, method: Str, ticket: Ticket) {
+  require queues_each_once(before), has_thinned(before, after, method, ticket.batch)
+  require any was: Size {
+    queued(before, method, ticket.batch, was)?.ticket == some(ticket)
+  }
+
+  require every index: Size {
+    queued(after, method, ticket.batch, index)?.ticket != some(ticket)
+  }
+
+  claim has_left(before, after, ticket)
 }
 
 // Just the first job of one line has gone.

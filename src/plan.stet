@@ -43,7 +43,7 @@ pub spec fn points_before(call: Call, index: Int) -> Bool {
 pub fn parse(line: [u8]) -> List<Call> {
   claim if succeeds { points_backward(result) }
 
-  // Each call has the arguments, the `keep` and the `each` that were written for it.
+  // Each call has the arguments, the `keep`, the `reuse` and the `each` that were written for it.
   spec text = json.without_bom(line)
   spec written =
     json.item_offsets(text, json.first_member_offset(text, json.top_value_offset(text), "calls"))
@@ -88,6 +88,8 @@ spec fn is_written_at(call: Call, text: [u8], at: Int, depth: Int) -> Bool {
       == outline.of_value(text, json.first_member_offset(text, at, "args"), depth - 1)
     and call.is_kept
       == (json.bool_at(text, json.first_member_offset(text, at, "keep")) == some(true))
+    and call.reuses
+      == (json.bool_at(text, json.first_member_offset(text, at, "reuse")) == some(true))
     and call.each?.text.bytes == json.text_at(text, json.first_member_offset(text, at, "each"))
 }
 

@@ -17,14 +17,77 @@ pub type Reuse {
   leaders: Map<Question, RequestId> = Map(),
   groups: Map<RequestId, Group> = Map(),  // by leader, and without those that no worker will see
   leader_of: Map<RequestId, RequestId> = Map(),
+  added: ProofOnly<List<Ready>> = proof_only([]),
+}
+  // No request leads for two questions.
+  claim every question: Question, other: Question {
+    if @leaders.get(question) is some(leader) {
+      @leader_of.has(leader) and (other == question or @leaders.get(other) != some(leader))
+    }
+  }
+
+  // A group has only requests that have `reuse`, and that ask its question.
+  claim every question, leader in @leaders {
+    has_asked(@added, leader, question)
+      and if @groups.get(leader) is some(:open(members, _)) {
+        every member in members { has_asked(@added, member, question) }
+      }
+  }
+
+  // Every group has a question.
+  claim every leader, _ in @groups {
+    any _, each in @leaders { each == leader }
+  }
+
+spec fn has_asked(added: [Ready], request: RequestId, question: Question) -> Bool {
+  any one in added {
+    one.request == request and one.reuses and asks(one, question)
+  }
 }
 
-pub fn Reuse.new() -> Reuse { Reuse {} }
+spec fn asks(ready: Ready, question: Question) -> Bool {
+  ready.method == question.method and ready.args == question.args
+}
+
+// A question has a group from when it's passed along, unless it turns out that no worker sees it.
+spec fn Reuse.group(self, question: Question) -> Group? { @groups.get(try @leaders.get(question)) }
+
+pub fn Reuse.new() -> Reuse {
+  claim every question: Question { result.group(question) is none }
+
+  Reuse {}
+}
 
 // What's to be done with a request that's ready.
 pub type Next = send | wait | settle(Frozen<Outcome>)
 
 pub fn Reuse.add(edit self, ready: Ready) -> Next {
+  require not @leader_of.has(ready.request)
+  claim @added == old @added + [ready]
+  claim ready.reuses or result is :send
+
+  // It's passed along just if no equal one has been, and takes no outcome but that one's.
+  claim every question: Question {
+    if ready.reuses and asks(ready, question) {
+      match ((old self).group(question), @group(question)) {
+        (none, some(:open(members, in_time))) => result is :send
+          and @leaders.get(question) == some(ready.request)
+          and members == [ready.request]
+          and in_time.has(ready.request)
+        (some(:open(before, were_in_time)), some(:open(members, in_time))) => result is :wait
+          and members == before + [ready.request]
+          and in_time.has(ready.request)
+          and in_time.has_all(were_in_time)
+        (some(:ended(before)), some(:ended(after))) =>
+          result is :settle(given) and identical(given, before) and identical(after, before)
+        else => false
+      }
+    } else {
+      identical(@group(question), (old self).group(question))
+    }
+  }
+
+  @added = proof_only(@added + [ready])
   if not ready.reuses { return :send }
   question = Question { method: ready.method, args: ready.args }
   if @leaders.get(question) is some(leader) and edit @groups.get(leader) is some(group) {
@@ -54,6 +117,28 @@ pub fn Reuse.is_shared(self, request: RequestId, outcome: Outcome) -> Bool {
 // Returns the requests that take a shared outcome now, and keeps it for later ones. But if there
 // was no worker then nothing was sent, and a later one may find a worker.
 pub fn Reuse.end(edit self, leader: RequestId, take outcome: Frozen<Outcome>) -> List<RequestId> {
+  // The outcome goes only to requests that are equal to its own.
+  claim any question, _ in @leaders {
+    has_asked(@added, leader, question)
+      and every taker in result { has_asked(@added, taker, question) }
+  }
+
+  // It goes to all of those, and is kept for just their question.
+  spec is_unsent = (old outcome).value is :failure(why) and why.kind is :no_worker
+  claim every question: Question {
+    if @leaders.get(question) == some(leader) {
+      (old self).group(question) is some(:open(all, _))
+        and result == all
+        and if is_unsent {
+          @group(question) is none
+        } else {
+          identical(@group(question), some(:ended(old outcome)))
+        }
+    } else {
+      identical(@group(question), (old self).group(question))
+    }
+  }
+
   some(:open(members, _)) = @groups.swap_remove(leader) else panic("the outcome isn't shared")
   if not outcome.value.has_failed_as(:no_worker) { @groups[leader] = :ended(outcome) }
   members
@@ -62,6 +147,19 @@ pub fn Reuse.end(edit self, leader: RequestId, take outcome: Frozen<Outcome>) ->
 // Records that these requests' time has run out. Returns the requests that were passed along, and
 // that none is waiting for now.
 pub fn Reuse.time_out(edit self, late: Set<RequestId>) -> Set<RequestId> {
+  // No request leaves its group, and none that has time left loses its leader.
+  claim every id: RequestId {
+    match ((old @groups).get(id), @groups.get(id)) {
+      (some(:open(before, were_in_time)), some(:open(members, in_time))) => members == before
+        and every member in were_in_time {
+          late.has(member) or in_time.has(member) and not result.has(id)
+        }
+      (before, after) => identical(after, before)
+    }
+  }
+
+  claim identical(@leaders, old @leaders)
+
   var unwanted = Set<RequestId>()
   for request in late {
     leader = @leader_of.get(request) else request
@@ -77,4 +175,14 @@ pub fn Reuse.time_out(edit self, late: Set<RequestId>) -> Set<RequestId> {
 }
 
 // Records that no worker was sent this request or will be, so an equal one has to be passed along.
-pub fn Reuse.withdraw(edit self, request: RequestId) { @groups.swap_remove(request) }
+pub fn Reuse.withdraw(edit self, request: RequestId) {
+  claim every question: Question {
+    if @leaders.get(question) == some(request) {
+      @group(question) is none
+    } else {
+      identical(@group(question), (old self).group(question))
+    }
+  }
+
+  @groups.swap_remove(request)
+}
