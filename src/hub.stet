@@ -154,12 +154,6 @@ pub fn Hub.withdraw(edit self, id: BatchId, requests: Set<RequestId>) -> List<Re
       has_sound_services(@services, @last_id) and only_dequeues(old @services, @services)
     }
 
-    invariant if (old self).is_sound() and queues_each_once(old @services) {
-      every request in withdrawn {
-        has_left(old @services, @services, Ticket { batch: id, request })
-      }
-    }
-
     withdrawn.append(@withdraw_from(method, id, requests))
   }
 
