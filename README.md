@@ -22,8 +22,10 @@ the leader among the districts that have reported:
       {"name": "districts", "method": "districts", "args": {"$from": "town/code"}},
       {"name": "totals", "method": "totals", "each": "districts/*",
        "args": {"$from": "districts/*/id"}, "keep": true},
-      {"name": "winner", "method": "winner", "args": {"$from": "totals"}, "keep": true},
-      {"name": "leader", "method": "winner", "args": {"$from": "totals", "skip": true}, "keep": true}
+      {"name": "winner", "method": "winner", "args": {"$from": "totals"},
+       "reuse": true, "keep": true},
+      {"name": "leader", "method": "winner", "args": {"$from": "totals", "skip": true},
+       "reuse": true, "keep": true}
     ]}
 
 Send it as one line, and then again for Brill, where one district is still counting:
@@ -46,7 +48,8 @@ The worker prints each request that it's sent. The replies, with line breaks add
       "leader":{"ok":"Lund",
         "without":[{"call":"totals","at":[1],"kind":"worker_error","message":"still counting"}]}}}
 
-So Brill has no winner yet, but Lund leads without its second district.
+So Brill has no winner yet, but Lund leads without its second district. For Ashby, `winner` and
+`leader` ask the same thing, and both have `reuse`, so the worker prints just one request for the two.
 
 `--timeout 30s` sets how long a batch may take, and how long a worker may be stuck. `WORKER_TOKENS` holds
 `name:token` pairs, separated by commas. Callers don't sign in, and there's no TLS, so keep the workers'
@@ -67,6 +70,7 @@ and the connection is closed.
 | `each` | Optional: a path that ends in `/*`. The call is made once for each item |
 | `keep` | `true` to get the outcome back |
 | `within` | Optional: how long each of its requests may be unanswered, in whole milliseconds from 1 to 3,600,000 |
+| `reuse` | `true` to let its requests share an answer with equal ones. Null is the same as leaving it out |
 
 A **path** is an earlier call's name, and then member names and list indexes, as in `totals/0/Lund`.
 In a member's name, write `~0` for `~`, `~1` for `/` and `~2` for `*`.
@@ -121,13 +125,34 @@ two ways:
 Neither covers a path that doesn't fit, or the item that a request ranges over. Nor do they cover the
 timeouts of a batch that `--timeout` or a shutdown ends, since nothing is sent after that. So to go on
 without a worker that hangs, give its call a `within`. A request that's unanswered that long after it
-became ready fails as `timeout`, at most 200 ms late, and is never sent if no worker has taken it.
+became ready fails as `timeout`, at most 200 ms late, and is never sent if no worker has taken it,
+unless that's for an equal request (below).
 
 An answer that rests on a stand-in or a skipped item, however indirectly, is
 `{"ok":VALUE,"without":[CAUSE,…]}`. That has the original cause of each failure that its request passed
 over, and the `without` of all that it used or ranged over. An `items` outcome has the `without` of the
 outcome that gave it its list. Each cause comes once, in the order of the calls and then by `at`. If
 there are over ten, the outcome has the first ten and `"more":true`. Workers never see any of this.
+
+### Asking once
+
+Give a call `"reuse":true` if its method needn't run again for the same arguments. Two requests are
+**equal** if they're in one batch, both their calls have `reuse`, and a worker would be sent the same
+method and the same filled arguments, byte for byte. They may be items of one call, or belong to
+different calls. So `1` and `1.0` differ, and so do objects whose members are in different orders.
+
+Workers are asked once for all of the requests that are equal, in one slot, and each of them takes the
+answer. One that becomes ready after the answer has come takes it at once. If the worker gives an error
+or a bad answer, or disconnects, each fails with that kind and message, and with its own `call` and
+`at`. Nothing is tried again.
+
+In other ways each is still a request of its own:
+- It counts toward the batch's limits, with its arguments and its answer, as if it had been sent.
+- It has its own `without`.
+- It has its own `within`, and times out alone. The others go on waiting, and the answer is kept for
+  any that come later, even if it was too late for all so far.
+- If they all time out before a worker takes them, or fail as `no_worker`, then nothing was sent. So
+  the next equal one is passed along.
 
 ## Workers
 
@@ -149,10 +174,11 @@ Among a method's workers that have a free slot, a request goes to the one with t
 requests, counting those of all its methods and those that have timed out. A worker is passed over while
 the relay's writes to it are blocked.
 
-A request that has timed out keeps its slot until it's answered, and that late answer is dropped. A
-worker is **stuck** while each of its slots is held by a request whose batch has ended. After one whole
-`--timeout` of that without a break, it gets `{"refused":"…"}` and is disconnected, at most a second
-late. Waiting requests then go to the method's other workers, or fail as `no_worker` if it has none.
+A request that has timed out keeps its slot until it's answered, and that late answer is dropped,
+unless an equal request takes it. A worker is **stuck** while each of its slots is held by a request
+whose batch has ended. After one whole `--timeout` of that without a break, it gets `{"refused":"…"}`
+and is disconnected, at most a second late. Waiting requests then go to the method's other workers, or
+fail as `no_worker` if it has none.
 
 ## What's proved, and what's tested
 
@@ -163,10 +189,10 @@ network: the code that reads and writes connections, and joins a batch to the hu
 - Every path points into an earlier call. How its text is split into a call's name and steps is only
   tested.
 - A call's arguments are cut at every placeholder, at any depth, and are otherwise the JSON that the
-  caller wrote. Its `keep` and `each`, and each placeholder's `else` and `skip`, are as written too, and
-  no stand-in has a member named `$from`. For a line that has half a surrogate pair or nests over 100
-  deep, which the JSON library's claims leave out, this is only tested. So is reading a call's name,
-  method and `within`.
+  caller wrote. Its `keep`, `reuse` and `each`, and each placeholder's `else` and `skip`, are as written
+  too, and no stand-in has a member named `$from`. For a line that has half a surrogate pair or nests
+  over 100 deep, which the JSON library's claims leave out, this is only tested. So is reading a call's
+  name, method and `within`.
 
 **Following a path**
 - A path reaches just the item and the value that its steps name. It waits for, or is spoiled by,
@@ -193,14 +219,24 @@ network: the code that reads and writes connections, and joins a batch to the hu
   only the batch's end can spoil it.
 - No request is released twice, and no outcome is replaced. So once a request has timed out, nothing
   that its worker does changes that. The scheduler returns each released request once, with its call's
-  method. That it leaves the arguments alone, looks at each request as soon as it can move, and comes to
-  an end, is only tested.
+  method and `reuse`. That it leaves the arguments alone, looks at each request as soon as it can move,
+  and comes to an end, is only tested.
 
 **What's left out**
 - A request's `without` has only failures that it passed over, or that were passed on by what it used or
   ranged over. It has all of those, or else enough for `more`. So it's empty just when there are none.
 - A fan-out has the `without` of the outcome that gave it its list, and passes that on with its items'.
 - That the causes come once each and in order, and that the ten are the first ten, is only tested.
+
+**Asking once**
+- A request without `reuse` is always passed along. One with it is passed along just if no equal one
+  has been, not counting those that were withdrawn or found no worker. That `no_worker` means that
+  nothing was sent is only tested.
+- An outcome is shared only among requests that have `reuse` and the same method and arguments. It goes
+  to all of those that were waiting, and later ones get that same outcome.
+- When some of them time out, their request isn't given up while another still has time.
+- These are about one batch's record of its equal requests. It's only tested that each batch has a
+  record of its own and does as that says, that each request is charged, and that a timeout isn't shared.
 
 **The reply** has exactly the kept calls, with their items in order, their `without`, and each cause's
 call and position. The shorter one that's sent when there's no memory for it is only tested.
@@ -216,8 +252,9 @@ call and position. The shorter one that's sent when there's no memory for it is 
   write is blocked, are only tested.
 - A worker is removed as stuck only if all its slots are held by requests whose batches have ended,
   and that fails no request as `worker_lost`. That a stuck worker is removed, and when, is only tested.
-- Timing out a batch's requests frees no worker's slot, and touches no other batch. That they're then
-  never sent, and that the batch's other requests stay, is only tested.
+- Timing out or withdrawing a batch's requests frees no worker's slot, and touches no other batch. One
+  that's reported as withdrawn was still queued, and no longer is. That all of the unwanted ones go, and
+  that the batch's others stay, is only tested.
 - These take on trust that `shared_state` commits a change without altering it. They rule out wrong
   deliveries, and a hub that passed nothing along would meet them. So it's only tested that no request
   is lost or left waiting, that turns are fair, and that a lost worker's failures go to the right
@@ -234,7 +271,8 @@ that connection with no reply.
 - src/traffic.tests drives the hub with random callers and workers, through real commits. It also
   checks that changing one caller's data changes nothing that the others are told.
 - src/main.tests runs the server on a simulated network, with lost, late, blocked and stuck workers, racing
-  callers and random pools of workers.
+  callers and random pools of workers. It compares 300 random batches that have `reuse` with the model,
+  and plays 200 more against time limits and lost workers.
 - test/run.py runs the built server at its largest sizes. test/overload.py and test/little_memory.py
   run it out of memory, at 512M and 48M, and test/stuck.py gives it workers that stop answering or
   reading. Each fails if the runtime ends any connection.
@@ -247,6 +285,7 @@ that connection with no reply.
 | request, board, failure | What a path finds, and the rules for a request's next state |
 | without | The list of failures that an answer was made without |
 | batch, reply | Choose which request moves next, and write the reply |
+| reuse | Groups a batch's equal requests, so that workers are asked once |
 | hub, fair_queue | The shared state, which carries requests and outcomes between connections |
 | main, caller, worker, wire, limits | The listeners, their connections and the sizes that they allow |
 | deadlines | When a batch and its requests run out of time |
