@@ -977,6 +977,20 @@ test "a request takes an answer that has come already, if both calls have reuse"
   })
 }
 
+test "what depends on a reused answer goes ahead at once" with scenarios {
+  page = batch_of([
+    `{"name":"a","method":"echo","args":1,"reuse":true}`,
+    `{"name":"b","method":"echo","args":{"$from":"a"},"reuse":true}`,
+    `{"name":"c","method":"party","args":{"$from":"b"}}`,
+  ])
+  with_parties(() => {
+    start = Clock.monotonic()
+    send_at(start, "phone", page)
+    send_at(start, "echo", echoes(await_lines("echo")))
+    expect args_in(await_lines("party")) == ["1"] and Clock.monotonic() < start + 100ms
+  })
+}
+
 test "requests are equal just if a worker would be sent the same bytes" with scenarios {
   args = ["1", "1.0", `{"a":1,"b":2}`, `{"b":2,"a":1}`, `{"a": 1, "b": 2}`, "1"]
   calls = List.filled_by(6, at => {
