@@ -984,10 +984,13 @@ test "what depends on a reused answer goes ahead at once" with scenarios {
     `{"name":"c","method":"party","args":{"$from":"b"}}`,
   ])
   with_parties(() => {
+    expect send("phone", page) == ""
+    answer = echoes(receive("echo"))
     start = Clock.monotonic()
-    send_at(start, "phone", page)
-    send_at(start, "echo", echoes(await_lines("echo")))
-    expect args_in(await_lines("party")) == ["1"] and Clock.monotonic() < start + 100ms
+    send_at(start, "echo", answer)
+
+    // A scene's read takes 100 ms by itself.
+    expect args_in(await_lines("party")) == ["1"] and Clock.monotonic() < start + 120ms
   })
 }
 
