@@ -182,8 +182,9 @@ fail as `no_worker` if it has none.
 
 ## What's proved, and what's tested
 
-The proofs cover calls that return. A panic would end only that connection. They stop at the
-network: the code that reads and writes connections, and joins a batch to the hub, is only tested.
+The proofs are about a batch's own rules, and about the *hub*, which carries requests to workers and
+answers back. The code that joins those two, or that reads and writes connections, is only tested. Nor do
+the proofs rule out a panic, which would end only that connection.
 
 **Reading a batch**
 - Every path points into an earlier call. How its text is split into a call's name and steps is only
@@ -202,25 +203,29 @@ network: the code that reads and writes connections, and joins a batch to the hu
 - No answer that's stored has a member named `$from`, so none can bring a placeholder to a worker.
 
 **Moving a request on**
-- A request is released only when every placeholder has a value, and with each value in its place.
-  A fan-out's answers are written there in their list's order. Without `skip` it has them all, and
-  with `skip` just those that aren't bad.
+- A request is *released*, to go to a worker, only when every placeholder has a value, and with each
+  value in its place.
+- A placeholder for a whole fan-out gets its answers in their list's order. Without `skip` it gets them
+  all, and with `skip` just those that aren't bad.
 - An item is released only once the item that it ranges over has succeeded.
 - If a request is held back, the first of its paths that has no value, starting with `each`, decides
   whether it waits, is spoiled or fails.
-  The cause that a spoiled request names failed by itself, and wasn't spoiled in turn.
-- A request, a fan-out or an answer fails as `too_large` just when it's over the batch's quota. One
-  that fits goes ahead, and a well-formed answer is stored as it was given. That's unless the relay
-  first finds that it has no memory for it, or that the worker's line is too long, which is only tested.
-- Filling a request never takes more of the batch's quota than the largest allowed request would.
+- The cause that a spoiled request names failed by itself, and wasn't spoiled in turn.
+- A request, a fan-out or an answer fails as `too_large` just when it's over a limit. One that fits goes
+  ahead, and a well-formed answer is stored as it was given. Some checks come first, and are only tested:
+  on memory, on the length of a worker's line, and on the size of an answer that `reuse` shares.
+- Each item of a fan-out counts toward the batch's 16 MiB of arguments with the text of its call's paths,
+  as well as with what's sent. So a fan-out with many long paths can be `too_large` though it sends little.
+- Filling a request's placeholders never counts for more than the largest allowed request would.
 - An outcome is recorded for the request that it's given for, and changes no other.
-- A fan-out has one item for each item of its list. As a whole it's complete once they all are, and
-  otherwise stands as the first one that isn't. For `skip`, it's complete once they have all ended, and
-  only the batch's end can spoil it.
+- A fan-out has one item for each item of its list. A placeholder for all of it has a value once they have
+  all succeeded. Otherwise it waits for, or is spoiled by, the first one that hasn't. With `skip`, it has
+  a value once they have all ended, and only the batch's end can spoil it.
 - No request is released twice, and no outcome is replaced. So once a request has timed out, nothing
-  that its worker does changes that. The scheduler returns each released request once, with its call's
-  method and `reuse`. That it leaves the arguments alone, looks at each request as soon as it can move,
-  and comes to an end, is only tested.
+  that its worker does changes that.
+- The code that applies these rules hands on each released request once, with its call's method and
+  `reuse`. It's only tested that it leaves the arguments alone, fails nothing that the rules let through,
+  moves each request on as soon as it can, and comes to an end.
 
 **What's left out**
 - A request's `without` has only failures that it passed over, or that were passed on by what it used or
@@ -230,31 +235,33 @@ network: the code that reads and writes connections, and joins a batch to the hu
 
 **Asking once**
 - A request without `reuse` is always passed along. One with it is passed along just if no equal one
-  has been, not counting those that were withdrawn or found no worker. That `no_worker` means that
+  has been, not counting those that timed out unsent or failed as `no_worker`. That `no_worker` means that
   nothing was sent is only tested.
-- An outcome is shared only among requests that have `reuse` and the same method and arguments. It goes
-  to all of those that were waiting, and later ones get that same outcome.
-- When some of them time out, their request isn't given up while another still has time.
+- An outcome is shared only among requests that have `reuse` and the same method and arguments. If it's
+  shared, it goes to all of those that were waiting, and to later ones too unless it's `no_worker`. That
+  every outcome but a timeout is shared is only tested.
+- When some equal requests time out, workers are still asked if another has time left.
 - These are about one batch's record of its equal requests. It's only tested that each batch has a
-  record of its own and does as that says, that each request is charged, and that a timeout isn't shared.
+  record of its own and does as that says, and that each request counts toward the batch's limits.
 
 **The reply** has exactly the kept calls, with their items in order, their `without`, and each cause's
 call and position. The shorter one that's sent when there's no memory for it is only tested.
 
 **The hub**
-- A worker's answer goes to the batch and the request that it was assigned for, and to no other. It's
+- The hub gives a worker's answer to the batch and the request that it was for, and to no other. It's
   taken once, and only from that worker. Nothing else gives a batch an answer, and a late one can't
-  reach a later batch.
+  reach a later batch. That every answer that a worker writes gets to the hub isn't proved, and some can
+  be lost if it closes its connection straight afterward ([REVIEWS.md](REVIEWS.md)).
 - A worker is assigned only what a batch submitted, with its method and arguments. A request that was
   submitted once is assigned once at most.
 - A request goes only to a worker that has a free slot and isn't marked as blocked, and no other such
-  worker on its method's list has fewer unanswered requests. Keeping that list, and noticing that a
-  write is blocked, are only tested.
+  worker on its method's list has fewer unanswered requests. It's only tested that this worker serves
+  the method, that the list is right, and that a blocked write is noticed.
 - A worker is removed as stuck only if all its slots are held by requests whose batches have ended,
   and that fails no request as `worker_lost`. That a stuck worker is removed, and when, is only tested.
-- Timing out or withdrawing a batch's requests frees no worker's slot, and touches no other batch. One
-  that's reported as withdrawn was still queued, and no longer is. That all of the unwanted ones go, and
-  that the batch's others stay, is only tested.
+- Timing out a batch's requests frees no worker's slot, and touches no other batch. One that the hub
+  reports as unsent was still queued, and no longer is. It's only tested that all of the unwanted ones
+  leave the queue, and that the batch's others stay.
 - These take on trust that `shared_state` commits a change without altering it. They rule out wrong
   deliveries, and a hub that passed nothing along would meet them. So it's only tested that no request
   is lost or left waiting, that turns are fair, and that a lost worker's failures go to the right
