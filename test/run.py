@@ -10,6 +10,7 @@ import tempfile
 import threading
 import time
 from concurrent.futures import ThreadPoolExecutor
+from contextlib import contextmanager
 
 CALLER_PORT = int(os.environ["PORT"])
 WORKER_PORT = CALLER_PORT + 1
@@ -47,11 +48,15 @@ METHODS = {
 }
 
 
-def work(worker):
+def work(worker, methods):
     """The simplest kind of worker, which doesn't read while it writes."""
     for line in worker.lines:
         request = json.loads(line)
-        worker.send({"id": request["id"], **METHODS[request["method"]](request["args"])})
+        worker.send({"id": request["id"], **methods[request["method"]](request["args"])})
+
+
+def hire(methods=METHODS, slots=64):
+    threading.Thread(target=work, args=[sign_in(list(methods), slots), methods], daemon=True).start()
 
 
 def call(name, method, args=None, **more):
@@ -287,8 +292,8 @@ def test_reset_drops_waiting_requests():
     assert worker.receive()["args"] == "next"
 
 
-def run_tests(names, *flags, **settings):
-    """Starts a relay with two workers, and calls each of `names` that's a test."""
+@contextmanager
+def fresh_relay(*flags, **settings):
     log = tempfile.TemporaryFile("w+")
     relay = subprocess.Popen(
         [
@@ -304,13 +309,7 @@ def run_tests(names, *flags, **settings):
     try:
         for _ in range(2):
             assert relay.stdout.readline().startswith(b"listening")
-        for _ in range(2):
-            threading.Thread(target=work, args=[sign_in(list(METHODS), 1024)], daemon=True).start()
-        for name, test in names.items():
-            if name.startswith("test_"):
-                start = time.monotonic()
-                test()
-                print(f"{name}: {time.monotonic() - start:.2f} s", flush=True)
+        yield
         relay.terminate()
         assert relay.wait(10) == 0
     finally:
@@ -319,6 +318,22 @@ def run_tests(names, *flags, **settings):
         logged = log.read()
         sys.stderr.write(logged)
         assert "task stopped" not in logged, "the runtime ended a connection"
+
+
+def call_tests(names):
+    for name, test in names.items():
+        if name.startswith("test_"):
+            start = time.monotonic()
+            test()
+            print(f"{name}: {time.monotonic() - start:.2f} s", flush=True)
+
+
+def run_tests(names, *flags, **settings):
+    """Starts a relay with two workers, and calls each of `names` that's a test."""
+    with fresh_relay(*flags, **settings):
+        for _ in range(2):
+            hire(slots=1024)
+        call_tests(names)
 
 
 if __name__ == "__main__":
