@@ -2,11 +2,13 @@
 """Runs the built relay with workers that answer and then leave, behind real socket buffers."""
 import fcntl
 import json
+import random
 import socket
 import struct
 import sys
 import termios
 import time
+from contextlib import suppress
 
 sys.dont_write_bytecode = True
 from run import Peer, at, call, call_tests, fresh_relay, hire, sign_in
@@ -20,10 +22,22 @@ def close(worker):
     worker.socket.close()
 
 
+def reset(worker):
+    worker.socket.setsockopt(socket.SOL_SOCKET, socket.SO_LINGER, struct.pack("ii", 1, 0))
+    close(worker)
+
+
 def shut_and_read_to_the_end(worker):
     worker.socket.shutdown(socket.SHUT_WR)
-    worker.lines.read()
-    close(worker)
+    with suppress(ConnectionResetError):  # The relay may be partway through a write.
+        worker.lines.read()
+    worker.lines.close()
+    worker.socket.close()
+
+
+def answer(worker, requests, letters):
+    answers = [{"id": request["id"], "ok": "x" * letters} for request in requests]
+    worker.socket.sendall("".join(json.dumps(each) + "\n" for each in answers).encode())
 
 
 def expect_answers_kept(leave, slots, items, letters):
@@ -37,8 +51,7 @@ def expect_answers_kept(leave, slots, items, letters):
 
     fan = call("x", "m", at("l/*"), each="l/*", keep=True)
     caller.send({"calls": [call("l", "range", items), fan]})
-    answers = [{"id": worker.receive()["id"], "ok": "x" * letters} for _ in range(slots)]
-    worker.socket.sendall("".join(json.dumps(answer) + "\n" for answer in answers).encode())
+    answer(worker, [worker.receive() for _ in range(slots)], letters)
     leave(worker)
 
     outcomes = caller.receive()["answers"]["x"]["items"]
@@ -54,6 +67,40 @@ def test_worker_that_leaves_while_more_is_queued():
             with fresh_relay():
                 hire()
                 expect_answers_kept(leave, *sizes)
+
+
+def play(seed):
+    """The worker reads some of its requests, answers some of those, and leaves."""
+    rng = random.Random(seed)
+    slots = rng.choice([1, 16, 200, 1024])
+    items = slots * rng.choice([1, 3])
+    padding = "p" * rng.choice([0, min(500000, 8000000 // items)])  # It blocks the relay's writes.
+    worker, caller = sign_in([f"m{seed}"], slots), Peer()
+    fan = call("x", f"m{seed}", [at("l/*"), padding], each="l/*", keep=True)
+    caller.send({"calls": [call("l", "range", items), fan]})
+
+    requests = [worker.receive() for _ in range(rng.choice([slots, rng.randint(1, slots)]))]
+    requests = rng.sample(requests, rng.choice([len(requests), rng.randint(0, len(requests))]))
+    letters = rng.choice([1, 500, min(500000, 3000000 // slots)])
+    answer(worker, requests, letters)
+    worker.socket.sendall(rng.choice([b"", b'{"id":']))
+    rng.choice([close, reset, shut_and_read_to_the_end])(worker)
+
+    answered = {request["args"][0] for request in requests}
+    outcomes = caller.receive()["answers"]["x"]["items"]
+    assert len(outcomes) == items
+    for index, outcome in enumerate(outcomes):
+        if index in answered:
+            assert outcome == {"ok": "x" * letters}, f"seed {seed}: {outcome}"
+        else:
+            assert outcome["failed"]["kind"] in ["worker_lost", "no_worker"]
+
+
+def test_however_a_worker_leaves_just_what_it_answered_is_ok():
+    with fresh_relay():
+        hire()
+        for seed in range(150):
+            play(seed)
 
 
 call_tests(globals())

@@ -56,7 +56,8 @@ def work(worker, methods):
 
 
 def hire(methods=METHODS, slots=64):
-    threading.Thread(target=work, args=[sign_in(list(methods), slots), methods], daemon=True).start()
+    worker = sign_in(list(methods), slots)
+    threading.Thread(target=work, args=[worker, methods], daemon=True).start()
 
 
 def call(name, method, args=None, **more):
