@@ -29,6 +29,7 @@
 14. Of the requests that are equal, workers are sent one at most.
 15. An answer is never reused by another batch, for other arguments, or by or from a call that doesn't
     have `reuse`.
+16. An answer that has reached the relay is never lost because its worker then left.
 
 ## Other rules
 - The member name `$from` is reserved, since a worker couldn't tell it from an unfilled placeholder.
@@ -51,7 +52,7 @@
 - If there's no memory for an answer when it comes, its equal requests all fail as `overloaded`, even
   later ones. Otherwise each needs room for a copy of its own.
 - Callers don't sign in, and any caller may call any method. A worker needs a token.
-- A worker leaves by closing its connection. It has no other way to say that it wants no more.
+- A worker has no way to say that it wants no more requests, except by leaving.
 - A request that's too large is still charged to its batch, and callers have no share of the relay.
 - Every call runs, and the reply waits for it, even if nothing that's kept depends on it. The failure
   of such a call isn't reported.

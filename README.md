@@ -180,6 +180,11 @@ whose batch has ended. After one whole `--timeout` of that without a break, it g
 and is disconnected, at most a second late. Waiting requests then go to the method's other workers, or
 fail as `no_worker` if it has none.
 
+**To leave,** a worker writes its last answer, shuts its sending side, reads until the connection ends or
+is reset, and only then closes it. Every answer that has reached the relay counts, however its worker
+leaves. But if a worker just closes while requests are still coming, TCP drops whatever it hadn't finished
+sending. The requests that it was sent and didn't answer fail as `worker_lost`.
+
 ## What's proved, and what's tested
 
 The proofs are about a batch's own rules, and about the *hub*, which carries requests to workers and
@@ -250,8 +255,8 @@ call and position. The shorter one that's sent when there's no memory for it is 
 **The hub**
 - The hub gives a worker's answer to the batch and the request that it was for, and to no other. It's
   taken once, and only from that worker. Nothing else gives a batch an answer, and a late one can't
-  reach a later batch. That every answer that a worker writes gets to the hub isn't proved, and some can
-  be lost if it closes its connection straight afterward ([REVIEWS.md](REVIEWS.md)).
+  reach a later batch. It's only tested that every answer that reaches the relay gets to the hub, even if
+  its worker then leaves.
 - A worker is assigned only what a batch submitted, with its method and arguments. A request that was
   submitted once is assigned once at most.
 - A request goes only to a worker that has a free slot and isn't marked as blocked, and no other such
@@ -282,7 +287,9 @@ that connection with no reply.
   and plays 200 more against time limits and lost workers.
 - test/run.py runs the built server at its largest sizes. test/overload.py and test/little_memory.py
   run it out of memory, at 512M and 48M, and test/stuck.py gives it workers that stop answering or
-  reading. Each fails if the runtime ends any connection.
+  reading.
+- test/leaving.py has workers answer and then leave, in 150 random ways.
+- Each of those scripts fails if the runtime ends any connection.
 
 ## The code
 

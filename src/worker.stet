@@ -110,19 +110,29 @@ fn send_requests(socket: net.Conn, id: WorkerId) {
   while id.notify().wait_until(forever, () => shared_state.read(Shared, hub => hub.has_work(id))) {
     if not tasks.yield_now() { return }  // Leave the work for a worker that's staying.
     assignments = shared_state.change(Shared, (hub, tx) => hub.assign(edit tx, id, bytes_per_write))
-    if not write(socket, id, assignments.map(request_line).join("")) { return }
+    match write(socket, id, assignments.map(request_line).join("")) {
+      :sent => {}
+      // The worker has left, but its last answers may still be unread. Returning would cancel the
+      // task that reads them, which ends the connection itself once it has. Until then, this
+      // worker stays blocked, and so has no work.
+      :closed | :malformed => {}
+      :timed_out | :canceled => return
+    }
   }
 }
 
-// Returns false if the connection has ended.
-fn write(socket: net.Conn, id: WorkerId, lines: [u8]) -> Bool {
-  :sent(size) = Net.write_some(socket, lines) else return false
-  if size == lines.size { return true }
+// The worker is marked as blocked from when a write falls short, until all of it has been sent.
+fn write(socket: net.Conn, id: WorkerId, lines: [u8]) -> Net.write {
+  size = if Net.write_some(socket, lines) is :sent(count) { count } else { 0 }
+  if size == lines.size { return :sent }
 
   shared_state.change(Shared, (hub, tx) => hub.set_blocked(edit tx, id, true))
-  if Net.write(socket, lines[size..]) is not :sent { return false }
-  shared_state.change(Shared, (hub, tx) => hub.set_blocked(edit tx, id, false))
-  true
+  end = Net.write(socket, lines[size..])
+  if end is :sent {
+    shared_state.change(Shared, (hub, tx) => hub.set_blocked(edit tx, id, false))
+  }
+
+  end
 }
 
 fn request_line(request: Assignment) -> Text {
