@@ -310,7 +310,7 @@ def fresh_relay(*flags, **settings):
     try:
         for _ in range(2):
             assert relay.stdout.readline().startswith(b"listening")
-        yield
+        yield relay
         relay.terminate()
         assert relay.wait(10) == 0
     finally:
