@@ -30,6 +30,8 @@
 15. An answer is never reused by another batch, for other arguments, or by or from a call that doesn't
     have `reuse`.
 16. An answer that has reached the relay is never lost because its worker then left.
+17. An answer that comes over 200 ms after its request's `within` ran out is never that request's
+    outcome, however busy the relay is.
 
 ## Other rules
 - The member name `$from` is reserved, since a worker couldn't tell it from an unfilled placeholder.
@@ -43,6 +45,7 @@
 - A stand-in counts toward the limits on arguments only where it's used.
 - `within` may be written as `300.0` or `3e2`. It counts from when the request is offered to workers,
   or begins to wait for an equal one.
+- An answer comes when the relay has read it. So one that's sent just in time to a busy relay may time out.
 - If a request's `within` runs out just as its batch ends, it's the batch's end that times it out.
 - A request whose worker disconnects fails as `worker_lost`, and isn't tried again.
 - Equal requests that no worker has taken keep the first one's place in the queue, until they have all

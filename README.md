@@ -125,8 +125,16 @@ two ways:
 Neither covers a path that doesn't fit, or the item that a request ranges over. Nor do they cover the
 timeouts of a batch that `--timeout` or a shutdown ends, since nothing is sent after that. So to go on
 without a worker that hangs, give its call a `within`. A request that's unanswered that long after it
-became ready fails as `timeout`, at most 200 ms late, and is never sent if no worker has taken it,
-unless that's for an equal request (below).
+was passed along fails as `timeout`, and is then never sent if no worker has taken it, unless that's for
+an equal request (below). However busy the relay is, an answer that comes later is never its outcome.
+
+What waits for that request goes on at most 200 ms late, up to these limits on the load:
+- The relay has one core, and a batch keeps it for a whole step. The longest steps, such as reading a
+  line of 1 MiB or filling 70,000 placeholders, take 10 to 50 ms. Such heavy batches wait in line for
+  each other, so 32 of them didn't delay a time limit. But they don't wait as they arrive, or once they
+  have passed along a request with a `within`. With more than about four of those at once, it can be late.
+- It goes ahead of its batch's other work, but not of the work that waited for earlier timeouts. If it
+  waits for another answer too, or is part of a long reply, it takes its turn with the rest.
 
 An answer that rests on a stand-in or a skipped item, however indirectly, is
 `{"ok":VALUE,"without":[CAUSE,…]}`. That has the original cause of each failure that its request passed
@@ -264,7 +272,7 @@ call and position. The shorter one that's sent when there's no memory for it is 
   the method, that the list is right, and that a blocked write is noticed.
 - A worker is removed as stuck only if all its slots are held by requests whose batches have ended,
   and that fails no request as `worker_lost`. That a stuck worker is removed, and when, is only tested.
-- Timing out a batch's requests frees no worker's slot, and touches no other batch. One that the hub
+- Withdrawing a batch's timed-out requests frees no worker's slot, and touches no other batch. One that the hub
   reports as unsent was still queued, and no longer is. It's only tested that all of the unwanted ones
   leave the queue, and that the batch's others stay.
 - These take on trust that `shared_state` commits a change without altering it. They rule out wrong
@@ -289,6 +297,7 @@ that connection with no reply.
   run it out of memory, at 512M and 48M, and test/stuck.py gives it workers that stop answering or
   reading.
 - test/leaving.py has workers answer and then leave, in 150 random ways.
+- test/busy.py has time limits run out beside heavy callers, in busy batches, and while the relay is stopped.
 - Each of those scripts fails if the runtime ends any connection.
 
 ## The code
@@ -303,6 +312,7 @@ that connection with no reply.
 | hub, fair_queue | The shared state, which carries requests and outcomes between connections |
 | main, caller, worker, wire, limits | The listeners, their connections and the sizes that they allow |
 | deadlines | When a batch and its requests run out of time |
+| turns | How a busy batch lets others run |
 | answer, id_finder | Read a worker's line, and find its id even if the rest is unusable |
 | memory | Whether the process has room for more |
 | meaning, outline, hub_terms | The terms of the claims on paths, on arguments and on the hub |

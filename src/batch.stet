@@ -4,7 +4,7 @@
 // to be ready. So an answer costs work only for the requests that were waiting for it.
 import json
 import ./board { Board, Quota }
-import ./failure { Outcome }
+import ./failure { Failure, Outcome }
 import ./limits
 import ./plan { Call }
 import ./request { Request, RequestId }
@@ -20,7 +20,8 @@ pub data Ready { request: RequestId, method: Text, args: Text, reuses: Bool = fa
 
 pub type Batch {
   pub readonly board: Board,
-  due: Deque<RequestId>,                             // requests that may be able to move on
+  due: Deque<RequestId>,  // requests that may be able to move on
+  urgent: Deque<RequestId> = Deque(),  // the same, for those that waited for a time limit
   waiters: Map<RequestId, List<RequestId>> = Map(),  // by the request that they wait for
   inputs_seen: Map<RequestId, Size> = Map(),
   unanswered: Size = 0,
@@ -34,7 +35,11 @@ pub fn Batch.new(take calls: List<Call>, quota: Quota = Quota {}) -> Batch {
   Batch { board: Board(calls, quota), due }
 }
 
-pub fn Batch.is_done(self) -> Bool { @due.is_empty() and @unanswered == 0 }
+pub fn Batch.is_done(self) -> Bool { not @has_due() and not @has_urgent() and @unanswered == 0 }
+
+pub fn Batch.has_due(self) -> Bool { not @due.is_empty() }
+
+pub fn Batch.has_urgent(self) -> Bool { not @urgent.is_empty() }
 
 // How long a request may be unanswered, if its call says.
 pub fn Batch.time_limit(self, id: RequestId) -> Duration? {
@@ -42,18 +47,18 @@ pub fn Batch.time_limit(self, id: RequestId) -> Duration? {
 }
 
 // Does all that can be done without another answer, and returns the requests that became ready.
-// That can take a second, so it calls `between_steps`, where a server lets other tasks run.
+// That can take a second, so between steps it calls `should_pause`, where a server lets other tasks
+// run. If that returns true, the rest is left for the next call.
 // A request fails as `overloaded` if `has_room` says that there's no memory for its next step.
 pub fn Batch.advance(
   edit self,
-  between_steps: fn() = carry_on,
+  should_pause: fn() -> Bool = never_pause,
   has_room: fn(Int) -> Bool = always_has_room,
 ) -> List<Ready> {
   claim are_released(result, old @board.requests, @board)
 
   var ready = List<Ready>()
   while @due.pop_front() is some(id) {
-    between_steps()
     call = @board.requests[id].call
     if @board.requests[id].state is :fanned(items, whole, _) {
       @gather(id, items, skips: whole is not :pending)
@@ -64,8 +69,31 @@ pub fn Batch.advance(
       made = @board.calls[call]
       ready.push(Ready { request: id, method: made.method, args, reuses: made.reuses })
     }
+
+    if should_pause() { break }
   }
 
+  ready
+}
+
+// Fails these requests, and makes whatever waits for them urgent.
+pub fn Batch.expire(edit self, late: Set<RequestId>, why: Failure) {
+  swap(edit @due, edit @urgent)
+  for id in late { @settle(id, :failure(why)) }
+  swap(edit @due, edit @urgent)
+}
+
+// Advances just the urgent requests and what follows from them, ahead of all else that's due.
+pub fn Batch.advance_urgent(
+  edit self,
+  should_pause: fn() -> Bool = never_pause,
+  has_room: fn(Int) -> Bool = always_has_room,
+) -> List<Ready> {
+  claim are_released(result, old @board.requests, @board)
+
+  swap(edit @due, edit @urgent)
+  ready = @advance(should_pause, has_room)
+  swap(edit @due, edit @urgent)
   ready
 }
 
@@ -94,6 +122,8 @@ spec fn is_unsent(requests: [Request], id: Int) -> Bool {
 }
 
 pub fn carry_on() {}
+
+pub fn never_pause() -> Bool { false }
 
 pub fn always_has_room(_bytes: Int) -> Bool { true }
 
@@ -199,7 +229,7 @@ pub fn Batch.settle(edit self, id: RequestId, outcome: Outcome) {
 
 // Ends the batch. Each unanswered request fails, and spoils those that depend on it.
 pub fn Batch.time_out(edit self) {
-  require @due.is_empty()
+  require @due.is_empty() and @urgent.is_empty()
 
   for id in 0..@board.requests.size {
     if @board.requests[id].state is :sent { @settle(id, :failure(failure.batch_ended())) }

@@ -176,3 +176,21 @@ test "an item that ranges over an inner fan-out depends on all of it" {
     outcome.replace("S", spoiled_by("checked", "[0,1]", "torn seal")),
   )
 }
+
+test "what waits for a late request goes first, and the rest keep their order" {
+  var batch = batch_of([
+    `{"name":"slow","method":"m"}`,
+    `{"name":"list","method":"m"}`,
+    `{"name":"wide","method":"m","each":"list/*","args":{"$from":"list/*"}}`,
+    `{"name":"spoiled","method":"m","args":{"$from":"slow"}}`,
+    `{"name":"next","method":"m","args":{"$from":"spoiled","else":0}}`,
+  ])
+  expect batch.advance().size == 2
+  batch.settle(1, :answer("[1,2,3]"))
+  expect batch.advance(() => true).is_empty() and batch.has_due()
+
+  batch.expire(Set.of([0]), Failure(:timeout, "late"))
+  expect batch.advance_urgent(() => true).is_empty() and batch.has_urgent()
+  expect batch.advance_urgent().map(ready => ready.args) == ["0"] and not batch.has_urgent()
+  expect batch.advance().map(ready => ready.args) == ["1", "2", "3"]
+}

@@ -1,6 +1,5 @@
 // Handles a caller's connection: one line in and one line out for each batch.
 import shared_state
-import tasks
 import server/listener
 import ./batch { Batch, Ready }
 import ./deadlines { Deadlines }
@@ -12,6 +11,7 @@ import ./plan
 import ./reply
 import ./request { RequestId }
 import ./reuse { Reuse }
+import ./turns { Turns }
 import ./wire
 
 pub const options: listener.Options = listener.Options {
@@ -78,25 +78,31 @@ fn read_line(edit connection: listener.Connection) -> List<u8>? {
 
 // This takes the batch, so that a caller that reads slowly doesn't keep its answers in memory too.
 fn reply_to(edit connection: listener.Connection, take batch: Batch) -> Text {
-  size = reply.max_size(batch.board, let_others_run)
+  size = reply.max_size(batch.board, turns.wait_in_line)
   connection.reserve_memory(size * reply.memory_per_byte) catch :full {
     return reply.overloaded_line(batch.board.calls)
   }
 
-  reply.line(batch.board, size, let_others_run)
+  reply.line(batch.board, size, turns.wait_in_line)
 }
 
-// What a running batch keeps about the requests that it has passed along. It's apart from the
-// Batch, since requests time out while that's in the middle of a step.
-type Running { id: BatchId, deadlines: Deadlines, reuse: Reuse = Reuse() }
+// What a running batch keeps about the requests that it has passed along.
+type Running {
+  id: BatchId,
+  deadlines: Deadlines,
+  reuse: Reuse = Reuse(),
+  turns: Turns,
+  arrived: Deque<Frozen<Settled>> = Deque(),              // from the hub, and not yet received
+  shares: Deque<(RequestId, Frozen<Outcome>)> = Deque(),  // what equal requests have yet to take
+}
 
 fn run(edit connection: listener.Connection, edit batch: Batch, timeout: Duration) {
   deadlines = Deadlines(Clock.monotonic() + timeout)
   id = shared_state.change(Shared, (hub, _) => hub.open_batch())
   _open_batch = OpenBatch { id }
-  var running = Running { id, deadlines }
+  var running = Running { id, deadlines, turns: Turns() }
   loop {
-    running.pass_along(edit batch)
+    running.catch_up(edit batch)
     if batch.is_done() { return }
     if listener.is_draining() {
       running.deadlines.batch = min(running.deadlines.batch, Clock.monotonic() + shutdown_grace)
@@ -113,22 +119,66 @@ fn run(edit connection: listener.Connection, edit batch: Batch, timeout: Duratio
       min(time_left, shutdown_check_interval),
       () => shared_state.read(Shared, hub => hub.has_outcomes(id)),
     )
-    running.time_out_late_requests()
-    for settled in shared_state.change(Shared, (hub, _) => hub.take_outcomes(id)) {
-      running.receive(edit batch, settled.value)
+    running.collect()
+  }
+}
+
+fn Running.collect(edit self) {
+  for settled in shared_state.change(Shared, (hub, _) => hub.take_outcomes(@id)) {
+    @deadlines.record_arrival(settled.request, settled.at)
+    @arrived.push_back(settled)
+  }
+}
+
+// Does all that can be done without waiting. Time limits go first, so that what waits for one goes
+// on in time, and so that a request has timed out before it can be given an outcome that came late.
+fn Running.catch_up(edit self, edit batch: Batch) {
+  @turns.begin()
+  loop {
+    if @should_pause() {
+      @time_out_late_requests(edit batch)
+    } else if batch.has_urgent() {
+      requests = batch.advance_urgent(() => @should_pause(), memory.has_room)
+      @pass_along(edit batch, requests)
+    } else if @shares.pop_front() is some((request, outcome)) {
+      settle(edit batch, request, outcome.value)
+    } else if @arrived.pop_front() is some(settled) {
+      @receive(edit batch, settled.value)
+    } else if batch.has_due() {
+      requests = batch.advance(() => @should_pause(), memory.has_room)
+      @pass_along(edit batch, requests)
+    } else {
+      return
     }
   }
 }
 
+// However busy a batch is, other tasks get their turns, and it stops for its own time limits.
+fn Running.should_pause(edit self) -> Bool {
+  @turns.let_others_run()
+  @deadlines.is_any_due()
+}
+
+fn Running.time_out_late_requests(edit self, edit batch: Batch) {
+  now = Clock.monotonic()
+  @collect()
+  late = @deadlines.take_late(now)
+  if late.is_empty() { return }
+  unwanted = @reuse.time_out(late)
+  for request in shared_state.change(Shared, (hub, _) => hub.withdraw(@id, unwanted)) {
+    @reuse.withdraw(request)
+  }
+
+  batch.expire(late, @deadlines.timeout(now))
+}
+
 fn Running.receive(edit self, edit batch: Batch, settled: Settled) {
-  if not @reuse.is_shared(settled.request, settled.outcome) {
-    return @settle(edit batch, settled.request, settled.outcome)
+  if not @reuse.is_shared(settled.request) {
+    return settle(edit batch, settled.request, settled.outcome)
   }
 
   outcome = Frozen.of(to_keep(batch, settled.outcome))
-  for request in @reuse.end(settled.request, outcome) {
-    @settle(edit batch, request, outcome.value)
-  }
+  for request in @reuse.end(settled.request, outcome) { @shares.push_back((request, outcome)) }
 }
 
 // A shared outcome is kept until its batch ends. So an answer that no request could take is kept as
@@ -142,8 +192,7 @@ fn to_keep(batch: Batch, outcome: Outcome) -> Outcome {
   outcome
 }
 
-fn Running.settle(edit self, edit batch: Batch, request: RequestId, outcome: Outcome) {
-  @between_steps()
+fn settle(edit batch: Batch, request: RequestId, outcome: Outcome) {
   if has_room_for(outcome) {
     batch.settle(request, outcome)
   } else {
@@ -157,68 +206,35 @@ fn has_room_for(outcome: Outcome) -> Bool {
   text.size > limits.max_value_size or memory.has_room_to_parse(text)
 }
 
-fn Running.pass_along(edit self, edit batch: Batch) {
-  loop {
-    requests = batch.advance(() => @between_steps(), memory.has_room)
-    if requests.is_empty() { return }
+fn Running.pass_along(edit self, edit batch: Batch, take requests: List<Ready>) {
+  if requests.is_empty() { return }
 
-    // The hub copies the arguments, and so does `reuse` if they may be asked again.
-    if memory.has_room(requests.sum(ready => ready.args.size * (1 + Int(ready.reuses)))) {
-      known = @submit(batch, requests)
-      if known.is_empty() { return }
-      for (request, outcome) in known { @settle(edit batch, request, outcome.value) }
-    } else {
-      for ready in requests { batch.settle(ready.request, :failure(failure.overloaded())) }
-    }
+  // The hub copies the arguments, and so does `reuse` if they may be asked again.
+  if memory.has_room(requests.sum(ready => ready.args.size * (1 + Int(ready.reuses)))) {
+    @submit(batch, requests)
+  } else {
+    for ready in requests { batch.settle(ready.request, :failure(failure.overloaded())) }
   }
 }
 
-// Gives the hub the requests that workers have to be asked. Returns those that an equal one has an
-// outcome for already.
-fn Running.submit(
-  edit self,
-  batch: Batch,
-  take requests: List<Ready>,
-) -> List<(RequestId, Frozen<Outcome>)> {
-  var to_send = List<Ready>(), known = List<(RequestId, Frozen<Outcome>)>()
+// Gives the hub the requests that workers have to be asked.
+fn Running.submit(edit self, batch: Batch, take requests: List<Ready>) {
+  var to_send = List<Ready>()
   for ready in take requests {
     request = ready.request
     match @reuse.add(ready) {
       :send => to_send.push(ready)
       :wait => {}
       :settle(outcome) => {
-        known.push((request, outcome))
+        @shares.push_back((request, outcome))
         continue
       }
     }
 
     limit = batch.time_limit(request) else continue
-    @deadlines.add(request, Clock.monotonic() + limit)
+    @deadlines.add(request, @reuse.leader(request), Clock.monotonic() + limit)
+    @turns.leave_line()
   }
 
   shared_state.change(Shared, (hub, tx) => hub.submit(edit tx, @id, to_send))
-  known
 }
-
-// However busy a batch is, other tasks get their turns, and its own requests time out on time.
-fn Running.between_steps(edit self) {
-  let_others_run()
-  @time_out_late_requests()
-}
-
-// The timeouts go through the hub, to take their places among the workers' answers.
-fn Running.time_out_late_requests(edit self) {
-  if not @deadlines.has_requests() { return }
-  late = @deadlines.take_late(Clock.monotonic())
-  if late.is_empty() { return }
-  unwanted = @reuse.time_out(late)
-  withdrawn = shared_state.change(Shared, (hub, tx) => {
-    hub.time_out(edit tx, @id, late)
-    hub.withdraw(@id, unwanted)
-  })
-
-  for request in withdrawn { @reuse.withdraw(request) }
-}
-
-// If the task has been canceled, its next wait on the connection ends it.
-fn let_others_run() { _ = tasks.yield_now() }

@@ -1,41 +1,69 @@
 // When a batch has to end, and when each of its requests that has a `within` runs out of time.
+import ./failure { Failure }
 import ./request { RequestId }
 
-data Due { at: MonotonicTime, request: RequestId }
+// The hub's outcome for a request comes under its `leader`, which is itself or an equal one.
+data Due { at: MonotonicTime, request: RequestId, leader: RequestId }
 
 fn is_sooner(one: Due, other: Due) -> Bool { one.at < other.at }
 
-// A request stays in `requests` until its time comes, even if it has been answered.
-pub type Deadlines { pub batch: MonotonicTime, requests: Heap<Due> = Heap() }
+pub type Deadlines {
+  pub batch: MonotonicTime,
+  requests: Heap<Due> = Heap(),  // One stays until its time comes, even if it has been answered.
+  arrivals: Map<RequestId, MonotonicTime> = Map(),  // when each leader's outcome came
+}
 
 pub fn Deadlines.new(batch: MonotonicTime) -> Deadlines { Deadlines { batch } }
 
-pub fn Deadlines.add(edit self, request: RequestId, at: MonotonicTime) {
-  @requests.push(Due { at, request }, is_sooner)
+pub fn Deadlines.add(edit self, request: RequestId, leader: RequestId, at: MonotonicTime) {
+  @requests.push(Due { at, request, leader }, is_sooner)
 }
 
-pub fn Deadlines.has_requests(self) -> Bool { not @requests.is_empty() }
+pub fn Deadlines.record_arrival(edit self, leader: RequestId, at: MonotonicTime) {
+  @arrivals[leader] = at
+}
+
+pub fn Deadlines.is_any_due(self) -> Bool {
+  @requests.peek() is some(due) and due.at <= Clock.monotonic()
+}
 
 pub fn Deadlines.soonest(self) -> MonotonicTime { min(@batch, @requests.peek()?.at else @batch) }
 
-// Returns the requests whose time has come, each once. The batch's end goes before them all, since
-// it's too late then for anything to carry on without them.
+// Returns the requests whose time ran out before their outcomes came, each once. Record all that
+// have come first.
 pub fn Deadlines.take_late(edit self, now: MonotonicTime) -> Set<RequestId> {
   var late = Set<RequestId>()
-  while @requests.peek() is some(due) and due.at <= now < @batch {
-    late.add(due.request)
+  while @requests.peek() is some(due) and due.at <= now {
+    is_in_time = @arrivals.get(due.leader) is some(arrival) and arrival < due.at
+    if not is_in_time { late.add(due.request) }
     @requests.pop(is_sooner)
   }
 
   late
 }
 
-test "each request is late from its own deadline, until the batch's end" {
+// What a late request fails with. The batch's end goes before its own limit, since it's too late
+// then for anything to carry on without it.
+pub fn Deadlines.timeout(self, now: MonotonicTime) -> Failure {
+  if now >= @batch { return failure.batch_ended() }
+  Failure(:timeout, "no worker answered within the call's time limit")
+}
+
+test "each request is late from its own deadline, and the batch's end goes before that" {
   start = Clock.monotonic()
   var deadlines = Deadlines(start + 5s)
-  for request, limit in [3s, 1s, 9s, 1s, 4s] { deadlines.add(request, start + limit) }
+  for request, limit in [3s, 1s, 9s, 1s, 4s] { deadlines.add(request, request, start + limit) }
   expect deadlines.soonest() == start + 1s and deadlines.take_late(start + 999ms).is_empty()
   expect deadlines.take_late(start + 1s) == Set.of([1, 3]) and deadlines.soonest() == start + 3s
   expect deadlines.take_late(start + 3s) == Set.of([0])
-  expect deadlines.take_late(start + 5s).is_empty()
+  expect not deadlines.timeout(start + 4999ms).ends_batch
+  expect deadlines.take_late(start + 5s) == Set.of([4]) and deadlines.timeout(start + 5s).ends_batch
+}
+
+test "however late a batch looks, a request goes by when its leader's outcome came" {
+  start = Clock.monotonic()
+  var deadlines = Deadlines(start + 5s)
+  for request, limit in [1s, 3s, 2s] { deadlines.add(request, leader: 0, at: start + limit) }
+  deadlines.record_arrival(0, start + 2s)
+  expect deadlines.take_late(start + each(3s, 1h)) == Set.of([0, 2])
 }

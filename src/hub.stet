@@ -29,7 +29,9 @@ data Job { ticket: Ticket, args: Frozen<Text> }
 
 // A request as its worker is sent it. The worker's answer repeats the `number`.
 pub data Assignment { number: Int, method: Text, args: Text }
-pub data Settled { request: RequestId, outcome: Outcome }
+
+// `at` is when the outcome came, since a busy batch may not look at it until much later.
+pub data Settled { request: RequestId, outcome: Outcome, at: MonotonicTime }
 
 // A method has one of these for as long as some worker serves it.
 type Service { workers: Set<WorkerId> = Set(), jobs: FairQueue<BatchId, Job> = FairQueue() }
@@ -188,18 +190,6 @@ fn Hub.withdraw_from(
   dropped.map(job => job.ticket.request)
 }
 
-// Fails some requests of a running batch as `timeout`. A worker may have given one an outcome
-// already, or may give it one later, so the batch goes by the first that it gets.
-pub fn Hub.time_out(edit self, edit tx: Tx, id: BatchId, requests: Set<RequestId>) {
-  claim keeps_other_inboxes(old @inboxes, @inboxes, id) and identical(@workers, old @workers)
-  claim identical(@services, old @services)
-
-  late = Failure(:timeout, "no worker answered within the call's time limit")
-  for request in requests {
-    @deliver(edit tx, Ticket { batch: id, request }, :failure(late))
-  }
-}
-
 fn Hub.is_running(self, id: BatchId) -> Bool { @inboxes.has(id) }
 
 pub fn Hub.has_batches(self) -> Bool { not @inboxes.is_empty() }
@@ -301,7 +291,7 @@ fn Hub.deliver(edit self, edit tx: Tx, ticket: Ticket, take outcome: Outcome) {
   claim (old @inboxes).has(ticket.batch) or identical(@inboxes, old @inboxes)
 
   edit inbox = @inboxes.get_to_edit(ticket.batch) else return  // The batch has ended.
-  inbox.push_back(Frozen.of(Settled { request: ticket.request, outcome }))
+  inbox.push_back(Frozen.of(Settled { request: ticket.request, outcome, at: Clock.monotonic() }))
   tx.wake_all(ticket.batch.notify())
 }
 

@@ -130,14 +130,13 @@ test "a stuck worker that has been removed can't answer or be given work" {
 }
 
 test "a request that times out is never given out, or else keeps its slot, and isn't stuck" {
-  var hub = Hub {}, tx = Tx.for_test()
+  var hub = Hub {}
   worker = hub.hire(["m"], 1)
   id = hub.ask(["m", "m"], "1")
   expect hub.give(worker).size == 1
   other = hub.ask(["m"], "2")
-  hub.time_out(edit tx, id, Set.of([0, 1]))
   expect hub.withdraw(id, Set.of([0, 1])) == [1]
-  expect hub.news(id) == ["0 timeout", "1 timeout"] and not hub.has_outcomes(other)
+  expect not hub.has_outcomes(id) and not hub.has_outcomes(other)
   expect not hub.has_work(worker) and hub.stuck_at(worker) is none
 
   expect hub.reply(worker, 1, "10") and hub.give(worker).map(each => each.args) == ["2"]

@@ -10,7 +10,7 @@ import ./request { RequestId }
 data Question { method: Text, args: Text }
 
 // The members are in the order in which they became ready. One stays after its time has run out,
-// since an answer that came in time may still be on its way from the hub.
+// and its batch then ignores the outcome that it's given.
 type Group = open(members: List<RequestId>, in_time: Set<RequestId>) | ended(Frozen<Outcome>)
 
 pub type Reuse {
@@ -109,9 +109,12 @@ pub fn Reuse.add(edit self, ready: Ready) -> Next {
   :send
 }
 
-// Whether this outcome is a whole group's, and not just this request's, as a timeout is.
-pub fn Reuse.is_shared(self, request: RequestId, outcome: Outcome) -> Bool {
-  @groups.get(request) is some(:open(_, _)) and not outcome.has_failed_as(:timeout)
+// The request that was passed along for this one, which is itself unless it's waiting for another.
+pub fn Reuse.leader(self, request: RequestId) -> RequestId { @leader_of.get(request) else request }
+
+// Whether this request's outcome from the hub is a whole group's.
+pub fn Reuse.is_shared(self, request: RequestId) -> Bool {
+  @groups.get(request) is some(:open(_, _))
 }
 
 // Returns the requests that take a shared outcome now, and keeps it for later ones. But if there
@@ -162,7 +165,7 @@ pub fn Reuse.time_out(edit self, late: Set<RequestId>) -> Set<RequestId> {
 
   var unwanted = Set<RequestId>()
   for request in late {
-    leader = @leader_of.get(request) else request
+    leader = @leader(request)
     if edit @groups.get(leader) is some(:open(_, in_time)) {
       in_time.swap_remove(request)
       if not in_time.is_empty() { continue }

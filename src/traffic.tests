@@ -138,19 +138,6 @@ fn World.close(edit self, caller: Int) {
   }
 }
 
-// Some of a caller's requests run out of time, whatever has become of them.
-fn World.time_out(edit self, edit rng: Rng, caller: Int) {
-  var late = Set<Size>()
-  for request, one in @asked {
-    if one.caller != caller or rng.below(3) > 0 { continue }
-    late.add(request)
-    @callers[caller].due.push("{request} timeout")
-  }
-
-  id = @callers[caller].id
-  shared_state.change(Shared, (state, tx) => state.time_out(edit tx, id, late))
-}
-
 // A caller takes back some requests, and is told just which of its own no worker had taken.
 fn World.withdraw(edit self, edit rng: Rng, caller: Int) {
   var unwanted = Set<Size>(), untaken = List<Size>()
@@ -167,7 +154,7 @@ fn World.withdraw(edit self, edit rng: Rng, caller: Int) {
   expect shared_state.change(Shared, (state, _) => state.withdraw(id, unwanted)).sorted() == untaken
 }
 
-// The caller gets one outcome for each of its requests that has ended or timed out, and no other.
+// The caller gets one outcome for each of its requests that has ended, and no other.
 fn World.collect(edit self, index: Int) {
   edit caller = @callers[index]
   id = caller.id
@@ -194,8 +181,7 @@ fn World.step(edit self, edit rng: Rng) {
     match rng.below(22) {
       0 => @close(caller)
       1..=9 => @submit(edit rng, caller)
-      10..=11 => @time_out(edit rng, caller)
-      12..=13 => @withdraw(edit rng, caller)
+      10..=13 => @withdraw(edit rng, caller)
       else => @collect(caller)
     }
   }

@@ -15,6 +15,7 @@ import ./wire
 pub const options: listener.Options = listener.Options {
   files_per_connection: 0,
   shutdown_timeout: 4s,
+  queues_new_callers: false,  // An answer that's read late may miss its time limit.
 }
 
 const bytes_per_write = 64 << 10
