@@ -32,6 +32,8 @@
 16. An answer that has reached the relay is never lost because its worker then left.
 17. An answer that comes over 200 ms after its request's `within` ran out is never that request's
     outcome, however busy the relay is.
+18. A caller that keeps reading, at 30 KB a second or more, gets its whole reply, whether or not it has
+    shut its sending side.
 
 ## Other rules
 - The member name `$from` is reserved, since a worker couldn't tell it from an unfilled placeholder.
@@ -67,10 +69,12 @@
   connection reset without one.
 - A worker that leaves the relay's writes blocked for 30 seconds is disconnected. An idle one stays.
 - A caller that's silent for a minute between batches is disconnected.
-- If a caller's connection is reset, its requests that no worker has taken are dropped. After a plain
-  close the batch runs on, since the caller may still be reading.
+- If a caller's connection is reset, its requests that no worker has taken are dropped. But if it had shut
+  its sending side, or had sent over 64 KB beyond its batch, the reset isn't noticed and the batch runs
+  on. So it does after a plain close, since the caller may still be reading.
 - At a shutdown, a running batch gets one to two more seconds, and then replies with what it has.
-  Its workers stay until then. A batch that hasn't started is refused.
+  Its workers stay until then. A batch that hasn't started is refused, and a reply that's still being
+  written after about three seconds is cut off.
 - Once a batch has used up its bytes for arguments, each later request fails as `too_large`. Near a
   batch's limits, which requests fail can depend on the order of the answers.
 - A failure's message is cut to 500 bytes.
@@ -79,4 +83,6 @@
 - Batches may use 60% of the memory limit, which `STET_MEMORY` sets. Beyond that, a new batch is
   refused, and a request or an answer fails as `overloaded`. An answer needs room for 64 times its
   size. A batch of 16 MiB of one-digit numbers takes about 450 MB, so it needs a limit of 1G.
-- A large reply waits up to 30 seconds for memory. After that, each kept call fails as `overloaded`.
+- A large reply needs room for four times its size, within 75% of the memory limit. It waits 30 seconds
+  for that, even if it can never fit, and for a second after any other reply stops waiting, up to a minute
+  in all. After that, each kept call fails as `overloaded`.

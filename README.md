@@ -62,6 +62,11 @@ ended, and a connection's batches run one after another. A malformed batch, one 
 memory for, or one that comes during a shutdown gets `{"refused":"where and why"}`. None of it runs,
 and the connection is closed.
 
+A caller may shut its sending side once it has sent its batches. Either way, one that keeps reading at
+30 KB a second or more gets its whole reply, unless the relay is shut down. A caller is disconnected once
+the relay has seen it take nothing for 60 seconds. TCP shows that in steps of up to about 360 KB, so a much
+slower link can look as if it has stopped.
+
 | A call's field | |
 |-|-|
 | `name` | Unique in the batch: 1 to 64 ASCII letters, digits, `_`, `-` or `.` |
@@ -298,6 +303,8 @@ that connection with no reply.
   reading.
 - test/leaving.py has workers answer and then leave, in 150 random ways.
 - test/busy.py has time limits run out beside heavy callers, in busy batches, and while the relay is stopped.
+- test/replies.py has large replies wait for memory, and test/slow_link.py reads replies slowly while memory
+  is half used. slow/patience.py sits out the longest waits for each, and is run by hand.
 - Each of those scripts fails if the runtime ends any connection.
 
 ## The code

@@ -12,7 +12,7 @@ import time
 sys.dont_write_bytecode = True
 sys.path.insert(0, os.path.join(os.path.dirname(__file__), "..", "test"))
 from replies import texts
-from run import Peer, call_tests, fresh_relay, hire
+from run import Peer, at, call, call_tests, fresh_relay, hire, sign_in
 from slow_link import ask_from_afar, half_full_relay
 
 
@@ -36,6 +36,18 @@ def test_reply_that_never_fits_waits_30_seconds_either_way():
             assert caller.receive()["answers"]["t"]["failed"]["kind"] == "overloaded"
             taken = time.monotonic() - start
             assert 30 <= taken <= 32, f"it took {taken:.1f} s"
+
+
+def test_replies_that_hold_each_others_memory_are_not_all_given_up():
+    with fresh_relay("--timeout=120s", STET_MEMORY="256M"):
+        hire()
+        worker, callers, requests = sign_in(["hold"], 8), [Peer() for _ in range(8)], []
+        for caller in callers:
+            caller.send({"calls": [*texts(1600, keep=True), call("h", "hold", at("t/1599"))]})
+            requests.append(worker.receive())
+        for request in requests:
+            worker.send({"id": request["id"], "ok": 1})
+        assert sum("items" in caller.receive()["answers"]["t"] for caller in callers) >= 6
 
 
 call_tests(globals())

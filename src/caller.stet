@@ -50,7 +50,7 @@ pub fn handle_connection(edit connection: listener.Connection, timeout: Duration
     calls = plan.parse(line) catch e { return connection.send(wire.refusal(e.public_message())) }
     var batch = Batch(calls)
     run(edit connection, edit batch, timeout)
-    line_back = reply_to(edit connection, batch)
+    line_back = reply_to(connection, batch)
     connection.send(line_back)
     connection.flush()  // Otherwise this reply could be held back until the next batch ends.
   }
@@ -77,11 +77,12 @@ fn read_line(edit connection: listener.Connection) -> List<u8>? {
 }
 
 // This takes the batch, so that a caller that reads slowly doesn't keep its answers in memory too.
-fn reply_to(edit connection: listener.Connection, take batch: Batch) -> Text {
+fn reply_to(connection: listener.Connection, take batch: Batch) -> Text {
   size = reply.max_size(batch.board, turns.wait_in_line)
-  connection.reserve_memory(size * reply.memory_per_byte) catch :full {
-    return reply.overloaded_line(batch.board.calls)
-  }
+  bytes = size * reply.memory_per_byte
+  if bytes <= memory.small_reply { return reply.line(batch.board, size, turns.wait_in_line) }
+  _room = memory.wait_for_reply(bytes, () => Net.peek(connection.socket) is :broken)
+    else return reply.overloaded_line(batch.board.calls)
 
   reply.line(batch.board, size, turns.wait_in_line)
 }

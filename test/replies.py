@@ -57,7 +57,7 @@ def test_reply_waits_for_memory_whatever_its_caller_does_with_its_sending_side()
         hire()
         for shuts in ["never", "at once", "while it waits"]:
             for has_next_batch in [False, True]:
-                release, caller, count = hold_memory(6), Peer(), rng.randint(1550, 1650)
+                release, caller, count = hold_memory(7), Peer(), rng.randint(1500, 1600)
                 caller.send({"calls": texts(count, keep=True)})
                 if has_next_batch:
                     caller.send({"calls": [call("a", "size", "x" * rng.choice([1, 100000]))]})

@@ -57,6 +57,7 @@ def work(worker, methods):
 
 def hire(methods=METHODS, slots=64):
     worker = sign_in(list(methods), slots)
+    worker.socket.settimeout(None)
     threading.Thread(target=work, args=[worker, methods], daemon=True).start()
 
 
