@@ -1,0 +1,59 @@
+#!/usr/bin/env python3
+"""Runs the built relay with large answers that come too late for all of their equal requests."""
+import socket
+import sys
+import time
+
+sys.dont_write_bytecode = True
+from run import Peer, ask, at, call, call_tests, fresh_relay, hire, sign_in
+
+
+def timed_out(count):
+    fan = call("b", "big", at("l/*"), each="l/*", within=300, reuse=True)
+    return [call("l", "range", count), fan]
+
+
+def answer_late(big, count, letters):
+    requests = sorted([big.receive() for _ in range(count)], key=lambda request: request["args"])
+    time.sleep(0.6)
+    for request in requests:
+        big.send({"id": request["id"], "ok": "x" * letters})
+    time.sleep(0.5)
+
+
+def expect_nothing_more(worker):
+    worker.socket.shutdown(socket.SHUT_WR)
+    assert worker.lines.read() == b""
+
+
+def test_late_answers_leave_room_for_other_callers():
+    with fresh_relay(STET_MEMORY="128M"):
+        hire()
+        big, hold, caller = sign_in(["big"], 1024), sign_in(["hold"], 64), Peer()
+        caller.send({"calls": [*timed_out(1000), call("h", "hold", keep=True)]})
+        answer_late(big, 1000, 100000)
+        other = ask(call("a", "range", 50000, keep=True))
+        assert other == {"a": {"ok": list(range(50000))}}, other
+        hold.send({"id": hold.receive()["id"], "ok": 1})
+        assert caller.receive() == {"answers": {"h": {"ok": 1}}}
+
+
+def test_late_answer_that_does_not_fit_is_too_large():
+    with fresh_relay():
+        hire()
+        big, hold, caller = sign_in(["big"], 64), sign_in(["hold"], 64), Peer()
+        again = call("again", "big", at("h/*"), each="h/*", reuse=True, keep=True)
+        other = call("other", "text", 999998, each="h/*", keep=True)
+        caller.send({"calls": [*timed_out(20), call("h", "hold"), again, other]})
+        answer_late(big, 20, 999998)
+        hold.send({"id": hold.receive()["id"], "ok": [15, 16]})
+
+        answers, text = caller.receive()["answers"], {"ok": "x" * 999998}
+        kept, dropped = answers["again"]["items"]
+        assert kept == text and answers["other"] == {"items": [text, text]}
+        assert dropped.get("failed", {}).items() >= {"call": "again", "kind": "too_large"}.items()
+        assert dropped["failed"]["at"] == [1]
+        expect_nothing_more(big)
+
+
+call_tests(globals())
