@@ -1,11 +1,12 @@
 #!/usr/bin/env python3
 """Runs the built relay with large answers that come too late for all of their equal requests."""
+import random
 import socket
 import sys
 import time
 
 sys.dont_write_bytecode = True
-from run import Peer, ask, at, call, call_tests, fresh_relay, hire, sign_in
+from run import MIB, Peer, ask, at, call, call_tests, fresh_relay, hire, sign_in
 
 
 def timed_out(count):
@@ -54,6 +55,53 @@ def test_late_answer_that_does_not_fit_is_too_large():
         assert dropped.get("failed", {}).items() >= {"call": "again", "kind": "too_large"}.items()
         assert dropped["failed"]["at"] == [1]
         expect_nothing_more(big)
+
+
+def play(seed):
+    """Answers of any size come in any order, and a few of them in time for a patient request."""
+    rng = random.Random(seed)
+    big, hold, caller = sign_in(["big"], 64), sign_in(["hold"], 64), Peer()
+    patient = rng.sample(range(50), rng.randint(0, 3))
+    calls = [call(f"p{number}", "big", number, reuse=True) for number in patient]
+    again = call("again", "big", at("h/*"), each="h/*", reuse=True, keep=True)
+    caller.send({"calls": [*timed_out(50), *calls, call("h", "hold"), again]})
+    requests = [big.receive() for _ in range(50)]
+    rng.shuffle(requests)
+    time.sleep(0.5)
+
+    room, expected = 16 * MIB, {}
+    for request in requests:
+        size = rng.choice([2, rng.randint(2, MIB), MIB, MIB, MIB + 1])
+        if 2 <= room < MIB:
+            size = rng.choice([size, room, room + 1])
+        big.send({"id": request["id"], "ok": "x" * (size - 2)})
+        is_late = request["args"] not in patient
+        is_kept = size <= MIB and (not is_late or size <= room)
+        room -= size if is_late and is_kept else 0
+        expected[request["args"]] = size if is_kept else "too_large"
+
+    # The worker answers this after the others, so they have all come.
+    barrier = Peer()
+    barrier.send({"calls": [call("a", "big")]})
+    big.send({"id": big.receive()["id"], "ok": None})
+    barrier.receive()
+
+    # This is all that was dropped, and no more of the rest than the batch can take.
+    kept = [number for number, size in expected.items() if size != "too_large"]
+    asked = [number for number in expected if number not in kept] + patient + kept[-9:]
+    hold.send({"id": hold.receive()["id"], "ok": asked})
+    items = caller.receive()["answers"]["again"]["items"]
+    found = [len(item["ok"]) + 2 if "ok" in item else item["failed"]["kind"] for item in items]
+    assert found == [expected[number] for number in asked], f"seed {seed}"
+    expect_nothing_more(big)
+    expect_nothing_more(hold)
+
+
+def test_each_batch_keeps_just_the_late_answers_that_fit_as_they_come():
+    with fresh_relay():
+        hire()
+        for seed in range(12):
+            play(seed)
 
 
 call_tests(globals())
