@@ -1,10 +1,7 @@
 # Notes
 
 ## Open questions
-- Should equal requests with `reuse` time out together? The ticket on `reuse` doesn't mention `within`.
-  For now each has its own time limit, so one call's `within` never fails another call's request.
-- Should a late answer that's kept for `reuse` count toward the batch's 16 MiB? For now it counts only
-  when a request takes it, so until then nothing but the relay's memory limits such answers.
+None.
 
 ## Rules that must always hold
 1. No worker ever sees an unfilled placeholder.
@@ -56,6 +53,8 @@
   go over the batch's limit. Each is charged for a bad answer too, so those fail as `too_large`.
 - If there's no memory for an answer when it comes, its equal requests all fail as `overloaded`, even
   later ones. Otherwise each needs room for a copy of its own.
+- A late answer uses the allowance only if it's kept, and taking it gives nothing back. It isn't kept if
+  there's no memory for it, or if it's already too large for any request of its batch to take.
 - Callers don't sign in, and any caller may call any method. A worker needs a token.
 - A worker has no way to say that it wants no more requests, except by leaving.
 - A request that's too large is still charged to its batch, and callers have no share of the relay.

@@ -163,9 +163,14 @@ In other ways each is still a request of its own:
 - It counts toward the batch's limits, with its arguments and its answer, as if it had been sent.
 - It has its own `without`.
 - It has its own `within`, and times out alone. The others go on waiting, and the answer is kept for
-  any that come later, even if it was too late for all so far.
+  any that come later.
 - If they all time out before a worker takes them, or fail as `no_worker`, then nothing was sent. So
   the next equal one is passed along.
+
+An answer is **late** if it comes when all of its equal requests so far have timed out. A batch keeps up to
+16 MiB of late answers in all, counted as they come. One that doesn't fit is dropped. Its equal requests
+that come later fail as `too_large`, and workers aren't asked again. This allowance is apart from the
+batch's 16 MiB of answers, which is charged only when a request takes one.
 
 ## Workers
 
@@ -187,8 +192,8 @@ Among a method's workers that have a free slot, a request goes to the one with t
 requests, counting those of all its methods and those that have timed out. A worker is passed over while
 the relay's writes to it are blocked.
 
-A request that has timed out keeps its slot until it's answered, and that late answer is dropped,
-unless an equal request takes it. A worker is **stuck** while each of its slots is held by a request
+A request that has timed out keeps its slot until it's answered, and that answer is dropped,
+unless it's for equal requests. A worker is **stuck** while each of its slots is held by a request
 whose batch has ended. After one whole `--timeout` of that without a break, it gets `{"refused":"…"}`
 and is disconnected, at most a second late. Waiting requests then go to the method's other workers, or
 fail as `no_worker` if it has none.
@@ -256,8 +261,11 @@ the proofs rule out a panic, which would end only that connection.
   has been, not counting those that timed out unsent or failed as `no_worker`. That `no_worker` means that
   nothing was sent is only tested.
 - An outcome is shared only among requests that have `reuse` and the same method and arguments. If it's
-  shared, it goes to all of those that were waiting, and to later ones too unless it's `no_worker`. That
-  every outcome but a timeout is shared is only tested.
+  shared, it goes to all of those that were waiting, and to later ones too unless it's `no_worker` or a
+  late answer that was dropped. That every outcome but a timeout is shared is only tested.
+- A batch keeps no more than its allowance of late answers. One is dropped just if it doesn't fit, and
+  later equal requests then get `too_large`. It's only tested that the record is told of timeouts in time
+  to know which answers are late, and that the checks on memory and size that come first let them through.
 - When some equal requests time out, workers are still asked if another has time left.
 - These are about one batch's record of its equal requests. It's only tested that each batch has a
   record of its own and does as that says, and that each request counts toward the batch's limits.
@@ -305,6 +313,7 @@ that connection with no reply.
 - test/busy.py has time limits run out beside heavy callers, in busy batches, and while the relay is stopped.
 - test/replies.py has large replies wait for memory, and test/slow_link.py reads replies slowly while memory
   is half used. slow/patience.py sits out the longest waits for each, and is run by hand.
+- test/late_answers.py fills the allowance for late answers, with random sizes in random orders.
 - Each of those scripts fails if the runtime ends any connection.
 
 ## The code

@@ -6,6 +6,7 @@ pub const max_requests = 10_000       // in one batch, counting each call and ea
 pub const max_stars = 8               // in one path, which is how deeply a call can fan out
 pub const max_value_size = 1 << 20    // of an answer, or of a request's filled arguments
 pub const max_batch_bytes = 16 << 20  // of a batch's arguments, and again of its answers
+pub const max_late_bytes = 16 << 20   // of the late answers that a batch keeps for `reuse`
 pub const max_message_size = 500      // in a failure, which every request that it spoils repeats
 pub const max_causes = 10             // in an outcome's `without`
 pub const max_within_ms = 3_600_000

@@ -3,7 +3,8 @@
 // The first of a group is its leader, which is passed along under its own id. The batch still
 // fills, charges and settles each member by itself, just as if it had been sent.
 import ./batch { Ready }
-import ./failure { Outcome }
+import ./failure { Failure, Outcome }
+import ./limits
 import ./request { RequestId }
 
 // What a worker would be sent.
@@ -17,6 +18,7 @@ pub type Reuse {
   leaders: Map<Question, RequestId> = Map(),
   groups: Map<RequestId, Group> = Map(),  // by leader, and without those that no worker will see
   leader_of: Map<RequestId, RequestId> = Map(),
+  late_bytes: Int = 0,  // of the answers that were kept though all of their group had timed out
   added: ProofOnly<List<Ready>> = proof_only([]),
 }
   // No request leads for two questions.
@@ -33,6 +35,10 @@ pub type Reuse {
         every member in members { has_asked(@added, member, question) }
       }
   }
+
+  // Late answers stay within their allowance, and only keeping one uses it.
+  claim 0 <= @late_bytes <= limits.max_late_bytes
+  claim every method except [end] { @late_bytes == old @late_bytes }
 
   // Every group has a question.
   claim every leader, _ in @groups {
@@ -54,6 +60,7 @@ spec fn Reuse.group(self, question: Question) -> Group? { @groups.get(try @leade
 
 pub fn Reuse.new() -> Reuse {
   claim every question: Question { result.group(question) is none }
+  claim result.late_bytes == 0
 
   Reuse {}
 }
@@ -118,13 +125,26 @@ pub fn Reuse.is_shared(self, request: RequestId) -> Bool {
 }
 
 // Returns the requests that take a shared outcome now, and keeps it for later ones. But if there
-// was no worker then nothing was sent, and a later one may find a worker.
+// was no worker then nothing was sent, and a later one may find a worker. An answer is late if they
+// have all timed out, and no request is charged for it yet, so it has to fit an allowance.
 pub fn Reuse.end(edit self, leader: RequestId, take outcome: Frozen<Outcome>) -> List<RequestId> {
   // The outcome goes only to requests that are equal to its own.
   claim any question, _ in @leaders {
     has_asked(@added, leader, question)
       and every taker in result { has_asked(@added, taker, question) }
   }
+
+  // Just the late answers count, and one is dropped just if it doesn't fit.
+  spec late_size = if (old @groups).get(leader) is some(:open(_, waiting))
+      and waiting.is_empty()
+      and (old outcome).value is :answer(text) {
+    text.size
+  } else {
+    0
+  }
+
+  spec fits = old @late_bytes + late_size <= limits.max_late_bytes
+  claim @late_bytes == old @late_bytes + if fits { late_size } else { 0 }
 
   // It goes to all of those, and is kept for just their question.
   spec is_unsent = (old outcome).value is :failure(why) and why.kind is :no_worker
@@ -134,16 +154,29 @@ pub fn Reuse.end(edit self, leader: RequestId, take outcome: Frozen<Outcome>) ->
         and result == all
         and if is_unsent {
           @group(question) is none
-        } else {
+        } else if fits {
           identical(@group(question), some(:ended(old outcome)))
+        } else {
+          @group(question) is some(:ended(kept))
+            and kept.value is :failure(reason)
+            and reason.kind is :too_large
         }
     } else {
       identical(@group(question), (old self).group(question))
     }
   }
 
-  some(:open(members, _)) = @groups.swap_remove(leader) else panic("the outcome isn't shared")
-  if not outcome.value.has_failed_as(:no_worker) { @groups[leader] = :ended(outcome) }
+  some(:open(members, in_time)) = @groups.swap_remove(leader) else panic("the outcome isn't shared")
+  if outcome.value.has_failed_as(:no_worker) { return members }
+  size = if in_time.is_empty() and outcome.value is :answer(answer) { answer.size } else { 0 }
+  if @late_bytes + size <= limits.max_late_bytes {
+    @late_bytes += size
+    @groups[leader] = :ended(outcome)
+  } else {
+    dropped = Failure(:too_large, "the batch's late answers are over {limits.max_late_bytes} bytes")
+    @groups[leader] = :ended(Frozen.of(Outcome.failure(dropped)))
+  }
+
   members
 }
 
