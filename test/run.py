@@ -323,7 +323,7 @@ def fresh_relay(*flags, **settings):
 
 
 def call_tests(names):
-    for name, test in names.items():
+    for name, test in list(names.items()):  # A warning adds a name to its module.
         if name.startswith("test_"):
             start = time.monotonic()
             test()
