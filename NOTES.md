@@ -1,7 +1,9 @@
 # Notes
 
 ## Open questions
-None.
+- Should rule 18 outlast a shutdown, or a shortage of memory? For now a shutdown still cuts off a slow
+  reader, and a reply that finds no memory in time still says only `overloaded`. So when large replies
+  hold the memory that each other need, as eight of 16 MB do at 256M, they wait 30 seconds and one is lost.
 
 ## Rules that must always hold
 1. No worker ever sees an unfilled placeholder.

@@ -63,9 +63,9 @@ memory for, or one that comes during a shutdown gets `{"refused":"where and why"
 and the connection is closed.
 
 A caller may shut its sending side once it has sent its batches. Either way, one that keeps reading at
-30 KB a second or more gets its whole reply, unless the relay is shut down. A caller is disconnected once
-the relay has seen it take nothing for 60 seconds. TCP shows that in steps of up to about 360 KB, so a much
-slower link can look as if it has stopped.
+30 KB a second or more gets its whole reply, unless the relay is shut down. One that stops reading is
+disconnected after 60 seconds without progress. TCP shows progress in steps of up to about 360 KB, so a
+much slower link can look as if it has stopped.
 
 | A call's field | |
 |-|-|
@@ -131,13 +131,14 @@ Neither covers a path that doesn't fit, or the item that a request ranges over. 
 timeouts of a batch that `--timeout` or a shutdown ends, since nothing is sent after that. So to go on
 without a worker that hangs, give its call a `within`. A request that's unanswered that long after it
 was passed along fails as `timeout`, and is then never sent if no worker has taken it, unless that's for
-an equal request (below). However busy the relay is, an answer that comes later is never its outcome.
+an equal request (below). However busy the relay is, an answer that comes after the limit is never its
+outcome.
 
 What waits for that request goes on at most 200 ms late, up to these limits on the load:
 - The relay has one core, and a batch keeps it for a whole step. The longest steps, such as reading a
   line of 1 MiB or filling 70,000 placeholders, take 10 to 50 ms. Such heavy batches wait in line for
-  each other, so 32 of them didn't delay a time limit. But they don't wait as they arrive, or once they
-  have passed along a request with a `within`. With more than about four of those at once, it can be late.
+  each other, so even 32 don't delay a time limit. But they don't wait as they arrive, or once they have
+  passed along a request with a `within`. With more than about four of those at once, it can be late.
 - It goes ahead of its batch's other work, but not of the work that waited for earlier timeouts. If it
   waits for another answer too, or is part of a long reply, it takes its turn with the rest.
 
@@ -263,9 +264,9 @@ the proofs rule out a panic, which would end only that connection.
 - An outcome is shared only among requests that have `reuse` and the same method and arguments. If it's
   shared, it goes to all of those that were waiting, and to later ones too unless it's `no_worker` or a
   late answer that was dropped. That every outcome but a timeout is shared is only tested.
-- A batch keeps no more than its allowance of late answers. One is dropped just if it doesn't fit, and
-  later equal requests then get `too_large`. It's only tested that the record is told of timeouts in time
-  to know which answers are late, and that the checks on memory and size that come first let them through.
+- The answers that a batch keeps as late never come to more than its allowance. One is dropped just if it
+  doesn't fit, and later equal requests then get `too_large`. Knowing which answers are late is only tested,
+  and so are the checks on memory and size that come first.
 - When some equal requests time out, workers are still asked if another has time left.
 - These are about one batch's record of its equal requests. It's only tested that each batch has a
   record of its own and does as that says, and that each request counts toward the batch's limits.

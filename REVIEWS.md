@@ -180,3 +180,8 @@ batch, but shut its sending side before the reset.
 - Up to 12,000 strangers with unfinished lines at the workers' port. Once, at 128M, a small batch failed as
   `overloaded` a second after 5,000 had come. In the other runs, batches went through.
 - Extreme values of `--timeout`, and 14 more odd answers and errors from a worker.
+
+## Since those reviews
+
+The first review's bug and the second's bugs 1 and 2 have been fixed. Late answers are now capped, and slow
+links are no longer cut off. The owner chose to keep the rest as it is, including bug 3.
