@@ -52,8 +52,8 @@ So Brill has no winner yet, but Lund leads without its second district. For Ashb
 `leader` ask the same thing, and both have `reuse`, so the worker prints just one request for the two.
 
 `--timeout 30s` sets how long a batch may take, and how long a worker may be stuck. `WORKER_TOKENS` holds
-`name:token` pairs, separated by commas. Callers don't sign in, and there's no TLS, so keep the workers'
-port on a private network.
+`name:token` pairs, separated by commas. Callers don't sign in, and any caller may call any method. There's
+no TLS, so keep the workers' port on a private network.
 
 ## Callers
 
@@ -63,9 +63,11 @@ memory for, or one that comes during a shutdown gets `{"refused":"where and why"
 and the connection is closed.
 
 A caller may shut its sending side once it has sent its batches. Either way, one that keeps reading at
-30 KB a second or more gets its whole reply, unless the relay is shut down. One that stops reading is
-disconnected after 60 seconds without progress. TCP shows progress in steps of up to about 360 KB, so a
-much slower link can look as if it has stopped.
+30 KB a second or more gets its whole reply. There are two limits to that. A shutdown may cut off a slow
+reader, and a reply that finds no memory in time says only that each kept call failed as `overloaded`.
+
+A caller that stops reading is disconnected after 60 seconds without progress. TCP shows progress in steps
+of up to about 360 KB, so a much slower link can look as if it has stopped.
 
 | A call's field | |
 |-|-|
