@@ -1,7 +1,8 @@
 import ./failure { Failure }
 import ./reply
+import ./samples { batch_ended, batch_of, cause, error, overloaded }
 
-fn batch_of(calls: [Str]) -> Batch { Batch(plan.parse("\{\"calls\":[{calls.join(",")}]}")) }
+fn started(calls: [Str]) -> Batch { Batch(plan.parse(batch_of(calls))) }
 
 // Returns the arguments of the requests that this outcome makes ready.
 fn Batch.after(edit self, id: RequestId, outcome: Outcome) -> List<Text> {
@@ -11,7 +12,7 @@ fn Batch.after(edit self, id: RequestId, outcome: Outcome) -> List<Text> {
 
 // Requests 4 and 5, the two districts' totals, have been sent. Their winners will be 6 and 7.
 fn election() -> Batch {
-  var batch = batch_of([
+  var batch = started([
     `{"name":"districts","method":"m"}`,
     `{"name":"totals","method":"m","each":"districts/*","args":{"$from":"districts/*"}}`,
     `{"name":"winners","method":"m","each":"totals/*","args":{"$from":"totals/*"},"keep":true}`,
@@ -40,9 +41,8 @@ test "a timeout spoils only what depends on the late request" {
   batch.time_out()
   expect batch.is_done()
 
-  late = `{"call":"totals","at":[1],"kind":"timeout","message":"no worker answered in time"}`
   expected = `{"answers":{"winners":{"items":[{"ok":"Al"},{"spoiled":X}]},"sum":{"spoiled":X}}}`
-  expect reply.line(batch.board).trim() == expected.replace("X", late)
+  expect reply.line(batch.board).trim() == expected.replace("X", batch_ended("totals", [1]))
 }
 
 test "the end of the longest chain names the failure at its start" {
@@ -52,27 +52,28 @@ test "the end of the longest chain names the failure at its start" {
     calls.push("\{\"name\":\"c{i}\",\"method\":\"m\",\"args\":{args},\"keep\":{i == 9999}}")
   }
 
-  var batch = batch_of([calls.join(",")])
+  var batch = started([calls.join(",")])
   expect batch.advance().size == 1
-  expect batch.after(0, :failure(Failure(:worker_error, "no"))).is_empty() and batch.is_done()
-  cause = `{"call":"c0","at":[],"kind":"worker_error","message":"no"}`
-  expect reply.line(batch.board).trim() == `{"answers":{"c9999":{"spoiled":` + cause + "}}}"
+  expect batch.after(0, error("no")).is_empty() and batch.is_done()
+  expect reply.line(batch.board).trim()
+    == `{"answers":{"c9999":{"spoiled":X}}}`.replace("X", cause("c0", [], "worker_error", "no"))
 }
 
 test "a request that there's no memory for fails by itself, and spoils what depends on it" {
   var batch = election()
   batch.settle(4, :answer("10"))
-  batch.settle(5, :failure(Failure(:worker_error, "no")))
+  batch.settle(5, error("no"))
   expect batch.advance(has_room: _ => false).is_empty() and batch.is_done()
 
-  short = `{"call":"winners","at":[0],"kind":"overloaded","message":"the relay is short of memory"}`
-  cause = `{"call":"totals","at":[1],"kind":"worker_error","message":"no"}`
   expected = `{"answers":{"winners":{"items":[{"failed":X},{"spoiled":Y}]},"sum":{"spoiled":Y}}}`
-  expect reply.line(batch.board).trim() == expected.replace("X", short).replace("Y", cause)
+  expect reply.line(batch.board).trim()
+    == expected
+      .replace("X", overloaded("winners", [0]))
+      .replace("Y", cause("totals", [1], "worker_error", "no"))
 }
 
 test "a fan-out that there's no memory for makes no items" {
-  var batch = batch_of([`{"name":"a","method":"m"}`, `{"name":"b","method":"m","each":"a/*"}`])
+  var batch = started([`{"name":"a","method":"m"}`, `{"name":"b","method":"m","each":"a/*"}`])
   expect batch.advance().size == 1
   batch.settle(0, :answer("[1,2]"))
   expect batch.advance(has_room: _ => false).is_empty() and batch.is_done()
@@ -80,16 +81,14 @@ test "a fan-out that there's no memory for makes no items" {
 }
 
 test "if there's no memory for the reply, each kept call fails" {
-  short =
-    `{"failed":{"call":"N","at":[],"kind":"overloaded","message":"the relay is short of memory"}}`
   expect reply.overloaded_line(election().board.calls).trim()
-    == `{"answers":{"winners":X,"sum":Y}}`
-      .replace("X", short.replace("N", "winners"))
-      .replace("Y", short.replace("N", "sum"))
+    == `{"answers":{"winners":{"failed":X},"sum":{"failed":Y}}}`
+      .replace("X", overloaded("winners", []))
+      .replace("Y", overloaded("sum", []))
 }
 
 test "requests that are too large to send don't fail one that doesn't depend on them" {
-  var batch = batch_of([
+  var batch = started([
     `{"name":"districts","method":"m"}`,
     `{"name":"maps","method":"m","each":"districts/*"}`,
     `{"name":"atlas","method":"m","args":{"$from":"maps"}}`,
@@ -108,15 +107,8 @@ test "requests that are too large to send don't fail one that doesn't depend on 
 
 const districts = `{"name":"districts","method":"m"}`
 
-fn error(message: Str) -> Outcome { :failure(Failure(:worker_error, message)) }
-
-fn spoiled_by(call: Str, at: Str, message: Str) -> Text {
-  cause = "\"call\":\"{call}\",\"at\":{at},\"kind\":\"worker_error\",\"message\":\"{message}\""
-  "\{\"spoiled\":\{{cause}}}"
-}
-
 test "the item that's ranged over gives the cause before a placeholder, in any order of answers" {
-  var batch = batch_of([
+  var batch = started([
     districts,
     `{"name":"totals","method":"m","each":"districts/*","args":{"$from":"districts/*"}}`,
     `{"name":"verified","method":"m","each":"districts/*","args":{"$from":"districts/*"}}`,
@@ -142,17 +134,17 @@ test "the item that's ranged over gives the cause before a placeholder, in any o
   expect sent == ["5"]
   expect batch.after(10, :answer("5")).is_empty() and batch.is_done()
   expect reply.line(batch.board).trim()
-    == `{"answers":{"published":{"items":[{"ok":5},X,Y]}}}`
-      .replace("X", spoiled_by("verified", "[1]", "recount"))
-      .replace("Y", spoiled_by("totals", "[2]", "still counting"))
+    == `{"answers":{"published":{"items":[{"ok":5},{"spoiled":X},{"spoiled":Y}]}}}`
+      .replace("X", cause("verified", [1], "worker_error", "recount"))
+      .replace("Y", cause("totals", [2], "worker_error", "still counting"))
 }
 
 test "an item that ranges over an inner fan-out depends on all of it" {
   (path, outcome) = each(
-    ("checked/*/*", `[{"items":[{"ok":"x"},S]},{"items":[{"ok":"x"}]},{"items":[]}]`),
-    ("checked/*", `[S,{"ok":"x"},{"ok":"x"}]`),
+    ("checked/*/*", `[{"items":[{"ok":"x"},{"spoiled":S}]},{"items":[{"ok":"x"}]},{"items":[]}]`),
+    ("checked/*", `[{"spoiled":S},{"ok":"x"},{"ok":"x"}]`),
   )
-  var batch = batch_of([
+  var batch = started([
     districts,
     `{"name":"stations","method":"stations","each":"districts/*","args":{"$from":"districts/*"}}`,
     `{"name":"checked","method":"check","each":"stations/*/*","args":{"$from":"stations/*/*"}}`,
@@ -173,12 +165,12 @@ test "an item that ranges over an inner fan-out depends on all of it" {
 
   expect reply.line(batch.board).trim() == `{"answers":{"last":{"items":X}}}`.replace(
     "X",
-    outcome.replace("S", spoiled_by("checked", "[0,1]", "torn seal")),
+    outcome.replace("S", cause("checked", [0, 1], "worker_error", "torn seal")),
   )
 }
 
 test "what waits for a late request goes first, and the rest keep their order" {
-  var batch = batch_of([
+  var batch = started([
     `{"name":"slow","method":"m"}`,
     `{"name":"list","method":"m"}`,
     `{"name":"wide","method":"m","each":"list/*","args":{"$from":"list/*"}}`,

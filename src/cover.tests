@@ -1,11 +1,10 @@
 // Tests what a batch replies when its placeholders cover failures, whatever order answers come in.
 import json
 import ./batch { Batch, Ready }
-import ./failure { Failure, Outcome }
+import ./failure { Outcome }
 import ./plan
 import ./reply
-
-fn error(message: Str) -> Outcome { :failure(Failure(:worker_error, message)) }
+import ./samples { batch_of, cause, error }
 
 fn work(ready: Ready) -> Outcome {
   match (ready.method[..], ready.args[..]) {
@@ -27,7 +26,7 @@ fn answers(calls: [Str], districts: Str = "[231,232,233]") -> Text {
     `{"name":"districts","method":"echo","args":X}`.replace("X", districts),
     `{"name":"totals","method":"totals","each":"districts/*","args":{"$from":"districts/*"}}`,
   ]
-  var batch = Batch(plan.parse("\{\"calls\":[{start.join(",")},{calls.join(",")}]}"))
+  var batch = Batch(plan.parse(batch_of([start.join(","), calls.join(",")])))
   var unanswered = batch.advance()
   while not batch.is_done() {
     // A longer list has too many orders, so it's answered backward.
@@ -47,16 +46,10 @@ fn echo(fields: Str, calls: [Str] = []) -> Text {
   answers((calls + [last[..]])).trim_prefix(`"last":`)
 }
 
-fn cause(call: Str, at: Str, message: Str) -> Text {
-  "\{\"call\":\"{call}\",\"at\":[{at}],\"kind\":\"worker_error\",\"message\":\"{message}\"}"
-}
-
-fn still_counting(at: Int) -> Text { cause("totals", "{at}", "still counting") }
-
-const missing =
-  `{"failed":{"call":"last","at":[],"kind":"missing","message":"there's nothing at totals/3"}}`
+fn still_counting(at: Int) -> Text { cause("totals", [at], "worker_error", "still counting") }
 
 test "a placeholder covers its own failure and no other, and the answer says so" {
+  missing = cause("last", [], "missing", "there's nothing at totals/3")
   cases: List<(Text, Text)> = [
     (`{"$from":"totals","skip":true}`, `{"ok":[5,7],"without":[C]}`),
     (`{"$from":"totals","skip":true,"else":0}`, `{"ok":[5,7],"without":[C]}`),
@@ -71,7 +64,7 @@ test "a placeholder covers its own failure and no other, and the answer says so"
     (`{"$from":"totals/1","else":null}`, `{"ok":null,"without":[C]}`),
     (`{"$from":"totals/0","else":0}`, `{"ok":5}`),
     (`[{"$from":"totals/1","else":0},{"$from":"totals/1"}]`, `{"spoiled":C}`),
-    (`{"$from":"totals/3","else":0}`, missing),
+    (`{"$from":"totals/3","else":0}`, "\{\"failed\":{missing}}"),
     (`{"else":1,"skip":2}`, `{"ok":{"else":1,"skip":2}}`),
   ]
   (args, outcome) = each(cases)
@@ -93,7 +86,7 @@ test "a stand-in for a whole fan-out names just the item that would have spoiled
 test "a request that used a stand-in and then failed passes on only its own failure" {
   again = `{"name":"again","method":"totals","args":{"$from":"totals/1","else":232}}`
   expect echo(`"args":{"$from":"again","else":0}`, [again])
-    == `{"ok":0,"without":[X]}`.replace("X", cause("again", "", "still counting"))
+    == `{"ok":0,"without":[X]}`.replace("X", cause("again", [], "worker_error", "still counting"))
 }
 
 const reported = `{"name":"reported","method":"echo","args":{"$from":"totals","skip":true}}`
@@ -124,9 +117,9 @@ test "bad items are skipped at every level, and an inner list that was never mad
     `{"name":"checked","method":"check","each":"stations/*/*","args":{"$from":"stations/*/*"}}`,
   ]
   causes = [
-    cause("stations", "1", "no list"),
-    cause("checked", "0,1", "torn seal"),
-    cause("checked", "2,0", "torn seal"),
+    cause("stations", [1], "worker_error", "no list"),
+    cause("checked", [0, 1], "worker_error", "torn seal"),
+    cause("checked", [2, 0], "worker_error", "torn seal"),
   ]
   expect echo(`"args":{"$from":"checked","skip":true}`, calls)
     == `{"ok":[[1],[]],"without":[X]}`.replace("X", causes.join(","))

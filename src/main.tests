@@ -5,6 +5,7 @@ import runtime
 import tasks
 import server/scenarios { checkpoint, close, connect_to, send_sigterm, wait, write_bytes }
 import ./model
+import ./samples { batch_ended, batch_of, cause, expired }
 
 const token = "0123456789abcdef0123456789abcdef"
 const worker_port = 9000
@@ -29,8 +30,6 @@ fn send(connection: Str, line: Str) -> Text {
 }
 
 fn receive(connection: Str) -> Text { write_bytes(connection, "", 1s).bytes().utf8_lossy().trim() }
-
-fn batch_of(calls: [Str]) -> Text { "\{\"calls\":[{calls.join(",")}]}" }
 
 fn sign_in(worker: Str, methods: Str, slots: Int = 16) {
   connect_to(worker, worker_port)
@@ -74,9 +73,8 @@ test "one district's failure spoils the sum, and not the other district" with sc
     start_election()
     expect send("tally", `{"id":2,"error":"recount"}`) == ""
     expect send("tally", `{"id":1,"ok":10}`) == ""
-    cause = `{"call":"totals","at":[1],"kind":"worker_error","message":"recount"}`
     reply = `{"answers":{"totals":{"items":[{"ok":10},{"failed":X}]},"sum":{"spoiled":X}}}`
-    expect receive("phone") == reply.replace("X", cause)
+    expect receive("phone") == reply.replace("X", cause("totals", [1], "worker_error", "recount"))
   })
 }
 
@@ -164,8 +162,7 @@ test "null is an answer like any other" with scenarios {
 const single = batch_of([`{"name":"a","method":"m","keep":true}`])
 
 fn failure_of_single(kind: Str, message: Str) -> Text {
-  cause = "\"call\":\"a\",\"at\":[],\"kind\":\"{kind}\",\"message\":\"{message}\""
-  `{"answers":{"a":{"failed":{X}}}}`.replace("X", cause)
+  `{"answers":{"a":{"failed":X}}}`.replace("X", cause("a", [], kind, message))
 }
 
 test "a worker may write the member that it doesn't use as null" with scenarios {
@@ -446,8 +443,8 @@ test "a district that failed verification isn't published" with scenarios {
     expect send("verify", answers.join("\n")) == ""
     expect args_in(receive("publish")) == ["231", "233"]
     expect send("publish", [`{"id":1,"ok":231}`, `{"id":2,"ok":233}`].join("\n")) == ""
-    expect receive("phone")
-      == `{"answers":{"published":{"items":[{"ok":231},{"spoiled":{"call":"verified","at":[1],"kind":"worker_error","message":"recount"}},{"ok":233}]}}}`
+    reply = `{"answers":{"published":{"items":[{"ok":231},{"spoiled":X},{"ok":233}]}}}`
+    expect receive("phone") == reply.replace("X", cause("verified", [1], "worker_error", "recount"))
   })
 }
 
@@ -737,8 +734,6 @@ fn ask_for_sum(totals_fields: Str, cover: Str, slots: Int = 16) -> MonotonicTime
   start
 }
 
-const ended = `{"call":"totals","at":[2],"kind":"timeout","message":"no worker answered in time"}`
-
 test "neither else nor skip covers a timeout that the batch's end causes" with scenarios {
   (is_shutdown, limit) =
     each((false, "null"), (false, "5000"), (false, "1000"), (true, "null"), (true, "5000"))
@@ -752,17 +747,11 @@ test "neither else nor skip covers a timeout that the batch's end causes" with s
       [`{"id":1,"ok":5}`, `{"id":2,"error":"still counting"}`].join("\n"),
     )
     if is_shutdown { send_sigterm() }
-    expect await_lines("phone") == `{"answers":{"sum":{"spoiled":X}}}`.replace("X", ended)
+    expect await_lines("phone")
+      == `{"answers":{"sum":{"spoiled":X}}}`.replace("X", batch_ended("totals", [2]))
     expect is_shutdown or start + 1s <= Clock.monotonic() < start + 1200ms
     expect receive("sum") == ""
   })
-}
-
-fn too_late(at: Int) -> Text {
-  `{"call":"totals","at":[X],"kind":"timeout","message":"no worker answered within the call's time limit"}`.replace(
-    "X",
-    "{at}",
-  )
 }
 
 // The totals are kept and have 300 ms. Answers the districts after a second, and returns that
@@ -787,7 +776,7 @@ test "a batch goes on without a request that's late, whatever its worker does th
     expect receive("phone")
       == `{"answers":{"totals":{"items":[{"ok":5},{"failed":T},{"ok":7}]},"sum":{"ok":12,"without":[T]}}}`.replace(
         "T",
-        too_late(1),
+        expired("totals", [1]),
       )
   })
 }
@@ -802,10 +791,10 @@ test "a late request that no worker has taken is never sent, and one that's held
     expect send("totals", `{"id":1,"ok":5}`) == ""
 
     expect send("sum", `{"id":1,"ok":0}`) == ""
-    causes = List.filled_by(3, at => too_late(at))
+    causes = List.filled_by(3, at => expired("totals", [at]))
     expect receive("phone")
       == `{"answers":{"totals":{"items":[X]},"sum":{"ok":0,"without":[Y]}}}`
-        .replace("X", causes.map(cause => "\{\"failed\":{cause}}").join(","))
+        .replace("X", causes.map(one => "\{\"failed\":{one}}").join(","))
         .replace("Y", causes.join(","))
 
     expect send("phone", single.replace(`"m"`, `"totals"`)) == ""
@@ -838,7 +827,7 @@ test "when an answer races its time limit, the request has one outcome, and the 
     `{"answers":{"totals":{"ok":5},"sum":{"ok":5}}}`,
     `{"answers":{"totals":{"failed":T},"sum":{"ok":0,"without":[T]}}}`.replace(
       "T",
-      too_late(0).replace("[0]", "[]"),
+      expired("totals", []),
     ),
   ]
   with_relay(() => {
@@ -943,10 +932,6 @@ test "batches that run at the same time don't share their answers" with scenario
   })
 }
 
-fn party_cause(at: Int, kind: Str, message: Str) -> Text {
-  "\{\"call\":\"parties\",\"at\":[{at}],\"kind\":\"{kind}\",\"message\":\"{message}\"}"
-}
-
 test "each of the equal requests is the cause of its own failure" with scenarios {
   shown =
     `{"name":"shown","method":"echo","each":"parties/*","args":{"$from":"parties/*"},"keep":true}`
@@ -955,8 +940,8 @@ test "each of the equal requests is the cause of its own failure" with scenarios
     expect serve_parties() == ["9", "1"]
     expect receive("phone")
       == `{"answers":{"parties":{"items":[{"failed":C},{"ok":"red"},{"failed":D}]},"shown":{"items":[{"spoiled":C},{"ok":"red"},{"spoiled":D}]}}}`
-        .replace("C", party_cause(0, "worker_error", "unknown"))
-        .replace("D", party_cause(2, "worker_error", "unknown"))
+        .replace("C", cause("parties", [0], "worker_error", "unknown"))
+        .replace("D", cause("parties", [2], "worker_error", "unknown"))
   })
 }
 
@@ -1020,7 +1005,7 @@ test "equal requests are all lost with their worker, and no other is asked" with
     close("party")
     lost = List.filled_by(
       2,
-      at => party_cause(at, "worker_lost", "the worker disconnected before it answered"),
+      at => cause("parties", [at], "worker_lost", "the worker disconnected before it answered"),
     )
     expect receive("phone")
       == "\{\"answers\":\{\"parties\":\{\"items\":[\{\"failed\":{lost[0]}},\{\"failed\":{lost[1]}}]}}}"
@@ -1045,10 +1030,10 @@ fn gist(reply: Str) -> Text {
   var parts = List<Text>()
   answers = json.parse(reply)
   for entry in answers.at("answers").entries() {
-    cause = entry.value.at("failed")
-    if cause.has_value() { expect cause.at("call").text() == entry.name }
+    failed = entry.value.at("failed")
+    if failed.has_value() { expect failed.at("call").text() == entry.name }
     parts.push(
-      if cause.has_value() { cause.at("kind").text() } else { entry.value.at("ok").json() }
+      if failed.has_value() { failed.at("kind").text() } else { entry.value.at("ok").json() }
     )
   }
 
@@ -1111,7 +1096,10 @@ test "equal requests each say what they themselves were made without" with scena
     expect serve_parties() == ["9", "1"]
     echo_backward("slow")
     expect receive("phone")
-      == `{"answers":{"a":{"ok":"red","without":[{"call":"bad","at":[],"kind":"worker_error","message":"unknown"}]},"b":{"ok":"red"}}}`
+      == `{"answers":{"a":{"ok":"red","without":[X]},"b":{"ok":"red"}}}`.replace(
+        "X",
+        cause("bad", [], "worker_error", "unknown"),
+      )
   })
 }
 
