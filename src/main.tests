@@ -6,35 +6,10 @@ import tasks
 import server/scenarios { checkpoint, close, connect_to, send_sigterm, wait, write_bytes }
 import ./model
 import ./samples { batch_ended, batch_of, cause, expired }
-
-const token = "0123456789abcdef0123456789abcdef"
-const worker_port = 9000
-
-fn with_relay(scenario: fn()) { with_flags([], scenario) }
-
-fn with_flags(flags: List<Text>, scenario: fn()) {
-  scenarios.run(
-    main,
-    settings: flags + [
-      "--callers=127.0.0.1:8090",
-      "--workers=127.0.0.1:{worker_port}",
-      "WORKER_TOKENS=tests:{token}",
-    ],
-    scenario,
-  )
-}
-
-// Sends a line on the named connection, and returns the lines that arrive within a second.
-fn send(connection: Str, line: Str) -> Text {
-  write_bytes(connection, "{line}\n", 1s).bytes().utf8_lossy().trim()
-}
-
-fn receive(connection: Str) -> Text { write_bytes(connection, "", 1s).bytes().utf8_lossy().trim() }
-
-fn sign_in(worker: Str, methods: Str, slots: Int = 16) {
-  connect_to(worker, worker_port)
-  hello = "\{\"token\":\"{token}\",\"serve\":{methods},\"slots\":{slots}}"
-  expect send(worker, hello) == `{"ready":true}`
+import ./scenes/steps {
+  args_in, await_lines, chain, districts, echo_backward, echoes, failure_of_single, is_spoiled_by,
+  large, receive, send, send_at, sign_in, single, start_chain, token, wait_until, with_flags,
+  with_relay, worker_port,
 }
 
 // Plays the election page's lookups up to where "tally" has been asked for both districts' totals.
@@ -122,22 +97,6 @@ test "a shutdown doesn't wait for an idle worker" with scenarios {
   })
 }
 
-// "b" depends on "a", and only "b" is kept.
-const chain = batch_of([
-  `{"name":"a","method":"m"}`,
-  `{"name":"b","method":"m","args":{"$from":"a"},"keep":true}`,
-])
-
-fn is_spoiled_by(reply: Str, kind: Str) -> Bool {
-  reply.starts_with(`{"answers":{"b":{"spoiled":{"call":"a","at":[],"kind":` + json.quote(kind))
-}
-
-fn start_chain() {
-  sign_in("worker", `["m"]`)
-  expect send("phone", chain) == ""
-  expect receive("worker") == `{"id":1,"method":"m","args":null}`
-}
-
 test "a method that nobody serves fails at once" with scenarios {
   with_relay(() => { expect is_spoiled_by(send("phone", chain), "no_worker") })
 }
@@ -156,13 +115,6 @@ test "null is an answer like any other" with scenarios {
     start_chain()
     expect send("worker", `{"id":1,"ok":null}`) == `{"id":2,"method":"m","args":null}`
   })
-}
-
-// One call, whose outcome is kept.
-const single = batch_of([`{"name":"a","method":"m","keep":true}`])
-
-fn failure_of_single(kind: Str, message: Str) -> Text {
-  `{"answers":{"a":{"failed":X}}}`.replace("X", cause("a", [], kind, message))
 }
 
 test "a worker may write the member that it doesn't use as null" with scenarios {
@@ -321,22 +273,6 @@ test "wherever a shutdown comes, the running batch ends as it would have, and th
   })
 }
 
-// Answers each request with its own arguments, newest first, until no more come.
-fn echo_backward(worker: Str) {
-  var requests = receive(worker)
-  while requests != "" { requests = send(worker, echoes(requests)) }
-}
-
-fn echoes(requests: Str) -> Text {
-  var answers = List<Text>()
-  for line in requests.lines().reversed() {
-    request = json.parse(line)
-    answers.push("\{\"id\":{request.at("id").int()},\"ok\":{request.at("args").json()}}")
-  }
-
-  answers.join("\n")
-}
-
 fn expect_own_list(phone: Int) {
   page = batch_of([
     `{"name":"a","method":"m","args":[N1,N2,N3]}`.replace("N", "{phone}"),
@@ -390,9 +326,6 @@ test "whatever follows an answer's id, it ends that request and no other" (rest:
   expect_only_first_request_ends(concat([`{"id":1,`, rest.filter(byte => byte != '\n')]))
 }
 
-// Writing this request blocks until its worker reads.
-const large = batch_of([`{"name":"a","method":"m","args":"X"}`.replace("X", "x".repeat(300_000))])
-
 test "a worker that stops reading is dropped" with scenarios {
   with_relay(() => {
     sign_in("worker", `["m"]`)
@@ -417,8 +350,6 @@ test "an answer that there's no memory for fails as overloaded, and the relay re
   })
 }
 
-const districts = `{"name":"districts","method":"echo","args":[231,232,233]}`
-
 const verified =
   `{"name":"verified","method":"verify","each":"districts/*","args":{"$from":"districts/*"}}`
 
@@ -430,10 +361,6 @@ fn start_verifying() {
   expect send("phone", batch_of([districts, verified, published])) == ""
   echo_backward("echo")
   expect args_in(receive("verify")) == ["231", "232", "233"]
-}
-
-fn args_in(requests: Str) -> List<Text> {
-  requests.lines().map(line => json.parse(line).at("args").json())
 }
 
 test "a district that failed verification isn't published" with scenarios {
@@ -542,14 +469,6 @@ fn with_stuck_worker(scenario: fn(MonotonicTime)) {
     expect receive("phone").count(`"kind":"timeout"`) == 2
     scenario(start)
   })
-}
-
-fn wait_until(moment: MonotonicTime) { wait(moment - Clock.monotonic()) }
-
-// Sends a line at that moment, and doesn't wait for a reply.
-fn send_at(moment: MonotonicTime, connection: Str, line: Str) {
-  wait_until(moment)
-  _ = write_bytes(connection, "{line}\n", 0s)
 }
 
 // The worker is sent nothing but a refusal, within a second from that moment, and is closed.
@@ -705,17 +624,6 @@ test "a request isn't left waiting for a worker that leaves just as it comes" wi
       expect reply.contains("worker_lost") == (receive("spare") == "")
     })
   })
-}
-
-// Returns as soon as `count` lines have arrived.
-fn await_lines(connection: Str, count: Int = 1) -> Text {
-  reply = scenarios.write_bytes_until(
-    connection,
-    "",
-    1m,
-    so_far => so_far.bytes().utf8_lossy().count("\n") >= count,
-  )
-  reply.bytes().utf8_lossy().trim()
 }
 
 // Sends a page whose `sum` has this cover, and returns the moment at which it did.
