@@ -77,6 +77,21 @@ pub fn echo_backward(worker: Str) {
   while requests != "" { requests = send(worker, echoes(requests)) }
 }
 
+// Gives each kept call's answer, or else the kind of failure of which it's the cause.
+pub fn gist(reply: Str) -> Text {
+  var parts = List<Text>()
+  answers = json.parse(reply)
+  for entry in answers.at("answers").entries() {
+    failed = entry.value.at("failed")
+    if failed.has_value() { expect failed.at("call").text() == entry.name }
+    parts.push(
+      if failed.has_value() { failed.at("kind").text() } else { entry.value.at("ok").json() }
+    )
+  }
+
+  parts.join(" ")
+}
+
 // One call, whose outcome is kept.
 pub const single = batch_of([`{"name":"a","method":"m","keep":true}`])
 
