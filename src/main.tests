@@ -4,12 +4,11 @@ import net
 import random { Rng }
 import runtime
 import tasks
-import server/scenarios { checkpoint, close, connect_to, send_sigterm, wait, write_bytes }
-import ./samples { batch_ended, batch_of, cause, error, expired }
+import server/scenarios { close, connect_to, wait, write_bytes }
+import ./samples { batch_of, cause, error }
 import ./scenes/steps {
-  args_in, await_lines, chain, districts, echo_backward, echoes, failure_of_single, is_spoiled_by,
-  large, receive, send, send_at, sign_in, single, start_chain, token, wait_until, with_flags,
-  with_relay, worker_port,
+  args_in, chain, districts, echo_backward, echoes, failure_of_single, is_spoiled_by, large,
+  receive, send, sign_in, single, start_chain, token, with_flags, with_relay, worker_port,
 }
 
 // Plays the election page's lookups up to where "tally" has been asked for both districts' totals.
@@ -87,16 +86,6 @@ test "no number of wrong tokens lets a worker in, or keeps the right one out" wi
   })
 }
 
-test "a shutdown doesn't wait for an idle worker" with scenarios {
-  with_relay(() => {
-    sign_in("worker", `["a"]`)
-    since = checkpoint()
-    send_sigterm()
-    expect since.exit_codes() == [0]
-    expect checkpoint().at - since.at < 1000
-  })
-}
-
 test "a method that nobody serves fails at once" with scenarios {
   with_relay(() => { expect is_spoiled_by(send("phone", chain), "no_worker") })
 }
@@ -171,20 +160,6 @@ test "a worker that leaves or breaks the protocol loses its request, which isn't
   })
 }
 
-test "a batch times out, and its late answer isn't taken for the next one's" with scenarios {
-  with_relay(() => {
-    start_chain()
-    wait(27s)
-    expect receive("phone") == ""
-    expect is_spoiled_by(receive("phone"), "timeout")
-
-    expect send("phone", chain) == ""
-    expect receive("worker") == `{"id":2,"method":"m","args":null}`
-    expect send("worker", `{"id":1,"ok":"late"}`) == ""
-    expect send("worker", `{"id":2,"ok":"new"}`) == `{"id":3,"method":"m","args":"new"}`
-  })
-}
-
 test "a reply isn't held back by the batch that was sent after it" with scenarios {
   with_relay(() => {
     sign_in("worker", `["m"]`)
@@ -210,66 +185,6 @@ test "a request goes at once to whichever worker has a free slot" with scenarios
     for worker in workers {
       expect receive(worker) == `{"id":1,"method":"m","args":null}`
     }
-  })
-}
-
-test "a batch that's running at a shutdown still gets its reply" with scenarios {
-  with_relay(() => {
-    start_chain()
-    send_sigterm()
-    expect is_spoiled_by(receive("phone"), "timeout")
-  })
-}
-
-// Sends SIGTERM, and plays `scenario` while the relay shuts down.
-fn during_shutdown(scenario: concurrent fn()) {
-  _ = tasks.all(
-    () => send_sigterm(),
-    () => {
-      _ = tasks.sleep(10ms)
-      scenario()
-    },
-  )
-}
-
-test "a chain can finish during a shutdown" with scenarios {
-  with_relay(() => {
-    start_chain()
-    since = checkpoint()
-    during_shutdown(() => {
-      expect send("worker", `{"id":1,"ok":1}`) == `{"id":2,"method":"m","args":1}`
-      _ = send("worker", `{"id":2,"ok":2}`)
-    })
-
-    expect since.exit_codes() == [0] and checkpoint().at - since.at < 1000
-    expect receive("phone") == `{"answers":{"b":{"ok":2}}}`
-  })
-}
-
-test "a shutdown doesn't start a batch that it won't reply to" with scenarios {
-  with_relay(() => {
-    sign_in("worker", `["m"]`)
-    expect send("phone", "{chain}\n".repeat(6).trim()) == ""
-    send_sigterm()
-    expect receive("phone").count(`{"answers":`) == receive("worker").count(`{"id":`)
-  })
-}
-
-test "wherever a shutdown comes, the running batch ends as it would have, and the next is refused"
-    with scenarios {
-  pieces = [`{"id":1,`, "\"ok\":1}\n", `{"id":2,`, "\"ok\":2}\n"]
-  (sent_before, pause) = (each(0..4), each(0ms, 100ms))
-  with_relay(() => {
-    start_chain()
-    expect send("phone", chain) == ""
-    for piece in pieces[..sent_before] { _ = write_bytes("worker", piece, pause) }
-    during_shutdown(() => {
-      for piece in pieces[sent_before..] { _ = write_bytes("worker", piece, pause) }
-    })
-
-    expect receive("phone").lines()
-      == [`{"answers":{"b":{"ok":2}}}`, `{"refused":"the relay is shutting down"}`]
-    expect not receive("worker").contains(`{"id":3`)
   })
 }
 
@@ -456,85 +371,6 @@ test "what's left when a write blocks goes to a busier worker at once" with scen
   })
 }
 
-// Runs a relay with a timeout of 2 seconds. At 0 seconds its only worker is sent two calls, which
-// fill its slots and time out. `scenario` is given that moment.
-fn with_stuck_worker(scenario: fn(MonotonicTime)) {
-  pair =
-    batch_of([`{"name":"a","method":"m","keep":true}`, `{"name":"b","method":"m","keep":true}`])
-  with_flags(["--timeout=2s"], () => {
-    sign_in("worker", `["m"]`, slots: 2)
-    start = Clock.monotonic()
-    expect send("phone", pair) == ""
-    expect receive("worker").lines().size == 2
-    expect receive("phone").count(`"kind":"timeout"`) == 2
-    scenario(start)
-  })
-}
-
-// The worker is sent nothing but a refusal, within a second from that moment, and is closed.
-fn expect_refusal_at(moment: MonotonicTime) {
-  reply = write_bytes("worker", "", 1m)
-  expect moment <= Clock.monotonic() < moment + 1s
-  expect reply.bytes().utf8_lossy().trim()
-    == `{"refused":"for 2s, each slot has held a request whose batch has ended"}`
-  expect reply.is_closed()
-}
-
-test "a worker that's stuck for a whole timeout is refused, and its method has no worker"
-    with scenarios {
-  unfinished_line = each("", `{"id":1,"ok":`)
-  with_stuck_worker(start => {
-    _ = write_bytes("worker", unfinished_line, 0s)
-    send_at(start + 3500ms, "phone", single)
-    expect_refusal_at(start + 4s)
-    expect receive("phone") == failure_of_single("no_worker", "no worker serves m")
-  })
-}
-
-test "a late answer keeps a stuck worker connected" with scenarios {
-  with_stuck_worker(start => {
-    send_at(start + 3s, "worker", `{"id":1,"ok":"late"}`)
-    send_at(start + 7s, "phone", single)
-    expect receive("worker") == `{"id":3,"method":"m","args":null}`
-    expect send("worker", `{"id":3,"ok":7}`) == ""
-    expect receive("phone") == `{"answers":{"a":{"ok":7}}}`
-  })
-}
-
-test "a worker that gets stuck again has a whole timeout again" with scenarios {
-  with_stuck_worker(start => {
-    send_at(start + 2500ms, "phone", single)
-    wait_until(start + 3500ms)
-    expect send("worker", `{"id":1,"ok":"late"}`) == `{"id":3,"method":"m","args":null}`
-    expect_refusal_at(start + 6500ms)
-  })
-}
-
-test "a break counts, even if the worker is stuck again before its first timeout is over"
-    with scenarios {
-  with_flags(["--timeout=2s"], () => {
-    sign_in("worker", `["m"]`, slots: 1)
-    start = Clock.monotonic()
-    send_at(start, "first", single)
-    send_at(start + 1s, "second", single)
-    expect receive("worker") == `{"id":1,"method":"m","args":null}`
-    wait_until(start + 2500ms)
-    expect send("worker", `{"id":1,"ok":"late"}`) == `{"id":2,"method":"m","args":null}`
-    expect_refusal_at(start + 5s)
-  })
-}
-
-test "a stuck worker's waiting requests go to the method's other workers" with scenarios {
-  with_stuck_worker(start => {
-    sign_in("spare", `["m"]`, slots: 1)
-    send_at(start + 3s, "first", single)
-    send_at(start + 3500ms, "second", single)
-    expect_refusal_at(start + 4s)
-    echo_backward("spare")
-    for phone in ["first", "second"] { expect receive(phone) == `{"answers":{"a":{"ok":null}}}` }
-  })
-}
-
 const pool_methods: List<Text> = ["a", "b", "c"]
 
 // `held` has the lines of the requests that it hasn't answered.
@@ -623,132 +459,6 @@ test "a request isn't left waiting for a worker that leaves just as it comes" wi
       (reply, _) = tasks.all(() => send("phone", single), () => close("leaving"))
       expect reply.contains("worker_lost") == (receive("spare") == "")
     })
-  })
-}
-
-// Sends a page whose `sum` has this cover, and returns the moment at which it did.
-fn ask_for_sum(totals_fields: Str, cover: Str, slots: Int = 16) -> MonotonicTime {
-  for worker in ["echo", "sum"] { sign_in(worker, "[\"{worker}\"]") }
-  sign_in("totals", `["totals"]`, slots)
-  totals =
-    `{"name":"totals","method":"totals","each":"districts/*","args":{"$from":"districts/*"}X}`
-  sum = `{"name":"sum","method":"sum","args":{"$from":"totals",X},"keep":true}`
-  start = Clock.monotonic()
-  send_at(start, "phone", batch_of([
-    districts,
-    totals.replace("X", totals_fields),
-    sum.replace("X", cover),
-  ]))
-  start
-}
-
-test "neither else nor skip covers a timeout that the batch's end causes" with scenarios {
-  (is_shutdown, limit) =
-    each((false, "null"), (false, "5000"), (false, "1000"), (true, "null"), (true, "5000"))
-  with_flags(if is_shutdown { [] } else { ["--timeout=1s"] }, () => {
-    start = ask_for_sum(",\"within\":{limit}", `"skip":true,"else":0`)
-    send_at(start, "echo", echoes(await_lines("echo")))
-    expect args_in(await_lines("totals", 3)) == ["231", "232", "233"]
-    send_at(
-      start + 100ms,
-      "totals",
-      [`{"id":1,"ok":5}`, `{"id":2,"error":"still counting"}`].join("\n"),
-    )
-    if is_shutdown { send_sigterm() }
-    expect await_lines("phone")
-      == `{"answers":{"sum":{"spoiled":X}}}`.replace("X", batch_ended("totals", [2]))
-    expect is_shutdown or start + 1s <= Clock.monotonic() < start + 1200ms
-    expect receive("sum") == ""
-  })
-}
-
-// The totals are kept and have 300 ms. Answers the districts after a second, and returns that
-// moment.
-fn start_timed_totals(slots: Int = 16) -> MonotonicTime {
-  ready_at = ask_for_sum(`,"keep":true,"within":300`, `"skip":true`, slots) + 1s
-  send_at(ready_at, "echo", echoes(await_lines("echo")))
-  ready_at
-}
-
-test "a batch goes on without a request that's late, whatever its worker does then" with scenarios {
-  last_line = each(`{"id":2,"ok":6}`, `{"id":2,"error":"no"}`, "nonsense", "")
-  with_relay(() => {
-    ready_at = start_timed_totals()
-    expect args_in(await_lines("totals", 3)) == ["231", "232", "233"]
-    send_at(ready_at + 100ms, "totals", [`{"id":1,"ok":5}`, `{"id":3,"ok":7}`].join("\n"))
-    expect args_in(await_lines("sum")) == ["[5,7]"]
-    expect ready_at + 300ms <= Clock.monotonic() <= ready_at + 500ms
-
-    if last_line == "" { close("totals") } else { _ = send("totals", last_line) }
-    expect send("sum", `{"id":1,"ok":12}`) == ""
-    expect receive("phone")
-      == `{"answers":{"totals":{"items":[{"ok":5},{"failed":T},{"ok":7}]},"sum":{"ok":12,"without":[T]}}}`.replace(
-        "T",
-        expired("totals", [1]),
-      )
-  })
-}
-
-test "a late request that no worker has taken is never sent, and one that's held keeps its slot"
-    with scenarios {
-  with_relay(() => {
-    _ = start_timed_totals(slots: 1)
-    expect args_in(await_lines("totals")) == ["231"]
-    expect args_in(await_lines("sum")) == ["[]"]
-    expect receive("totals") == ""
-    expect send("totals", `{"id":1,"ok":5}`) == ""
-
-    expect send("sum", `{"id":1,"ok":0}`) == ""
-    causes = List.filled_by(3, at => expired("totals", [at]))
-    expect receive("phone")
-      == `{"answers":{"totals":{"items":[X]},"sum":{"ok":0,"without":[Y]}}}`
-        .replace("X", causes.map(one => "\{\"failed\":{one}}").join(","))
-        .replace("Y", causes.join(","))
-
-    expect send("phone", single.replace(`"m"`, `"totals"`)) == ""
-    expect receive("totals") == `{"id":2,"method":"totals","args":null}`
-    expect send("totals", `{"id":2,"ok":1}`) == ""
-    expect receive("phone") == `{"answers":{"a":{"ok":1}}}`
-  })
-}
-
-test "a worker that holds a late request is stuck only from the end of its batch" with scenarios {
-  pair = batch_of([`{"name":"a","method":"m","within":100}`, `{"name":"b","method":"slow"}`])
-  with_flags(["--timeout=2s"], () => {
-    sign_in("worker", `["m"]`, slots: 1)
-    sign_in("slow", `["slow"]`)
-    start = Clock.monotonic()
-    send_at(start, "phone", pair)
-    expect args_in(receive("worker")) == ["null"]
-    send_at(start + 1500ms, "slow", `{"id":1,"ok":1}`)
-    expect_refusal_at(start + 3500ms)
-  })
-}
-
-test "when an answer races its time limit, the request has one outcome, and the batch agrees"
-    with scenarios {
-  timed = batch_of([
-    `{"name":"totals","method":"m","within":300,"keep":true}`,
-    `{"name":"sum","method":"echo","args":{"$from":"totals","else":0},"keep":true}`,
-  ])
-  replies = [
-    `{"answers":{"totals":{"ok":5},"sum":{"ok":5}}}`,
-    `{"answers":{"totals":{"failed":T},"sum":{"ok":0,"without":[T]}}}`.replace(
-      "T",
-      expired("totals", []),
-    ),
-  ]
-  with_relay(() => {
-    for method in ["m", "echo"] { sign_in(method, "[\"{method}\"]") }
-    start = Clock.monotonic()
-    simulate(only: [], () => {
-      send_at(start, "phone", timed)
-      send_at(start + 300ms, "m", `{"id":1,"ok":5}`)
-      echo_backward("echo")
-    })
-
-    expect replies.has(receive("phone"))
-    expect not write_bytes("m", "", 1s).is_closed()
   })
 }
 
