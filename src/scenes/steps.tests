@@ -122,3 +122,6 @@ pub const large =
   batch_of([`{"name":"a","method":"m","args":"X"}`.replace("X", "x".repeat(300_000))])
 
 pub const districts = `{"name":"districts","method":"echo","args":[231,232,233]}`
+
+pub const verified =
+  `{"name":"verified","method":"verify","each":"districts/*","args":{"$from":"districts/*"}}`
