@@ -101,7 +101,7 @@ test "what's left out carries down a chain" {
       .replace("C", still_counting(1))
 }
 
-test "it carries through an empty list too, with the first ten causes" {
+test "what's left out carries through an empty list, with the first ten causes" {
   (count, more) = each((1, ""), (10, ""), (11, `,"more":true`), (12, `,"more":true`))
   causes = List.filled_by(min(count, 10), at => still_counting(at))
   expect answers([reported, shown, page], json.encode(List.filled(count, 232)))

@@ -411,11 +411,11 @@ test "whatever order workers answer in, a batch sends and replies as the model d
   _ = compare(u64(each(0..2000)))
 }
 
-test "so does a batch whose placeholders cover failures" {
+test "a batch whose placeholders cover failures sends and replies as the model does" {
   _ = compare(u64(each(0..2000)), has_covers: true)
 }
 
-test "so does a batch from any other seed" (seed: u64, has_covers: Bool) {
+test "a batch from any seed sends and replies as the model does" (seed: u64, has_covers: Bool) {
   _ = compare(seed, has_covers)
 }
 
@@ -436,7 +436,7 @@ test "the random batches meet each kind of failure, each limit and the deepest f
   expect unseen == []
 }
 
-test "those that cover failures meet each way of saying what's left out" {
+test "the random batches that cover failures meet each way of saying what's left out" {
   set_time_limit(120s)
   var unseen: List<Text> = [
     `{"items":[],"without":[`,

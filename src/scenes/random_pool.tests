@@ -84,4 +84,7 @@ test "in random traffic, a request goes once, at once, to a least busy worker" w
   play_pool(u64(each(0..20)))
 }
 
-test "so it does in traffic from any other seed" (seed: u64) with scenarios { play_pool(seed) }
+test "in traffic from any seed, a request goes once, at once, to a least busy worker" (seed: u64)
+    with scenarios {
+  play_pool(seed)
+}

@@ -302,8 +302,7 @@ test "the batch's end times out all of the equal requests" with scenarios {
   })
 }
 
-test "when a time limit races a free slot and an equal request, that one is answered"
-    with scenarios {
+test "an equal request is answered even if it races a time limit and a free slot" with scenarios {
   with_busy_party(() => {
     start = Clock.monotonic()
     send_at(start, "phone", early_and_late(`,"within":300`))

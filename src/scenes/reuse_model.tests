@@ -32,6 +32,7 @@ test "a random batch with reuse asks and replies as the model does" with scenari
   play_script(u64(each(0..300)))
 }
 
-test "so does a batch with reuse from any other seed" (seed: u64) with scenarios {
+test "a batch with reuse from any seed asks and replies as the model does" (seed: u64)
+    with scenarios {
   play_script(seed)
 }

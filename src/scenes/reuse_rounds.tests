@@ -93,4 +93,7 @@ test "among time limits and lost workers, equal requests are sent once, and only
   play_rounds(u64(each(0..200)))
 }
 
-test "so they are in rounds from any other seed" (seed: u64) with scenarios { play_rounds(seed) }
+test "in rounds from any seed, equal requests are sent once, and only while wanted" (seed: u64)
+    with scenarios {
+  play_rounds(seed)
+}

@@ -2,7 +2,6 @@
 import net
 import runtime
 import server/scenarios { close, connect_to, wait, write_bytes }
-import ../samples { error }
 import ./steps {
   args_in, chain, failure_of_single, is_spoiled_by, large, receive, send, sign_in, single,
   start_chain, token, with_relay, worker_port,
