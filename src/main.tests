@@ -87,3 +87,20 @@ test "a district is published once it's verified, without waiting for the others
       == `{"answers":{"published":{"items":[{"ok":231},{"ok":232},{"ok":233}]}}}`
   })
 }
+
+test "a fan-out over an empty list succeeds, even if its placeholder points to a failure"
+    with scenarios {
+  page = batch_of([
+    `{"name":"bad","method":"fail","args":"no"}`,
+    `{"name":"l","method":"echo","args":[]}`,
+    `{"name":"x","method":"echo","each":"l/*","args":{"$from":"bad"},"keep":true}`,
+    `{"name":"y","method":"echo","args":{"$from":"x"},"keep":true}`,
+  ])
+  with_relay(() => {
+    for method in ["fail", "echo"] { sign_in(method, "[\"{method}\"]") }
+    expect send("phone", page) == ""
+    expect args_in(receive("fail")) == [`"no"`] and send("fail", `{"id":1,"error":"no"}`) == ""
+    echo_backward("echo")
+    expect receive("phone") == `{"answers":{"x":{"items":[]},"y":{"ok":[]}}}`
+  })
+}

@@ -2,7 +2,10 @@
 import tasks
 import server/scenarios { write_bytes }
 import ../samples { batch_of }
-import ./steps { chain, districts, echo_backward, receive, send, sign_in, verified, with_relay }
+import ./steps {
+  chain, districts, echo_backward, receive, send, send_at, sign_in, verified, wait_until,
+  with_relay,
+}
 
 test "a refused batch sends nothing to a worker, and closes the connection" with scenarios {
   with_relay(() => {
@@ -31,6 +34,35 @@ test "a batch with a bad else, skip, within or reuse is refused, and none of it 
     expect send("phone", batch_of([districts, verified, third]))
       .starts_with(`{"refused":"\"calls[2].`)
     expect receive("echo") == ""
+  })
+}
+
+test "a call's name may have 64 letters, and no more" with scenarios {
+  page = batch_of([`{"name":"X","method":"echo","args":1,"keep":true}`])
+  longest = "n".repeat(64)
+  with_relay(() => {
+    sign_in("echo", `["echo"]`)
+    expect send("phone", page.replace("X", longest)) == ""
+    echo_backward("echo")
+    expect receive("phone") == `{"answers":{"X":{"ok":1}}}`.replace("X", longest)
+
+    expect send("phone", page.replace("X", longest + "n"))
+      .starts_with(`{"refused":"\"calls[0].name\":`)
+    expect receive("echo") == ""
+  })
+}
+
+test "a caller is disconnected once it has been silent for a minute, and no sooner" with scenarios {
+  with_relay(() => {
+    start = Clock.monotonic()
+    for phone in ["silent", "back"] { send_at(start, phone, batch_of([])) }
+    for phone in ["silent", "back"] { expect receive(phone) == `{"answers":{}}` }
+    wait_until(start + 55s)
+    expect send("back", batch_of([])) == `{"answers":{}}`
+
+    reply = write_bytes("silent", "", 1m)
+    expect reply.bytes().is_empty() and reply.is_closed()
+    expect start + 60s <= Clock.monotonic() < start + 61s
   })
 }
 

@@ -3,7 +3,7 @@ import json
 import random { Rng }
 import server/scenarios { close, connect_to }
 import ../samples { batch_of }
-import ./steps { args_in, echoes, receive, send, token, with_flags, worker_port }
+import ./steps { args_in, echoes, hello, receive, send, with_flags, worker_port }
 
 const pool_methods: List<Text> = ["a", "b", "c"]
 
@@ -18,9 +18,8 @@ fn Member.is_free_for(self, method: Str) -> Bool { @serves.has(method) and @held
 
 fn Pool.hire(edit self, name: Str, serves: List<Text>, slots: Int) {
   connect_to(name, worker_port)
-  hello = "\{\"token\":\"{token}\",\"serve\":{json.encode(serves)},\"slots\":{slots}}"
   @members.push(Member { name, serves, slots })
-  @tell(name, hello)
+  @tell(name, hello(json.encode(serves), slots))
 }
 
 fn Pool.ask(edit self, edit rng: Rng, phone: Str) {

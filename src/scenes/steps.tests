@@ -50,10 +50,14 @@ pub fn send_at(moment: MonotonicTime, connection: Str, line: Str) {
   _ = write_bytes(connection, "{line}\n", 0s)
 }
 
+// A worker's first line. `methods` is a JSON list.
+pub fn hello(methods: Str, slots: Int) -> Text {
+  "\{\"token\":\"{token}\",\"serve\":{methods},\"slots\":{slots}}"
+}
+
 pub fn sign_in(worker: Str, methods: Str, slots: Int = 16) {
   connect_to(worker, worker_port)
-  hello = "\{\"token\":\"{token}\",\"serve\":{methods},\"slots\":{slots}}"
-  expect send(worker, hello) == `{"ready":true}`
+  expect send(worker, hello(methods, slots)) == `{"ready":true}`
 }
 
 pub fn args_in(requests: Str) -> List<Text> {

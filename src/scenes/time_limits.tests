@@ -1,9 +1,18 @@
 // A batch's `--timeout`, and a call's `within`.
 import server/scenarios { close, send_sigterm, wait, write_bytes }
+import ../main
 import ../samples { batch_ended, batch_of, expired }
 import ./steps {
   args_in, await_lines, chain, districts, echo_backward, echoes, is_spoiled_by, receive, send,
-  send_at, sign_in, single, start_chain, with_flags, with_relay,
+  send_at, sign_in, single, start_chain, token, with_flags, with_relay,
+}
+
+test "the relay doesn't start with a timeout of zero" with scenarios {
+  scenarios.run(main.main, autostart: false, settings: ["WORKER_TOKENS=tests:{token}"], () => {
+    ended = scenarios.run_command("--callers=127.0.0.1:8090 --workers=127.0.0.1:9000 --timeout=0s")
+    expect ended.exit_code == 2 and ended.stderr.contains("--timeout: must be more than 0s")
+    expect ended.stdout == ""  // It prints a line for each port that it listens on.
+  })
 }
 
 test "a batch times out, and its late answer isn't taken for the next one's" with scenarios {

@@ -2,13 +2,14 @@
 import net
 import runtime
 import server/scenarios { close, connect_to, wait, write_bytes }
+import ../samples { batch_of }
 import ./steps {
-  args_in, chain, failure_of_single, is_spoiled_by, large, receive, send, sign_in, single,
+  args_in, chain, failure_of_single, hello, is_spoiled_by, large, receive, send, sign_in, single,
   start_chain, token, with_relay, worker_port,
 }
 
 test "a worker with a wrong token or a bad hello is turned away" with scenarios {
-  (hello, reason) = each(
+  (line, reason) = each(
     (`{"token":"guess","serve":["a"]}`, "wrong token"),
     (`{"serve":["a"]}`, "token"),
     (`{"token":"guess","serve":[]}`, "serve"),
@@ -17,9 +18,24 @@ test "a worker with a wrong token or a bad hello is turned away" with scenarios 
   )
   with_relay(() => {
     connect_to("worker", worker_port)
-    reply = write_bytes("worker", "{hello}\n", 1s)
+    reply = write_bytes("worker", "{line}\n", 1s)
     expect reply.bytes().starts_with(`{"refused":`) and reply.bytes().contains(reason)
     expect reply.is_closed()
+  })
+}
+
+test "a worker may have 256 methods and 1,024 slots, and no more" with scenarios {
+  (count, slots, expected) = each(
+    (256, 1024, `{"ready":true}`),
+    (257, 1024, `{"refused":"\"serve\": must have 1 to 256 items"}`),
+    (1, 1025, `{"refused":"\"slots\": must be 1 to 1024"}`),
+  )
+  methods = List.filled_by(count, index => "\"m{index}\"").join(",")
+  with_relay(() => {
+    connect_to("worker", worker_port)
+    reply = write_bytes("worker", hello("[{methods}]", slots) + "\n", 1s)
+    expect reply.bytes().utf8_lossy().trim() == expected
+    expect reply.is_closed() == expected.contains("refused")
   })
 }
 
@@ -65,6 +81,18 @@ test "a worker may write the member that it doesn't use as null" with scenarios 
       expect not write_bytes("worker", "\{\"id\":{at + 1},{members}}\n", 1s).is_closed()
       expect receive("phone") == reply
     }
+  })
+}
+
+test "a worker's error is cut to 500 bytes, with no letter cut in half" with scenarios {
+  (start, letters_kept) = each(("", 250), ("x", 249))
+  message = start + "é".repeat(300)
+  page = batch_of([`{"name":"a","method":"fail","args":"X","keep":true}`.replace("X", message)])
+  with_relay(() => {
+    sign_in("worker", `["fail"]`)
+    expect send("phone", page) == ""
+    expect send("worker", "\{\"id\":1,\"error\":{args_in(receive("worker"))[0]}}") == ""
+    expect receive("phone") == failure_of_single("worker_error", start + "é".repeat(letters_kept))
   })
 }
 
