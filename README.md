@@ -309,7 +309,7 @@ that connection with no reply.
 - src/main.tests runs the server on a simulated network, with lost, late, blocked and stuck workers, racing
   callers and random pools of workers. It compares 300 random batches that have `reuse` with the model,
   and plays 200 more against time limits and lost workers.
-- test/run.py runs the built server at its largest sizes. test/overload.py and test/little_memory.py
+- test/largest.py runs the built server at its largest sizes. test/overload.py and test/little_memory.py
   run it out of memory, at 512M and 48M, and test/stuck.py gives it workers that stop answering or
   reading.
 - test/leaving.py has workers answer and then leave, in 150 random ways.

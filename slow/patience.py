@@ -11,9 +11,8 @@ import time
 
 sys.dont_write_bytecode = True
 sys.path.insert(0, os.path.join(os.path.dirname(__file__), "..", "test"))
-from replies import texts
-from run import Peer, at, call, call_tests, fresh_relay, hire, sign_in
-from slow_link import ask_from_afar, half_full_relay
+from support.loads import ask_from_afar, half_full_relay, texts
+from support.relay import Peer, at, call, call_tests, fresh_relay, hire, sign_in
 
 
 def test_caller_that_reads_nothing_is_disconnected_after_a_minute():

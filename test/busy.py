@@ -7,7 +7,7 @@ import time
 from concurrent.futures import ThreadPoolExecutor
 
 sys.dont_write_bytecode = True
-from run import METHODS, Peer, ask, at, call, call_tests, fresh_relay, hire, sign_in
+from support.relay import METHODS, Peer, ask, at, call, call_tests, fresh_relay, hire, sign_in
 
 # This takes the relay about a second.
 HEAVY = [

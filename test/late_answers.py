@@ -6,7 +6,7 @@ import sys
 import time
 
 sys.dont_write_bytecode = True
-from run import MIB, Peer, ask, at, call, call_tests, fresh_relay, hire, sign_in
+from support.relay import MIB, Peer, ask, at, call, call_tests, fresh_relay, hire, sign_in
 
 
 def timed_out(count):

@@ -11,7 +11,7 @@ import time
 from contextlib import suppress
 
 sys.dont_write_bytecode = True
-from run import Peer, at, call, call_tests, fresh_relay, hire, sign_in
+from support.relay import Peer, at, call, call_tests, fresh_relay, hire, sign_in
 
 
 def close(worker):

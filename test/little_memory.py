@@ -7,7 +7,7 @@ import time
 from concurrent.futures import ThreadPoolExecutor
 
 sys.dont_write_bytecode = True
-from run import MIB, Peer, ask, at, call, run_tests, sign_in
+from support.relay import MIB, Peer, ask, at, call, run_tests, sign_in
 
 # 16 MB of answers, which is a third of the memory.
 TEXTS = [call("n", "range", 1600), call("texts", "text", 10000, each="n/*")]

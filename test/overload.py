@@ -4,7 +4,7 @@ import sys
 from concurrent.futures import ThreadPoolExecutor
 
 sys.dont_write_bytecode = True
-from run import MIB, Peer, ask, at, call, run_tests, sign_in
+from support.relay import MIB, Peer, ask, at, call, run_tests, sign_in
 
 
 def at_once(callers, *calls):

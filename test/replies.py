@@ -7,35 +7,8 @@ import sys
 from concurrent.futures import ThreadPoolExecutor
 
 sys.dont_write_bytecode = True
-from run import Peer, at, call, call_tests, fresh_relay, hire, sign_in
-
-
-def texts(count, **more):
-    """These calls' answers come to 10 KB for each of `count`."""
-    return [call("l", "range", count), call("t", "text", 10000, each="l/*", **more)]
-
-
-def expect_texts(reply, count):
-    outcome = reply["answers"]["t"]
-    assert outcome == {"items": [{"ok": "x" * 10000}] * count}, str(outcome)[:200]
-
-
-def hold_memory(batches):
-    """Starts batches that each keep 16 MB of answers. Returns a function that ends them."""
-    worker, callers, requests = sign_in(["hold"], 64), [Peer() for _ in range(batches)], []
-    for caller in callers:
-        last = [call("z", "size", at("t/1599")), call("h", "hold", at("z"), keep=True)]
-        caller.send({"calls": texts(1600) + last})
-        requests.append(worker.receive())
-
-    def release():
-        for request, caller in zip(requests, callers):
-            worker.send({"id": request["id"], "ok": 1})
-            assert caller.receive() == {"answers": {"h": {"ok": 1}}}
-        worker.socket.shutdown(socket.SHUT_WR)
-        worker.lines.read()
-
-    return release
+from support.loads import expect_texts, hold_memory, texts
+from support.relay import Peer, call, call_tests, fresh_relay, hire
 
 
 def test_callers_that_shut_their_sending_side_wait_for_memory():
@@ -72,5 +45,4 @@ def test_reply_waits_for_memory_whatever_its_caller_does_with_its_sending_side()
                 assert not has_next_batch or caller.receive() == {"answers": {}}
 
 
-if __name__ == "__main__":
-    call_tests(globals())
+call_tests(globals())

@@ -6,29 +6,10 @@ import socket
 import sys
 import time
 from concurrent.futures import ThreadPoolExecutor
-from contextlib import contextmanager
 
 sys.dont_write_bytecode = True
-from replies import expect_texts, hold_memory, texts
-from run import CALLER_PORT, call_tests, fresh_relay, hire
-
-
-@contextmanager
-def half_full_relay():
-    with fresh_relay("--timeout=120s", STET_MEMORY="256M"):
-        hire()
-        release = hold_memory(8)
-        yield
-        release()
-
-
-def ask_from_afar(count):
-    link = socket.socket()
-    link.settimeout(60)
-    link.setsockopt(socket.IPPROTO_TCP, socket.TCP_MAXSEG, 1400)
-    link.connect(("127.0.0.1", CALLER_PORT))
-    link.sendall(json.dumps({"calls": texts(count, keep=True)}).encode() + b"\n")
-    return link
+from support.loads import ask_from_afar, expect_texts, half_full_relay
+from support.relay import call_tests
 
 
 def read_slowly(link, size, pause):
@@ -62,5 +43,4 @@ def test_any_caller_that_keeps_reading_gets_its_whole_reply():
         list(pool.map(play, range(16)))
 
 
-if __name__ == "__main__":
-    call_tests(globals())
+call_tests(globals())

@@ -5,7 +5,7 @@ import sys
 import time
 
 sys.dont_write_bytecode = True
-from run import Peer, ask, call, run_tests, sign_in
+from support.relay import Peer, ask, call, run_tests, sign_in
 
 TIMEOUT = 2
 
