@@ -2,6 +2,8 @@
 """Runs the built relay with time limits that run out while it's busy."""
 import random
 import signal
+import socket
+import struct
 import sys
 import time
 from concurrent.futures import ThreadPoolExecutor
@@ -15,6 +17,8 @@ HEAVY = [
     call("list", "range", 70),
     call("b", "size", [at("a")] * 70000, each="list/*", keep=True),
 ]
+
+SO_TIMESTAMP = 29  # This is Linux's, which Python doesn't name.
 
 WIDE = [call("l", "r", 9000), call("e", "e", 1, each="l/*")]
 TIMED = [call("s", "slow", 1, within=100, keep=True), call("n", "next", at("s", **{"else": 0}))]
@@ -34,22 +38,34 @@ def expect_heavy_replies(callers):
         assert caller.receive() == {"answers": {"b": {"items": [{"ok": 70000}] * 70}}}
 
 
+def receive_with_time(worker):
+    """Returns a request, and when it arrived. The kernel's time is used if there is one, since this
+    script's other threads can keep this one waiting for 100 ms while they encode large answers."""
+    _, stamps, _, _ = worker.socket.recvmsg(1, 64, socket.MSG_PEEK)
+    if not stamps:
+        return worker.receive(), time.time()
+    seconds, micros = struct.unpack("ll", stamps[0][2])
+    return worker.receive(), seconds + micros / 1e6
+
+
 def expect_timeout_in_time(calls, answer_after):
     """`slow` answers after that many seconds, or never."""
     slow, following, caller = sign_in(["slow"], 1), sign_in(["next"], 1), Peer()
+    for worker in [slow, following]:
+        worker.socket.setsockopt(socket.SOL_SOCKET, SO_TIMESTAMP, 1)
     caller.send({"calls": calls})
-    asked, start = slow.receive(), time.monotonic()
+    asked, start = receive_with_time(slow)
     with ThreadPoolExecutor(1) as pool:
-        waiting = pool.submit(lambda: (following.receive(), time.monotonic() - start))
+        waiting = pool.submit(receive_with_time, following)
         if answer_after is not None:
             time.sleep(answer_after)
             slow.send({"id": asked["id"], "ok": 7})
-        request, taken = waiting.result()
+        request, end = waiting.result()
 
     following.send({"id": request["id"], "ok": None})
     outcome = caller.receive()["answers"]["s"]
     assert outcome.get("failed", {}).get("kind") == "timeout" and request["args"] == 0, outcome
-    assert taken <= 0.3, f"the batch went on after {taken:.2f} s"
+    assert end - start <= 0.3, f"the batch went on after {end - start:.2f} s"
 
 
 def test_time_limit_beside_heavy_callers():
