@@ -5,7 +5,6 @@
 """
 import os
 import select
-import socket
 import sys
 import time
 
@@ -30,7 +29,7 @@ def test_reply_that_never_fits_waits_30_seconds_either_way():
         callers, start = [Peer(), Peer()], time.monotonic()
         for caller in callers:
             caller.send({"calls": texts(1600, keep=True)})
-        callers[0].socket.shutdown(socket.SHUT_WR)
+        callers[0].stop_sending()
         for caller in callers:
             assert caller.receive()["answers"]["t"]["failed"]["kind"] == "overloaded"
             taken = time.monotonic() - start

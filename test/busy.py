@@ -9,14 +9,8 @@ import time
 from concurrent.futures import ThreadPoolExecutor
 
 sys.dont_write_bytecode = True
+from support.loads import HEAVY, HEAVY_ANSWERS
 from support.relay import METHODS, Peer, ask, at, call, call_tests, fresh_relay, hire, sign_in
-
-# This takes the relay about a second.
-HEAVY = [
-    call("a", "echo", 1),
-    call("list", "range", 70),
-    call("b", "size", [at("a")] * 70000, each="list/*", keep=True),
-]
 
 SO_TIMESTAMP = 29  # This is Linux's, which Python doesn't name.
 
@@ -35,7 +29,7 @@ def start_heavy_callers(count):
 
 def expect_heavy_replies(callers):
     for caller in callers:
-        assert caller.receive() == {"answers": {"b": {"items": [{"ok": 70000}] * 70}}}
+        assert caller.receive() == {"answers": HEAVY_ANSWERS}
 
 
 def receive_with_time(worker):

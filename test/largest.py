@@ -1,15 +1,13 @@
 #!/usr/bin/env python3
 """Runs the built relay over real sockets, at its largest sizes and with many clients at once."""
-import json
-import socket
-import struct
 import sys
 import threading
 import time
 from concurrent.futures import ThreadPoolExecutor
 
 sys.dont_write_bytecode = True
-from support.relay import MIB, Peer, ask, at, call, run_tests, sign_in
+from support.loads import HEAVY, HEAVY_ANSWERS
+from support.relay import MIB, Peer, ask, at, call, run_tests, sign_in, work
 
 
 def test_widest_fan_out():
@@ -24,13 +22,7 @@ def test_longest_chain():
 
 
 def test_most_placeholders():
-    holes = [at("a")] * 70000
-    answers = ask(
-        call("a", "echo", 1),
-        call("list", "range", 70),
-        call("b", "size", holes, each="list/*", keep=True),
-    )
-    assert answers == {"b": {"items": [{"ok": 70000}] * 70}}
+    assert ask(*HEAVY) == HEAVY_ANSWERS
 
 
 def test_most_spoiled():
@@ -89,7 +81,7 @@ def test_most_time_limits():
     later = Peer()
     later.send({"calls": [call("a", "hung", "next")]})
     assert worker.receive()["args"] == "next"
-    worker.socket.shutdown(socket.SHUT_WR)
+    worker.leave()
     assert later.receive() == {"answers": {}}
 
 
@@ -136,17 +128,15 @@ def ask_parties(leaders, answer, **more):
     """Returns each leader's outcome, and what the one slot of the worker for parties was asked."""
     worker, asked = sign_in(["party"], 1), []
 
-    def serve():
-        for line in worker.lines:
-            request = json.loads(line)
-            asked.append(request["args"])
-            worker.send({"id": request["id"], "ok": answer})
+    def party(leader):
+        asked.append(leader)
+        return {"ok": answer}
 
-    server = threading.Thread(target=serve)
+    server = threading.Thread(target=work, args=[worker, {"party": party}])
     server.start()
     parties = call("parties", "party", at("leaders/*"), each="leaders/*", keep=True, **more)
     items = ask(call("leaders", "echo", leaders), parties)["parties"]["items"]
-    worker.socket.shutdown(socket.SHUT_WR)
+    worker.stop_sending()
     server.join()
     return items, asked
 
@@ -189,8 +179,7 @@ def test_most_time_limits_on_equal_requests():
     worker.send({"id": request["id"], "ok": 1})
     answers = caller.receive()["answers"]
     assert answers["c9998"]["failed"]["kind"] == "timeout" and answers["patient"] == {"ok": 1}
-    worker.socket.shutdown(socket.SHUT_WR)
-    assert worker.lines.read() == b""
+    assert worker.leave() == b""
 
 
 def test_longest_line():
@@ -213,7 +202,7 @@ def test_many_callers():
 def test_caller_that_stops_sending_gets_its_reply():
     caller = Peer()
     caller.send({"calls": [call("a", "echo", 1), call("b", "echo", at("a"), keep=True)]})
-    caller.socket.shutdown(socket.SHUT_WR)
+    caller.stop_sending()
     assert caller.receive() == {"answers": {"b": {"ok": 1}}}
 
 
@@ -221,9 +210,7 @@ def test_reset_drops_waiting_requests():
     worker, gone, later = sign_in(["slow"], 1), Peer(), Peer()
     gone.send({"calls": [call("a", "slow", "first"), call("b", "slow", "dropped")]})
     assert worker.receive()["args"] == "first"
-    gone.socket.setsockopt(socket.SOL_SOCKET, socket.SO_LINGER, struct.pack("ii", 1, 0))
-    gone.lines.close()
-    gone.socket.close()
+    gone.reset()
 
     ask(call("a", "echo"))  # By the end of this round trip, the relay has seen the reset.
     later.send({"calls": [call("a", "slow", "next")]})

@@ -1,7 +1,6 @@
 #!/usr/bin/env python3
 """Runs the built relay with large answers that come too late for all of their equal requests."""
 import random
-import socket
 import sys
 import time
 
@@ -20,11 +19,6 @@ def answer_late(big, count, letters):
     for request in requests:
         big.send({"id": request["id"], "ok": "x" * letters})
     time.sleep(0.5)
-
-
-def expect_nothing_more(worker):
-    worker.socket.shutdown(socket.SHUT_WR)
-    assert worker.lines.read() == b""
 
 
 def test_late_answers_leave_room_for_other_callers():
@@ -54,7 +48,7 @@ def test_late_answer_that_does_not_fit_is_too_large():
         assert kept == text and answers["other"] == {"items": [text, text]}
         assert dropped.get("failed", {}).items() >= {"call": "again", "kind": "too_large"}.items()
         assert dropped["failed"]["at"] == [1]
-        expect_nothing_more(big)
+        assert big.leave() == b""
 
 
 def play(seed):
@@ -93,8 +87,8 @@ def play(seed):
     items = caller.receive()["answers"]["again"]["items"]
     found = [len(item["ok"]) + 2 if "ok" in item else item["failed"]["kind"] for item in items]
     assert found == [expected[number] for number in asked], f"seed {seed}"
-    expect_nothing_more(big)
-    expect_nothing_more(hold)
+    assert big.leave() == b""
+    assert hold.leave() == b""
 
 
 def test_each_batch_keeps_just_the_late_answers_that_fit_as_they_come():

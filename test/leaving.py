@@ -3,7 +3,6 @@
 import fcntl
 import json
 import random
-import socket
 import struct
 import sys
 import termios
@@ -14,25 +13,24 @@ sys.dont_write_bytecode = True
 from support.relay import Peer, at, call, call_tests, fresh_relay, hire, sign_in
 
 
-def close(worker):
-    """Waits until the relay's side has acknowledged every byte, and reads no more."""
+def wait_until_acknowledged(worker):
     while struct.unpack("i", fcntl.ioctl(worker.socket, termios.TIOCOUTQ, bytes(4)))[0] > 0:
         time.sleep(0)
-    worker.lines.close()
-    worker.socket.close()
+
+
+def close(worker):
+    wait_until_acknowledged(worker)
+    worker.close()
 
 
 def reset(worker):
-    worker.socket.setsockopt(socket.SOL_SOCKET, socket.SO_LINGER, struct.pack("ii", 1, 0))
-    close(worker)
+    wait_until_acknowledged(worker)
+    worker.reset()
 
 
-def shut_and_read_to_the_end(worker):
-    worker.socket.shutdown(socket.SHUT_WR)
+def leave_properly(worker):
     with suppress(ConnectionResetError):  # The relay may be partway through a write.
-        worker.lines.read()
-    worker.lines.close()
-    worker.socket.close()
+        worker.leave()
 
 
 def answer(worker, requests, letters):
@@ -62,7 +60,7 @@ def expect_answers_kept(leave, slots, items, letters):
 
 
 def test_worker_that_leaves_while_more_is_queued():
-    for leave in [close, shut_and_read_to_the_end] * 5:
+    for leave in [close, leave_properly] * 5:
         for sizes in [(1024, 3000, 500), (16, 100, 200000)]:
             with fresh_relay():
                 hire()
@@ -84,7 +82,7 @@ def play(seed):
     letters = rng.choice([1, 500, min(500000, 3000000 // slots)])
     answer(worker, requests, letters)
     worker.socket.sendall(rng.choice([b"", b'{"id":']))
-    rng.choice([close, reset, shut_and_read_to_the_end])(worker)
+    rng.choice([close, reset, leave_properly])(worker)
 
     answered = {request["args"][0] for request in requests}
     outcomes = caller.receive()["answers"]["x"]["items"]

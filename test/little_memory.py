@@ -1,31 +1,31 @@
 #!/usr/bin/env python3
 """Runs the built relay in so little memory that any large step that it hasn't allowed for shows."""
 import random
-import socket
 import sys
 import time
 from concurrent.futures import ThreadPoolExecutor
 
 sys.dont_write_bytecode = True
+from support.loads import texts
 from support.relay import MIB, Peer, ask, at, call, run_tests, sign_in
 
 # 16 MB of answers, which is a third of the memory.
-TEXTS = [call("n", "range", 1600), call("texts", "text", 10000, each="n/*")]
+LIST, TEXTS = texts(1600)
 
 
 def test_small_reply_to_a_large_batch():
-    assert ask(*TEXTS, call("size", "size", at("texts/5"), keep=True)) == {"size": {"ok": 10000}}
+    assert ask(LIST, TEXTS, call("size", "size", at("t/5"), keep=True)) == {"size": {"ok": 10000}}
 
 
 def test_placeholder_for_a_list_that_is_too_large():
-    answers = ask(*TEXTS, call("size", "size", at("texts"), keep=True))
+    answers = ask(LIST, TEXTS, call("size", "size", at("t"), keep=True))
     assert answers["size"]["failed"]["kind"] == "too_large"
 
 
 def test_huge_answer_leaves_its_worker_connected():
     for size in [15 * MIB, 64 * MIB]:
-        last = call("last", "echo", [size, at("texts/1599")])
-        answers = ask(*TEXTS, last, call("huge", "text", at("last/0"), keep=True))
+        last = call("last", "echo", [size, at("t/1599")])
+        answers = ask(LIST, TEXTS, last, call("huge", "text", at("last/0"), keep=True))
         assert answers["huge"]["failed"]["kind"] == "too_large"
 
 
@@ -33,7 +33,7 @@ def test_long_lines_when_memory_is_short():
     # Two batches take all of the memory that they may, and keep it until their worker leaves.
     worker, holders = sign_in(["hold"], 4), [Peer(), Peer()]
     for holder in holders:
-        holder.send({"calls": [call("n", "hold", "count"), call("stay", "hold"), TEXTS[1]]})
+        holder.send({"calls": [call("l", "hold", "count"), call("stay", "hold"), TEXTS]})
     for request in [worker.receive() for _ in range(4)]:
         if request["args"] == "count":
             worker.send({"id": request["id"], "ok": list(range(1600))})
@@ -47,7 +47,7 @@ def test_long_lines_when_memory_is_short():
         caller.socket.sendall(b"\n")
         assert caller.receive() == {"refused": "the relay is short of memory"}
 
-    worker.socket.shutdown(socket.SHUT_WR)
+    worker.leave()
     assert [holder.receive() for holder in holders] == [{"answers": {}}] * 2
 
 

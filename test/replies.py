@@ -2,7 +2,6 @@
 """Runs the built relay with callers whose large replies come while memory is short."""
 import random
 import select
-import socket
 import sys
 from concurrent.futures import ThreadPoolExecutor
 
@@ -15,7 +14,7 @@ def test_callers_that_shut_their_sending_side_wait_for_memory():
     def send(_):
         caller = Peer()
         caller.send({"calls": texts(1600, keep=True)})
-        caller.socket.shutdown(socket.SHUT_WR)
+        caller.stop_sending()
         expect_texts(caller.receive(), 1600)
 
     for memory, callers in [("256M", 4), ("1G", 20)]:
@@ -36,7 +35,7 @@ def test_reply_waits_for_memory_whatever_its_caller_does_with_its_sending_side()
                     caller.send({"calls": [call("a", "size", "x" * rng.choice([1, 100000]))]})
                 for moment in ["at once", "while it waits"]:
                     if shuts == moment:
-                        caller.socket.shutdown(socket.SHUT_WR)
+                        caller.stop_sending()
                     is_readable = select.select([caller.socket], [], [], 0.4)[0]
                     assert not is_readable, f"it shuts {shuts}, and its reply didn't wait"
 

@@ -5,6 +5,14 @@ from contextlib import contextmanager
 
 from support.relay import CALLER_PORT, Peer, at, call, fresh_relay, hire, sign_in
 
+# This nearly fills a line with placeholders, and takes the relay about a second.
+HEAVY = [
+    call("a", "echo", 1),
+    call("list", "range", 70),
+    call("b", "size", [at("a")] * 70000, each="list/*", keep=True),
+]
+HEAVY_ANSWERS = {"b": {"items": [{"ok": 70000}] * 70}}
+
 
 def texts(count, **more):
     """These calls' answers come to 10 KB for each of `count`."""
@@ -28,8 +36,7 @@ def hold_memory(batches):
         for request, caller in zip(requests, callers):
             worker.send({"id": request["id"], "ok": 1})
             assert caller.receive() == {"answers": {"h": {"ok": 1}}}
-        worker.socket.shutdown(socket.SHUT_WR)
-        worker.lines.read()
+        worker.leave()
 
     return release
 

@@ -2,6 +2,7 @@
 import json
 import os
 import socket
+import struct
 import subprocess
 import sys
 import tempfile
@@ -26,6 +27,25 @@ class Peer:
 
     def receive(self):
         return json.loads(self.lines.readline())
+
+    def stop_sending(self):
+        self.socket.shutdown(socket.SHUT_WR)
+
+    def close(self):
+        self.lines.close()
+        self.socket.close()
+
+    def reset(self):
+        self.socket.setsockopt(socket.SOL_SOCKET, socket.SO_LINGER, struct.pack("ii", 1, 0))
+        self.close()
+
+    def leave(self):
+        """Leaves as README.md tells a worker to, and returns all that it hadn't read."""
+        self.stop_sending()
+        try:
+            return self.lines.read()
+        finally:
+            self.close()
 
 
 def sign_in(methods, slots):
