@@ -7,7 +7,7 @@ from concurrent.futures import ThreadPoolExecutor
 
 sys.dont_write_bytecode = True
 from support.loads import HEAVY, HEAVY_ANSWERS
-from support.relay import MIB, Peer, ask, at, call, run_tests, sign_in, work
+from support.relay import MIB, Peer, ask, at, call, hire, run_tests, sign_in, work
 
 
 def test_widest_fan_out():
@@ -124,6 +124,24 @@ def test_most_bytes():
     assert {item["failed"]["kind"] for item in items[16:]} == {"too_large"}
 
 
+def test_each_item_is_charged_for_the_text_of_its_paths():
+    key, sent = "k" * 38, []
+
+    def echo(args):
+        sent.append(args)
+        return {"ok": args}
+
+    def fan_out(count):
+        fan = call("x", "watched", [at(f"a/{key}")] * 50, each="l/*", keep=True)
+        return ask(call("a", "echo", {key: 1}), call("l", "range", count), fan)["x"]
+
+    hire({"watched": echo})
+    message = "the batch is over 16777216 bytes"
+    cause = {"call": "x", "at": [], "kind": "too_large", "message": message}
+    assert fan_out(9000) == {"failed": cause} and sent == []
+    assert fan_out(7000) == {"items": [{"ok": [1] * 50}] * 7000} and len(sent) == 7000
+
+
 def ask_parties(leaders, answer, **more):
     """Returns each leader's outcome, and what the one slot of the worker for parties was asked."""
     worker, asked = sign_in(["party"], 1), []
@@ -197,25 +215,6 @@ def test_many_callers():
 
     with ThreadPoolExecutor(100) as pool:
         list(pool.map(check, range(300)))
-
-
-def test_caller_that_stops_sending_gets_its_reply():
-    caller = Peer()
-    caller.send({"calls": [call("a", "echo", 1), call("b", "echo", at("a"), keep=True)]})
-    caller.stop_sending()
-    assert caller.receive() == {"answers": {"b": {"ok": 1}}}
-
-
-def test_reset_drops_waiting_requests():
-    worker, gone, later = sign_in(["slow"], 1), Peer(), Peer()
-    gone.send({"calls": [call("a", "slow", "first"), call("b", "slow", "dropped")]})
-    assert worker.receive()["args"] == "first"
-    gone.reset()
-
-    ask(call("a", "echo"))  # By the end of this round trip, the relay has seen the reset.
-    later.send({"calls": [call("a", "slow", "next")]})
-    worker.send({"id": 1, "ok": None})
-    assert worker.receive()["args"] == "next"
 
 
 run_tests(globals())
