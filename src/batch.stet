@@ -76,10 +76,10 @@ pub fn Batch.advance(
   ready
 }
 
-// Fails these requests, and makes whatever waits for them urgent.
-pub fn Batch.expire(edit self, late: Set<RequestId>, why: Failure) {
+// Fails these requests, whose `within` has run out, and makes whatever waits for them urgent.
+pub fn Batch.expire(edit self, expired: Set<RequestId>, why: Failure) {
   swap(edit @due, edit @urgent)
-  for id in late { @settle(id, :failure(why)) }
+  for id in expired { @settle(id, :failure(why)) }
   swap(edit @due, edit @urgent)
 }
 
@@ -227,8 +227,8 @@ pub fn Batch.settle(edit self, id: RequestId, outcome: Outcome) {
   @wake_waiters(id)
 }
 
-// Ends the batch. Each unanswered request fails, and spoils those that depend on it.
-pub fn Batch.time_out(edit self) {
+// Ends the whole batch. Each unanswered request fails, and spoils those that depend on it.
+pub fn Batch.end_early(edit self) {
   require @due.is_empty() and @urgent.is_empty()
 
   for id in 0..@board.requests.size {

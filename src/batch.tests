@@ -34,11 +34,11 @@ test "each item moves on without the others, and lists keep their order" {
     == `{"answers":{"winners":{"items":[{"ok":"Al"},{"ok":"Bo"}]},"sum":{"ok":30}}}`
 }
 
-test "a timeout spoils only what depends on the late request" {
+test "a batch's end spoils only what depends on an unanswered request" {
   var batch = election()
   expect batch.after(4, :answer("10")) == ["10"]
   expect batch.after(6, :answer(`"Al"`)).is_empty()
-  batch.time_out()
+  batch.end_early()
   expect batch.is_done()
 
   expected = `{"answers":{"winners":{"items":[{"ok":"Al"},{"spoiled":X}]},"sum":{"spoiled":X}}}`
@@ -169,7 +169,7 @@ test "an item that ranges over an inner fan-out depends on all of it" {
   )
 }
 
-test "what waits for a late request goes first, and the rest keep their order" {
+test "what waits for an expired request goes first, and the rest keep their order" {
   var batch = started([
     `{"name":"slow","method":"m"}`,
     `{"name":"list","method":"m"}`,
@@ -181,7 +181,7 @@ test "what waits for a late request goes first, and the rest keep their order" {
   batch.settle(1, :answer("[1,2,3]"))
   expect batch.advance(() => true).is_empty() and batch.has_due()
 
-  batch.expire(Set.of([0]), Failure(:timeout, "late"))
+  batch.expire(Set.of([0]), Failure(:timeout, "expired"))
   expect batch.advance_urgent(() => true).is_empty() and batch.has_urgent()
   expect batch.advance_urgent().map(ready => ready.args) == ["0"] and not batch.has_urgent()
   expect batch.advance().map(ready => ready.args) == ["1", "2", "3"]

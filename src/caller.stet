@@ -110,7 +110,7 @@ fn run(edit connection: listener.Connection, edit batch: Batch, timeout: Duratio
     }
 
     now = Clock.monotonic()
-    if now >= running.deadlines.batch { return batch.time_out() }
+    if now >= running.deadlines.batch { return batch.end_early() }
     time_left = max(running.deadlines.soonest() - now, 0s)
 
     // A caller that has closed its sending side may still be reading, so that doesn't end the
@@ -137,7 +137,7 @@ fn Running.catch_up(edit self, edit batch: Batch) {
   @turns.begin()
   loop {
     if @should_pause() {
-      @time_out_late_requests(edit batch)
+      @expire_requests(edit batch)
     } else if batch.has_urgent() {
       requests = batch.advance_urgent(() => @should_pause(), memory.has_room)
       @pass_along(edit batch, requests)
@@ -160,17 +160,17 @@ fn Running.should_pause(edit self) -> Bool {
   @deadlines.is_any_due()
 }
 
-fn Running.time_out_late_requests(edit self, edit batch: Batch) {
+fn Running.expire_requests(edit self, edit batch: Batch) {
   now = Clock.monotonic()
   @collect()
-  late = @deadlines.take_late(now)
-  if late.is_empty() { return }
-  unwanted = @reuse.time_out(late)
+  expired = @deadlines.take_expired(now)
+  if expired.is_empty() { return }
+  unwanted = @reuse.expire(expired)
   for request in shared_state.change(Shared, (hub, _) => hub.withdraw(@id, unwanted)) {
     @reuse.withdraw(request)
   }
 
-  batch.expire(late, @deadlines.timeout(now))
+  batch.expire(expired, @deadlines.timeout(now))
 }
 
 fn Running.receive(edit self, edit batch: Batch, settled: Settled) {

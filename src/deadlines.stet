@@ -1,4 +1,5 @@
 // When a batch has to end, and when each of its requests that has a `within` runs out of time.
+// A request has *expired* if that happened before its outcome came.
 import ./failure { Failure }
 import ./request { RequestId }
 
@@ -29,41 +30,41 @@ pub fn Deadlines.is_any_due(self) -> Bool {
 
 pub fn Deadlines.soonest(self) -> MonotonicTime { min(@batch, @requests.peek()?.at else @batch) }
 
-// Returns the requests whose time ran out before their outcomes came, each once. Record all that
-// have come first.
-pub fn Deadlines.take_late(edit self, now: MonotonicTime) -> Set<RequestId> {
-  var late = Set<RequestId>()
+// Returns the requests that have expired, each once. First record every outcome that has come.
+pub fn Deadlines.take_expired(edit self, now: MonotonicTime) -> Set<RequestId> {
+  var expired = Set<RequestId>()
   while @requests.peek() is some(due) and due.at <= now {
     is_in_time = @arrivals.get(due.leader) is some(arrival) and arrival < due.at
-    if not is_in_time { late.add(due.request) }
+    if not is_in_time { expired.add(due.request) }
     @requests.pop(is_sooner)
   }
 
-  late
+  expired
 }
 
-// What a late request fails with. The batch's end goes before its own limit, since it's too late
-// then for anything to carry on without it.
+// What an expired request fails with. The batch's end goes before its own limit, since nothing can
+// carry on without it then.
 pub fn Deadlines.timeout(self, now: MonotonicTime) -> Failure {
   if now >= @batch { return failure.batch_ended() }
   Failure(:timeout, "no worker answered within the call's time limit")
 }
 
-test "each request is late from its own deadline, and the batch's end goes before that" {
+test "each request expires at its own deadline, and the batch's end goes before that" {
   start = Clock.monotonic()
   var deadlines = Deadlines(start + 5s)
   for request, limit in [3s, 1s, 9s, 1s, 4s] { deadlines.add(request, request, start + limit) }
-  expect deadlines.soonest() == start + 1s and deadlines.take_late(start + 999ms).is_empty()
-  expect deadlines.take_late(start + 1s) == Set.of([1, 3]) and deadlines.soonest() == start + 3s
-  expect deadlines.take_late(start + 3s) == Set.of([0])
+  expect deadlines.soonest() == start + 1s and deadlines.take_expired(start + 999ms).is_empty()
+  expect deadlines.take_expired(start + 1s) == Set.of([1, 3]) and deadlines.soonest() == start + 3s
+  expect deadlines.take_expired(start + 3s) == Set.of([0])
   expect not deadlines.timeout(start + 4999ms).ends_batch
-  expect deadlines.take_late(start + 5s) == Set.of([4]) and deadlines.timeout(start + 5s).ends_batch
+  expect deadlines.take_expired(start + 5s) == Set.of([4])
+    and deadlines.timeout(start + 5s).ends_batch
 }
 
-test "however late a batch looks, a request goes by when its leader's outcome came" {
+test "however long a batch takes to look, a request goes by when its leader's outcome came" {
   start = Clock.monotonic()
   var deadlines = Deadlines(start + 5s)
   for request, limit in [1s, 3s, 2s] { deadlines.add(request, leader: 0, at: start + limit) }
   deadlines.record_arrival(0, start + 2s)
-  expect deadlines.take_late(start + each(3s, 1h)) == Set.of([0, 2])
+  expect deadlines.take_expired(start + each(3s, 1h)) == Set.of([0, 2])
 }

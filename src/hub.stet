@@ -14,7 +14,7 @@ import ./request { RequestId }
 
 pub shared port Shared = SharedState<Hub>
 
-// Ids are never used again, so a late answer can't reach a later batch.
+// Ids are never used again, so an answer for a batch that has ended can't reach another.
 pub type WorkerId = distinct Int
 pub type BatchId = distinct Int
 
@@ -374,12 +374,12 @@ fn Hub.is_stuck(self, worker: Worker) -> Bool {
 
 // If a worker is stuck, returns the number of the last request that it was given. It can't get
 // stuck again without being given another, so the same number means that there has been no break.
-pub fn Hub.stuck_at(self, id: WorkerId) -> Int? {
+pub fn Hub.last_number_if_stuck(self, id: WorkerId) -> Int? {
   worker = try @workers.get(id)
   if @is_stuck(worker) { worker.last_number } else { none }
 }
 
-// Removes a worker if `stuck_at` is still this number, and returns whether it did.
+// Removes a worker if `last_number_if_stuck` is still this number, and returns whether it did.
 pub fn Hub.remove_if_stuck(edit self, edit tx: Tx, id: WorkerId, number: Int) -> Bool {
   // A worker that has a free slot, or holds a request of a running batch, is left alone.
   claim if result {
@@ -394,7 +394,7 @@ pub fn Hub.remove_if_stuck(edit self, edit tx: Tx, id: WorkerId, number: Int) ->
   // So no batch is told that its worker was lost.
   claim loses_nothing(old @inboxes, @inboxes)
 
-  if @stuck_at(id) != some(number) { return false }
+  if @last_number_if_stuck(id) != some(number) { return false }
   @remove_worker(edit tx, id)
   true
 }

@@ -82,7 +82,7 @@ test "a worker that leaves fails what it held, and the last one fails the rest" 
   expect hub.services.is_empty() and hub.workers.is_empty()
 }
 
-test "a closed batch leaves no work, and its late answer reaches nobody" {
+test "a closed batch leaves no work, and an answer for it reaches nobody" {
   var hub = Hub {}
   worker = hub.hire(["m"], 1)
   closed = hub.ask(["m", "m"])
@@ -118,10 +118,10 @@ test "a stuck worker that has been removed can't answer or be given work" {
   var hub = Hub {}, tx = Tx.for_test()
   worker = hub.hire(["m"], 1)
   ended = hub.ask(["m"])
-  expect hub.give(worker).size == 1 and hub.stuck_at(worker) is none
+  expect hub.give(worker).size == 1 and hub.last_number_if_stuck(worker) is none
   hub.end(ended)
   waiting = hub.ask(["m"])
-  expect hub.stuck_at(worker) == 1
+  expect hub.last_number_if_stuck(worker) == 1
   expect not hub.remove_if_stuck(edit tx, worker, 0) and hub.remove_if_stuck(edit tx, worker, 1)
 
   hub.set_blocked(edit tx, worker, false)
@@ -137,7 +137,7 @@ test "a request that times out is never given out, or else keeps its slot, and i
   other = hub.ask(["m"], "2")
   expect hub.withdraw(id, Set.of([0, 1])) == [1]
   expect not hub.has_outcomes(id) and not hub.has_outcomes(other)
-  expect not hub.has_work(worker) and hub.stuck_at(worker) is none
+  expect not hub.has_work(worker) and hub.last_number_if_stuck(worker) is none
 
   expect hub.reply(worker, 1, "10") and hub.give(worker).map(each => each.args) == ["2"]
   expect hub.reply(worker, 2, "20") and not hub.has_work(worker)

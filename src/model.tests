@@ -340,7 +340,7 @@ fn compare(seed: u64, has_covers: Bool = false) -> Text {
   var rng = random.new(seed), history = History { quota: random_quota(edit rng), has_covers }
   sketches = sketch.random_batch(edit rng, has_covers)
   line = line_of(sketches)
-  may_time_out = rng.below(5) == 0
+  may_end_early = rng.below(5) == 0
 
   var real = Batch(plan.parse(line), history.quota)
   var sent = Map<Text, Text>(), unanswered = List<Size>(), settled = List<Size>()
@@ -368,14 +368,14 @@ fn compare(seed: u64, has_covers: Bool = false) -> Text {
     expect real.is_done() == unanswered.is_empty()
     if real.is_done() { break }
 
-    if may_time_out and rng.below(6) == 0 {
+    if may_end_early and rng.below(6) == 0 {
       for who in unanswered.map(id => label_of(real, id)) {
         history.outcomes[who] = failed(who, :timeout)
         history.ended.add(cause_of(who, :timeout))
       }
 
       unanswered.clear()
-      real.time_out()
+      real.end_early()
     }
 
     // Outcomes may reach a batch several at a time.
@@ -390,7 +390,7 @@ fn compare(seed: u64, has_covers: Bool = false) -> Text {
     if has_covers and rng.choice(settled) is some(id) {
       real.settle(
         id,
-        if rng.below(2) == 0 { :answer("[1,2]") } else { :failure(Failure(:timeout, "late")) },
+        if rng.below(2) == 0 { :answer("[1,2]") } else { :failure(Failure(:timeout, "expired")) },
       )
     }
   }

@@ -5,13 +5,13 @@ import json/grammar
 import ./pointer { Pointer }
 
 // json's claims leave out a document that's too deep, or that has half a surrogate pair.
-pub spec fn is_covered(node: json.Node) -> Bool {
+pub spec fn json_claims_apply(node: json.Node) -> Bool {
   node.is_in_fully_parsed_doc()
     and not node.last_duplicate_wins()
     and not grammar.lone_surrogate_from(node.document_text(), 0)
 }
 
-// Whether an iterator over a covered document has just the items at `offsets` left.
+// Whether json's claims apply to an iterator, and it has just the items at `offsets` left.
 pub spec fn has_items_left(items: json.Items, text: [u8], offsets: [Int], depth: Int) -> Bool {
   items.is_parsed()
     and items.is_in_fully_parsed_doc()

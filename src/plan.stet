@@ -47,9 +47,10 @@ pub fn parse(line: [u8]) -> List<Call> {
   spec text = json.without_bom(line)
   spec written =
     json.item_offsets(text, json.first_member_offset(text, json.top_value_offset(text), "calls"))
-  spec is_covered = json.is_within_depth(text, 100) and not grammar.lone_surrogate_from(text, 0)
+  spec json_claims_apply =
+    json.is_within_depth(text, 100) and not grammar.lone_surrogate_from(text, 0)
   spec call_depth = 98  // Two levels are taken by the batch and its list.
-  claim if succeeds and is_covered {
+  claim if succeeds and json_claims_apply {
     result.size == written.size
       and every index, call in result { is_written_at(call, text, written[index], call_depth) }
   }
@@ -61,7 +62,7 @@ pub fn parse(line: [u8]) -> List<Call> {
   for node in batch.at("calls").items() {
     invariant every _, index in earlier { index < calls.size }
     invariant points_backward(calls)
-    invariant if is_covered {
+    invariant if json_claims_apply {
       calls.size <= written.size
         and outline.has_items_left(_rest, text, written[calls.size..], call_depth)
         and every index, call in calls { is_written_at(call, text, written[index], call_depth) }
@@ -94,7 +95,7 @@ spec fn is_written_at(call: Call, text: [u8], at: Int, depth: Int) -> Bool {
 }
 
 fn parse_call(node: json.Node, earlier: Map<Text, Size>) -> Call {
-  claim if succeeds and outline.is_covered(node) {
+  claim if succeeds and outline.json_claims_apply(node) {
     is_written_at(result, node.document_text(), node.offset(), node.depth_left())
   }
 

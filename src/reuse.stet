@@ -182,13 +182,13 @@ pub fn Reuse.end(edit self, leader: RequestId, take outcome: Frozen<Outcome>) ->
 
 // Records that these requests' time has run out. Returns the requests that were passed along, and
 // that none is waiting for now.
-pub fn Reuse.time_out(edit self, late: Set<RequestId>) -> Set<RequestId> {
+pub fn Reuse.expire(edit self, expired: Set<RequestId>) -> Set<RequestId> {
   // No request leaves its group, and none that has time left loses its leader.
   claim every id: RequestId {
     match ((old @groups).get(id), @groups.get(id)) {
       (some(:open(before, were_in_time)), some(:open(members, in_time))) => members == before
         and every member in were_in_time {
-          late.has(member) or in_time.has(member) and not result.has(id)
+          expired.has(member) or in_time.has(member) and not result.has(id)
         }
       (before, after) => identical(after, before)
     }
@@ -197,7 +197,7 @@ pub fn Reuse.time_out(edit self, late: Set<RequestId>) -> Set<RequestId> {
   claim identical(@leaders, old @leaders)
 
   var unwanted = Set<RequestId>()
-  for request in late {
+  for request in expired {
     leader = @leader(request)
     if edit @groups.get(leader) is some(:open(_, in_time)) {
       in_time.swap_remove(request)

@@ -14,7 +14,9 @@ pub fn parse(node: json.Node, earlier: Map<Text, Size>) -> Template {
   claim if succeeds { point_into(result.holes, earlier) }
 
   // The pieces and the holes are the arguments, cut at every placeholder and nowhere else.
-  claim if succeeds and outline.is_covered(node) { result.outline() == outline.of_node(node) }
+  claim if succeeds and outline.json_claims_apply(node) {
+    result.outline() == outline.of_node(node)
+  }
 
   var cutter = Cutter {}
   cutter.cut(node, earlier)
@@ -41,7 +43,7 @@ spec fn Cutter.so_far(self) -> [u8] { outline.of_pieces(@pieces, @holes) + @piec
 // allow(may-not-terminate): The JSON parser has already limited how deep this can go.
 fn Cutter.cut(edit self, node: json.Node, earlier: Map<Text, Size>) {
   claim if point_into(old @holes, earlier) { point_into(@holes, earlier) }
-  claim if succeeds and outline.is_covered(node) {
+  claim if succeeds and outline.json_claims_apply(node) {
     @so_far() == (old self).so_far() + outline.of_node(node)
   }
 
@@ -73,14 +75,14 @@ fn Cutter.cut_items(edit self, items: json.Items, earlier: Map<Text, Size>) {
   spec text = items.document_text()
   spec offsets = items.remaining_offsets()
   spec depth = items.depth_left()
-  spec is_covered = outline.has_items_left(items, text, offsets, depth)
+  spec json_claims_apply = outline.has_items_left(items, text, offsets, depth)
   claim if point_into(old @holes, earlier) { point_into(@holes, earlier) }
-  claim if succeeds and is_covered {
+  claim if succeeds and json_claims_apply {
     @so_far() == (old self).so_far() + outline.of_items(text, offsets, depth)
   }
 
   for at, item in items {
-    invariant if is_covered {
+    invariant if json_claims_apply {
       at <= offsets.size
         and outline.has_items_left(_rest, text, offsets[at..], depth)
         and @so_far() == (old self).so_far() + outline.of_items(text, offsets[..at], depth)
@@ -95,29 +97,29 @@ fn Cutter.cut_members(edit self, members: json.Members, earlier: Map<Text, Size>
   spec text = members.document_text()
   spec offsets = members.remaining_offsets()
   spec depth = members.depth_left()
-  spec is_covered = outline.has_members_left(members, text, offsets, depth)
+  spec json_claims_apply = outline.has_members_left(members, text, offsets, depth)
   claim if point_into(old @holes, earlier) { point_into(@holes, earlier) }
-  claim if succeeds and is_covered {
+  claim if succeeds and json_claims_apply {
     @so_far() == (old self).so_far() + outline.of_members(text, offsets, depth)
   }
 
   for at, member in members {
-    invariant if is_covered {
+    invariant if json_claims_apply {
       at <= offsets.size
         and outline.has_members_left(_rest, text, offsets[at..], depth)
         and @so_far() == (old self).so_far() + outline.of_members(text, offsets[..at], depth)
     }
 
-    prove if is_covered {
+    prove if json_claims_apply {
       at < offsets.size and member.value.offset() == json.value_offset_of(text, offsets[at])
     }
 
-    prove if is_covered { json.text_at(text, offsets[at]) == some(member.name.bytes) }
-    prove if is_covered {
+    prove if json_claims_apply { json.text_at(text, offsets[at]) == some(member.name.bytes) }
+    prove if json_claims_apply {
       member.value.document_text() == text and member.value.depth_left() == depth
     }
 
-    prove if is_covered { outline.is_covered(member.value) }
+    prove if json_claims_apply { outline.json_claims_apply(member.value) }
     if at > 0 { @piece.add(",") }
     @piece.add("{json.quote(member.name)}:")
     @cut(member.value, earlier)
@@ -125,7 +127,7 @@ fn Cutter.cut_members(edit self, members: json.Members, earlier: Map<Text, Size>
 }
 
 fn parse_cover(placeholder: json.Node) -> Cover {
-  claim if succeeds and outline.is_covered(placeholder) and placeholder.is_parsed() {
+  claim if succeeds and outline.json_claims_apply(placeholder) and placeholder.is_parsed() {
     (result.stand_in?.bytes else [])
         == outline.stand_in_at(placeholder.document_text(), placeholder.offset())
       and result.skips == outline.skips_at(placeholder.document_text(), placeholder.offset())
@@ -139,7 +141,7 @@ fn parse_cover(placeholder: json.Node) -> Cover {
 
 fn parse_stand_in(node: json.Node) -> Text {
   // No stand-in can bring something that looks like a placeholder into a request.
-  claim if succeeds and outline.is_covered(node) {
+  claim if succeeds and outline.json_claims_apply(node) {
     node.tree() returns value and not holds_marker(value) and result.bytes == value.json_text()
   }
 

@@ -121,7 +121,7 @@ fn World.dismiss_if_stuck(edit self, worker: Int) {
   ended = @asked.count(
     one => one.stage is :held(holder, _) and holder == worker and not @callers[one.caller].is_open
   )
-  number = shared_state.read(Shared, state => state.stuck_at(id))
+  number = shared_state.read(Shared, state => state.last_number_if_stuck(id))
   expect (number is not none) == (ended == @workers[worker].slots)
   is_removed =
     shared_state.change(Shared, (state, tx) => state.remove_if_stuck(edit tx, id, number else 0))

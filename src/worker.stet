@@ -97,15 +97,17 @@ fn is_registered(id: WorkerId) -> Bool { shared_state.read(Shared, hub => hub.ha
 // Runs until the worker has been stuck for a whole `timeout` without a break, and removes it.
 fn remove_once_stuck(id: WorkerId, timeout: Duration) {
   notify = id.stuck_notify()
-  while notify.wait_until(forever, () => stuck_at(id) is not none) {
-    number = stuck_at(id) else continue
-    _ = notify.wait_until(timeout, () => stuck_at(id) != some(number))
+  while notify.wait_until(forever, () => last_number_if_stuck(id) is not none) {
+    number = last_number_if_stuck(id) else continue
+    _ = notify.wait_until(timeout, () => last_number_if_stuck(id) != some(number))
     if tasks.is_canceled() { return }
     if shared_state.change(Shared, (hub, tx) => hub.remove_if_stuck(edit tx, id, number)) { return }
   }
 }
 
-fn stuck_at(id: WorkerId) -> Int? { shared_state.read(Shared, hub => hub.stuck_at(id)) }
+fn last_number_if_stuck(id: WorkerId) -> Int? {
+  shared_state.read(Shared, hub => hub.last_number_if_stuck(id))
+}
 
 fn send_requests(socket: net.Conn, id: WorkerId) {
   while id.notify().wait_until(forever, () => shared_state.read(Shared, hub => hub.has_work(id))) {

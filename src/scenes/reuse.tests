@@ -158,13 +158,13 @@ test "equal requests are all lost with their worker, and no other is asked" with
 }
 
 // "c" is equal to "a", and becomes ready once "echo" has answered. Each may have more fields.
-fn early_and_late(early: Str = "", late: Str = "") -> Text {
+fn equal_pair(first: Str = "", second: Str = "") -> Text {
   batch_of([
-    `{"name":"a","method":"party","args":1,"reuse":true,"keep":trueX}`.replace("X", early),
+    `{"name":"a","method":"party","args":1,"reuse":true,"keep":trueX}`.replace("X", first),
     `{"name":"b","method":"echo","args":1}`,
     `{"name":"c","method":"party","args":{"$from":"b"},"reuse":true,"keep":trueX}`.replace(
       "X",
-      late,
+      second,
     ),
   ])
 }
@@ -177,7 +177,7 @@ test "a failure isn't tried again for an equal request that comes later" with sc
     ("nonsense", "worker_lost"),
   )
   with_parties(() => {
-    expect send("phone", early_and_late()) == ""
+    expect send("phone", equal_pair()) == ""
     expect args_in(receive("party")) == ["1"]
     sign_in("spare", `["party"]`)
     _ = send("party", line)
@@ -190,7 +190,7 @@ test "a request that found no worker doesn't fail an equal one that finds one" w
   has_come = each(true, false)
   with_relay(() => {
     sign_in("echo", `["echo"]`)
-    expect send("phone", early_and_late()) == ""
+    expect send("phone", equal_pair()) == ""
     sign_in("party", if has_come { `["party"]` } else { `["other"]` })
     expect serve_parties().size == Int(has_come)
     expect gist(receive("phone"))
@@ -200,7 +200,7 @@ test "a request that found no worker doesn't fail an equal one that finds one" w
 
 test "an answer that there was no memory for isn't asked for again" with scenarios {
   with_parties(() => {
-    expect send("phone", early_and_late()) == ""
+    expect send("phone", equal_pair()) == ""
     expect args_in(receive("party")) == ["1"]
     runtime.simulate_memory_shortage(true)
     expect send("party", `{"id":1,"ok":"red"}`) == ""
@@ -245,7 +245,7 @@ fn with_busy_party(scenario: fn()) {
 
 test "one of the equal requests times out alone, whether or not a worker has taken them"
     with scenarios {
-  (early, late, outcomes) = each(
+  (first, second, outcomes) = each(
     (`,"within":5000`, "", `timeout "red"`),
     (`,"within":5000`, `,"within":20000`, `timeout "red"`),
     ("", `,"within":300`, `"red" timeout`),
@@ -253,7 +253,7 @@ test "one of the equal requests times out alone, whether or not a worker has tak
   is_taken = each(true, false)
   with_busy_party(() => {
     start = Clock.monotonic()
-    send_at(start, "phone", early_and_late(early, late))
+    send_at(start, "phone", equal_pair(first, second))
     echo_backward("echo")
     if not is_taken { wait_until(start + 10s) }
     expect send("party", `{"id":1,"ok":0}`) == `{"id":2,"method":"party","args":1}`
@@ -277,7 +277,7 @@ test "once equal requests have all timed out, no worker is sent them" with scena
 
 test "a request that timed out unsent leaves a later equal one to be sent" with scenarios {
   with_busy_party(() => {
-    expect send("phone", early_and_late(`,"within":300`)) == ""
+    expect send("phone", equal_pair(`,"within":300`)) == ""
     expect send("party", `{"id":1,"ok":0}`) == ""
     expect serve_parties() == ["1"] and gist(receive("phone")) == `timeout "red"`
   })
@@ -286,7 +286,7 @@ test "a request that timed out unsent leaves a later equal one to be sent" with 
 test "a late answer goes to an equal request that's in time, which isn't sent" with scenarios {
   is_ready_first = each(true, false)
   with_parties(() => {
-    expect send("phone", early_and_late(`,"within":300`, `,"within":10000`)) == ""
+    expect send("phone", equal_pair(`,"within":300`, `,"within":10000`)) == ""
     expect args_in(receive("party")) == ["1"]
     if is_ready_first { echo_backward("echo") }
     expect send("party", `{"id":1,"ok":"red"}`) == ""
@@ -296,7 +296,7 @@ test "a late answer goes to an equal request that's in time, which isn't sent" w
 
 test "the batch's end times out all of the equal requests" with scenarios {
   with_parties(() => {
-    expect send("phone", early_and_late()) == ""
+    expect send("phone", equal_pair()) == ""
     echo_backward("echo")
     expect gist(await_lines("phone")) == "timeout timeout" and args_in(receive("party")) == ["1"]
   })
@@ -305,7 +305,7 @@ test "the batch's end times out all of the equal requests" with scenarios {
 test "an equal request is answered even if it races a time limit and a free slot" with scenarios {
   with_busy_party(() => {
     start = Clock.monotonic()
-    send_at(start, "phone", early_and_late(`,"within":300`))
+    send_at(start, "phone", equal_pair(`,"within":300`))
     ready = echoes(await_lines("echo"))
     wait_until(start + 300ms - each(0ms, 1ms))
     simulate(only: [], () => {

@@ -41,9 +41,9 @@ test "a worker that's stuck for a whole timeout is refused, and its method has n
   })
 }
 
-test "a late answer keeps a stuck worker connected" with scenarios {
+test "an answer for a batch that has ended keeps a stuck worker connected" with scenarios {
   with_stuck_worker(start => {
-    send_at(start + 3s, "worker", `{"id":1,"ok":"late"}`)
+    send_at(start + 3s, "worker", `{"id":1,"ok":"old"}`)
     send_at(start + 7s, "phone", single)
     expect receive("worker") == `{"id":3,"method":"m","args":null}`
     expect send("worker", `{"id":3,"ok":7}`) == ""
@@ -55,7 +55,7 @@ test "a worker that gets stuck again has a whole timeout again" with scenarios {
   with_stuck_worker(start => {
     send_at(start + 2500ms, "phone", single)
     wait_until(start + 3500ms)
-    expect send("worker", `{"id":1,"ok":"late"}`) == `{"id":3,"method":"m","args":null}`
+    expect send("worker", `{"id":1,"ok":"old"}`) == `{"id":3,"method":"m","args":null}`
     expect_refusal_at(start + 6500ms)
   })
 }
@@ -69,7 +69,7 @@ test "a break counts, even if the worker is stuck again before its first timeout
     send_at(start + 1s, "second", single)
     expect receive("worker") == `{"id":1,"method":"m","args":null}`
     wait_until(start + 2500ms)
-    expect send("worker", `{"id":1,"ok":"late"}`) == `{"id":2,"method":"m","args":null}`
+    expect send("worker", `{"id":1,"ok":"old"}`) == `{"id":2,"method":"m","args":null}`
     expect_refusal_at(start + 5s)
   })
 }
@@ -85,7 +85,8 @@ test "a stuck worker's waiting requests go to the method's other workers" with s
   })
 }
 
-test "a worker that holds a late request is stuck only from the end of its batch" with scenarios {
+test "a worker that holds an expired request is stuck only from the end of its batch"
+    with scenarios {
   pair = batch_of([`{"name":"a","method":"m","within":100}`, `{"name":"b","method":"slow"}`])
   with_flags(["--timeout=2s"], () => {
     sign_in("worker", `["m"]`, slots: 1)

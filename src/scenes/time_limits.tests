@@ -15,7 +15,7 @@ test "the relay doesn't start with a timeout of zero" with scenarios {
   })
 }
 
-test "a batch times out, and its late answer isn't taken for the next one's" with scenarios {
+test "a batch times out, and an answer for it isn't taken for the next one's" with scenarios {
   with_relay(() => {
     start_chain()
     wait(27s)
@@ -24,7 +24,7 @@ test "a batch times out, and its late answer isn't taken for the next one's" wit
 
     expect send("phone", chain) == ""
     expect receive("worker") == `{"id":2,"method":"m","args":null}`
-    expect send("worker", `{"id":1,"ok":"late"}`) == ""
+    expect send("worker", `{"id":1,"ok":"old"}`) == ""
     expect send("worker", `{"id":2,"ok":"new"}`) == `{"id":3,"method":"m","args":"new"}`
   })
 }
@@ -73,7 +73,7 @@ fn start_timed_totals(slots: Int = 16) -> MonotonicTime {
   ready_at
 }
 
-test "a batch goes on without a request that's late, whatever its worker does then" with scenarios {
+test "a batch goes on without an expired request, whatever its worker does then" with scenarios {
   last_line = each(`{"id":2,"ok":6}`, `{"id":2,"error":"no"}`, "nonsense", "")
   with_relay(() => {
     ready_at = start_timed_totals()
@@ -92,7 +92,7 @@ test "a batch goes on without a request that's late, whatever its worker does th
   })
 }
 
-test "a late request that no worker has taken is never sent, and one that's held keeps its slot"
+test "an expired request that no worker has taken is never sent, and one that's held keeps its slot"
     with scenarios {
   with_relay(() => {
     _ = start_timed_totals(slots: 1)
