@@ -18,10 +18,23 @@ const bytes_to_fill = 4 * limits.max_value_size
 // A request that's ready for a worker. `args` is JSON text.
 pub data Ready { request: RequestId, method: Text, args: Text, reuses: Bool = false }
 
+// A request is *due* when it may be able to move on. It's urgent if an expired request made it due,
+// however indirectly, since it then has to go on in time whatever else its batch has to do.
+pub type Priority = normal | urgent
+
+type Due { normal: Deque<RequestId> = Deque(), urgent: Deque<RequestId> = Deque() }
+
+fn Due.push(edit self, id: RequestId, priority: Priority) {
+  if priority is :urgent { @urgent.push_back(id) } else { @normal.push_back(id) }
+}
+
+fn Due.pop(edit self, priority: Priority) -> RequestId? {
+  if priority is :urgent { @urgent.pop_front() } else { @normal.pop_front() }
+}
+
 pub type Batch {
   pub readonly board: Board,
-  due: Deque<RequestId>,  // requests that may be able to move on
-  urgent: Deque<RequestId> = Deque(),  // the same, for those that waited for a time limit
+  due: Due,
   waiters: Map<RequestId, List<RequestId>> = Map(),  // by the request that they wait for
   inputs_seen: Map<RequestId, Size> = Map(),
   unanswered: Size = 0,
@@ -30,41 +43,44 @@ pub type Batch {
 pub fn Batch.new(take calls: List<Call>, quota: Quota = Quota {}) -> Batch {
   proved require plan.points_backward(calls)
 
-  var due = Deque<RequestId>()
-  for id in 0..calls.size { due.push_back(id) }
+  var due = Due {}
+  for id in 0..calls.size { due.push(id, :normal) }
   Batch { board: Board(calls, quota), due }
 }
 
-pub fn Batch.is_done(self) -> Bool { not @has_due() and not @has_urgent() and @unanswered == 0 }
+pub fn Batch.is_done(self) -> Bool {
+  not @has_due(:normal) and not @has_due(:urgent) and @unanswered == 0
+}
 
-pub fn Batch.has_due(self) -> Bool { not @due.is_empty() }
-
-pub fn Batch.has_urgent(self) -> Bool { not @urgent.is_empty() }
+pub fn Batch.has_due(self, priority: Priority) -> Bool {
+  if priority is :urgent { not @due.urgent.is_empty() } else { not @due.normal.is_empty() }
+}
 
 // How long a request may be unanswered, if its call says.
 pub fn Batch.time_limit(self, id: RequestId) -> Duration? {
   @board.calls[@board.requests[id].call].within
 }
 
-// Does all that can be done without another answer, and returns the requests that became ready.
-// That can take a second, so between steps it calls `should_pause`, where a server lets other tasks
-// run. If that returns true, the rest is left for the next call.
+// Moves on the requests that are due at this priority, and all that follows from them, and returns
+// those that became ready. That can take a second, so between steps it calls `should_pause`, where
+// a server lets other tasks run. If that returns true, the rest is left for the next call.
 // A request fails as `overloaded` if `has_room` says that there's no memory for its next step.
 pub fn Batch.advance(
   edit self,
+  priority: Priority = :normal,
   should_pause: fn() -> Bool = never_pause,
   has_room: fn(Int) -> Bool = always_has_room,
 ) -> List<Ready> {
   claim are_released(result, old @board.requests, @board)
 
   var ready = List<Ready>()
-  while @due.pop_front() is some(id) {
+  while @due.pop(priority) is some(id) {
     call = @board.requests[id].call
     if @board.requests[id].state is :fanned(items, whole, _) {
-      @gather(id, items, skips: whole is not :pending)
+      @gather(id, items, priority, skips: whole is not :pending)
     } else if @board.requests[id].position.size < @board.calls[call].depth() {
-      @fan_out(id, has_room)
-    } else if @fill(id, has_room) is some(args) {
+      @fan_out(id, priority, has_room)
+    } else if @fill(id, priority, has_room) is some(args) {
       @unanswered += 1
       made = @board.calls[call]
       ready.push(Ready { request: id, method: made.method, args, reuses: made.reuses })
@@ -73,27 +89,6 @@ pub fn Batch.advance(
     if should_pause() { break }
   }
 
-  ready
-}
-
-// Fails these requests, whose `within` has run out, and makes whatever waits for them urgent.
-pub fn Batch.expire(edit self, expired: Set<RequestId>, why: Failure) {
-  swap(edit @due, edit @urgent)
-  for id in expired { @settle(id, :failure(why)) }
-  swap(edit @due, edit @urgent)
-}
-
-// Advances just the urgent requests and what follows from them, ahead of all else that's due.
-pub fn Batch.advance_urgent(
-  edit self,
-  should_pause: fn() -> Bool = never_pause,
-  has_room: fn(Int) -> Bool = always_has_room,
-) -> List<Ready> {
-  claim are_released(result, old @board.requests, @board)
-
-  swap(edit @due, edit @urgent)
-  ready = @advance(should_pause, has_room)
-  swap(edit @due, edit @urgent)
   ready
 }
 
@@ -121,23 +116,22 @@ spec fn is_unsent(requests: [Request], id: Int) -> Bool {
   requests.get(id)?.state is none | some(:waiting)
 }
 
-pub fn carry_on() {}
-
 pub fn never_pause() -> Bool { false }
 
 pub fn always_has_room(_bytes: Int) -> Bool { true }
 
-fn Batch.fill(edit self, id: RequestId, has_room: fn(Int) -> Bool) -> Text? {
+fn Batch.fill(edit self, id: RequestId, priority: Priority, has_room: fn(Int) -> Bool) -> Text? {
   require id < @board.requests.size and @board.requests[id].state is :waiting
 
   waiting = @board.requests[id]
   call = @board.calls[waiting.call]
+  var has_all_inputs = true
   for at in (@inputs_seen.get(id) else 0)..call.dependency_count() {
     match request.input(@board.requests, call.dependency(at), waiting.position) {
       :ready(_) => {}
       :spoiled(_) | :missing => {
-        @wake_waiters(id)
-        return @board.fill(id)
+        has_all_inputs = false  // The board will record why, which needs no room.
+        break
       }
       :waiting(other) => {
         @wait(id, other, at)
@@ -146,13 +140,18 @@ fn Batch.fill(edit self, id: RequestId, has_room: fn(Int) -> Bool) -> Text? {
     }
   }
 
-  @wake_waiters(id)
-  if has_room(bytes_to_fill) { return @board.fill(id) }
-  @board.give_up(id, failure.overloaded())
-  none
+  args: Text? = if has_all_inputs and not has_room(bytes_to_fill) {
+    @board.give_up(id, failure.overloaded())
+    none
+  } else {
+    @board.fill(id)
+  }
+
+  @wake_waiters(id, priority)
+  args
 }
 
-fn Batch.fan_out(edit self, id: RequestId, has_room: fn(Int) -> Bool) {
+fn Batch.fan_out(edit self, id: RequestId, priority: Priority, has_room: fn(Int) -> Bool) {
   require id < @board.requests.size and @board.requests[id].state is :waiting
 
   waiting = @board.requests[id]
@@ -165,16 +164,16 @@ fn Batch.fan_out(edit self, id: RequestId, has_room: fn(Int) -> Bool) {
   }
 
   if @board.requests[id].state is :fanned(items, _, _) {
-    for item in items.first..items.first + items.count { @due.push_back(item) }
-    @due.push_back(id)
+    for item in items.first..items.first + items.count { @due.push(item, priority) }
+    @due.push(id, priority)
   }
 
-  @wake_waiters(id)
+  @wake_waiters(id, priority)
 }
 
 // The first bad item settles a fan-out as a whole. It's then due again, and waits for the other
 // items on behalf of placeholders that skip.
-fn Batch.gather(edit self, id: RequestId, items: request.Items, skips: Bool) {
+fn Batch.gather(edit self, id: RequestId, items: request.Items, priority: Priority, skips: Bool) {
   for at in (@inputs_seen.get(id) else 0)..items.count {
     match request.item_status(@board.requests, items.first + at, skips) {
       :good => {}
@@ -184,8 +183,8 @@ fn Batch.gather(edit self, id: RequestId, items: request.Items, skips: Bool) {
   }
 
   @board.gather(id)
-  if @board.requests[id].state is :fanned(_, _, :pending) { @due.push_back(id) }
-  @wake_waiters(id)
+  if @board.requests[id].state is :fanned(_, _, :pending) { @due.push(id, priority) }
+  @wake_waiters(id, priority)
 }
 
 fn Batch.wait(edit self, id: RequestId, other: RequestId, inputs_seen: Size) {
@@ -193,15 +192,15 @@ fn Batch.wait(edit self, id: RequestId, other: RequestId, inputs_seen: Size) {
   @inputs_seen[id] = inputs_seen
 }
 
-fn Batch.wake_waiters(edit self, id: RequestId) {
+fn Batch.wake_waiters(edit self, id: RequestId, priority: Priority) {
   waiters = @waiters.swap_remove(id) else return
-  for waiter in waiters { @due.push_back(waiter) }
+  for waiter in waiters { @due.push(waiter, priority) }
 }
 
 // Records what came of a request that `advance` returned. Call `advance` again afterward.
 // The first outcome stands, so nothing that a worker does can undo a timeout, or the other way
 // round.
-pub fn Batch.settle(edit self, id: RequestId, outcome: Outcome) {
+pub fn Batch.settle(edit self, id: RequestId, outcome: Outcome, priority: Priority = :normal) {
   // The outcome goes to this request, and to no other.
   claim every other, before in old @board.requests {
     other == id or identical(@board.requests.get(other), some(before))
@@ -224,12 +223,17 @@ pub fn Batch.settle(edit self, id: RequestId, outcome: Outcome) {
   }
 
   @unanswered -= 1
-  @wake_waiters(id)
+  @wake_waiters(id, priority)
+}
+
+// Fails these requests, whose `within` has run out, and makes whatever waits for them urgent.
+pub fn Batch.expire(edit self, expired: Set<RequestId>, why: Failure) {
+  for id in expired { @settle(id, :failure(why), :urgent) }
 }
 
 // Ends the whole batch. Each unanswered request fails, and spoils those that depend on it.
 pub fn Batch.end_early(edit self) {
-  require @due.is_empty() and @urgent.is_empty()
+  require not @has_due(:normal) and not @has_due(:urgent)
 
   for id in 0..@board.requests.size {
     if @board.requests[id].state is :sent { @settle(id, :failure(failure.batch_ended())) }

@@ -138,15 +138,15 @@ fn Running.catch_up(edit self, edit batch: Batch) {
   loop {
     if @should_pause() {
       @expire_requests(edit batch)
-    } else if batch.has_urgent() {
-      requests = batch.advance_urgent(() => @should_pause(), memory.has_room)
+    } else if batch.has_due(:urgent) {
+      requests = batch.advance(:urgent, () => @should_pause(), memory.has_room)
       @pass_along(edit batch, requests)
     } else if @shares.pop_front() is some((request, outcome)) {
       settle(edit batch, request, outcome.value)
     } else if @arrived.pop_front() is some(settled) {
       @receive(edit batch, settled.value)
-    } else if batch.has_due() {
-      requests = batch.advance(() => @should_pause(), memory.has_room)
+    } else if batch.has_due(:normal) {
+      requests = batch.advance(:normal, () => @should_pause(), memory.has_room)
       @pass_along(edit batch, requests)
     } else {
       return

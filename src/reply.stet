@@ -1,11 +1,11 @@
 // Writes the line that a caller gets when its batch is done.
 import json
-import ./batch
 import ./board { Board }
 import ./failure { Failure }
 import ./limits
 import ./plan { Call }
 import ./request { RequestId }
+import ./turns
 
 // The most that's written around one outcome, or around all of them.
 const wrapping_size = 16
@@ -15,7 +15,7 @@ pub const memory_per_byte = 4
 
 // Repeated causes can make this hundreds of megabytes, so it calls `between_steps`, where a server
 // lets other tasks run. It first takes `capacity` bytes, so that they can't use that room.
-pub fn line(board: Board, capacity: Size = 0, between_steps: fn() = batch.carry_on) -> Text {
+pub fn line(board: Board, capacity: Size = 0, between_steps: fn() = turns.carry_on) -> Text {
   claim result.bytes == reply_of(board)
 
   var out = `{"answers":{`
@@ -98,7 +98,7 @@ pub fn overloaded_line(calls: [Call]) -> Text {
 }
 
 // The most that `line` writes.
-pub fn max_size(board: Board, between_steps: fn() = batch.carry_on) -> Size {
+pub fn max_size(board: Board, between_steps: fn() = turns.carry_on) -> Size {
   var size = wrapping_size + kept(board.calls).sum(call => board.calls[call].name.size)
   for id, each in board.requests {
     if not board.calls[each.call].is_kept { continue }

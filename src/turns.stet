@@ -10,6 +10,9 @@ const turn_length = 1ms
 // Sleeping for 0s would count as a yield.
 const shortest_sleep = 20us
 
+// What to do between steps where there are no other tasks to run.
+pub fn carry_on() {}
+
 // If the task has been canceled, its next wait on the connection ends it.
 pub fn wait_in_line() { _ = tasks.yield_now() }
 
