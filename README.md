@@ -333,5 +333,5 @@ that connection with no reply.
 | deadlines | When a batch and its requests run out of time |
 | turns | How a busy batch lets others run |
 | answer, id_finder | Read a worker's line, and find its id even if the rest is unusable |
-| memory | Whether the process has room for more |
+| memory, afford | Whether the process has room for more, and what a batch does when it hasn't |
 | meaning, outline, hub_terms | The terms of the claims on paths, on arguments and on the hub |

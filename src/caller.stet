@@ -1,6 +1,7 @@
 // Handles a caller's connection: one line in and one line out for each batch.
 import shared_state
 import server/listener
+import ./afford
 import ./batch { Batch, Ready }
 import ./deadlines { Deadlines }
 import ./failure { Outcome }
@@ -8,7 +9,6 @@ import ./hub { BatchId, Settled, Shared, batch_closed }
 import ./limits
 import ./memory
 import ./plan
-import ./reply
 import ./request { RequestId }
 import ./reuse { Reuse }
 import ./turns { Turns }
@@ -50,7 +50,7 @@ pub fn handle_connection(edit connection: listener.Connection, timeout: Duration
     calls = plan.parse(line) catch e { return connection.send(wire.refusal(e.public_message())) }
     var batch = Batch(calls)
     run(edit connection, edit batch, timeout)
-    line_back = reply_to(connection, batch)
+    line_back = afford.reply_line(batch, is_unwanted: () => Net.peek(connection.socket) is :broken)
     connection.send(line_back)
     connection.flush()  // Otherwise this reply could be held back until the next batch ends.
   }
@@ -74,17 +74,6 @@ fn read_line(edit connection: listener.Connection) -> List<u8>? {
   }
 
   connection.read_line(limits.max_batch_line_size)
-}
-
-// This takes the batch, so that a caller that reads slowly doesn't keep its answers in memory too.
-fn reply_to(connection: listener.Connection, take batch: Batch) -> Text {
-  size = reply.max_size(batch.board, turns.wait_in_line)
-  bytes = size * reply.memory_per_byte
-  if bytes <= memory.small_reply { return reply.line(batch.board, size, turns.wait_in_line) }
-  _room = memory.wait_for_reply(bytes, () => Net.peek(connection.socket) is :broken)
-    else return reply.overloaded_line(batch.board.calls)
-
-  reply.line(batch.board, size, turns.wait_in_line)
 }
 
 // What a running batch keeps about the requests that it has passed along.
@@ -142,7 +131,7 @@ fn Running.catch_up(edit self, edit batch: Batch) {
       requests = batch.advance(:urgent, () => @should_pause(), memory.has_room)
       @pass_along(edit batch, requests)
     } else if @shares.pop_front() is some((request, outcome)) {
-      settle(edit batch, request, outcome.value)
+      afford.settle_or_overload(edit batch, request, outcome.value)
     } else if @arrived.pop_front() is some(settled) {
       @receive(edit batch, settled.value)
     } else if batch.has_due(:normal) {
@@ -175,43 +164,16 @@ fn Running.expire_requests(edit self, edit batch: Batch) {
 
 fn Running.receive(edit self, edit batch: Batch, settled: Settled) {
   if not @reuse.is_shared(settled.request) {
-    return settle(edit batch, settled.request, settled.outcome)
+    return afford.settle_or_overload(edit batch, settled.request, settled.outcome)
   }
 
-  outcome = Frozen.of(to_keep(batch, settled.outcome))
+  outcome = Frozen.of(afford.outcome_to_share(batch, settled.outcome))
   for request in @reuse.end(settled.request, outcome) { @shares.push_back((request, outcome)) }
-}
-
-// A shared outcome is kept until its batch ends. So an answer that no request could take is kept as
-// its failure, or a batch could hold many times its quota.
-fn to_keep(batch: Batch, outcome: Outcome) -> Outcome {
-  if not has_room_for(outcome) { return :failure(failure.overloaded()) }
-  if outcome is :answer(text) and batch.board.answer_failure(text.size) is some(why) {
-    return :failure(why)
-  }
-
-  outcome
-}
-
-fn settle(edit batch: Batch, request: RequestId, outcome: Outcome) {
-  if has_room_for(outcome) {
-    batch.settle(request, outcome)
-  } else {
-    batch.settle(request, :failure(failure.overloaded()))
-  }
-}
-
-// An answer that's too large is never parsed.
-fn has_room_for(outcome: Outcome) -> Bool {
-  :answer(text) = outcome else return true
-  text.size > limits.max_value_size or memory.has_room_to_parse(text)
 }
 
 fn Running.pass_along(edit self, edit batch: Batch, take requests: List<Ready>) {
   if requests.is_empty() { return }
-
-  // The hub copies the arguments, and so does `reuse` if they may be asked again.
-  if memory.has_room(requests.sum(ready => ready.args.size * (1 + Int(ready.reuses)))) {
+  if afford.can_pass_along(requests) {
     @submit(batch, requests)
   } else {
     for ready in requests { batch.settle(ready.request, :failure(failure.overloaded())) }
