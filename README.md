@@ -330,6 +330,7 @@ that connection with no reply.
 | reuse | Groups a batch's equal requests, so that workers are asked once |
 | hub, fair_queue | The shared state, which carries requests and outcomes between connections |
 | main, caller, worker, wire, limits | The listeners, their connections and the sizes that they allow |
+| running | Runs a batch against the hub, and orders its timeouts, its answers and its other work |
 | deadlines | When a batch and its requests run out of time |
 | turns | How a busy batch lets others run |
 | answer, id_finder | Read a worker's line, and find its id even if the rest is unusable |

@@ -1,0 +1,154 @@
+// Runs a batch against the hub, until it's done or its time is up. This joins the batch's own rules
+// to its deadlines and its equal requests, and decides the order in which things happen to it.
+import shared_state
+import server/listener
+import ./afford
+import ./batch { Batch, Ready }
+import ./deadlines { Deadlines }
+import ./failure { Outcome }
+import ./hub { BatchId, Settled, Shared, batch_closed }
+import ./memory
+import ./request { RequestId }
+import ./reuse { Reuse }
+import ./turns { Turns }
+
+// SIGTERM doesn't end a wait for outcomes, so a batch has to notice it, and then end soon enough to
+// reply within the `shutdown_timeout` in caller.stet.
+const shutdown_check_interval = 1s
+const shutdown_grace = 1s
+
+// However a batch ends, dropping this takes its requests out of the hub.
+unique type OpenBatch { id: BatchId } cleanup close(id)
+
+fn close(id: BatchId) {
+  shared_state.change(Shared, (hub, tx) => {
+    hub.close_batch(edit tx, id)
+    tx.wake_all(batch_closed)
+  })
+}
+
+// What a running batch keeps about the requests that it has passed along.
+type Running {
+  id: BatchId,
+  deadlines: Deadlines,
+  reuse: Reuse = Reuse(),
+  turns: Turns,
+  arrived: Deque<Frozen<Settled>> = Deque(),              // from the hub, and not yet received
+  shares: Deque<(RequestId, Frozen<Outcome>)> = Deque(),  // what equal requests have yet to take
+}
+
+pub fn run(edit connection: listener.Connection, edit batch: Batch, timeout: Duration) {
+  deadlines = Deadlines(Clock.monotonic() + timeout)
+  id = shared_state.change(Shared, (hub, _) => hub.open_batch())
+  _open_batch = OpenBatch { id }
+  var running = Running { id, deadlines, turns: Turns() }
+  loop {
+    running.catch_up(edit batch)
+    if batch.is_done() { return }
+    if listener.is_draining() {
+      running.deadlines.batch = min(running.deadlines.batch, Clock.monotonic() + shutdown_grace)
+    }
+
+    now = Clock.monotonic()
+    if now >= running.deadlines.batch { return batch.end_early() }
+    time_left = max(running.deadlines.soonest() - now, 0s)
+
+    // A caller that has closed its sending side may still be reading, so that doesn't end the
+    // batch.
+    _ = connection.wait_for(
+      id.notify(),
+      min(time_left, shutdown_check_interval),
+      () => shared_state.read(Shared, hub => hub.has_outcomes(id)),
+    )
+    running.collect()
+  }
+}
+
+fn Running.collect(edit self) {
+  for settled in shared_state.change(Shared, (hub, _) => hub.take_outcomes(@id)) {
+    @deadlines.record_arrival(settled.request, settled.at)
+    @arrived.push_back(settled)
+  }
+}
+
+// Does all that can be done without waiting. Time limits go first, so that what waits for one goes
+// on in time, and so that a request has timed out before it can be given an outcome that came late.
+fn Running.catch_up(edit self, edit batch: Batch) {
+  @turns.begin()
+  loop {
+    if @should_pause() {
+      @expire_requests(edit batch)
+    } else if batch.has_due(:urgent) {
+      requests = batch.advance(:urgent, () => @should_pause(), memory.has_room)
+      @pass_along(edit batch, requests)
+    } else if @shares.pop_front() is some((request, outcome)) {
+      afford.settle_or_overload(edit batch, request, outcome.value)
+    } else if @arrived.pop_front() is some(settled) {
+      @receive(edit batch, settled.value)
+    } else if batch.has_due(:normal) {
+      requests = batch.advance(:normal, () => @should_pause(), memory.has_room)
+      @pass_along(edit batch, requests)
+    } else {
+      return
+    }
+  }
+}
+
+// However busy a batch is, other tasks get their turns, and it stops for its own time limits.
+fn Running.should_pause(edit self) -> Bool {
+  @turns.let_others_run()
+  @deadlines.is_any_due()
+}
+
+fn Running.expire_requests(edit self, edit batch: Batch) {
+  now = Clock.monotonic()
+  @collect()
+  expired = @deadlines.take_expired(now)
+  if expired.is_empty() { return }
+  unwanted = @reuse.expire(expired)
+  for request in shared_state.change(Shared, (hub, _) => hub.withdraw(@id, unwanted)) {
+    @reuse.withdraw(request)
+  }
+
+  batch.expire(expired, @deadlines.timeout(now))
+}
+
+fn Running.receive(edit self, edit batch: Batch, settled: Settled) {
+  if not @reuse.is_shared(settled.request) {
+    return afford.settle_or_overload(edit batch, settled.request, settled.outcome)
+  }
+
+  outcome = Frozen.of(afford.outcome_to_share(batch, settled.outcome))
+  for request in @reuse.end(settled.request, outcome) { @shares.push_back((request, outcome)) }
+}
+
+fn Running.pass_along(edit self, edit batch: Batch, take requests: List<Ready>) {
+  if requests.is_empty() { return }
+  if afford.can_pass_along(requests) {
+    @submit(batch, requests)
+  } else {
+    for ready in requests { batch.settle(ready.request, :failure(failure.overloaded())) }
+  }
+}
+
+// Gives the hub the requests that workers have to be asked.
+fn Running.submit(edit self, batch: Batch, take requests: List<Ready>) {
+  var to_send = List<Ready>()
+  for ready in take requests {
+    request = ready.request
+    match @reuse.add(ready) {
+      :send => to_send.push(ready)
+      :wait => {}
+      :settle(outcome) => {
+        @shares.push_back((request, outcome))
+        continue
+      }
+    }
+
+    limit = batch.time_limit(request) else continue
+    @deadlines.add(request, @reuse.leader(request), Clock.monotonic() + limit)
+    @turns.leave_line()
+  }
+
+  shared_state.change(Shared, (hub, tx) => hub.submit(edit tx, @id, to_send))
+}
