@@ -8,6 +8,7 @@ import ./failure { Failure, Outcome }
 import ./limits
 import ./plan { Call }
 import ./request { Request, RequestId }
+import ./turns
 
 // About what a request takes in memory, here and in the hub, apart from its arguments and answer.
 const bytes_per_request = 512
@@ -62,12 +63,13 @@ pub fn Batch.time_limit(self, id: RequestId) -> Duration? {
 }
 
 // Moves on the requests that are due at this priority, and all that follows from them, and returns
-// those that became ready. That can take a second, so between steps it calls `should_pause`, where
-// a server lets other tasks run. If that returns true, the rest is left for the next call.
+// those that became ready. That can take a second, so it calls `between_steps`, where a server lets
+// other tasks run. If `should_pause` is then true, the rest is left for the next call.
 // A request fails as `overloaded` if `has_room` says that there's no memory for its next step.
 pub fn Batch.advance(
   edit self,
   priority: Priority = :normal,
+  between_steps: fn() = turns.carry_on,
   should_pause: fn() -> Bool = never_pause,
   has_room: fn(Int) -> Bool = always_has_room,
 ) -> List<Ready> {
@@ -86,6 +88,7 @@ pub fn Batch.advance(
       ready.push(Ready { request: id, method: made.method, args, reuses: made.reuses })
     }
 
+    between_steps()
     if should_pause() { break }
   }
 

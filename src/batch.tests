@@ -179,10 +179,10 @@ test "what waits for an expired request goes first, and the rest keep their orde
   ])
   expect batch.advance().size == 2
   batch.settle(1, :answer("[1,2,3]"))
-  expect batch.advance(:normal, () => true).is_empty() and batch.has_due(:normal)
+  expect batch.advance(should_pause: () => true).is_empty() and batch.has_due(:normal)
 
   batch.expire(Set.of([0]), Failure(:timeout, "expired"))
-  expect batch.advance(:urgent, () => true).is_empty() and batch.has_due(:urgent)
+  expect batch.advance(:urgent, should_pause: () => true).is_empty() and batch.has_due(:urgent)
   expect batch.advance(:urgent).map(ready => ready.args) == ["0"] and not batch.has_due(:urgent)
   expect batch.advance().map(ready => ready.args) == ["1", "2", "3"]
 }

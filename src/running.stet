@@ -3,7 +3,7 @@
 import shared_state
 import server/listener
 import ./afford
-import ./batch { Batch, Ready }
+import ./batch { Batch, Priority, Ready }
 import ./deadlines { Deadlines }
 import ./failure { Outcome }
 import ./hub { BatchId, Settled, Shared, batch_closed }
@@ -71,46 +71,62 @@ fn Running.collect(edit self) {
   }
 }
 
-// Does all that can be done without waiting. Time limits go first, so that what waits for one goes
-// on in time, and so that a request has timed out before it can be given an outcome that came late.
+// Does all that can be done without waiting, one step at a time. The order matters:
+// 1. Time limits go first. A request keeps its first outcome, so it has to expire before it can be
+//    given an answer that came after its limit, which may already be in `arrived` or `shares`.
+// 2. What waited for an expired request goes next, since it has only 200 ms to go on.
+// 3. Equal requests all take a shared answer before the next is received, so that answers are
+//    charged to the batch in the order in which they came.
+// 4. Other work goes last, so that all that the answers made ready goes to the hub together.
 fn Running.catch_up(edit self, edit batch: Batch) {
   @turns.begin()
   loop {
-    if @should_pause() {
+    @turns.let_others_run()
+    if @deadlines.is_any_due() {
       @expire_requests(edit batch)
     } else if batch.has_due(:urgent) {
-      requests = batch.advance(:urgent, () => @should_pause(), memory.has_room)
-      @pass_along(edit batch, requests)
+      @advance(edit batch, :urgent)
     } else if @shares.pop_front() is some((request, outcome)) {
       afford.settle_or_overload(edit batch, request, outcome.value)
     } else if @arrived.pop_front() is some(settled) {
       @receive(edit batch, settled.value)
     } else if batch.has_due(:normal) {
-      requests = batch.advance(:normal, () => @should_pause(), memory.has_room)
-      @pass_along(edit batch, requests)
+      @advance(edit batch, :normal)
     } else {
       return
     }
   }
 }
 
-// However busy a batch is, other tasks get their turns, and it stops for its own time limits.
-fn Running.should_pause(edit self) -> Bool {
-  @turns.let_others_run()
-  @deadlines.is_any_due()
-}
-
+// Each step here needs what the one before it found. None of them waits, so the batch can't pass
+// along an equal request until `reuse` knows whether the first was sent.
 fn Running.expire_requests(edit self, edit batch: Batch) {
+  // An outcome that came in time saves its request, so all that came before `now` are collected.
   now = Clock.monotonic()
   @collect()
   expired = @deadlines.take_expired(now)
   if expired.is_empty() { return }
+
+  // An expired request is still wanted if an equal one that has time left is waiting for it.
   unwanted = @reuse.expire(expired)
-  for request in shared_state.change(Shared, (hub, _) => hub.withdraw(@id, unwanted)) {
-    @reuse.withdraw(request)
-  }
+
+  // Only the hub knows which of the rest no worker has taken. `reuse` has to forget those, or a
+  // later equal request would wait for an answer that will never come.
+  unsent = shared_state.change(Shared, (hub, _) => hub.withdraw(@id, unwanted))
+  for request in unsent { @reuse.withdraw(request) }
 
   batch.expire(expired, @deadlines.timeout(now))
+}
+
+// However busy a batch is, other tasks get their turns, and it pauses for its own time limits.
+fn Running.advance(edit self, edit batch: Batch, priority: Priority) {
+  requests = batch.advance(
+    priority,
+    between_steps: () => @turns.let_others_run(),
+    should_pause: () => @deadlines.is_any_due(),
+    has_room: memory.has_room,
+  )
+  @pass_along(edit batch, requests)
 }
 
 fn Running.receive(edit self, edit batch: Batch, settled: Settled) {
