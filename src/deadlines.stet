@@ -4,28 +4,29 @@ import ./failure { Failure }
 import ./request { RequestId }
 
 // The hub's outcome for a request comes under its `leader`, which is itself or an equal one.
-data Due { at: MonotonicTime, request: RequestId, leader: RequestId }
+data Deadline { at: MonotonicTime, request: RequestId, leader: RequestId }
 
-fn is_sooner(one: Due, other: Due) -> Bool { one.at < other.at }
+fn is_sooner(one: Deadline, other: Deadline) -> Bool { one.at < other.at }
 
 pub type Deadlines {
   pub batch: MonotonicTime,
-  requests: Heap<Due> = Heap(),  // One stays until its time comes, even if it has been answered.
+  // One stays until its time comes, even if it has been answered.
+  requests: Heap<Deadline> = Heap(),
   arrivals: Map<RequestId, MonotonicTime> = Map(),  // when each leader's outcome came
 }
 
 pub fn Deadlines.new(batch: MonotonicTime) -> Deadlines { Deadlines { batch } }
 
 pub fn Deadlines.add(edit self, request: RequestId, leader: RequestId, at: MonotonicTime) {
-  @requests.push(Due { at, request, leader }, is_sooner)
+  @requests.push(Deadline { at, request, leader }, is_sooner)
 }
 
 pub fn Deadlines.record_arrival(edit self, leader: RequestId, at: MonotonicTime) {
   @arrivals[leader] = at
 }
 
-pub fn Deadlines.is_any_due(self) -> Bool {
-  @requests.peek() is some(due) and due.at <= Clock.monotonic()
+pub fn Deadlines.has_any_passed(self) -> Bool {
+  @requests.peek() is some(next) and next.at <= Clock.monotonic()
 }
 
 pub fn Deadlines.soonest(self) -> MonotonicTime { min(@batch, @requests.peek()?.at else @batch) }
@@ -33,9 +34,9 @@ pub fn Deadlines.soonest(self) -> MonotonicTime { min(@batch, @requests.peek()?.
 // Returns the requests that have expired, each once. First record every outcome that has come.
 pub fn Deadlines.take_expired(edit self, now: MonotonicTime) -> Set<RequestId> {
   var expired = Set<RequestId>()
-  while @requests.peek() is some(due) and due.at <= now {
-    is_in_time = @arrivals.get(due.leader) is some(arrival) and arrival < due.at
-    if not is_in_time { expired.add(due.request) }
+  while @requests.peek() is some(next) and next.at <= now {
+    is_in_time = @arrivals.get(next.leader) is some(arrival) and arrival < next.at
+    if not is_in_time { expired.add(next.request) }
     @requests.pop(is_sooner)
   }
 

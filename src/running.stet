@@ -82,7 +82,7 @@ fn Running.catch_up(edit self, edit batch: Batch) {
   @turns.begin()
   loop {
     @turns.let_others_run()
-    if @deadlines.is_any_due() {
+    if @deadlines.has_any_passed() {
       @expire_requests(edit batch)
     } else if batch.has_due(:urgent) {
       @advance(edit batch, :urgent)
@@ -123,7 +123,7 @@ fn Running.advance(edit self, edit batch: Batch, priority: Priority) {
   requests = batch.advance(
     priority,
     between_steps: () => @turns.let_others_run(),
-    should_pause: () => @deadlines.is_any_due(),
+    should_pause: () => @deadlines.has_any_passed(),
     has_room: memory.has_room,
   )
   @pass_along(edit batch, requests)
