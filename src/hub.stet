@@ -328,7 +328,7 @@ pub fn Hub.add_worker(edit self, methods: Set<Text>, slots: Slots) -> WorkerId {
 }
 
 // A stuck worker is removed a moment before its connection's tasks end, so they may still name it.
-pub fn Hub.has_worker(self, id: WorkerId) -> Bool { @workers.has(id) }
+fn Hub.has_worker(self, id: WorkerId) -> Bool { @workers.has(id) }
 
 // This is safe to repeat, as a cleanup has to be.
 pub fn Hub.remove_worker(edit self, edit tx: Tx, id: WorkerId) {

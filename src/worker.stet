@@ -28,6 +28,12 @@ type Methods = List<Name> where 1 <= it.size <= limits.max_methods_per_worker
 // A worker's first line.
 data Hello is Json { token: Text, serve: Methods, slots: Slots = 16 }
 
+// How a worker's connection ends, once it has signed in.
+type Ending =
+  | broke_protocol(mistake: Text)
+  | stuck
+  | disconnected(listener.EndReason)  // It left or stopped reading, or the relay is shutting down.
+
 // However the connection ends, dropping this takes the worker out of the hub.
 unique type Registration { id: WorkerId } cleanup unregister(id)
 
@@ -64,45 +70,50 @@ fn serve(edit connection: listener.Connection, hello: Hello, timeout: Duration) 
   connection.read_timeout = options.idle_timeout
   connection.idle_timeout = forever  // It may have no work for days. Keepalive drops a dead one.
 
-  if work(edit connection, id, timeout) is some(mistake) {
-    unregister(id)  // The refusal may have to wait, and no request should wait with it.
-    return connection.send(wire.refusal(mistake))
+  match work(edit connection, id, timeout) {
+    :broke_protocol(mistake) => {
+      unregister(id)  // The refusal may have to wait, and no request should wait with it.
+      connection.send(wire.refusal(mistake))
+    }
+    :stuck => {
+      connection.write_timeout = stuck_write_timeout
+      reason = "for {timeout}, each slot has held a request whose batch has ended"
+      connection.send(wire.refusal(reason))
+    }
+    :disconnected(reason) => fail reason
   }
-
-  connection.write_timeout = stuck_write_timeout
-  connection.send(wire.refusal("for {timeout}, each slot has held a request whose batch has ended"))
 }
 
-// Returns how the worker broke the protocol, or none if it was removed for being stuck.
-fn work(edit connection: listener.Connection, id: WorkerId, timeout: Duration) -> Text? {
-  // A worker may not read its next request until it has written an answer. If one task did both
-  // jobs here, each side could end up waiting for the other to read.
+// Runs three tasks, and the first to end cancels the others. Reading and writing are apart because
+// a worker may not read its next request until it has written an answer. If one task did both, each
+// side could end up waiting for the other to read.
+fn work(edit connection: listener.Connection, id: WorkerId, timeout: Duration) -> Ending {
   socket = connection.socket
-  mistake = tasks.cancel_when(
-    () => tasks.cancel_when(
-      () => read_answers(edit connection, id),
-      () => send_requests(socket, id),
-    ),
+  (ending, _, was_stuck) = tasks.race(
+    () => read_answers(edit connection, id) catch reason { Ending.disconnected(reason) },
+    () => send_requests(socket, id),
     () => remove_once_stuck(id, timeout),
-  ) catch reason {
-    if is_registered(id) { fail reason }
-    return none
-  }
+  )
 
-  if is_registered(id) { mistake } else { none }
+  // Removing a stuck worker cancels the read, or gets its next answer rejected. So being stuck
+  // goes before whatever the reading ended with.
+  if was_stuck { :stuck } else { ending }
 }
 
-fn is_registered(id: WorkerId) -> Bool { shared_state.read(Shared, hub => hub.has_worker(id)) }
-
-// Runs until the worker has been stuck for a whole `timeout` without a break, and removes it.
-fn remove_once_stuck(id: WorkerId, timeout: Duration) {
+// Removes the worker once it has been stuck for a whole `timeout` without a break. Returns false if
+// it's canceled first.
+fn remove_once_stuck(id: WorkerId, timeout: Duration) -> Bool {
   notify = id.stuck_notify()
   while notify.wait_until(forever, () => last_number_if_stuck(id) is not none) {
     number = last_number_if_stuck(id) else continue
     _ = notify.wait_until(timeout, () => last_number_if_stuck(id) != some(number))
-    if tasks.is_canceled() { return }
-    if shared_state.change(Shared, (hub, tx) => hub.remove_if_stuck(edit tx, id, number)) { return }
+    if tasks.is_canceled() { break }
+    if shared_state.change(Shared, (hub, tx) => hub.remove_if_stuck(edit tx, id, number)) {
+      return true
+    }
   }
+
+  false
 }
 
 fn last_number_if_stuck(id: WorkerId) -> Int? {
@@ -142,14 +153,14 @@ fn request_line(request: Assignment) -> Text {
   "\{\"id\":{request.number},\"method\":{json.quote(request.method)},\"args\":{request.args}}\n"
 }
 
-// Runs until the worker breaks the protocol, and returns how it did.
-fn read_answers(edit connection: listener.Connection, id: WorkerId) -> Text {
+// Runs until the worker breaks the protocol, or a read fails.
+fn read_answers(edit connection: listener.Connection, id: WorkerId) -> Ending {
   loop {
     if not stays_for_shutdown(edit connection) { connection.mark_idle() }
-    Answer { id: number, outcome } =
-      read_line(edit connection).answer() else return "an answer has to be a JSON object with an id"
+    Answer { id: number, outcome } = read_line(edit connection).answer()
+      else return :broke_protocol("an answer has to be a JSON object with an id")
     if not shared_state.change(Shared, (hub, tx) => hub.answer(edit tx, id, number, outcome)) {
-      return "request {number} isn't waiting for an answer"
+      return :broke_protocol("request {number} isn't waiting for an answer")
     }
   }
 }
