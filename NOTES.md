@@ -48,7 +48,7 @@
   later ones. Otherwise each needs room for a copy of its own.
 - A late answer uses the allowance only if it's kept, and taking it gives nothing back. It isn't kept if
   there's no memory for it, or if it's already too large for any request of its batch to take.
-- A call runs even if nothing that's kept depends on it, and its failure then isn't reported.
+- A call that isn't kept runs even if no kept call depends on it, and its failure then isn't reported.
 - A fan-out over an empty list has no items and succeeds, whatever its other placeholders point to.
 - A request is a worker's once the write that holds it has begun, and stays so if that write blocks. A
   write has up to 64 KiB of arguments, and one request more.

@@ -1,8 +1,13 @@
 # Calls That Use Future Answers
 
-A relay that runs a whole chain of dependent lookups in one round trip. A caller sends a batch of
-calls, with placeholders that point into earlier calls' answers. The relay fills them in as workers
-reply, fans out over lists, and sends back only the answers that the caller asked to keep.
+This is a relay that runs a whole chain of dependent lookups in one round trip. It's for callers on slow
+links, such as a phone whose election page needs a town's code, then its districts, and then each
+district's totals.
+
+A *caller* sends all of those calls at once, as a *batch*, with placeholders that point into earlier
+calls' answers. *Workers* are your own programs, which connect to the relay and answer its requests. The
+relay fills in the placeholders as they reply, fans out over lists, and sends back only the answers that
+the caller asked to keep.
 
 ## Try it
 
@@ -51,9 +56,22 @@ The worker prints each request that it's sent. The replies, with line breaks add
 So Brill has no winner yet, but Lund leads without its second district. For Ashby, `winner` and
 `leader` ask the same thing, and both have `reuse`, so the worker prints just one request for the two.
 
+To stop the relay and the worker, run `kill $(jobs -p)`.
+
 `--timeout 30s` sets how long a batch may take, and how long a worker may be stuck. `WORKER_TOKENS` holds
 `name:token` pairs, separated by commas. Callers don't sign in, and any caller may call any method. There's
 no TLS, so keep the workers' port on a private network.
+
+## What's proved, and what's only tested
+
+The rules by which a batch moves on are proved. They release a request for a worker only when every
+placeholder has its value, and never twice. They spoil a request only for a failure that it depends on, and
+they keep a list's answers in order. It's also proved that the *hub*, the shared state that carries requests
+to workers and answers back, never gives an answer to the wrong request.
+
+The code that joins those parts to each other and to the network is only tested. So are time limits,
+shutdowns, the handling of memory, and the promise that every batch gets its reply.
+[The details](#the-proofs-and-tests-in-detail) come after the protocol.
 
 ## Callers
 
@@ -107,9 +125,15 @@ that failed first, the item's indexes in `at`, a `message`, and a `kind`:
 | `too_large` | The request, its answer or the batch is over a limit |
 | `overloaded` | The relay had no memory for the request, its answer or the reply |
 
+### Limits
+
 A batch's line, a request's filled arguments and an answer may each be 1 MiB. A batch may have 10,000
 calls and items, 16 MiB of arguments and 16 MiB of answers. A path may have 8 stars, and a batch or an
 answer may nest 100 deep.
+
+Each item of a fan-out is charged to the 16 MiB of arguments for the text of its call's paths, as well as
+for what's sent. So a fan-out with many long paths can be `too_large` though it sends little. For example,
+9,000 items that each have 50 paths of 40 bytes are too many, and none of them is sent.
 
 A request that's too large to send is still charged to its batch, for up to 1 MiB. So after 16 of them,
 requests that don't depend on them can fail as `too_large` too.
@@ -136,11 +160,11 @@ was passed along fails as `timeout`, and is then never sent if no worker has tak
 an equal request (below). However busy the relay is, an answer that comes after the limit is never its
 outcome.
 
-What waits for that request goes on at most 200 ms late, up to these limits on the load:
+What waits for that request goes on within 200 ms of the limit, unless the load is too great:
 - The relay has one core, and a batch keeps it for a whole step. The longest steps, such as reading a
   line of 1 MiB or filling 70,000 placeholders, take 10 to 50 ms. Such heavy batches wait in line for
   each other, so even 32 don't delay a time limit. But they don't wait as they arrive, or once they have
-  passed along a request with a `within`. With more than about four of those at once, it can be late.
+  passed along a request with a `within`. With more than about four of those at once, it can take longer.
 - It goes ahead of its batch's other work, but not of the work that waited for earlier timeouts. If it
   waits for another answer too, or is part of a long reply, it takes its turn with the rest.
 
@@ -206,118 +230,103 @@ is reset, and only then closes it. Every answer that has reached the relay count
 leaves. But if a worker just closes while requests are still coming, TCP drops whatever it hadn't finished
 sending. The requests that it was sent and didn't answer fail as `worker_lost`.
 
-## What's proved, and what's tested
+## The proofs and tests in detail
 
-The proofs are about a batch's own rules, and about the *hub*, which carries requests to workers and
-answers back. The code that joins those two, or that reads and writes connections, is only tested. Nor do
-the proofs rule out a panic, which would end only that connection.
+### Proved
 
-**Reading a batch**
-- Every path points into an earlier call. How its text is split into a call's name and steps is only
-  tested.
-- A call's arguments are cut at every placeholder, at any depth, and are otherwise the JSON that the
-  caller wrote. Its `keep`, `reuse` and `each`, and each placeholder's `else` and `skip`, are as written
-  too, and no stand-in has a member named `$from`. For a line that has half a surrogate pair or nests
-  over 100 deep, which the JSON library's claims leave out, this is only tested. So is reading a call's
-  name, method and `within`.
+Each of these is proved of one part by itself. None rules out a panic, which would end only that connection.
 
-**Following a path**
-- A path reaches just the item and the value that its steps name. It waits for, or is spoiled by,
-  only the request that it ends at.
-- A stand-in is used just where that request would have spoiled it, unless the failure is marked as the
-  batch's end. Marking it is only tested.
-- No answer that's stored has a member named `$from`, so none can bring a placeholder to a worker.
+**Reading a batch.** Every path points into an earlier call. If the line nests at most 100 deep and has no
+half of a surrogate pair, each call's arguments are the JSON that the caller wrote, cut at every
+placeholder. Its `keep`, `reuse`, `each`, `else` and `skip` are then as written too, and no stand-in has a
+member named `$from`.
 
-**Moving a request on**
-- A request is *released*, to go to a worker, only when every placeholder has a value, and with each
-  value in its place.
-- A placeholder for a whole fan-out gets its answers in their list's order. Without `skip` it gets them
-  all, and with `skip` just those that aren't bad.
-- An item is released only once the item that it ranges over has succeeded.
-- If a request is held back, the first of its paths that has no value, starting with `each`, decides
-  whether it waits, is spoiled or fails.
-- The cause that a spoiled request names failed by itself, and wasn't spoiled in turn.
-- A request, a fan-out or an answer fails as `too_large` just when it's over a limit. One that fits goes
-  ahead, and a well-formed answer is stored as it was given. Some checks come first, and are only tested:
-  on memory, on the length of a worker's line, and on the size of an answer that `reuse` shares.
-- Each item of a fan-out counts toward the batch's 16 MiB of arguments with the text of its call's paths,
-  as well as with what's sent. So a fan-out with many long paths can be `too_large` though it sends little.
-- Filling a request's placeholders never counts for more than the largest allowed request would.
-- An outcome is recorded for the request that it's given for, and changes no other.
-- A fan-out has one item for each item of its list. A placeholder for all of it has a value once they have
-  all succeeded. Otherwise it waits for, or is spoiled by, the first one that hasn't. With `skip`, it has
-  a value once they have all ended, and only the batch's end can spoil it.
-- No request is released twice, and no outcome is replaced. So once a request has timed out, nothing
-  that its worker does changes that.
-- The code that applies these rules hands on each released request once, with its call's method and
-  `reuse`. It's only tested that it leaves the arguments alone, fails nothing that the rules let through,
-  moves each request on as soon as it can, and comes to an end.
+**A batch's rules**
+- A path reaches just the item and the value that its steps name, and depends only on the request that it
+  ends at. No stored answer has a member named `$from`.
+- A request is released only when every placeholder has its value in its place, and the item that it ranges
+  over has succeeded. Otherwise its first path that has no value decides whether it waits, is spoiled or fails.
+- The cause that a spoiled request names failed by itself.
+- A stand-in is used just where a failure would have spoiled the request, unless that failure is marked as
+  the batch's end.
+- A fan-out has one item for each item of its list. A placeholder for all of it gets every answer in order,
+  or with `skip` just those that aren't bad. Without `skip`, the first item that hasn't succeeded makes it
+  wait or spoils it.
+- A `without` has only failures that were passed over on the way to that outcome. It has all of them, or else
+  enough for `more`.
+- These rules fail a request, a fan-out or an answer as `too_large` just when it's over a limit. One that
+  fits goes ahead, and a well-formed answer is stored as it was given.
+- Each released request is handed on once, with its call's method and `reuse`. An outcome is recorded for its
+  own request alone, and is never replaced.
+- A full reply has exactly the kept calls, with their items in order, their `without`, and each cause's call
+  and position.
 
-**What's left out**
-- A request's `without` has only failures that it passed over, or that were passed on by what it used or
-  ranged over. It has all of those, or else enough for `more`. So it's empty just when there are none.
-- A fan-out has the `without` of the outcome that gave it its list, and passes that on with its items'.
-- That the causes come once each and in order, and that the ten are the first ten, is only tested.
+**A batch's record of its equal requests**
+- It passes along a request with `reuse` just if no equal one has been, not counting those that were
+  withdrawn unsent or failed as `no_worker`. It passes along every other request.
+- It shares an outcome only among equal requests. That goes to all that were waiting, and to later ones too
+  unless it's `no_worker` or a late answer that was dropped.
+- The answers that it keeps as late stay within their allowance, and one is dropped just if it doesn't fit.
+- When some equal requests time out, it still wants the answer if another has time left.
 
-**Asking once**
-- A request without `reuse` is always passed along. One with it is passed along just if no equal one
-  has been, not counting those that timed out unsent or failed as `no_worker`. That `no_worker` means that
-  nothing was sent is only tested.
-- An outcome is shared only among requests that have `reuse` and the same method and arguments. If it's
-  shared, it goes to all of those that were waiting, and to later ones too unless it's `no_worker` or a
-  late answer that was dropped. That every outcome but a timeout is shared is only tested.
-- The answers that a batch keeps as late never come to more than its allowance. One is dropped just if it
-  doesn't fit, and later equal requests then get `too_large`. Knowing which answers are late is only tested,
-  and so are the checks on memory and size that come first.
-- When some equal requests time out, workers are still asked if another has time left.
-- These are about one batch's record of its equal requests. It's only tested that each batch has a
-  record of its own and does as that says, and that each request counts toward the batch's limits.
+**The hub.** These take on trust that the `shared_state` library commits a change without altering it.
+- An answer is taken once, only from the worker that was asked, and goes to its own batch and request alone.
+- A worker is assigned only what a batch submitted, and a request that was submitted once is assigned once
+  at most.
+- A request goes only to a worker that has a free slot and isn't marked as blocked. No other such worker on
+  its method's list has fewer unanswered requests.
+- A worker is removed as stuck only if all its slots are held for batches that have ended, and that fails no
+  request as `worker_lost`.
+- Withdrawing requests frees no slot and touches no other batch. One that's reported as unsent was still
+  queued, and no longer is.
 
-**The reply** has exactly the kept calls, with their items in order, their `without`, and each cause's
-call and position. The shorter one that's sent when there's no memory for it is only tested.
+### Only tested
 
-**The hub**
-- The hub gives a worker's answer to the batch and the request that it was for, and to no other. It's
-  taken once, and only from that worker. Nothing else gives a batch an answer, and a late one can't
-  reach a later batch. It's only tested that every answer that reaches the relay gets to the hub, even if
-  its worker then leaves.
-- A worker is assigned only what a batch submitted, with its method and arguments. A request that was
-  submitted once is assigned once at most.
-- A request goes only to a worker that has a free slot and isn't marked as blocked, and no other such
-  worker on its method's list has fewer unanswered requests. It's only tested that this worker serves
-  the method, that the list is right, and that a blocked write is noticed.
-- A worker is removed as stuck only if all its slots are held by requests whose batches have ended,
-  and that fails no request as `worker_lost`. That a stuck worker is removed, and when, is only tested.
-- Withdrawing a batch's timed-out requests frees no worker's slot, and touches no other batch. One that the hub
-  reports as unsent was still queued, and no longer is. It's only tested that all of the unwanted ones
-  leave the queue, and that the batch's others stay.
-- These take on trust that `shared_state` commits a change without altering it. They rule out wrong
-  deliveries, and a hub that passed nothing along would meet them. So it's only tested that no request
-  is lost or left waiting, that turns are fair, and that a lost worker's failures go to the right
-  requests and say nothing of other callers.
+Everything else is only tested. These are the parts that are easiest to mistake for proved:
+- **Progress.** The proofs rule out wrong deliveries, and a hub that passed nothing along would meet them. It's
+  only tested that each request moves on as soon as it can, that none is lost, that turns are fair, and that
+  a batch comes to an end.
+- **The code between the parts.** It has to leave arguments alone, fail nothing that the rules let through,
+  give each batch its own record of equal requests and obey it, and charge each of those to the limits.
+- **Reading.** That covers splitting a path into steps, a call's name, method and `within`, sign-in, and a
+  worker's lines, including its last ones as it leaves.
+- **Time.** That covers `within`, `--timeout`, shutdowns, marking a batch's end, knowing which answers are
+  late, withdrawing just the unwanted requests, and removing a stuck worker on time.
+- **Workers.** That covers keeping each method's list of workers, noticing a blocked write, and failing the
+  right requests when a worker is lost.
+- **The order of a `without`,** and that it has each cause once and the first ten.
+- **Sizes and memory.** That covers the numbers in the limits, the checks on memory and size that come before
+  a batch's rules, and the reply that says only `overloaded`. The checks on memory go by estimates, so if one
+  were far too low, the runtime would reset that connection with no reply.
 
-Timeouts, shutdowns, sign-in, decoding a worker's line, the sizes of the limits and the checks on memory
-are only tested too. Those checks go by estimates, so if one were far too low, the runtime would reset
-that connection with no reply.
+### The tests
 
-- src/model.tests compares 2,000 random batches with a separate model as their answers arrive. They
-  have up to 8 stars, nested placeholders, every kind of failure, timeouts and small quotas. Another
-  2,000 have stand-ins, skipping and late outcomes.
-- src/cover.tests tries examples of `else`, `skip` and `without`, with their answers in many orders.
-- src/traffic.tests drives the hub with random callers and workers, through real commits. It also
-  checks that changing one caller's data changes nothing that the others are told.
-- src/main.tests runs the server on a simulated network, with lost, late, blocked and stuck workers, racing
-  callers and random pools of workers. It compares 300 random batches that have `reuse` with the model,
-  and plays 200 more against time limits and lost workers.
-- test/largest.py runs the built server at its largest sizes. test/overload.py and test/little_memory.py
-  run it out of memory, at 512M and 48M, and test/stuck.py gives it workers that stop answering or
-  reading.
-- test/leaving.py has workers answer and then leave, in 150 random ways.
-- test/busy.py has time limits run out beside heavy callers, in busy batches, and while the relay is stopped.
-- test/replies.py has large replies wait for memory, and test/slow_link.py reads replies slowly while memory
-  is half used. slow/patience.py sits out the longest waits for each, and is run by hand.
-- test/late_answers.py fills the allowance for late answers, with random sizes in random orders.
-- Each of those scripts fails if the runtime ends any connection.
+`stet prove` checks the proofs, and `stet test --scripts` runs the tests. Most modules have a .tests file
+beside them, and these tests span several:
+
+| In src/ | |
+|-|-|
+| main.tests | Runs chains of lookups through the whole relay, on a simulated network and clock |
+| scenes/ | Does the same for callers, workers, pools, stuck workers, time limits, shutdowns and `reuse`. Its random_pool, reuse_model and reuse_rounds are random, and steps has the helpers |
+| model.tests, sketch.tests | Compare 4,000 random batches with a separate, slow model as their answers arrive |
+| cover.tests | Tries `else`, `skip` and `without`, with answers in many orders |
+| traffic.tests | Drives the hub with random callers and workers, and checks that one caller's data changes nothing that the others are told |
+| samples.tests | Writes batches and causes for the other tests |
+
+The scripts run the built relay over real sockets, and fail if the runtime ends any connection.
+
+| In test/ | |
+|-|-|
+| largest.py | Sends the largest batches and answers |
+| overload.py, little_memory.py | Run it out of memory, at 512M and 48M |
+| callers.py | Has callers fill it, stop sending and reset |
+| replies.py, slow_link.py | Have large replies wait for memory, and read replies slowly while memory is half used |
+| leaving.py, stuck.py | Have workers answer and then leave, or stop answering or reading |
+| busy.py | Has time limits run out beside heavy callers, in busy batches, and while the relay is stopped |
+| late_answers.py | Fills the allowance for late answers, with random sizes in random orders |
+| support/ | Has what the scripts share: relay.py starts the relay and plays its peers, and loads.py has large batches |
+
+slow/patience.py sits out the longest waits for a caller and for memory, and is run by hand.
 
 ## The code
 
